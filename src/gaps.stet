@@ -1,0 +1,84 @@
+// The free space of a sheet, as the list of all its largest empty rectangles (the MaxRects method).
+// Gaps overlap each other, so an image that fits anywhere fits in a single gap.
+import ./geometry { Extent, Length, Rect }
+
+pub type Gaps { pub readonly side: Length, free: List<Rect> }
+  claim every gap in @free { gap.is_on_sheet(@side) }
+
+// Whether none of the rectangle's pixels can be given out.
+pub spec fn Gaps.avoids(self, rect: Rect) -> Bool {
+  every gap in @free { not gap.overlaps(rect) }
+}
+
+// The space that's left on a square sheet around the rectangles that are in use.
+pub fn Gaps.around(side: Length, used: [Rect]) -> Gaps {
+  claim result.side == side
+  claim every rect in used { result.avoids(rect) }
+
+  var gaps = Gaps { side, free: [Rect { x: 0, y: 0, width: side, height: side }] }
+
+  // Working down from the top keeps the list of gaps short along the way.
+  ordered = used.sorted_by(rect => (rect.y, rect.x))
+  for done, rect in ordered {
+    invariant gaps.side == side
+    invariant every earlier in ordered[..done] { gaps.avoids(earlier) }
+
+    gaps.cut_out(rect)
+  }
+
+  gaps
+}
+
+// Takes the highest place that fits, and the leftmost of those. Returns none if there's no place.
+pub fn Gaps.allocate(edit self, extent: Extent) -> Rect? {
+  claim @side == old @side
+  claim if result is some(rect) {
+    rect.extent() == extent and rect.is_on_sheet(@side) and @avoids(rect)
+  }
+
+  claim every used: Rect {
+    if (old self).avoids(used) {
+      @avoids(used) and if result is some(rect) { not rect.overlaps(used) }
+    }
+  }
+
+  roomy = @free.filter(gap => extent.fits_in(gap.extent()))
+  rect = (try roomy.min_by(gap => (gap.y, gap.x))).resized(extent)
+  @cut_out(rect)
+  rect
+}
+
+fn Gaps.cut_out(edit self, rect: Rect) {
+  claim @side == old @side and @avoids(rect)
+  claim every used: Rect {
+    if (old self).avoids(used) { @avoids(used) }
+  }
+
+  pieces = @free.filter(gap => gap.overlaps(rect)).flat_map(gap => pieces_around(gap, rect))
+  @free.retain(gap => not gap.overlaps(rect))
+
+  // A piece that lies inside another gap adds nothing. Larger ones go first, so that they're there
+  // to be compared with.
+  for piece in pieces.sorted_by(piece => -piece.extent().area()) {
+    if not @free.any(gap => gap.contains(piece)) { @free.push(piece) }
+  }
+}
+
+// The parts of a gap to the left of, to the right of, above and below a rectangle that overlaps it.
+fn pieces_around(gap: Rect, rect: Rect) -> List<Rect> {
+  require gap.overlaps(rect)
+  claim every piece in result { gap.contains(piece) and not piece.overlaps(rect) }
+
+  var pieces = List<Rect>()
+  if gap.x < rect.x { pieces.push(Rect { ..gap, width: rect.x - gap.x }) }
+  if gap.y < rect.y { pieces.push(Rect { ..gap, height: rect.y - gap.y }) }
+  if rect.right() < gap.right() {
+    pieces.push(Rect { ..gap, x: rect.right(), width: gap.right() - rect.right() })
+  }
+
+  if rect.bottom() < gap.bottom() {
+    pieces.push(Rect { ..gap, y: rect.bottom(), height: gap.bottom() - rect.bottom() })
+  }
+
+  pieces
+}
