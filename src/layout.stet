@@ -1,0 +1,134 @@
+// Where each image is, which space the game may still be reading, and how one map leads to the
+// next.
+import ./gaps { Gaps }
+import ./geometry { Extent, Length, Rect }
+
+// Maps count from 1. An acknowledgment of 0 means that the game hasn't acknowledged any.
+pub type MapNumber = Size
+
+// Space that the current map doesn't use, but that maps up to `last_map` may point to.
+pub data Held { rect: Rect, last_map: MapNumber }
+
+// What the artists have done since a map was made.
+pub data Changes { saved: Map<Text, Extent> = Map(), removed: Set<Text> = Set() }
+
+pub type Layout {
+  pub readonly number: MapNumber,
+  pub readonly first_map: MapNumber,  // The first map on this sheet, which also names the sheet.
+  pub readonly side: Length,
+  pub readonly images: Map<Text, Rect>,
+  pub readonly held: List<Held>,
+}
+  // No image sticks out of the sheet, overlaps another, or overlaps space that's held for the game.
+  claim every _, rect in @images { rect.is_on_sheet(@side) }
+  claim are_apart(@images)
+  claim every _, rect in @images {
+    every each in @held { not rect.overlaps(each.rect) }
+  }
+
+spec fn are_apart(images: Map<Text, Rect>) -> Bool {
+  every name, rect in images {
+    every other_name, other in images { name == other_name or not rect.overlaps(other) }
+  }
+}
+
+// A new map, and the images whose pixels have to be painted before the game sees it.
+pub data Step { layout: Layout, placed: Map<Text, Rect> }
+
+// An empty sheet that no map points to yet. Its first map will follow map number `after`.
+pub fn Layout.blank(after: MapNumber, side: Length) -> Layout {
+  Layout { number: after, first_map: after + 1, side, images: Map(), held: [] }
+}
+
+// Returns the next map on the same sheet, with as many of the saved images as there's free space
+// for. One that doesn't fit isn't in `placed`, and its previous version stays.
+pub fn Layout.next(self, changes: Changes, acknowledged: MapNumber) -> Step {
+  claim result.layout.number == @number + 1
+  claim result.layout.first_map == @first_map and result.layout.side == @side
+
+  // Space that this map gives up is held, and stays held until the game acknowledges a later map.
+  claim every name, rect in @images {
+    result.layout.images.get(name) == rect
+      or result.layout.held.has(Held { rect, last_map: @number })
+  }
+
+  claim every each in @held { each.last_map < acknowledged or result.layout.held.has(each) }
+
+  // Nothing is painted over what this map shows, or over an earlier one that the game may be on.
+  claim every _, painted in result.placed {
+    every _, rect in @images { not painted.overlaps(rect) }
+  }
+
+  claim every _, painted in result.placed {
+    every each in @held {
+      each.last_map < acknowledged or not painted.overlaps(each.rect)
+    }
+  }
+
+  // A placed image has the size that it was saved with.
+  claim every name, rect in result.placed {
+    result.layout.images.get(name) == rect and changes.saved.get(name) == rect.extent()
+  }
+
+  // Any other stays exactly where it was, unless it was removed.
+  claim every name: Text {
+    result.placed.has(name) or result.layout.images.get(name) == @remaining(name, changes)
+  }
+
+  var held = @held.filter(each => each.last_map >= acknowledged)
+  placed = place(changes.saved, @side, @images.values() + held.map(each => each.rect))
+  var images = copy placed
+  for name, rect in @images {
+    invariant every shown_name, shown in images {
+      placed.get(shown_name) == shown
+        or (@images.get(shown_name) == shown and not _rest.has(shown_name))
+    }
+
+    invariant every waiting, shown in @images {
+      every each in held { not _rest.has(waiting) or not shown.overlaps(each.rect) }
+    }
+
+    invariant every _, shown in images {
+      every each in held { not shown.overlaps(each.rect) }
+    }
+
+    if placed.has(name) or changes.removed.has(name) {
+      held.push(Held { rect, last_map: @number })
+    } else {
+      images[name] = rect
+    }
+  }
+
+  Step { layout: Layout { ..self, number: @number + 1, images, held }, placed }
+}
+
+// Finds places for as many of the images as fit around the rectangles that are in use.
+fn place(extents: Map<Text, Extent>, side: Length, used: [Rect]) -> Map<Text, Rect> {
+  claim are_apart(result)
+  claim every name, rect in result {
+    extents.get(name) == rect.extent() and rect.is_on_sheet(side)
+  }
+
+  claim every _, rect in result {
+    every other in used { not rect.overlaps(other) }
+  }
+
+  var gaps = Gaps.around(side, used), placed = Map<Text, Rect>()
+  for name in tallest_first(extents) {
+    invariant gaps.side == side and every other in used { gaps.avoids(other) }
+    invariant every _, rect in placed { gaps.avoids(rect) }
+
+    placed[name] = gaps.allocate(extents[name]) else continue
+  }
+
+  placed
+}
+
+spec fn Layout.remaining(self, name: Text, changes: Changes) -> Rect? {
+  if changes.removed.has(name) { none } else { @images.get(name) }
+}
+
+// This order packs tightly, and doesn't depend on the order that the files were read in.
+fn tallest_first(extents: Map<Text, Extent>) -> List<Text> {
+  extents.keys().sorted_by(name => (-extents[name].height, -extents[name].width, name[..]))
+}
