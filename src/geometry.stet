@@ -1,4 +1,5 @@
 // Sizes and rectangles, in pixels. The origin is the sheet's top left corner.
+import json { Json }
 
 // No GPU takes a larger texture, and the bound keeps every area and file offset inside an Int.
 pub const max_side = 65_536
@@ -16,6 +17,7 @@ pub fn Extent.fits_in(self, other: Extent) -> Bool {
 pub type Coordinate = Int where 0 <= it < max_side
 
 pub data Rect { x: Coordinate, y: Coordinate, width: Length, height: Length }
+pub Rect is Json
 
 pub fn Rect.extent(self) -> Extent { Extent { width: @width, height: @height } }
 

@@ -1,5 +1,6 @@
 // Where each image is, which space the game may still be reading, and how one map leads to the
 // next.
+import json { Json }
 import ./gaps { Gaps }
 import ./geometry { Extent, Length, Rect }
 
@@ -8,6 +9,7 @@ pub type MapNumber = Size
 
 // Space that the current map doesn't use, but that maps up to `last_map` may point to.
 pub data Held { rect: Rect, last_map: MapNumber }
+pub Held is Json
 
 // What the artists have done since a map was made.
 pub data Changes { saved: Map<Text, Extent> = Map(), removed: Set<Text> = Set() }
@@ -38,6 +40,23 @@ pub data Step { layout: Layout, placed: Map<Text, Rect> }
 // An empty sheet that no map points to yet. Its first map will follow map number `after`.
 pub fn Layout.blank(after: MapNumber, side: Length) -> Layout {
   Layout { number: after, first_map: after + 1, side, images: Map(), held: [] }
+}
+
+// Rebuilds a layout that was saved. Returns none if the parts break a rule.
+pub fn Layout.restore(
+  number: MapNumber,
+  first_map: MapNumber,
+  side: Length,
+  take images: Map<Text, Rect>,
+  take held: List<Held>,
+) -> Layout? {
+  is_valid = 1 <= first_map <= number and images.all((name, rect) => {
+    rect.is_on_sheet(side)
+      and images.all((other_name, other) => not rect.overlaps(other) or name == other_name)
+      and held.all(each => not rect.overlaps(each.rect))
+  })
+
+  if is_valid { Layout { number, first_map, side, images, held } } else { none }
 }
 
 // Returns the next map on the same sheet, with as many of the saved images as there's free space

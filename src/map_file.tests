@@ -1,0 +1,27 @@
+import ./geometry { Extent }
+import ./layout { Changes }
+
+fn second_map() -> Layout {
+  changes = Changes { saved: Map.of_pairs([("a.ppm", Extent { width: 2, height: 3 })]) }
+  Layout.blank(0, 8).next(changes, 0).layout.next(changes, 0).layout
+}
+
+test "a map is written as the README shows, and reads back" {
+  text = encode(second_map())
+  expect text.trim_end()
+    == `{"map":2,"sheet":"sheet-1.pam","size":8,"offset":4096,`
+      + `"images":{"a.ppm":{"x":2,"y":0,"width":2,"height":3}},"first_map":1,`
+      + `"held":[{"rect":{"x":0,"y":0,"width":2,"height":3},"last_map":1}]}`
+  expect decode(text) is some(read_back) and encode(read_back) == text
+}
+
+test "a map that breaks a rule is refused" {
+  text = encode(second_map())
+  expect decode(text[..40]) is none
+  expect decode(text.replace(`"x":2`, `"x":1`)) is none
+  expect decode(text.replace(`"x":2`, `"x":7`)) is none
+  expect decode(text.replace(`"first_map":1`, `"first_map":3`)) is none
+  expect decode(text.replace(`"map":2`, `"map":72057594037927936`)) is none
+  expect decode(text.replace(`"images":{`, `"images":{"b":{"x":3,"y":2,"width":1,"height":1},`))
+    is none
+}

@@ -1,0 +1,68 @@
+// A sheet's file: a PAM image that's painted in place while the game has it open or mapped.
+import io
+import ./geometry { Length, Rect }
+import ./layout { MapNumber }
+import ./netpbm { bytes_per_pixel }
+
+// The header is padded to a page, so that a game can map just the pixels.
+pub const pixels_offset = 4096
+
+pub type Sheet { file: io.File, side: Length }
+
+pub fn file_name(first_map: MapNumber) -> Text { "sheet-{first_map}.pam" }
+
+// Makes a transparent sheet. It never opens an existing file, which the game could be reading.
+pub fn Sheet.create(folder: io.Folder, first_map: MapNumber, side: Length) -> Sheet {
+  file = folder.create_new(file_name(first_map), replacing: none)
+  file.write_at(0, header(side))
+  file.resize(file_size(side))
+  folder.sync()
+  Sheet { file, side }
+}
+
+pub fn Sheet.open(folder: io.Folder, first_map: MapNumber, side: Length) -> Sheet {
+  Sheet { file: folder.open_to_write(file_name(first_map), create: false), side }
+}
+
+pub fn Sheet.paint(self, rect: Rect, pixels: [u8]) {
+  require rect.is_on_sheet(@side) and pixels.size == rect.extent().area() * bytes_per_pixel
+
+  row_size = rect.width * bytes_per_pixel
+  for row in 0..rect.height {
+    @file.write_at(@offset(rect.x, rect.y + row), pixels[row * row_size..(row + 1) * row_size])
+  }
+}
+
+pub fn Sheet.pixels(self, rect: Rect) -> List<u8> {
+  require rect.is_on_sheet(@side)
+
+  var pixels = List<u8>()
+  pixels.reserve(rect.extent().area() * bytes_per_pixel)
+  for y in rect.y..rect.bottom() {
+    row = @file.read_exact(@offset(rect.x, y), rect.width * bytes_per_pixel)
+    pixels.extend(row else fail @file.error(:changed))
+  }
+
+  pixels
+}
+
+pub fn Sheet.sync(self) { @file.sync() }
+
+fn Sheet.offset(self, x: Int, y: Int) -> Int { pixels_offset + (y * @side + x) * bytes_per_pixel }
+
+fn file_size(side: Length) -> Int { pixels_offset + side * side * bytes_per_pixel }
+
+fn header(side: Length) -> Text {
+  fields = "P7\nWIDTH {side}\nHEIGHT {side}\nDEPTH 4\nMAXVAL 255\nTUPLTYPE RGB_ALPHA\n"
+  end = "\nENDHDR\n"
+
+  // Some readers take only short lines, so the padding is many comments.
+  var text = fields + "#"
+  while text.size + end.size < pixels_offset {
+    text.add(
+      if text.size % 64 == 0 and text.size + end.size + 2 <= pixels_offset { "\n#" } else { " " }
+    )
+  }
+
+  text + end
+}
