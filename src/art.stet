@@ -1,0 +1,219 @@
+// The artists' folder. It's watched with inotify, and an image is read once its save is complete.
+import file_watch
+import io
+import system
+import tasks
+import unix
+import ./geometry { Extent, Length }
+import ./netpbm { Image }
+
+// How long a file has to be quiet after a write. This is longer than a tick of the kernel's file
+// times, so a further write during the read changes the time.
+const settle_time = 30ms
+
+// Some editors save by removing or renaming the old file first.
+const removal_grace = 2s
+
+// How often to look at a file that's open for writing. Its close may be reported a moment before
+// the kernel stops counting the writer, or not at all if the writer used another hard link.
+const open_retry = 250ms
+
+const error_retry = 5s
+
+pub type Finding = saved(Image) | removed | unusable(Problem)
+
+// Why a file can't be shown as it is now.
+pub type Problem = still_open | too_large | malformed(netpbm.Problem) | unreadable(system.FsError)
+
+pub fn Problem.message(self) -> LogLine {
+  match self {
+    :still_open => "it's still being written"
+    :too_large => "it's larger than the sheet"
+    :malformed(problem) => problem.message
+    :unreadable(reason) => "{reason}"
+  }
+}
+
+pub type Art {
+  folder: io.Folder,
+  watch: file_watch.TreeWatch,
+  side: Length,
+  reported: List<unix.Change> = [],
+  known: Set<Text>,  // The images that exist, or whose removal hasn't been reported yet.
+  due: Map<Text, MonotonicTime> = Map(),  // When to look at each image that may have changed.
+  unclosed: Set<Text> = Set(),  // The images that were written to, and not closed since.
+  absent: Set<Text> = Set(),  // The images that were missing at the last look.
+}
+
+// Every image is due at once, as is each of those that an earlier run left `shown`.
+pub fn Art.open(path: Path, side: Length, shown: [Text]) -> Art {
+  // The watch begins before the listing, so that no save can fall between the two.
+  watch = file_watch.watch_tree(path, [])
+  var art = Art { folder: io.Folder.open_to_read(path), watch, side, known: Set.of(shown) }
+  art.look_below("", Clock.monotonic())
+  art
+}
+
+// Returns when something has happened in the folder, an image is due, or the task is canceled.
+pub fn Art.wait(edit self) {
+  timeout = if @due.values().min() is some(soonest) { soonest - Clock.monotonic() } else { forever }
+  if timeout <= 0s { return }
+  @reported.append(tasks.limit_waits(timeout, () => @watch.next()) else [])
+}
+
+// Looks at each image that's due.
+pub fn Art.findings(edit self) -> Map<Text, Finding> {
+  @note_reported()
+  now = Clock.monotonic()
+  var findings = Map<Text, Finding>()
+  for name in @due.filter_map((name, time) => if time <= now { copy name } else { none }) {
+    _ = @due.swap_remove(name)
+    findings[name] = @look_at(name) else continue
+  }
+
+  // A write that began during the reads has been reported by now, and voids what was read.
+  tasks.limit_waits(2ms, () => {
+    while @watch.next() is some(changes) { @reported.append(changes) }
+  })
+
+  for change in @reported {
+    if change.kind is :written { _ = findings.swap_remove(name_of(change)) }
+  }
+
+  @note_reported()
+  findings
+}
+
+// This may list folders, so it's kept out of the waits, which can be canceled at any point.
+fn Art.note_reported(edit self) {
+  for change in replace(edit @reported, []) { @note(change) }
+}
+
+fn name_of(change: unix.Change) -> Text { system.decode_file_name(change.name) }
+
+fn is_hidden(name: Str) -> Bool { name.split('/').any(part => part.starts_with(".")) }
+
+fn is_image(name: Str) -> Bool {
+  (_, some(extension)) = name.cut_last('.') else return false
+  extension.lower_ascii() is "pam" | "pgm" | "pnm" | "ppm" and not is_hidden(name)
+}
+
+fn Art.note(edit self, change: unix.Change) {
+  name = name_of(change)
+  settled = Clock.monotonic() + settle_time
+  match change.kind {
+    :watch_ended => fail @folder.error("", :missing)
+    :events_lost => {
+      @unclosed.clear()  // Their closes may be among what was lost.
+      @look_below("", settled)
+    }
+    _ if change.is_folder => if not is_hidden(name) { @look_below(name, settled) }
+    _ if not is_image(name) => {}
+    :written => {
+      @unclosed.add(name)
+      @look_by(name, settled)
+      @due[name] = settled  // Only a write puts a look off.
+    }
+    :closed_after_write | :moved_here | :moved_away | :removed => {
+      _ = @unclosed.swap_remove(name)
+      @look_by(name, settled)
+    }
+    :created | :metadata_changed | :unreadable => @look_by(name, settled)
+  }
+}
+
+fn Art.look_by(edit self, name: Str, time: MonotonicTime) {
+  @known.add(name)
+  _ = @absent.swap_remove(name)
+  @due[name] = min(time, @due.get(name) else time)
+}
+
+// Makes each image due that is below a folder, or was. "" is the whole art folder.
+fn Art.look_below(edit self, folder: Str, time: MonotonicTime) {
+  prefix: Text = if folder.is_empty() { "" } else { "{folder}/" }
+  for name in @known.filter(name => name.starts_with(prefix)) { @look_by(name, time) }
+
+  entries = @folder.walk(
+    folder,
+    below => not is_hidden(below),
+    (_, e) => report_unlisted(e),
+  ) catch e {
+    if folder.is_empty() { fail e }
+    return report_unlisted(e)
+  }
+
+  for entry in entries {
+    name = prefix + entry.name
+    if entry.stat.kind is not :folder and is_image(name) { @look_by(name, time) }
+  }
+}
+
+fn report_unlisted(failure: io.Error) {
+  if failure.reason is not :missing | :not_folder { Log.line("can't list {failure}") }
+}
+
+// Returns none if it's too early to say.
+fn Art.look_at(edit self, name: Str) -> Finding? {
+  image = @read(name) catch e {
+    problem = match e {
+      Problem(problem) => problem
+      netpbm.Problem(problem) => Problem.malformed(problem)
+      io.Error(failure) => match failure.reason {
+        :missing | :not_folder | :is_folder => return @note_absence(name)
+        :changed => Problem.still_open
+        :too_large => Problem.too_large
+        else => Problem.unreadable(failure.reason)
+      }
+    }
+
+    if retry_time(problem) is some(delay) { @look_by(name, Clock.monotonic() + delay) }
+    return :unusable(problem)
+  }
+
+  :saved(image)
+}
+
+// A problem with no retry lasts until the file changes, which the watch reports.
+fn retry_time(problem: Problem) -> Duration? {
+  match problem {
+    :still_open => open_retry
+    :too_large | :malformed(_) | :unreadable(:denied | :link | :not_file) => none
+    :unreadable(_) => error_retry
+  }
+}
+
+fn Art.note_absence(edit self, name: Str) -> Finding? {
+  if @absent.add(name) {
+    @due[name] = Clock.monotonic() + removal_grace
+    return none
+  }
+
+  _ = @absent.swap_remove(name)
+  _ = @known.swap_remove(name)
+  :removed
+}
+
+// A file that's being overwritten in place looks whole all along, so this also asks who has it
+// open.
+fn Art.read(self, name: Str) -> Image {
+  file = @folder.open(name)
+  bytes = file.fail_if_changed(() => {
+    @check_closed(name)
+    contents = file.read_all(max_file_size(@side))
+    @check_closed(name)
+    contents
+  })
+
+  image = netpbm.decode(bytes)
+  if not image.extent.fits_in(Extent { width: @side, height: @side }) { fail Problem.too_large }
+  image
+}
+
+// The kernel only answers for this user's own files. For others, the watch's reports have to do.
+fn Art.check_closed(self, name: Str) {
+  if @folder.is_open_for_writing(name) else @unclosed.has(name) { fail Problem.still_open }
+}
+
+// Keeps a stray huge file from using up the memory. A pixel takes at most 18 bytes, as text, so
+// this leaves plenty for spaces and comments.
+fn max_file_size(side: Length) -> Int { side * side * 32 + (1 << 20) }
