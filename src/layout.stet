@@ -42,6 +42,8 @@ pub fn Layout.blank(after: MapNumber, side: Length) -> Layout {
   Layout { number: after, first_map: after + 1, side, images: Map(), held: [] }
 }
 
+pub fn Layout.is_blank(self) -> Bool { @first_map > @number }
+
 // Rebuilds a layout that was saved. Returns none if the parts break a rule.
 pub fn Layout.restore(
   number: MapNumber,

@@ -1,0 +1,44 @@
+// The artist and the game of a scene. The game knows only what README.md says about the files.
+import json
+import server/scenarios { read_file, read_file_bytes, wait, write_file }
+
+// A gray image whose pixels all have one letter as their value.
+pub fn gray(letter: Str, width: Int, height: Int) -> List<u8> {
+  concat(["P5 {width} {height} 255\n", letter.repeat(width * height)])
+}
+
+pub fn save(name: Str, contents: [u8]) {
+  write_file("art/{name}.pgm", contents)
+  wait(1s)
+}
+
+pub fn acknowledge(map: Int) {
+  write_file("out/ack", "{map}\n")
+  wait(1s)
+}
+
+pub data Place { x: Int, y: Int, width: Int, height: Int }
+pub data GameMap { map: Int, sheet: Text, size: Int, offset: Int, images: Map<Text, Place> }
+GameMap is json.Json
+
+pub fn latest_map() -> GameMap {
+  text = read_file("out/map.json") else panic("there's no map")
+  json.decode<GameMap>(text) catch e { panic("the map is unreadable: {e}") }
+}
+
+// The sheet as a game on this map sees it now, with a slash between rows and a dot where the map
+// has no image.
+pub fn GameMap.view(self) -> Text {
+  sheet = read_file_bytes("out/{@sheet}") else panic("{@sheet} is gone")
+  var rows = List.filled(@size, List.filled(@size, u8('.')))
+  for _, place in @images {
+    for y in place.y..place.y + place.height {
+      for x in place.x..place.x + place.width {
+        if rows[y][x] != '.' { panic("two images overlap") }
+        rows[y][x] = sheet[@offset + (y * @size + x) * 4]
+      }
+    }
+  }
+
+  rows.map(row => row.utf8_lossy()).join("/")
+}

@@ -1,0 +1,96 @@
+// The event loop, which turns what's found in the art folder into maps.
+import tasks
+import ./art { Art, Finding }
+import ./geometry { Length }
+import ./layout { Changes, Layout, MapNumber, Step }
+import ./netpbm { Image }
+import ./output { Output }
+
+const default_side = 4096
+
+pub data Options { art: Path, output: Path, side: Length? }
+
+type Watcher {
+  art: Art,
+  output: Output,
+  layout: Layout,
+  acknowledged: MapNumber = 0,
+  // Whole images that aren't in a map yet, with the most recently saved last.
+  saved: Map<Text, Image> = Map(),
+  removed: Set<Text> = Set(),
+  // The last thing that was logged about each image that isn't showing, so that it's said once.
+  notices: Map<Text, Text> = Map(),
+}
+
+pub fn run(options: Options) {
+  var watcher = Watcher.start(options)
+  while not tasks.is_canceled() {
+    watcher.catch_up()
+    watcher.wait()
+  }
+}
+
+fn Watcher.start(options: Options) -> Watcher {
+  output = Output.open(options.output)
+  layout = output.load() else Layout.blank(0, options.side else default_side)
+  art = Art.open(options.art, layout.side, layout.images.keys())
+  Watcher { art, output, layout }
+}
+
+fn Watcher.wait(edit self) {
+  tasks.cancel_when_with(edit @output, () => @art.wait(), (edit output) => output.wait())
+  @output.check_watch()
+}
+
+fn Watcher.catch_up(edit self) {
+  for name, finding in take @art.findings() { @accept(name, finding) }
+  @acknowledged = max(@acknowledged, @output.acknowledged(@layout.number))
+
+  step = @layout.next(@changes(), @acknowledged)
+  if @layout.is_blank() or not step.placed.is_empty() or not @removed.is_empty() { @publish(step) }
+  for name in @saved.keys() { @notify(name, "there's no room for it yet") }
+}
+
+fn Watcher.accept(edit self, name: Str, take finding: Finding) {
+  match take finding {
+    :saved(image) => {
+      @forget_change(name)
+      if not @output.shows(@layout, name, image) { @saved[name] = image }
+    }
+    :removed => {
+      @forget_change(name)
+      if @layout.images.has(name) { @removed.add(name) }
+    }
+    :unusable(problem) => @notify(name, problem.message())
+  }
+}
+
+fn Watcher.forget_change(edit self, name: Str) {
+  if @saved.has(name) { @saved.retain((other, _) => other != name) }
+  _ = @removed.swap_remove(name)
+  _ = @notices.swap_remove(name)
+}
+
+fn Watcher.changes(self) -> Changes {
+  Changes {
+    saved: Map.of_pairs(@saved.map((name, image) => (copy name, image.extent))),
+    removed: @removed,
+  }
+}
+
+fn Watcher.publish(edit self, take step: Step) {
+  @output.publish(step, @saved)
+  next = step.layout
+  Log.line("map {next.number}: {step.placed.size} placed, {@removed.size} removed")
+
+  @saved.retain((name, _) => not step.placed.has(name))
+  @notices.retain((name, _) => not step.placed.has(name))
+  @removed.clear()
+  @layout = next
+}
+
+fn Watcher.notify(edit self, name: Str, reason: LogLine) {
+  if @notices.get(name) == "{reason}" { return }
+  @notices[name] = "{reason}"
+  Log.line("not updating {name}: {reason}")
+}
