@@ -34,7 +34,8 @@ spec fn are_apart(images: Map<Text, Rect>) -> Bool {
   }
 }
 
-// A new map, and the images whose pixels have to be painted before the game sees it.
+// A new map, and the saved images that it's the first to show. On a fresh sheet, the pixels of the
+// others come from the previous sheet.
 pub data Step { layout: Layout, placed: Map<Text, Rect> }
 
 // An empty sheet that no map points to yet. Its first map will follow map number `after`.
@@ -121,6 +122,89 @@ pub fn Layout.next(self, changes: Changes, acknowledged: MapNumber) -> Step {
   }
 
   Step { layout: Layout { ..self, number: @number + 1, images, held }, placed }
+}
+
+// Whether the step starts a fresh sheet that has all of this layout's images, and all the saved
+// ones.
+pub spec fn Layout.is_carried_over(self, step: Step, saved: Map<Text, Extent>) -> Bool {
+  step.layout.number == @number + 1
+    and step.layout.first_map == @number + 1
+    and (every name, rect in @images {
+      step.layout.images.get(name) is some(moved)
+        and (step.placed.has(name) or moved.extent() == rect.extent())
+    })
+    and every name, extent in saved {
+      step.placed.get(name) is some(rect) and rect.extent() == extent
+    }
+}
+
+// Packs a fresh sheet with every image, in its saved version if it has one. Returns none unless
+// they all fit.
+pub fn Layout.repacked(self, side: Length, saved: Map<Text, Extent>) -> Step? {
+  claim if result is some(step) { @is_carried_over(step, saved) and step.layout.side == side }
+
+  var extents = copy saved
+  for name, rect in @images {
+    invariant every each, extent in saved { extents.get(each) == extent }
+    invariant every each, shown in @images {
+      _rest.has(each) or saved.has(each) or extents.get(each) == shown.extent()
+    }
+
+    if not saved.has(name) { extents[name] = rect.extent() }
+  }
+
+  images = place(extents, side, [])
+  if not extents.all((name, _) => images.has(name)) { return none }
+  @fresh_sheet(side, images, saved)
+}
+
+// Makes a fresh sheet on which every image keeps its corner. Packing is a heuristic, and this can
+// work where it doesn't. Returns none if an image is new, has grown or would stick out.
+pub fn Layout.copied(self, side: Length, saved: Map<Text, Extent>) -> Step? {
+  claim if result is some(step) { @is_carried_over(step, saved) and step.layout.side == side }
+
+  if not saved.all((name, extent) => @has_place_for(name, extent)) { return none }
+  var images = Map<Text, Rect>()
+  for name, rect in @images {
+    invariant every each, shown in images {
+      shown.is_on_sheet(side)
+        and @images.get(each) is some(was)
+        and was.contains(shown)
+        and shown.extent() == (saved.get(each) else was.extent())
+    }
+
+    invariant every each, _ in @images { _rest.has(each) or images.has(each) }
+
+    resized = rect.resized(saved.get(name) else rect.extent())
+    if not resized.is_on_sheet(side) { return none }
+    images[name] = resized
+  }
+
+  @fresh_sheet(side, images, saved)
+}
+
+// Whether an image of this size would fit where its previous version is.
+pub fn Layout.has_place_for(self, name: Str, extent: Extent) -> Bool {
+  @images.get(name) is some(rect) and extent.fits_in(rect.extent())
+}
+
+fn Layout.fresh_sheet(
+  self,
+  side: Length,
+  images: Map<Text, Rect>,
+  saved: Map<Text, Extent>,
+) -> Step {
+  proved require are_apart(images) and every _, rect in images { rect.is_on_sheet(side) }
+  claim identical(result.layout.images, images) and result.layout.side == side
+  claim result.layout.number == @number + 1 and result.layout.first_map == @number + 1
+  claim every name, rect in images { not saved.has(name) or result.placed.get(name) == rect }
+
+  var placed = copy images
+  placed.retain((name, _) => saved.has(name))
+  Step {
+    layout: Layout { number: @number + 1, first_map: @number + 1, side, images, held: [] },
+    placed,
+  }
 }
 
 // Finds places for as many of the images as fit around the rectangles that are in use.

@@ -1,6 +1,7 @@
 // These tests run the real main on a simulated machine.
 import server/scenarios {
-  CommandResult, HostProcess, remove_file, run_command, start_command, wait, write_file, read_file,
+  CommandResult, HostProcess, read_file_bytes, remove_file, run_command, start_command, wait,
+  write_file, read_file,
 }
 import ./studio { acknowledge, gray, latest_map, save }
 
@@ -27,7 +28,8 @@ test "a change goes into free space, and the old map still shows the old image" 
     save("a", gray("A", 3, 1))
     expect latest_map().map == 2 and latest_map().view() == "..bb/..bb/AAA./...."
     expect first.view() == "aabb/aabb/..../...."
-    expect watcher.stderr() == "map 1: 2 placed, 0 removed\nmap 2: 1 placed, 0 removed\n"
+    expect watcher.stderr()
+      == "map 1: 2 placed, 0 removed, on a fresh sheet\nmap 2: 1 placed, 0 removed\n"
   })
 }
 
@@ -84,6 +86,36 @@ test "a removed image leaves the map" {
     remove_file("art/a.pgm")
     wait(3s)
     expect latest_map().map == 2 and latest_map().view() == "..bb/..bb/..../...."
+  })
+}
+
+test "scattered gaps bring a fresh sheet, and the old one lasts until the game has left it" {
+  in_studio(() => {
+    _ = start_watcher()
+    save("a", gray("A", 2, 2))
+    acknowledge(2)
+    before = latest_map()
+    save("b", "P5 2 2")  // This one is carried over as it was.
+    save("c", gray("c", 4, 2))
+    expect latest_map().sheet == "sheet-3.pam" and latest_map().view() == "cccc/cccc/AAbb/AAbb"
+    expect before.view() == "..bb/..bb/AA../AA.."
+
+    acknowledge(3)
+    expect read_file_bytes("out/sheet-1.pam") is none
+  })
+}
+
+test "an image with no room keeps its previous version until there is some" {
+  in_studio(() => {
+    watcher = start_watcher()
+    acknowledge(1)
+    save("a", gray("A", 3, 3))
+    expect latest_map().map == 1
+    expect watcher.stderr().contains("not updating a.pgm: there's no room")
+
+    remove_file("art/b.pgm")
+    wait(3s)
+    expect latest_map().view() == "AAA./AAA./AAA./...."
   })
 }
 

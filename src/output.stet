@@ -87,7 +87,7 @@ pub fn Output.shows(self, layout: Layout, name: Str, image: Image) -> Bool {
 }
 
 // Paints the images that the step has placed, and then replaces the map.
-pub fn Output.publish(self, step: Step, images: Map<Text, Image>) {
+pub fn Output.publish(self, current: Layout, step: Step, images: Map<Text, Image>) {
   // The sheet is on the disk before a map points to it.
   claim before io.Folder.save(_, _, _, _, _) { io.File.sync returned _ }
 
@@ -99,8 +99,33 @@ pub fn Output.publish(self, step: Step, images: Map<Text, Image>) {
   }
 
   for name, rect in step.placed { target.paint(rect, images[name].pixels) }
+  if next.first_map != current.first_map { @carry_over(current, step, target) }
   target.sync()
   @folder.save(map_name, map_file.encode(next))
+}
+
+// Unchanged images are copied from the previous sheet, because their files may be half saved by
+// now.
+fn Output.carry_over(self, current: Layout, step: Step, target: Sheet) {
+  source = @sheet_of(current)
+  for name, rect in step.layout.images {
+    if not step.placed.has(name) { target.paint(rect, source.pixels(current.images[name])) }
+  }
+}
+
+// Removes the sheets that came before this layout's.
+pub fn Output.remove_old_sheets(self, current: Layout, acknowledged: MapNumber) {
+  // The game has left them for good.
+  claim before io.Folder.remove(_, _, _) { acknowledged >= current.first_map }
+
+  if acknowledged < current.first_map { return }
+  for first_map in @sheets() {
+    if first_map < current.first_map { @folder.remove(sheet.file_name(first_map)) }
+  }
+}
+
+fn Output.sheets(self) -> List<MapNumber> {
+  @folder.list_names().filter_map(name => sheet.first_map_of(name))
 }
 
 fn Output.sheet_of(self, layout: Layout) -> Sheet {

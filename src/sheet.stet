@@ -11,6 +11,13 @@ pub type Sheet { file: io.File, side: Length }
 
 pub fn file_name(first_map: MapNumber) -> Text { "sheet-{first_map}.pam" }
 
+// The inverse of `file_name`. Returns none for a file that isn't a sheet.
+pub fn first_map_of(name: Str) -> MapNumber? {
+  digits = try (try name.strip_prefix("sheet-")).strip_suffix(".pam")
+  first_map = try MapNumber.of(try digits.parse_digits(10))
+  if file_name(first_map) == name { first_map } else { none }
+}
+
 // Makes a transparent sheet. It never opens an existing file, which the game could be reading.
 pub fn Sheet.create(folder: io.Folder, first_map: MapNumber, side: Length) -> Sheet {
   file = folder.create_new(file_name(first_map), replacing: none)

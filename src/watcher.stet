@@ -5,6 +5,7 @@ import ./geometry { Length }
 import ./layout { Changes, Layout, MapNumber, Step }
 import ./netpbm { Image }
 import ./output { Output }
+import ./plan
 
 const default_side = 4096
 
@@ -20,6 +21,8 @@ type Watcher {
   removed: Set<Text> = Set(),
   // The last thing that was logged about each image that isn't showing, so that it's said once.
   notices: Map<Text, Text> = Map(),
+  // Whether planning again could give another answer. On a full sheet it's costly.
+  has_news: Bool = true,
 }
 
 pub fn run(options: Options) {
@@ -44,11 +47,23 @@ fn Watcher.wait(edit self) {
 
 fn Watcher.catch_up(edit self) {
   for name, finding in take @art.findings() { @accept(name, finding) }
-  @acknowledged = max(@acknowledged, @output.acknowledged(@layout.number))
 
-  step = @layout.next(@changes(), @acknowledged)
-  if @layout.is_blank() or not step.placed.is_empty() or not @removed.is_empty() { @publish(step) }
-  for name in @saved.keys() { @notify(name, "there's no room for it yet") }
+  acknowledged = @output.acknowledged(@layout.number)
+  if acknowledged > @acknowledged {
+    @acknowledged = acknowledged
+    @output.remove_old_sheets(@layout, acknowledged)
+    @has_news = true
+  }
+
+  while @has_news {
+    match plan.decide(@layout, @changes(), @acknowledged) {
+      :publish(step) => @publish(step)
+      :wait(delays) => {
+        for name, delay in delays { @notify(name, delay.message) }
+        @has_news = false
+      }
+    }
+  }
 }
 
 fn Watcher.accept(edit self, name: Str, take finding: Finding) {
@@ -69,6 +84,7 @@ fn Watcher.forget_change(edit self, name: Str) {
   if @saved.has(name) { @saved.retain((other, _) => other != name) }
   _ = @removed.swap_remove(name)
   _ = @notices.swap_remove(name)
+  @has_news = true
 }
 
 fn Watcher.changes(self) -> Changes {
@@ -79,9 +95,10 @@ fn Watcher.changes(self) -> Changes {
 }
 
 fn Watcher.publish(edit self, take step: Step) {
-  @output.publish(step, @saved)
+  @output.publish(@layout, step, @saved)
   next = step.layout
-  Log.line("map {next.number}: {step.placed.size} placed, {@removed.size} removed")
+  note: LogLine = if next.number == next.first_map { ", on a fresh sheet" } else { "" }
+  Log.line("map {next.number}: {step.placed.size} placed, {@removed.size} removed{note}")
 
   @saved.retain((name, _) => not step.placed.has(name))
   @notices.retain((name, _) => not step.placed.has(name))

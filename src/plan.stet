@@ -1,0 +1,102 @@
+// Decides what to do about the artists' changes: use free space, wait for the game, or start a
+// fresh sheet.
+import ./geometry { Extent }
+import ./layout { Changes, Layout, MapNumber, Step }
+
+// When the grown and new images don't all fit, this many of the latest get a packing of their own.
+// Each costs as much as packing the whole sheet, and holds up the next save.
+const max_single_tries = 8
+
+pub table Delay  | message: LogLine {
+  game_is_behind | "waiting for the game to acknowledge the latest map"
+  no_room        | "there's no room for it. Remove an image, or restart with a larger --size"
+}
+
+pub type Plan = publish(Step) | wait(Map<Text, Delay>)
+
+// Call this again after each step, since a step may leave some of the changes for later.
+pub fn decide(layout: Layout, changes: Changes, acknowledged: MapNumber) -> Plan {
+  claim if result is :publish(step) { step.layout.number == layout.number + 1 }
+
+  // Making room never drops an image.
+  claim if result is :publish(step) {
+    every name, _ in layout.images { changes.removed.has(name) or step.layout.images.has(name) }
+  }
+
+  // Within a sheet, an unchanged image stays where it is, and nothing that the game may be showing
+  // is painted over.
+  claim if result is :publish(step) and step.layout.first_map == layout.first_map {
+    (every name, rect in layout.images {
+      changes.saved.has(name) or changes.removed.has(name) or step.layout.images.get(name) == rect
+    })
+      and every _, painted in step.placed {
+        (every _, rect in layout.images { not painted.overlaps(rect) })
+          and every each in layout.held {
+            each.last_map < acknowledged or not painted.overlaps(each.rect)
+          }
+      }
+  }
+
+  // A fresh sheet is only started once the game is on the current one, so sheets don't pile up.
+  claim if result is :publish(step) and step.layout.first_map != layout.first_map {
+    acknowledged >= layout.first_map
+  }
+
+  step = layout.next(changes, acknowledged)
+  if layout.is_blank() or not step.placed.is_empty() or not changes.removed.is_empty() {
+    return :publish(step)
+  }
+
+  // Images that only need the game to catch up are no reason to move all the others.
+  soon = layout.next(changes, layout.number).placed
+  stuck = changes.saved.keys().filter(name => not soon.has(name))
+  may_start_sheet = acknowledged >= layout.first_map
+  if may_start_sheet and fresh_sheet(layout, changes.saved, stuck) is some(fresh) {
+    return :publish(fresh)
+  }
+
+  :wait(Map.of(changes.saved.keys(), name => {
+    (
+      copy name,
+      if may_start_sheet and not soon.has(name) { Delay.no_room } else { Delay.game_is_behind },
+    )
+  }))
+}
+
+// Looks for a fresh sheet that takes at least one of the stuck images. An image that can never fit
+// mustn't hold up the rest.
+fn fresh_sheet(layout: Layout, saved: Map<Text, Extent>, stuck: [Text]) -> Step? {
+  claim if result is some(step) { layout.is_carried_over(step, Map()) }
+
+  if stuck.is_empty() { return none }
+  spare = layout.side * layout.side - layout.images.values().sum(rect => rect.extent().area())
+  if growth(layout, saved) <= spare and layout.repacked(layout.side, saved) is some(step) {
+    return step
+  }
+
+  // Images that haven't grown can always be taken, if need be where their previous versions are.
+  var ungrown = copy saved
+  ungrown.retain((name, extent) => layout.has_place_for(name, extent))
+  spare_for_one = spare - growth(layout, ungrown)
+  hopefuls = stuck.filter(name => {
+    not ungrown.has(name) and growth_of(layout, name, saved[name]) <= spare_for_one
+  })
+
+  for name in hopefuls.last_items(max_single_tries).reversed() {
+    var chosen = copy ungrown
+    chosen[name] = saved[name]
+    if layout.repacked(layout.side, chosen) is some(step) { return step }
+  }
+
+  if not stuck.any(name => ungrown.has(name)) { return none }
+  layout.repacked(layout.side, ungrown) else layout.copied(layout.side, ungrown)
+}
+
+// How many more pixels the images would cover in these versions.
+fn growth(layout: Layout, saved: Map<Text, Extent>) -> Int {
+  saved.map((name, extent) => growth_of(layout, name, extent)).sum()
+}
+
+fn growth_of(layout: Layout, name: Str, extent: Extent) -> Int {
+  extent.area() - (layout.images.get(name)?.extent().area() else 0)
+}

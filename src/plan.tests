@@ -1,0 +1,82 @@
+import ./geometry { Length, Rect }
+
+fn saving(images: [(Str, Length, Length)]) -> Changes {
+  Changes {
+    saved: Map.of(images, ((name, width, height)) => (Text(name), Extent { width, height })),
+  }
+}
+
+fn packed(side: Length, images: [(Str, Length, Length)]) -> Layout {
+  Layout.blank(0, side).next(saving(images), 0).layout
+}
+
+fn describe(plan: Plan) -> Text {
+  match plan {
+    :publish(step) => "sheet {step.layout.first_map}: {step.placed.keys().sorted().join(" ")}"
+    :wait(delays) => delays.map((name, delay) => "{name} {delay.name}").join(", ")
+  }
+}
+
+test "an empty folder gets a first map, and then no more" {
+  expect describe(decide(Layout.blank(0, 4), Changes {}, 0)) == "sheet 1: "
+  expect decide(packed(4, []), Changes {}, 1) == :wait(Map())
+}
+
+test "space that's only held is waited for" {
+  changes = saving([("a", 2, 4)])
+  layout = packed(4, [("a", 2, 4)]).next(changes, 1).layout
+  expect describe(decide(layout, changes, 1)) == "a game_is_behind"
+  expect describe(decide(layout, changes, 2)) == "sheet 1: a"
+}
+
+test "a fresh sheet waits until the game is on the current one" {
+  layout = packed(4, [("a", 4, 4)])
+  expect describe(decide(layout, saving([("a", 4, 4)]), 0)) == "a game_is_behind"
+  expect describe(decide(layout, saving([("a", 4, 4)]), 1)) == "sheet 2: a"
+}
+
+test "an image that can never fit holds up no other" {
+  layout = packed(4, [("a", 4, 1), ("b", 2, 2)])
+  expect describe(decide(layout, saving([("a", 4, 2), ("pole", 1, 4), ("huge", 4, 4)]), 1))
+    == "sheet 2: a"
+
+  full = packed(4, [("a", 4, 2), ("b", 2, 2), ("c", 2, 1)])
+  expect describe(decide(full, saving([("pole", 1, 3), ("b", 2, 2)]), 1)) == "sheet 2: b"
+  expect describe(decide(full, saving([("pole", 1, 3)]), 1)) == "pole no_room"
+}
+
+test "an image is updated even in an arrangement that packing wouldn't find" {
+  pinwheel: Map<Text, Rect> = Map.of_pairs([
+    ("top", Rect { x: 0, y: 0, width: 3, height: 2 }),
+    ("right", Rect { x: 3, y: 0, width: 2, height: 3 }),
+    ("bottom", Rect { x: 2, y: 3, width: 3, height: 2 }),
+    ("left", Rect { x: 0, y: 2, width: 2, height: 3 }),
+  ])
+  layout = Layout.restore(1, 1, 5, pinwheel, []) else panic("the pinwheel is valid")
+  expect layout.repacked(5, Map()) is none
+  expect decide(layout, saving([("top", 3, 2)]), 1) is :publish(step)
+    and step.layout.images == pinwheel
+    and step.layout.first_map == 2
+}
+
+type Name = a | b | c | d | e | f
+type Small = Int where 1 <= it <= 6
+
+test "with a game that keeps up, planning ends, and only an image that grew can be left out" (
+  batches: List<List<(Name, Small, Small)>>,
+) {
+  var layout = packed(8, []), changes = Changes {}
+  for batch in batches {
+    for (image, width, height) in batch { changes.saved[image.name] = Extent { width, height } }
+    while decide(layout, changes, layout.number) is :publish(step) {
+      expect not step.placed.is_empty()
+      changes.saved.retain((name, _) => not step.placed.has(name))
+      layout = step.layout
+    }
+
+    for name, extent in changes.saved {
+      expect not layout.has_place_for(name, extent)
+      expect layout.repacked(8, Map.of_pairs([(copy name, extent)])) is none
+    }
+  }
+}
