@@ -1,8 +1,10 @@
 // These tests run the real main on a simulated machine.
 import server/scenarios {
-  CommandResult, HostProcess, read_file_bytes, remove_file, run_command, start_command, wait,
-  write_file, read_file,
+  CommandResult, HostProcess, main_host, read_file_bytes, remove_file, run_command, set_disk_fault,
+  start_command, wait, write_file, read_file,
 }
+import sim
+import tasks
 import ./studio { acknowledge, gray, latest_map, save }
 
 with scenarios
@@ -146,5 +148,59 @@ test "it refuses to start where it can't work" {
     _ = start_watcher()
     expect run_command("art out")
       == CommandResult { exit_code: 1, stderr: "livesheet: out: another livesheet is using it\n" }
+  })
+}
+
+test "a full disk only delays a change" {
+  in_studio(() => {
+    watcher = start_watcher()
+    save("a", gray("1", 2, 2))
+    write_file("art/b.pgm", gray("B", 2, 2))
+    set_disk_fault(:full)
+    wait(12s)
+    expect latest_map().view() == "..bb/..bb/11../11.."
+    expect watcher.stderr().contains("trying again in 5s")
+
+    set_disk_fault(:ok)
+    wait(6s)
+    expect latest_map().map == 3 and latest_map().view() == "..../..../11BB/11BB"
+  })
+}
+
+test "a map or a sheet that's removed is made again, and the numbering goes on" {
+  in_studio(() => {
+    watcher = start_watcher()
+    save("a", gray("A", 2, 2))
+    acknowledge(2)
+    is_running = each(true, false)
+    if not is_running { watcher.signal(:kill) }
+    remove_file(each("out/map.json", "out/sheet-1.pam"))
+    if not is_running { _ = start_watcher() }
+    wait(6s)
+    expect latest_map().map == 3 and latest_map().view() == "AAbb/AAbb/..../...."
+  })
+}
+
+// After a crash, the map shows whole versions of the images, and the game's map is untouched.
+test "whatever fails while a change is published, no map points to the wrong pixels" {
+  in_studio(() => {
+    watcher = start_watcher()
+    acknowledge(1)
+    first = latest_map()
+    watcher.signal(:kill)
+
+    // The first goes into free space, and the second needs a fresh sheet.
+    (width, height, outcome) = each((2, 2, "..bb/..bb/AA../AA.."), (1, 4, "Abb./Abb./A.../A..."))
+    write_file("art/a.pgm", gray("A", width, height))
+    main_host().run_function(() => io.sync_tree("."))
+    simulate(() => start_watcher().signal(:kill))
+    expect first.view() == "aabb/aabb/..../...."
+    expect latest_map().view() == first.view() or latest_map().view() == outcome
+
+    _ = start_watcher()
+    expect latest_map().map == 2 and latest_map().view() == outcome
+    acknowledge(2)
+    names = main_host().run_function(() => io.list_names("out"))
+    expect names == ["ack", "map.json", latest_map().sheet]
   })
 }

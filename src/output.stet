@@ -1,6 +1,8 @@
 // The folder that's shared with the game: the sheets, the map, and the game's acknowledgment.
 import file_watch
 import io
+import unix
+import ./geometry { Length }
 import ./layout { Layout, MapNumber, Step }
 import ./map_file
 import ./netpbm { Image }
@@ -33,13 +35,42 @@ pub fn Output.open(path: Path) -> Output {
   Output { folder, lock, watch: file_watch.watch_tree(path, []) }
 }
 
-// Returns the map that an earlier run published, if there is one.
-pub fn Output.load(self) -> Layout? {
+// Returns the layout to go on from. If the map or its sheet is gone, that's a blank one, which has
+// the given side if nothing else says. `published` is the last map that this process knows of,
+// or 0.
+pub fn Output.recover(edit self, published: MapNumber, side: Length) -> Layout {
+  // An earlier run may have stopped between replacing the map and making that durable.
+  @folder.sync()
+  layout = match @load() {
+    some(saved) if @has_sheet(saved) => saved
+    some(saved) => Layout.blank(saved.number, saved.side)
+    none => Layout.blank(@highest_known_map(published), side)
+  }
+
+  // These were being prepared, and no map points to them.
+  for first_map in @sheets() {
+    if first_map > layout.number { @folder.remove(sheet.file_name(first_map)) }
+  }
+
+  layout
+}
+
+fn Output.load(self) -> Layout? {
   file = @folder.read(map_name) catch io.Error { reason: :missing, .. } { return none }
   map_file.decode(file) else fail Refusal.damaged_map
 }
 
-// Returns when the game has written its acknowledgment, or the task is canceled.
+// Numbering has to go on from here, or an old acknowledgment would pass for one of a new map.
+fn Output.highest_known_map(edit self, published: MapNumber) -> MapNumber {
+  on_disk = if published > 0 { published } else { @sheets().max() else 0 }
+  max(on_disk, @acknowledged(map_file.max_number))
+}
+
+fn Output.has_sheet(self, layout: Layout) -> Bool {
+  sheet.exists(@folder, layout.first_map, layout.side)
+}
+
+// Returns when the game has written its acknowledgment, a file has gone, or the task is canceled.
 pub fn Output.wait(edit self) {
   loop {
     changes = @watch.next() catch e {
@@ -47,15 +78,23 @@ pub fn Output.wait(edit self) {
       return
     }
 
-    if (changes else return).any(change => change.name == ack_name or change.kind is :events_lost) {
-      return
-    }
+    if (changes else return).any(is_news) { return }
   }
 }
 
-// Fails if the last wait did. That wait runs beside another, where it can't fail by itself.
-pub fn Output.check_watch(self) {
+// Most changes here are the watcher's own writes.
+fn is_news(change: unix.Change) -> Bool {
+  change.name == ack_name or change.kind is :removed | :moved_away | :events_lost | :watch_ended
+}
+
+// Fails if the map or its sheet has gone, or the last wait failed. That wait runs beside another,
+// where it can't fail by itself.
+pub fn Output.check_intact(self, current: Layout) {
   if @watch_failure is some(failure) { fail failure }
+  if not @folder.exists(map_name) { fail @folder.error(map_name, :missing) }
+  if not @has_sheet(current) {
+    fail @folder.error(sheet.file_name(current.first_map), :missing)
+  }
 }
 
 // Returns the map that the game says it's on, or 0 if it doesn't name one up to `latest`.
@@ -125,7 +164,9 @@ pub fn Output.remove_old_sheets(self, current: Layout, acknowledged: MapNumber) 
 }
 
 fn Output.sheets(self) -> List<MapNumber> {
-  @folder.list_names().filter_map(name => sheet.first_map_of(name))
+  @folder.list_names()
+    .filter_map(name => sheet.first_map_of(name))
+    .filter(first_map => first_map <= map_file.max_number)
 }
 
 fn Output.sheet_of(self, layout: Layout) -> Sheet {

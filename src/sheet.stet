@@ -27,6 +27,12 @@ pub fn Sheet.create(folder: io.Folder, first_map: MapNumber, side: Length) -> Sh
   Sheet { file, side }
 }
 
+pub fn exists(folder: io.Folder, first_map: MapNumber, side: Length) -> Bool {
+  folder.stat(file_name(first_map)) is some(stat)
+    and stat.kind is :file
+    and stat.size == file_size(side)
+}
+
 pub fn Sheet.open(folder: io.Folder, first_map: MapNumber, side: Length) -> Sheet {
   Sheet { file: folder.open_to_write(file_name(first_map), create: false), side }
 }

@@ -1,4 +1,5 @@
 // The event loop, which turns what's found in the art folder into maps.
+import io
 import tasks
 import ./art { Art, Finding }
 import ./geometry { Length }
@@ -8,6 +9,7 @@ import ./output { Output }
 import ./plan
 
 const default_side = 4096
+const retry_time = 5s
 
 pub data Options { art: Path, output: Path, side: Length? }
 
@@ -25,24 +27,41 @@ type Watcher {
   has_news: Bool = true,
 }
 
+// Runs until the task is canceled. After a failure, such as a full disk, it can't know what was
+// written, so it starts over from the files just as it would after a crash.
 pub fn run(options: Options) {
-  var watcher = Watcher.start(options)
-  while not tasks.is_canceled() {
-    watcher.catch_up()
-    watcher.wait()
+  var published: MapNumber = 0
+  loop {
+    run_until_failure(options, edit published) catch io.Error(failure) {
+      if published == 0 { fail failure }  // It never worked, so someone is there to see why.
+      Log.line("trying again in {retry_time}: {failure}")
+    }
+
+    if tasks.sleep(retry_time) is not :woke { return }
   }
 }
 
-fn Watcher.start(options: Options) -> Watcher {
-  output = Output.open(options.output)
-  layout = output.load() else Layout.blank(0, options.side else default_side)
+fn run_until_failure(options: Options, edit published: MapNumber) {
+  var watcher = Watcher.start(options, published)
+  while not tasks.is_canceled() {
+    watcher.take_turn() catch io.Error(failure) {
+      if not watcher.layout.is_blank() { published = watcher.layout.number }
+      fail failure
+    }
+  }
+}
+
+fn Watcher.start(options: Options, published: MapNumber) -> Watcher {
+  var output = Output.open(options.output)
+  layout = output.recover(published, options.side else default_side)
   art = Art.open(options.art, layout.side, layout.images.keys())
   Watcher { art, output, layout }
 }
 
-fn Watcher.wait(edit self) {
+fn Watcher.take_turn(edit self) {
+  @catch_up()
   tasks.cancel_when_with(edit @output, () => @art.wait(), (edit output) => output.wait())
-  @output.check_watch()
+  @output.check_intact(@layout)
 }
 
 fn Watcher.catch_up(edit self) {
