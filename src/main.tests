@@ -133,6 +133,22 @@ test "a restart keeps the positions, the numbering and the held space" {
   })
 }
 
+test "a restart with another size moves to a fresh sheet, unless an image would be lost" {
+  in_studio(() => {
+    start_watcher().signal(:kill)
+    first = latest_map()
+    expect run_command("art out --size 3") == CommandResult {
+      exit_code: 1,
+      stderr: "livesheet: out: the images on its sheet don't fit in that --size\n",
+    }
+
+    save("c", gray("c", 5, 1))
+    _ = start_watcher("--size 5")
+    expect latest_map().view() == "aabb./aabb./ccccc/...../....."
+    expect first.view() == "aabb/aabb/..../...."
+  })
+}
+
 test "it refuses to start where it can't work" {
   in_studio(() => {
     expect run_command("nowhere out")

@@ -15,6 +15,7 @@ const max_ack_bytes = 64
 pub table Refusal | message: LogLine {
   in_use          | "another livesheet is using it"
   damaged_map     | "its map.json is damaged. Remove that file to start a fresh sheet"
+  too_small       | "the images on its sheet don't fit in that --size"
 }
 
 pub type Output {

@@ -5,7 +5,7 @@ import ./art { Art, Finding }
 import ./geometry { Length }
 import ./layout { Changes, Layout, MapNumber, Step }
 import ./netpbm { Image }
-import ./output { Output }
+import ./output { Output, Refusal }
 import ./plan
 
 const default_side = 4096
@@ -53,9 +53,18 @@ fn run_until_failure(options: Options, edit published: MapNumber) {
 
 fn Watcher.start(options: Options, published: MapNumber) -> Watcher {
   var output = Output.open(options.output)
-  layout = output.recover(published, options.side else default_side)
+  var layout = output.recover(published, options.side else default_side)
+  if options.side is some(side) and side != layout.side { layout = resize(output, layout, side) }
   art = Art.open(options.art, layout.side, layout.images.keys())
   Watcher { art, output, layout }
+}
+
+fn resize(output: Output, layout: Layout, side: Length) -> Layout {
+  if layout.is_blank() { return Layout.blank(layout.number, side) }
+  step = layout.repacked(side, Map()) else layout.copied(side, Map()) else fail Refusal.too_small
+  output.publish(layout, step, Map())
+  Log.line("map {step.layout.number}: on a fresh sheet of {side} by {side}")
+  step.layout
 }
 
 fn Watcher.take_turn(edit self) {
