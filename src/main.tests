@@ -220,3 +220,43 @@ test "whatever fails while a change is published, no map points to the wrong pix
     expect names == ["ack", "map.json", latest_map().sheet]
   })
 }
+
+type Artist = a | b | c
+type Small = Int where 1 <= it <= 3
+type Lag = Int where 0 <= it <= 400
+
+test "while artists save at the same time, what a lagging game shows never changes under it" (
+  saves: [(Artist, Small, Small, Lag); 12],
+  game_lag: Lag,
+) {
+  in_studio(() => {
+    // There's room for any three images, but not for many old versions.
+    _ = start_watcher("--size 6")
+    _ = tasks.all(
+      () => tasks.map(Artist.all, artist => {
+        for turn, (who, width, height, lag) in saves {
+          if who != artist { continue }
+          file = gray("{Char(u8('A') + u8(turn))}", width, height)
+          write_file("art/{artist.name}.pgm", file[..file.size - 1])
+          wait(Duration.from_ms(lag))
+          write_file("art/{artist.name}.pgm", file)
+          wait(Duration.from_ms(lag))
+        }
+      }),
+      () => for _ in 0..30 {
+        map = latest_map()
+        shown = map.view()
+        write_file("out/ack", "{map.map}")
+        wait(Duration.from_ms(400 + game_lag))
+        expect map.view() == shown
+      },
+    )
+
+    // Each artist's last save is showing.
+    for turn, (who, width, height, _) in saves {
+      is_last = not saves[turn + 1..].any(later => later.0 == who)
+      expected = if is_last { width * height } else { 0 }
+      expect latest_map().view().bytes.count(pixel => pixel == u8('A') + u8(turn)) == expected
+    }
+  })
+}
