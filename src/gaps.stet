@@ -17,15 +17,24 @@ pub fn Gaps.around(side: Length, used: [Rect]) -> Gaps {
 
   var gaps = Gaps { side, free: [Rect { x: 0, y: 0, width: side, height: side }] }
 
-  // Working down from the top keeps the list of gaps short along the way.
-  ordered = used.sorted_by(rect => (rect.y, rect.x))
+  // This works down from the top, and sets aside the gaps that it has passed, since no later
+  // rectangle can touch them. Otherwise a scattered sheet would take quadratic time.
+  var passed = List<Rect>()
+  ordered = used.sorted_by(rect => rect.y)
   for done, rect in ordered {
     invariant gaps.side == side
     invariant every earlier in ordered[..done] { gaps.avoids(earlier) }
+    invariant every gap in passed { gap.is_on_sheet(side) }
+    invariant every gap in passed {
+      every other in ordered { not gap.overlaps(other) }
+    }
 
+    passed.append(gaps.free.filter(gap => gap.bottom() < rect.y))
+    gaps.free.retain(gap => gap.bottom() >= rect.y)
     gaps.cut_out(rect)
   }
 
+  gaps.free.append(passed)
   gaps
 }
 

@@ -32,7 +32,7 @@ test "a place is found wherever a search of every pixel finds one" (
   taken: List<(Place, Place, Small, Small)>,
   wanted: List<(Small, Small)>,
 ) {
-  used = taken.first_items(3).map(((x, y, width, height)) => Rect { x, y, width, height })
+  used = taken.first_items(6).map(((x, y, width, height)) => Rect { x, y, width, height })
   var gaps = Gaps.around(side, used), grid = Grid {}
   for rect in used { grid.used.extend(pixels_of(rect)) }
   for (width, height) in wanted {
