@@ -73,7 +73,9 @@ pub fn Art.findings(edit self) -> Map<Text, Finding> {
 
   // A write that began during the reads has been reported by now, and voids what was read.
   tasks.limit_waits(2ms, () => {
-    while @watch.next() is some(changes) { @reported.append(changes) }
+    while not @reported.any(change => change.kind is :watch_ended) {
+      @reported.append(@watch.next() else break)
+    }
   })
 
   for change in @reported {

@@ -100,3 +100,9 @@ test "when the kernel's queue overflows, everything is looked at again" {
   Watch.read.answer_next(:ok([unix.Change { id: -1, kind: :events_lost }]))
   expect art.found_in(1s) == ["a.pgm aa"]
 }
+
+test "the watch fails once its folder is gone" {
+  var art = watching()
+  io.remove_tree("art")
+  expect art.found_in(3s) fails io.Error { reason: :missing, .. }
+}
