@@ -18,3 +18,31 @@
 5. A map never points to pixels that aren't there yet, even after a crash, and its number only
    goes up.
 6. What I save shows up if there's room for it, and making room never drops another image.
+
+## Other rules
+- A save is complete when the file holds exactly one whole image and no program has it open for
+  writing. A text image has to end in a space or a newline, or its last number could be cut short.
+- Two unfinished saves can't be told from finished ones: a program that dies while overwriting an
+  image in place with one of the same length, and another user's overwrite that began before the
+  watcher started. Saving to a temporary name and renaming avoids both.
+- An image leaves the map once its file has been missing for 2 seconds, since some editors remove a
+  file before they save it. A renamed image is a new one.
+- Names that begin with a dot are ignored, files and folders alike. Links inside ART aren't followed.
+- Saving the same pixels again makes no map.
+- Samples are scaled to 8 bits, and an image without alpha is opaque.
+- Images are neither rotated nor padded, so a game that filters should keep inside each rectangle.
+  Pixels outside the map's rectangles mean nothing.
+- An image that's larger than the sheet, or that there's no room for, keeps its previous version. It's
+  tried again when room may have appeared. The sheet never grows by itself.
+- A file of more than 32 bytes for each of the sheet's pixels, plus 1 MB, counts as too large unread.
+- Packing is a heuristic, so a nearly full sheet may refuse an image that could fit. If several new or
+  grown images don't fit together, only the latest eight are each tried on a fresh sheet. An image
+  that hasn't grown is always taken.
+- A fresh sheet waits until the game is on the current one, so there are normally at most two.
+- A restart keeps the sheet, its size and the positions. Another `--size` makes a fresh sheet at once,
+  and is refused if the last map's images don't fit in it.
+- An acknowledgment that goes back has no effect. One that isn't the number of a published map is
+  ignored until the file is written again, or the watcher starts over.
+- After a failure such as a full disk or a removed folder, the watcher starts over every 5 seconds. A
+  missing map or sheet is made again, but a damaged map.json stops it.
+- OUT can't be inside ART, and only one watcher can use it at a time.
