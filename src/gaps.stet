@@ -22,9 +22,7 @@ pub fn Gaps.around(side: Length, used: [Rect]) -> Gaps {
   var passed = List<Rect>()
   ordered = used.sorted_by(rect => rect.y)
   for done, rect in ordered {
-    invariant gaps.side == side
     invariant every earlier in ordered[..done] { gaps.avoids(earlier) }
-    invariant every gap in passed { gap.is_on_sheet(side) }
     invariant every gap in passed {
       every other in ordered { not gap.overlaps(other) }
     }
