@@ -38,6 +38,34 @@ spec fn are_apart(images: Map<Text, Rect>) -> Bool {
 // others come from the previous sheet.
 pub data Step { layout: Layout, placed: Map<Text, Rect> }
 
+// What rule 2 asks of a single step, when the game has acknowledged that map. The step either stays
+// on this sheet, or starts one that no map has named yet.
+pub spec fn Layout.allows(self, step: Step, acknowledged: MapNumber) -> Bool {
+  step.layout.number == @number + 1
+    and if step.layout.first_map == @first_map {
+      step.layout.side == @side
+        and @stays_held_in(step.layout, acknowledged)
+        and every _, painted in step.placed { @is_free(painted, acknowledged) }
+    } else {
+      step.layout.first_map == @number + 1
+    }
+}
+
+// Space that the next map gives up is held, and stays held until the game acknowledges a later map.
+pub spec fn Layout.stays_held_in(self, next: Layout, acknowledged: MapNumber) -> Bool {
+  (every name, rect in @images {
+    next.images.get(name) == rect or next.held.has(Held { rect, last_map: @number })
+  }) and every each in @held { each.last_map < acknowledged or next.held.has(each) }
+}
+
+// Whether the rectangle avoids what this map shows, and what's held for one that the game may be
+// on.
+pub spec fn Layout.is_free(self, painted: Rect, acknowledged: MapNumber) -> Bool {
+  (every _, rect in @images { not painted.overlaps(rect) }) and every each in @held {
+    each.last_map < acknowledged or not painted.overlaps(each.rect)
+  }
+}
+
 // An empty sheet that no map points to yet. Its first map will follow map number `after`.
 pub fn Layout.blank(after: MapNumber, side: Length) -> Layout {
   Layout { number: after, first_map: after + 1, side, images: Map(), held: [] }
@@ -67,25 +95,7 @@ pub fn Layout.restore(
 pub fn Layout.next(self, changes: Changes, acknowledged: MapNumber) -> Step {
   claim result.layout.number == @number + 1
   claim result.layout.first_map == @first_map and result.layout.side == @side
-
-  // Space that this map gives up is held, and stays held until the game acknowledges a later map.
-  claim every name, rect in @images {
-    result.layout.images.get(name) == rect
-      or result.layout.held.has(Held { rect, last_map: @number })
-  }
-
-  claim every each in @held { each.last_map < acknowledged or result.layout.held.has(each) }
-
-  // Nothing is painted over what this map shows, or over an earlier one that the game may be on.
-  claim every _, painted in result.placed {
-    every _, rect in @images { not painted.overlaps(rect) }
-  }
-
-  claim every _, painted in result.placed {
-    every each in @held {
-      each.last_map < acknowledged or not painted.overlaps(each.rect)
-    }
-  }
+  claim @allows(result, acknowledged)
 
   // A placed image has the size that it was saved with.
   claim every name, rect in result.placed {

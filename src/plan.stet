@@ -16,25 +16,19 @@ pub type Plan = publish(Step) | wait(Map<Text, Delay>)
 
 // Call this again after each step, since a step may leave some of the changes for later.
 pub fn decide(layout: Layout, changes: Changes, acknowledged: MapNumber) -> Plan {
-  claim if result is :publish(step) { step.layout.number == layout.number + 1 }
+  // Nothing that the game may be showing is painted over, and its space stays held.
+  claim if result is :publish(step) { layout.allows(step, acknowledged) }
 
   // Making room never drops an image.
   claim if result is :publish(step) {
     every name, _ in layout.images { changes.removed.has(name) or step.layout.images.has(name) }
   }
 
-  // Within a sheet, an unchanged image stays where it is, and nothing that the game may be showing
-  // is painted over.
+  // Within a sheet, an unchanged image stays where it is.
   claim if result is :publish(step) and step.layout.first_map == layout.first_map {
-    (every name, rect in layout.images {
+    every name, rect in layout.images {
       changes.saved.has(name) or changes.removed.has(name) or step.layout.images.get(name) == rect
-    })
-      and every _, painted in step.placed {
-        (every _, rect in layout.images { not painted.overlaps(rect) })
-          and every each in layout.held {
-            each.last_map < acknowledged or not painted.overlaps(each.rect)
-          }
-      }
+    }
   }
 
   // A fresh sheet is only started once the game is on the current one, so sheets don't pile up.

@@ -29,6 +29,13 @@ test "space that's only held is waited for" {
   expect describe(decide(layout, changes, 2)) == "sheet 1: a"
 }
 
+test "a map that only removes an image keeps the space that was already held" {
+  second = packed(4, [("a", 2, 4), ("b", 1, 1)]).next(saving([("a", 1, 1)]), 1).layout
+  :publish(third) = decide(second, Changes { removed: Set.of(["b"]) }, 1) else panic("no map")
+  expect describe(decide(third.layout, saving([("c", 2, 4)]), 1)) == "c game_is_behind"
+  expect describe(decide(third.layout, saving([("c", 2, 4)]), 2)) == "sheet 1: c"
+}
+
 test "a fresh sheet waits until the game is on the current one" {
   layout = packed(4, [("a", 4, 4)])
   expect describe(decide(layout, saving([("a", 4, 4)]), 0)) == "a game_is_behind"
