@@ -1,0 +1,85 @@
+// Rule 2 for a whole run of maps. `Layout.allows` is about one step and its list of held space, and
+// this shows that such steps add up to what the game needs. Nothing here is built.
+import ./geometry { Rect }
+import ./layout { Layout, MapNumber, Step }
+
+// A step, and the acknowledgment that it was made with. Acknowledgments may come in any order, as
+// they do when the watcher restarts.
+pub data Turn { step: Step, acknowledged: MapNumber }
+
+spec fn map_before(turns: [Turn], at: Int, first: Layout) -> Layout {
+  if 0 < at <= turns.size { turns[at - 1].step.layout } else { first }
+}
+
+// Whether the turns follow one another from the map `shown`, with the game never past that one.
+spec fn is_run_behind(shown: Layout, turns: [Turn]) -> Bool {
+  not shown.is_blank() and every at, turn in turns {
+    turn.acknowledged <= shown.number
+      and map_before(turns, at, shown).allows(turn.step, turn.acknowledged)
+  }
+}
+
+// Whether the step is on another sheet than the map `shown`, or paints over none of its images.
+spec fn spares(step: Step, shown: Layout) -> Bool {
+  step.layout.first_map != shown.first_map or every _, painted in step.placed {
+    every _, rect in shown.images { not painted.overlaps(rect) }
+  }
+}
+
+// Until the game acknowledges a later map, nothing is painted over an image of the map `shown`,
+// however many maps follow. Nor is that map's number ever used again.
+pub proof fn a_shown_map_is_never_painted_over(shown: Layout, turns: [Turn], at: Int) {
+  require is_run_behind(shown, turns) and 0 <= at < turns.size
+  claim turns[at].step.layout.number > shown.number
+  claim spares(turns[at].step, shown)
+
+  every_later_map_protects(shown, turns, at)
+  a_step_protects(shown, map_before(turns, at, shown), turns[at])
+}
+
+// Whether a later layout still shows or holds all the space of `shown`, or has left its sheet.
+spec fn protects(later: Layout, shown: Layout) -> Bool {
+  later.number >= shown.number
+    and later.first_map >= shown.first_map
+    and (later.first_map > shown.first_map
+      or every _, rect in shown.images { keeps_from(later, rect, shown.number) })
+}
+
+spec fn keeps_from(layout: Layout, rect: Rect, map: MapNumber) -> Bool {
+  (any _, image in layout.images { image == rect })
+    or any each in layout.held { each.rect == rect and each.last_map >= map }
+}
+
+proof fn every_later_map_protects(shown: Layout, turns: [Turn], at: Int) {
+  require is_run_behind(shown, turns) and 0 <= at <= turns.size
+  claim protects(map_before(turns, at, shown), shown)
+  decreases at
+
+  if at > 0 {
+    every_later_map_protects(shown, turns, at - 1)
+    a_step_protects(shown, map_before(turns, at - 1, shown), turns[at - 1])
+  }
+}
+
+proof fn a_step_protects(shown: Layout, current: Layout, turn: Turn) {
+  require not shown.is_blank() and protects(current, shown) and turn.acknowledged <= shown.number
+  require current.allows(turn.step, turn.acknowledged)
+  claim protects(turn.step.layout, shown) and spares(turn.step, shown)
+
+  if turn.step.layout.first_map == shown.first_map {
+    prove every _, rect in shown.images {
+      keeps_from(turn.step.layout, rect, shown.number)
+        and every _, painted in turn.step.placed { not painted.overlaps(rect) }
+    } by {
+      a_step_keeps(current, turn, rect, shown.number)
+    }
+  }
+}
+
+proof fn a_step_keeps(current: Layout, turn: Turn, rect: Rect, map: MapNumber) {
+  require keeps_from(current, rect, map) and turn.acknowledged <= map <= current.number
+  require current.allows(turn.step, turn.acknowledged)
+  require turn.step.layout.first_map == current.first_map
+  claim keeps_from(turn.step.layout, rect, map)
+  claim every _, painted in turn.step.placed { not painted.overlaps(rect) }
+}
