@@ -23,6 +23,8 @@ pub type Output {
   lock: io.Lock,
   watch: file_watch.TreeWatch,
   watch_failure: io.Error? = none,
+  // The latest map that the game has acknowledged since the folder was opened, or 0.
+  pub readonly acknowledged: MapNumber = 0,
   // The acknowledgment file as it was when it was last found to be wrong. It stays ignored until
   // it's written again, or a wrong number would be believed once the maps had counted up to it.
   bad_ack: io.Stat? = none,
@@ -64,7 +66,7 @@ fn Output.load(self) -> Layout? {
 // Numbering has to go on from here, or an old acknowledgment would pass for one of a new map.
 fn Output.highest_known_map(edit self, published: MapNumber) -> MapNumber {
   on_disk = if published > 0 { published } else { @sheets().max() else 0 }
-  max(on_disk, @acknowledged(map_file.max_number))
+  max(on_disk, @read_ack(map_file.max_number))
 }
 
 fn Output.has_sheet(self, layout: Layout) -> Bool {
@@ -98,8 +100,23 @@ pub fn Output.check_intact(self, current: Layout) {
   }
 }
 
+// Reads the acknowledgment, and removes the sheets that the game has left. Returns whether the game
+// has moved on.
+pub fn Output.follow_game(edit self, current: Layout) -> Bool {
+  // The number only goes up, and only to a published map that the game has named.
+  claim @acknowledged == old @acknowledged
+    or (old @acknowledged < @acknowledged <= current.number
+      and any Output.read_ack returned number { number == @acknowledged })
+
+  acknowledged = @read_ack(current.number)
+  if acknowledged <= @acknowledged { return false }
+  @acknowledged = acknowledged
+  @remove_old_sheets(current)
+  true
+}
+
 // Returns the map that the game says it's on, or 0 if it doesn't name one up to `latest`.
-pub fn Output.acknowledged(edit self, latest: MapNumber) -> MapNumber {
+fn Output.read_ack(edit self, latest: MapNumber) -> MapNumber {
   claim if succeeds { result <= latest }
 
   stat = @folder.stat(ack_name) else return 0
@@ -128,8 +145,17 @@ pub fn Output.shows(self, layout: Layout, name: Str, image: Image) -> Bool {
 
 // Paints the images that the step has placed, and then replaces the map.
 pub fn Output.publish(self, current: Layout, step: Step, images: Map<Text, Image>) {
-  // The sheet is on the disk before a map points to it.
+  // Every map goes through here, so this holds each one to rule 2 (see history.stet).
+  proved require current.allows(step, @acknowledged)
+
+  // On the sheet that the game is using, nothing is painted but free space.
+  claim before Sheet.paint(_, rect, _) {
+    step.layout.first_map != current.first_map or current.is_free(rect, @acknowledged)
+  }
+
+  // The sheet is on the disk before a map points to it, and isn't painted after that.
   claim before io.Folder.save(_, _, _, _, _) { io.File.sync returned _ }
+  claim before Sheet.paint { not Sheet.sync called }
 
   next = step.layout
   target = if next.number == next.first_map {
@@ -154,11 +180,15 @@ fn Output.carry_over(self, current: Layout, step: Step, target: Sheet) {
 }
 
 // Removes the sheets that came before this layout's.
-pub fn Output.remove_old_sheets(self, current: Layout, acknowledged: MapNumber) {
+fn Output.remove_old_sheets(self, current: Layout) {
   // The game has left them for good.
-  claim before io.Folder.remove(_, _, _) { acknowledged >= current.first_map }
+  claim before io.Folder.remove(_, name, _) {
+    @acknowledged >= current.first_map and any sheet.file_name(first_map) returned old_name {
+      old_name == name and first_map < current.first_map
+    }
+  }
 
-  if acknowledged < current.first_map { return }
+  if @acknowledged < current.first_map { return }
   for first_map in @sheets() {
     if first_map < current.first_map { @folder.remove(sheet.file_name(first_map)) }
   }

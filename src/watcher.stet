@@ -7,6 +7,7 @@ import ./layout { Changes, Layout, MapNumber, Step }
 import ./netpbm { Image }
 import ./output { Output, Refusal }
 import ./plan
+import ./sheet { Sheet }
 
 const default_side = 4096
 const retry_time = 5s
@@ -17,7 +18,6 @@ type Watcher {
   art: Art,
   output: Output,
   layout: Layout,
-  acknowledged: MapNumber = 0,
   // Whole images that aren't in a map yet, with the most recently saved last.
   saved: Map<Text, Image> = Map(),
   removed: Set<Text> = Set(),
@@ -30,6 +30,8 @@ type Watcher {
 // Runs until the task is canceled. After a failure, such as a full disk, it can't know what was
 // written, so it starts over from the files just as it would after a crash.
 pub fn run(options: Options) {
+  claim never uses Sheet.paint except [Output.publish]
+
   var published: MapNumber = 0
   loop {
     run_until_failure(options, edit published) catch io.Error(failure) {
@@ -75,16 +77,10 @@ fn Watcher.take_turn(edit self) {
 
 fn Watcher.catch_up(edit self) {
   for name, finding in take @art.findings() { @accept(name, finding) }
-
-  acknowledged = @output.acknowledged(@layout.number)
-  if acknowledged > @acknowledged {
-    @acknowledged = acknowledged
-    @output.remove_old_sheets(@layout, acknowledged)
-    @has_news = true
-  }
+  if @output.follow_game(@layout) { @has_news = true }
 
   while @has_news {
-    match plan.decide(@layout, @changes(), @acknowledged) {
+    match plan.decide(@layout, @changes(), @output.acknowledged) {
       :publish(step) => @publish(step)
       :wait(delays) => {
         for name, delay in delays { @notify(name, delay.message) }
@@ -123,6 +119,9 @@ fn Watcher.changes(self) -> Changes {
 }
 
 fn Watcher.publish(edit self, take step: Step) {
+  proved require @layout.allows(step, @output.acknowledged)
+  claim if succeeds { identical(@layout, (old step).layout) }
+
   @output.publish(@layout, step, @saved)
   next = step.layout
   note: LogLine = if next.number == next.first_map { ", on a fresh sheet" } else { "" }
