@@ -20,8 +20,21 @@ data Document {
 
 Document is Json { is_saved = true }
 
-pub fn encode(layout: Layout) -> Text {
-  document = Document {
+pub fn encode(layout: Layout) -> Text { json.encode(Document.of(layout)) + "\n" }
+
+// Returns none if the file is damaged.
+pub fn decode(file: [u8]) -> Layout? {
+  document = json.decode_saved<Document>(file) catch _ { return none }
+  document.layout()
+}
+
+fn Document.of(layout: Layout) -> Document {
+  // A restart finds every position and all the held space.
+  claim if 1 <= layout.first_map <= layout.number <= max_number {
+    result.layout() is some(restored) and identical(restored, layout)
+  }
+
+  Document {
     map: layout.number,
     sheet: sheet.file_name(layout.first_map),
     size: layout.side,
@@ -30,13 +43,9 @@ pub fn encode(layout: Layout) -> Text {
     first_map: layout.first_map,
     held: layout.held,
   }
-
-  json.encode(document) + "\n"
 }
 
-// Returns none if the file is damaged.
-pub fn decode(file: [u8]) -> Layout? {
-  document = json.decode_saved<Document>(file) catch _ { return none }
-  if document.map > max_number { return none }
-  Layout.restore(document.map, document.first_map, document.size, document.images, document.held)
+fn Document.layout(self) -> Layout? {
+  if @map > max_number { return none }
+  Layout.restore(@map, @first_map, @size, @images, @held)
 }

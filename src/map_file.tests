@@ -15,6 +15,17 @@ test "a map is written as the README shows, and reads back" {
   expect decode(text) is some(read_back) and encode(read_back) == text
 }
 
+type Small = Int where 1 <= it <= 3
+
+test "any names and any held space read back" (names: [Text; 3], sizes: List<(Small, Small)>) {
+  var layout = second_map()
+  for turn, (width, height) in sizes {
+    changes = Changes { saved: Map.of_pairs([(copy names[turn % 3], Extent { width, height })]) }
+    layout = layout.next(changes, layout.number - 2).layout
+    expect decode(encode(layout)) == layout
+  }
+}
+
 test "a map that breaks a rule is refused" {
   text = encode(second_map())
   expect decode(text[..40]) is none
