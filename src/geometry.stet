@@ -51,3 +51,8 @@ pub proof fn overlapping_is_sharing_a_pixel(a: Rect, b: Rect, x: Int, y: Int) {
     has_pixel(a, max(a.x, b.x), max(a.y, b.y)) and has_pixel(b, max(a.x, b.x), max(a.y, b.y))
   }
 }
+
+// The same for the claims about the sheet's edge, which all use `is_on_sheet`.
+pub proof fn on_the_sheet_is_every_pixel_on_it(rect: Rect, side: Length, x: Int, y: Int) {
+  claim if rect.is_on_sheet(side) and has_pixel(rect, x, y) { 0 <= x < side and 0 <= y < side }
+}

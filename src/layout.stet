@@ -148,14 +148,28 @@ pub spec fn Layout.is_carried_over(self, step: Step, saved: Map<Text, Extent>) -
     }
 }
 
+// Whether each image in the step's map is a saved one, or else one of this layout's that's still
+// wanted. Either way its rectangle has the size of the pixels that go there.
+pub spec fn Layout.shows_only(self, step: Step, changes: Changes) -> Bool {
+  (every name, rect in step.placed {
+    step.layout.images.get(name) == rect and changes.saved.get(name) == rect.extent()
+  })
+    and every name, rect in step.layout.images {
+      step.placed.has(name)
+        or (@remaining(name, changes) is some(was) and was.extent() == rect.extent())
+    }
+}
+
 // Packs a fresh sheet with every image, in its saved version if it has one. Returns none unless
 // they all fit.
 pub fn Layout.repacked(self, side: Length, saved: Map<Text, Extent>) -> Step? {
   claim if result is some(step) { @is_carried_over(step, saved) and step.layout.side == side }
+  claim if result is some(step) { @shows_only(step, Changes { saved }) }
 
   var extents = copy saved
   for name, rect in @images {
     invariant every each, extent in saved { extents.get(each) == extent }
+    invariant every each, _ in extents { saved.has(each) or @images.has(each) }
     invariant every each, shown in @images {
       _rest.has(each) or saved.has(each) or extents.get(each) == shown.extent()
     }
@@ -172,6 +186,10 @@ pub fn Layout.repacked(self, side: Length, saved: Map<Text, Extent>) -> Step? {
 // work where it doesn't. Returns none if an image is new, has grown or would stick out.
 pub fn Layout.copied(self, side: Length, saved: Map<Text, Extent>) -> Step? {
   claim if result is some(step) { @is_carried_over(step, saved) and step.layout.side == side }
+  claim if result is some(step) { @shows_only(step, Changes { saved }) }
+  claim if side >= @side and every name, extent in saved { @has_place_for(name, extent) } {
+    result is not none
+  }
 
   if not saved.all((name, extent) => @has_place_for(name, extent)) { return none }
   var images = Map<Text, Rect>()
@@ -208,6 +226,7 @@ fn Layout.fresh_sheet(
   claim identical(result.layout.images, images) and result.layout.side == side
   claim result.layout.number == @number + 1 and result.layout.first_map == @number + 1
   claim every name, rect in images { not saved.has(name) or result.placed.get(name) == rect }
+  claim every name, rect in result.placed { saved.has(name) and images.get(name) == rect }
 
   var placed = copy images
   placed.retain((name, _) => saved.has(name))

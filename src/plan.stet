@@ -24,6 +24,10 @@ pub fn decide(layout: Layout, changes: Changes, acknowledged: MapNumber) -> Plan
     every name, _ in layout.images { changes.removed.has(name) or step.layout.images.has(name) }
   }
 
+  // A map shows nothing but what was saved, in the size that it was saved with, and the images that
+  // were there and haven't been removed.
+  claim if result is :publish(step) { layout.shows_only(step, changes) }
+
   // Within a sheet, an unchanged image stays where it is.
   claim if result is :publish(step) and step.layout.first_map == layout.first_map {
     every name, rect in layout.images {
@@ -34,6 +38,16 @@ pub fn decide(layout: Layout, changes: Changes, acknowledged: MapNumber) -> Plan
   // A fresh sheet is only started once the game is on the current one, so sheets don't pile up.
   claim if result is :publish(step) and step.layout.first_map != layout.first_map {
     acknowledged >= layout.first_map
+  }
+
+  // A removal never waits. Once the game has caught up, nor does an image that hasn't grown.
+  claim if result is :wait(_) { changes.removed.is_empty() }
+  claim if result is :wait(_) and acknowledged == layout.number {
+    every name, extent in changes.saved {
+      if layout.images.get(name) is some(was) {
+        extent.width > was.width or extent.height > was.height
+      }
+    }
   }
 
   step = layout.next(changes, acknowledged)
@@ -61,6 +75,12 @@ pub fn decide(layout: Layout, changes: Changes, acknowledged: MapNumber) -> Plan
 // mustn't hold up the rest.
 fn fresh_sheet(layout: Layout, saved: Map<Text, Extent>, stuck: [Text]) -> Step? {
   claim if result is some(step) { layout.is_carried_over(step, Map()) }
+  claim if result is some(step) { layout.shows_only(step, Changes { saved }) }
+  claim if any name in stuck {
+    saved.get(name) is some(extent) and layout.has_place_for(name, extent)
+  } {
+    result is not none
+  }
 
   if stuck.is_empty() { return none }
   spare = layout.side * layout.side - layout.images.values().sum(rect => rect.extent().area())
