@@ -198,6 +198,12 @@ fn Art.note_absence(edit self, name: Str) -> Finding? {
 // A file that's being overwritten in place looks whole all along, so this also asks who has it
 // open.
 fn Art.read(self, name: Str) -> Image {
+  // Nobody was seen to have the file open for writing, either before it was read or after.
+  claim before io.File.read_all { Art.check_closed(_, name) returned _ }
+  claim if succeeds {
+    after io.File.read_all returned _ { Art.check_closed(_, name) returned _ }
+  }
+
   file = @folder.open(name)
   bytes = file.fail_if_changed(() => {
     @check_closed(name)

@@ -47,12 +47,14 @@ test "images are found at any depth, and other files are left alone" {
   expect Art.open("art", 4, []).found_in(1s) == ["a.pgm aa", "deep/er/B.PGM b"]
 }
 
-test "a save in place is read only once its file is closed" (can_ask_kernel: Bool) {
-  if not can_ask_kernel {
-    file_details.chown("art/a.pgm", 7, none)
-    Fs.user = 1000
-  }
+// The kernel won't say who has another user's file open.
+fn give_to_another_user() {
+  file_details.chown("art/a.pgm", 7, none)
+  Fs.user = 1000
+}
 
+test "a save in place is read only once its file is closed" (can_ask_kernel: Bool) {
+  if not can_ask_kernel { give_to_another_user() }
   var art = watching()
   file = io.open_to_write("art/a.pgm")
   file.write_at(11, "b")
@@ -68,6 +70,97 @@ test "a save that began before the watch isn't read either" {
   var art = Art.open("art", 4, [])
   expect art.found_in(1s) == ["a.pgm it's still being written"]
   file.close()
+}
+
+// An artist who overwrites "aa" with "bb" in place, so timed that the watcher's read gets "ba". The
+// save begins just before that read if it hasn't yet, and may end just after it.
+type Overwriter {
+  ends_in_read: Bool,
+  // A write may leave the file's time alone, within one tick or through a mapping.
+  changes_time: Bool = true,
+  file: io.File? = none,
+  was_read: Bool = false,
+}
+
+fn Overwriter.write(edit self, at: Int) fails io.Error {
+  was = file_details.metadata("art/a.pgm", follow: false) else panic("a.pgm is gone")
+  file = @file.take() else io.Folder.open_to_edit("art").open_to_write("a.pgm", create: false)
+  file.write_at(at, "b")
+  @file = file
+  if not @changes_time {
+    file_details.set_times("art/a.pgm", was.modified, was.accessed)
+  }
+}
+
+fn Overwriter.begin(edit self) fails io.Error {
+  if @file is none { @write(11) }
+}
+
+fn Overwriter.end(edit self) fails io.Error {
+  @write(12)
+  if @file.take() is some(file) { file.close() }
+}
+
+Overwriter is Disk {
+  fn read_at_yielding(
+    edit self,
+    f: system.OpenFile,
+    at: Int,
+    edit into: [u8],
+  ) -> Disk.read_at_yielding {
+    if replace(edit @was_read, true) { return Disk.read_at_yielding(f, at, edit into) }
+    @begin() catch e { panic("{e}") }
+    count = Disk.read_at_yielding(f, at, edit into)
+    if @ends_in_read {
+      @end() catch e { panic("{e}") }
+    }
+
+    count
+  }
+
+  forward open, open_like, open_to_change, open_above, save_target, draft, draft_in_turn, draft_like
+  forward create_to_replace, publish, copy_range, read_at, write_at, sync, sync_yielding
+  forward resize, reserve, truncate_and_reopen, size, stat_file, lock, is_locked, sync_parent
+  forward unlink, keep_open, free_space, close, real_path
+}
+
+// The next three call `look_at`, so that the watch's reports can't help. Each has one clue left.
+test "a save that begins during the read is noticed by its open file" {
+  var art = watching()
+  with Disk = Overwriter { ends_in_read: false, changes_time: false } {
+    expect art.look_at("a.pgm") == :unusable(:still_open)
+  }
+}
+
+test "a save that ends during the read is noticed by its open file" {
+  var art = watching(), artist = Overwriter { ends_in_read: true, changes_time: false }
+  artist.begin()
+  with Disk = take artist { expect art.look_at("a.pgm") == :unusable(:still_open) }
+}
+
+test "a save that begins and ends during the read is noticed by the file's time" {
+  var art = watching()
+  with Disk = Overwriter { ends_in_read: true } {
+    expect art.look_at("a.pgm") == :unusable(:still_open)
+  }
+}
+
+test "however a save falls around the read, only the finished image is found" {
+  if each(false, true) { give_to_another_user() }
+  var art = Art.open("art", 4, [])
+  var artist = Overwriter { ends_in_read: each(false, true), changes_time: each(false, true) }
+  if each(false, true) { artist.begin() }  // The watcher hasn't heard of this yet.
+
+  with Disk = edit artist {
+    expect art.findings().all((_, finding) => finding is not :saved(_))
+  }
+
+  if artist.file is not none {
+    expect art.found_in(1m) == ["a.pgm it's still being written"]
+    artist.end()
+  }
+
+  expect art.found_in(1s) == ["a.pgm bb"]
 }
 
 test "a file that can't be shown says why" {
