@@ -121,6 +121,41 @@ test "an image with no room keeps its previous version until there is some" {
   })
 }
 
+// Fills the sheet with versions of `a` that the game may be on, so that the next save has to wait.
+fn use_up_the_room() {
+  for letter in ["1", "2"] { save("a", gray(letter, 2, 2)) }
+  expect latest_map().map == 3 and latest_map().view() == "..bb/..bb/..22/..22"
+}
+
+test "an image that's removed while its save waits for room doesn't come back" {
+  in_studio(() => {
+    _ = start_watcher()
+    use_up_the_room()
+    (name, outcome) = each(("a", "..bb/..bb/..../...."), ("new", "..bb/..bb/..22/..22"))
+    save(name, gray("3", 2, 2))
+    remove_file("art/{name}.pgm")
+    wait(3s)
+    acknowledge(latest_map().map)
+    expect latest_map().view() == outcome
+  })
+}
+
+test "a save that waits for room gives way to a later one, but not to half of one" {
+  in_studio(() => {
+    _ = start_watcher()
+    use_up_the_room()
+    save("a", gray("3", 2, 2))
+    (later, outcome) = each(
+      (gray("4", 2, 2), "44bb/44bb/..../...."),
+      (gray("2", 2, 2), "..bb/..bb/..22/..22"),  // This is the version that's showing.
+      (concat(["P5 2 2 255\n44"]), "33bb/33bb/..../...."),
+    )
+    save("a", later)
+    acknowledge(3)
+    expect latest_map().view() == outcome
+  })
+}
+
 test "a restart keeps the positions, the numbering and the held space" {
   in_studio(() => {
     watcher = start_watcher()

@@ -91,6 +91,21 @@ fn Watcher.catch_up(edit self) {
 }
 
 fn Watcher.accept(edit self, name: Str, take finding: Finding) {
+  // A removed image leaves the map, and no save of it is left waiting to bring it back.
+  claim if old finding is :removed {
+    not @saved.has(name) and @removed.has(name) == @layout.images.has(name)
+  }
+
+  // No earlier save is left waiting to replace a later one.
+  claim if old finding is :saved(image) {
+    not @removed.has(name) and if @saved.get(name) is some(waiting) { waiting == image }
+  }
+
+  // A half-saved file changes nothing.
+  claim if old finding is :unusable(_) {
+    identical(@saved, old @saved) and identical(@removed, old @removed)
+  }
+
   match take finding {
     :saved(image) => {
       @forget_change(name)
