@@ -222,13 +222,49 @@ test "a map or a sheet that's removed is made again, and the numbering goes on" 
   in_studio(() => {
     watcher = start_watcher()
     save("a", gray("A", 2, 2))
-    acknowledge(2)
+    acknowledge(each(2, 1, 0))  // The game may have read map 2 without saying so yet.
     is_running = each(true, false)
     if not is_running { watcher.signal(:kill) }
     remove_file(each("out/map.json", "out/sheet-1.pam"))
     if not is_running { _ = start_watcher() }
     wait(6s)
     expect latest_map().map == 3 and latest_map().view() == "AAbb/AAbb/..../...."
+  })
+}
+
+test "a late acknowledgment of a lost map doesn't take the game's sheet away" {
+  in_studio(() => {
+    watcher = start_watcher()
+    use_up_the_room()
+    game = latest_map()
+    watcher.signal(:kill)
+    remove_file("out/map.json")
+    _ = start_watcher()
+    acknowledge(each(1, 2, 3))
+    expect latest_map().map == 4 and game.view() == "..bb/..bb/..22/..22"
+  })
+}
+
+test "the numbering goes on if the whole of OUT is removed under a running watcher" {
+  in_studio(() => {
+    _ = start_watcher()
+    use_up_the_room()
+    main_host().run_function(() => io.remove_tree("out"))
+    wait(6s)
+    expect latest_map().map == 4 and latest_map().view() == "22bb/22bb/..../...."
+  })
+}
+
+test "whatever fails before the map is lost, its number isn't used again" {
+  in_studio(() => {
+    start_watcher().signal(:kill)
+    write_file("art/a.pgm", gray("A", 2, 2))
+    main_host().run_function(() => io.sync_tree("."))
+    simulate(() => start_watcher().signal(:kill))
+    lost = latest_map()
+    remove_file("out/map.json")
+    _ = start_watcher()
+    expect latest_map().map > lost.map and latest_map().view() == "AAbb/AAbb/..../...."
   })
 }
 

@@ -63,10 +63,17 @@ fn Output.load(self) -> Layout? {
   map_file.decode(file) else fail Refusal.damaged_map
 }
 
-// Numbering has to go on from here, or an old acknowledgment would pass for one of a new map.
+// Numbering has to go on from here. The game may have read a map that it hasn't acknowledged yet,
+// and its acknowledgment would pass for one of a new map with the same number.
 fn Output.highest_known_map(edit self, published: MapNumber) -> MapNumber {
-  on_disk = if published > 0 { published } else { @sheets().max() else 0 }
-  max(on_disk, @read_ack(map_file.max_number))
+  sheets = @sheets()
+  var highest = if published > 0 { published } else { sheets.max() else 0 }
+  for first_map in sheets {
+    stamp = sheet.stamp_of(@folder, first_map) else continue
+    if stamp <= map_file.max_number { highest = max(highest, stamp) }
+  }
+
+  max(highest, @read_ack(map_file.max_number))
 }
 
 fn Output.has_sheet(self, layout: Layout) -> Bool {
@@ -157,6 +164,11 @@ pub fn Output.publish(self, current: Layout, step: Step, images: Map<Text, Image
   claim before io.Folder.save(_, _, _, _, _) { io.File.sync returned _ }
   claim before Sheet.paint { not Sheet.sync called }
 
+  // So is the map's number.
+  claim before Sheet.sync {
+    any Sheet.stamp(_, map) returned _ { map == step.layout.number }
+  }
+
   next = step.layout
   target = if next.number == next.first_map {
     Sheet.create(@folder, next.first_map, next.side)
@@ -166,6 +178,7 @@ pub fn Output.publish(self, current: Layout, step: Step, images: Map<Text, Image
 
   for name, rect in step.placed { target.paint(rect, images[name].pixels) }
   if next.first_map != current.first_map { @carry_over(current, step, target) }
+  target.stamp(next.number)
   target.sync()
   @folder.save(map_name, map_file.encode(next))
 }

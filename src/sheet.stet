@@ -7,6 +7,11 @@ import ./netpbm { bytes_per_pixel }
 // The header is padded to a page, so that a game can map just the pixels.
 pub const pixels_offset = 4096
 
+// One of the header's comment lines has the number of the latest map that the sheet was painted
+// for.
+const stamp_offset = 130
+const stamp_size = 32
+
 pub type Sheet { file: io.File, side: Length }
 
 pub fn file_name(first_map: MapNumber) -> Text { "sheet-{first_map}.pam" }
@@ -57,6 +62,19 @@ pub fn Sheet.pixels(self, rect: Rect) -> List<u8> {
   }
 
   pixels
+}
+
+// Records a map's number, so that the numbering can go on if the map is lost.
+pub fn Sheet.stamp(self, map: MapNumber) {
+  @file.write_at(stamp_offset, " map {map}".pad_end(stamp_size))
+}
+
+// Returns none if the sheet has no stamp, as when it was never finished.
+pub fn stamp_of(folder: io.Folder, first_map: MapNumber) -> MapNumber? {
+  name = file_name(first_map)
+  if folder.stat(name)?.kind != :file { return none }
+  stamp = try folder.open(name).read_exact(stamp_offset, stamp_size)
+  MapNumber.of(try (try stamp.trim().strip_prefix("map ")).parse_digits(10))
 }
 
 pub fn Sheet.sync(self) { @file.sync() }

@@ -21,6 +21,22 @@ test "the header fills one page for a side of any length" {
   expect header(each(1, 10, 100, 4096, 65_536)).size == 4096
 }
 
+test "a stamp reads back, and leaves the sheet a valid image" {
+  folder = io.Folder.open_or_create("out")
+  sheet = Sheet.create(folder, 7, each(1, 10, 100))
+  blank = netpbm.decode(io.read("out/sheet-7.pam"))
+  expect stamp_of(folder, 7) is none and stamp_of(folder, 8) is none
+  for map in [72_057_594_037_927_936, 9] {
+    sheet.stamp(map)
+    expect stamp_of(folder, 7) == map and netpbm.decode(io.read("out/sheet-7.pam")) == blank
+  }
+}
+
+test "a stamp falls inside one comment for a side of any length" {
+  text = header(each(1, 10, 100, 4096, 65_536))
+  expect text[stamp_offset - 2..stamp_offset + stamp_size] == "\n#" + " ".repeat(stamp_size)
+}
+
 test "an existing sheet is never made again" {
   folder = io.Folder.open_or_create("out")
   _ = Sheet.create(folder, 1, 2)
