@@ -44,7 +44,8 @@
 - An acknowledgment that goes back has no effect. One that isn't the number of a published map is
   ignored until the file is written again, or the watcher starts over.
 - After a failure such as a full disk or a removed folder, the watcher starts over every 5 seconds. A
-  missing map or sheet is made again from the art files, but a damaged map.json stops it.
+  missing map or sheet is made again from the art files, in the same size, but a damaged map.json
+  stops it.
 - Each sheet's header has the number of its latest map in a comment, so the numbering survives the
   loss of either file. If both go while no watcher is running, it goes on from the acknowledgment.
 - OUT can't be inside ART, and only one watcher can use it at a time.

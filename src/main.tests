@@ -255,6 +255,20 @@ test "the numbering goes on if the whole of OUT is removed under a running watch
   })
 }
 
+test "a map that's made again keeps its size, unless --size gives another" {
+  in_studio(() => {
+    start_watcher().signal(:kill)
+    (options, size) = each(("", 4), ("--size 5", 5))
+    is_running = each(false, true)
+    if is_running { _ = start_watcher(options) }
+    remove_file("out/map.json")
+    if is_running and each(false, true) { remove_file("out/sheet-1.pam") }
+    if not is_running { _ = start_watcher(options) }
+    wait(6s)
+    expect latest_map().size == size and latest_map().images.size == 2
+  })
+}
+
 test "whatever fails before the map is lost, its number isn't used again" {
   in_studio(() => {
     start_watcher().signal(:kill)

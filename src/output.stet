@@ -47,7 +47,7 @@ pub fn Output.recover(edit self, published: MapNumber, side: Length) -> Layout {
   layout = match @load() {
     some(saved) if @has_sheet(saved) => saved
     some(saved) => Layout.blank(saved.number, saved.side)
-    none => Layout.blank(@highest_known_map(published), side)
+    none => Layout.blank(@highest_known_map(published), @latest_side() else side)
   }
 
   // These were being prepared, and no map points to them.
@@ -76,8 +76,16 @@ fn Output.highest_known_map(edit self, published: MapNumber) -> MapNumber {
   max(highest, @read_ack(map_file.max_number))
 }
 
+fn Output.latest_side(self) -> Length? {
+  for first_map in reverse @sheets().sorted() {
+    return sheet.side_of(@folder, first_map) else continue
+  }
+
+  none
+}
+
 fn Output.has_sheet(self, layout: Layout) -> Bool {
-  sheet.exists(@folder, layout.first_map, layout.side)
+  sheet.side_of(@folder, layout.first_map) == layout.side
 }
 
 // Returns when the game has written its acknowledgment, a file has gone, or the task is canceled.

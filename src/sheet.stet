@@ -32,10 +32,12 @@ pub fn Sheet.create(folder: io.Folder, first_map: MapNumber, side: Length) -> Sh
   Sheet { file, side }
 }
 
-pub fn exists(folder: io.Folder, first_map: MapNumber, side: Length) -> Bool {
-  folder.stat(file_name(first_map)) is some(stat)
-    and stat.kind is :file
-    and stat.size == file_size(side)
+// Returns none if the sheet is missing, or its file isn't the size of any sheet.
+pub fn side_of(folder: io.Folder, first_map: MapNumber) -> Length? {
+  stat = try folder.stat(file_name(first_map))
+  if stat.kind is not :file or stat.size < pixels_offset { return none }
+  side = try Length.of(((stat.size - pixels_offset) / bytes_per_pixel).isqrt())
+  if stat.size == file_size(side) { side } else { none }
 }
 
 pub fn Sheet.open(folder: io.Folder, first_map: MapNumber, side: Length) -> Sheet {

@@ -14,6 +14,9 @@ const retry_time = 5s
 
 pub data Options { art: Path, output: Path, side: Length? }
 
+// What's remembered of the latest map across a failure, in case all of OUT has gone.
+data Published { number: MapNumber = 0, side: Length = default_side }
+
 type Watcher {
   art: Art,
   output: Output,
@@ -32,10 +35,11 @@ type Watcher {
 pub fn run(options: Options) {
   claim never uses Sheet.paint except [Output.publish]
 
-  var published: MapNumber = 0
+  var published = Published {}
   loop {
     run_until_failure(options, edit published) catch io.Error(failure) {
-      if published == 0 { fail failure }  // It never worked, so someone is there to see why.
+      // If it never worked, someone is there to see why.
+      if published.number == 0 { fail failure }
       Log.line("trying again in {retry_time}: {failure}")
     }
 
@@ -43,19 +47,23 @@ pub fn run(options: Options) {
   }
 }
 
-fn run_until_failure(options: Options, edit published: MapNumber) {
+fn run_until_failure(options: Options, edit published: Published) {
   var watcher = Watcher.start(options, published)
   while not tasks.is_canceled() {
     watcher.take_turn() catch io.Error(failure) {
-      if not watcher.layout.is_blank() { published = watcher.layout.number }
+      layout = watcher.layout
+      if not layout.is_blank() {
+        published = Published { number: layout.number, side: layout.side }
+      }
+
       fail failure
     }
   }
 }
 
-fn Watcher.start(options: Options, published: MapNumber) -> Watcher {
+fn Watcher.start(options: Options, published: Published) -> Watcher {
   var output = Output.open(options.output)
-  var layout = output.recover(published, options.side else default_side)
+  var layout = output.recover(published.number, published.side)
   if options.side is some(side) and side != layout.side { layout = resize(output, layout, side) }
   art = Art.open(options.art, layout.side, layout.images.keys())
   Watcher { art, output, layout }
