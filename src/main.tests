@@ -5,7 +5,8 @@ import server/scenarios {
 }
 import sim
 import tasks
-import ./studio { acknowledge, gray, latest_map, save }
+import ./model { Model }
+import ./studio { Picture, acknowledge, gray, latest_map, save }
 
 with scenarios
 
@@ -342,6 +343,89 @@ test "while artists save at the same time, what a lagging game shows never chang
       is_last = not saves[turn + 1..].any(later => later.0 == who)
       expected = if is_last { width * height } else { 0 }
       expect latest_map().view().bytes.count(pixel => pixel == u8('A') + u8(turn)) == expected
+    }
+  })
+}
+
+type Name = a | b | c | d
+type Side = Int where 1 <= it <= 4
+type Shade = Int where 0 <= it <= 3
+
+type Deed =
+  | save(Shade, Side, Side)
+  | repaint(Shade)  // in the size that's showing
+  | undo            // back to the pixels that are showing
+  | save_half
+  | remove
+
+// Most turns have no trouble, so that saves pile up behind a lagging game.
+type Luck = Int where 0 <= it <= 20
+type Trouble = nothing | kill | lose_map | kill_and_lose_map
+
+table trouble(luck: Luck) -> Trouble {
+  3 or 4 => :kill
+  5      => :lose_map
+  6      => :kill_and_lose_map
+  else   => :nothing
+}
+
+// The deeds of a turn are done at the same moment, and while the watcher is down if it's killed.
+data Turn { first: (Name, Deed), second: (Name, Deed)?, luck: Luck, game_lag: Shade? }
+
+// No two samples are the same, in any versions of any images, unless the name and the shade are.
+fn drawing(name: Name, shade: Shade, width: Int, height: Int) -> Picture {
+  samples = List.filled_by(width * height, at => u8(Int(name) * 64 + shade * 16 + at))
+  Picture { width, height, samples }
+}
+
+fn do_deed(edit files: Map<Text, Picture?>, model: Model, name: Name, deed: Deed) {
+  file = "{name.name}.pgm"
+  shown = model.shown(file) else drawing(name, 0, 3, 3)
+  if deed is :remove {
+    if files.swap_remove(file) is not none { remove_file("art/{file}") }
+    return
+  }
+
+  picture: Picture? = match deed {
+    :save(shade, width, height) => drawing(name, shade, width, height)
+    :repaint(shade) => drawing(name, shade, shown.width, shown.height)
+    :undo => shown
+    :save_half | :remove => none
+  }
+
+  write_file("art/{file}", picture?.file() else concat(["P5 2 2 255\nxxx"]))
+  files[file] = picture
+}
+
+// Reads the map each second, since a removal comes later than a save.
+fn check_for(seconds: Int, edit model: Model) {
+  for _ in 0..seconds {
+    wait(1s)
+    model.check_map(latest_map())
+  }
+
+  names = main_host().run_function(() => io.list_names("out"))
+  model.check_settled(names.filter(name => name.starts_with("sheet-")))
+}
+
+test "the maps agree with a plain model of the rules" (turns: [Turn; 20]) {
+  in_studio(() => {
+    var watcher = start_watcher("--size 6"), model = Model.new(latest_map())
+    var files = Map.of(["a.pgm", "b.pgm"], name => (Text(name), model.shown(name)))
+    for Turn { first, second, luck, game_lag } in turns {
+      is_killed = trouble(luck) is :kill | :kill_and_lose_map
+      is_map_lost = trouble(luck) is :lose_map | :kill_and_lose_map
+      if is_killed { watcher.signal(:kill) }
+      if is_map_lost { remove_file("out/map.json") }
+      do_deed(edit files, model, first.0, first.1)
+      if second is some((name, deed)) { do_deed(edit files, model, name, deed) }
+      if is_killed { watcher = start_command("art out") } else if is_map_lost { wait(5s) }
+      if is_killed or is_map_lost { model.restart(is_map_lost) }
+      model.look_at(files)
+      check_for(3, edit model)
+
+      write_file("out/ack", "{model.acknowledge(game_lag else continue)}")
+      check_for(1, edit model)
     }
   })
 }

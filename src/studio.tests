@@ -42,3 +42,24 @@ pub fn GameMap.view(self) -> Text {
 
   rows.map(row => row.utf8_lossy()).join("/")
 }
+
+// A gray image, as its samples from the top left.
+pub data Picture { width: Int, height: Int, samples: List<u8> }
+
+pub fn Picture.file(self) -> List<u8> { concat(["P5 {@width} {@height} 255\n", @samples]) }
+
+// Each image as a game on this map sees it now.
+pub fn GameMap.pictures(self) -> Map<Text, Picture> {
+  sheet = read_file_bytes("out/{@sheet}") else panic("{@sheet} is gone")
+  var pictures = Map<Text, Picture>()
+  for name, Place { x, y, width, height } in @images {
+    var samples = List<u8>()
+    for row in y..y + height {
+      for column in x..x + width { samples.push(sheet[@offset + (row * @size + column) * 4]) }
+    }
+
+    pictures[name] = Picture { width, height, samples }
+  }
+
+  pictures
+}

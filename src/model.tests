@@ -1,0 +1,151 @@
+// A plain model of the rules in NOTES.md, to compare the whole watcher's maps with. It remembers
+// the maps themselves, and knows nothing of held space, gaps or how a sheet is packed.
+import ./studio { GameMap, Picture, Place }
+
+type Pictures = Map<Text, Picture>
+
+// A map, and what it showed when the game first read it.
+data Seen { map: GameMap, pictures: Pictures }
+
+pub type Model {
+  // Each image's last complete save that the watcher can know of.
+  wanted: Pictures = Map(),
+  // What it has wanted since the last check, which includes saves that were replaced meanwhile.
+  was_wanted: Pictures = Map(),
+  // The maps that the game may be on, oldest first. It misses one that's replaced at once.
+  seen: List<Seen>,
+  acknowledged: Int = 0,
+  is_map_lost: Bool = false,
+}
+
+pub fn Model.new(first: GameMap) -> Model {
+  pictures = first.pictures()
+  Model { wanted: pictures, was_wanted: pictures, seen: [Seen { map: first, pictures }] }
+}
+
+fn Model.latest(self) -> Seen { @seen[@seen.size - 1] }
+
+pub fn Model.shown(self, name: Str) -> Picture? { @latest().pictures.get(name) }
+
+// `files` has every file that exists, with none for one that's half saved.
+pub fn Model.look_at(edit self, files: Map<Text, Picture?>) {
+  @wanted.retain((name, _) => files.has(name))
+  for name, file in files { @wanted[name] = file else continue }
+}
+
+// A restart forgets the saves that were waiting, and without a map it has only the files to go by.
+pub fn Model.restart(edit self, is_map_lost: Bool) {
+  @is_map_lost = is_map_lost
+  @wanted = if is_map_lost { Map() } else { @latest().pictures }
+}
+
+// Moves the game on to the map that's `lag` before the latest, unless it's past that one.
+pub fn Model.acknowledge(edit self, lag: Int) -> Int {
+  @seen.remove_range(0, max(@seen.size - 1 - lag, 0))
+  @acknowledged = @seen[0].map.map
+  @acknowledged
+}
+
+// Checks what has to be true at any moment.
+pub fn Model.check_map(edit self, map: GameMap) {
+  before = @latest()
+  now = Seen { map, pictures: map.pictures() }
+
+  // Rule 1. It panics at a pixel that's in two images or off the sheet.
+  _ = map.view()
+
+  // Rule 2.
+  for earlier in @seen { expect earlier.map.pictures() == earlier.pictures }
+
+  // Rule 5.
+  if map == before.map { return }
+  expect map.map > before.map.map
+
+  // Rules 4 and 5: an image is all of one complete save, and never goes back to an older one.
+  for name, picture in now.pictures {
+    expect [before.pictures, @was_wanted, @wanted].any(source => source.get(name) == picture)
+  }
+
+  if replace(edit @is_map_lost, false) {
+    expect @seen.all(earlier => earlier.map.sheet != map.sheet)
+  } else {
+    @check_step(before, now)
+  }
+
+  @seen.push(now)
+}
+
+fn Model.check_step(self, before: Seen, now: Seen) {
+  var unshown = List<Picture>()
+  for source in [@was_wanted, @wanted] {
+    for name, picture in source {
+      if before.pictures.get(name) != picture { _ = unshown.push_unique(picture) }
+    }
+  }
+
+  // Only a change makes a map.
+  expect not unshown.is_empty() or before.pictures.any((name, _) => not @wanted.has(name))
+
+  is_same_sheet = now.map.sheet == before.map.sheet
+  for name, picture in before.pictures {
+    // Rule 6: no image is dropped.
+    expect now.pictures.has(name) or not @wanted.has(name)
+
+    // Rule 3.
+    if is_same_sheet and @wanted.get(name) == picture and @was_wanted.get(name) == picture {
+      expect now.map.images[name] == before.map.images[name]
+    }
+  }
+
+  // A fresh sheet waits for the game, and is for an image that fits in no gap.
+  if is_same_sheet { return }
+  expect @acknowledged > 0 and @seen[0].map.sheet == before.map.sheet and not unshown.is_empty()
+  if unshown is [only] {
+    expect not has_gap(now.map.size, before.map.images.values(), only)
+  }
+}
+
+// Checks what has to be true once the watcher has had time for all that has happened.
+pub fn Model.check_settled(edit self, sheets: [Text]) {
+  Seen { map, pictures } = @latest()
+  expect not @is_map_lost and pictures.all((name, _) => @wanted.has(name))
+  if @acknowledged > 0 and @seen[0].map.sheet == map.sheet { expect sheets == [map.sheet] }
+
+  // Rule 6: a save that isn't showing has no room.
+  has_every_map = @seen.size == map.map - max(@acknowledged, 1) + 1
+  in_use =
+    @seen.filter(each => each.map.sheet == map.sheet).flat_map(each => each.map.images.values())
+  for name, picture in @wanted {
+    if pictures.get(name) == picture { continue }
+    if has_every_map { expect not has_gap(map.size, in_use, picture) }
+    if @acknowledged < map.map { continue }
+
+    // Nor would it have on a fresh sheet, as far as any packing is sure to find.
+    expect pictures.get(name) is not some(was)
+      or picture.width > was.width
+      or picture.height > was.height
+    var together = copy pictures
+    together[name] = picture
+    expect together.values().sum(each => each.width) > map.size
+    expect together.values().sum(each => each.height) > map.size
+  }
+
+  @was_wanted = @wanted
+}
+
+fn has_gap(size: Int, in_use: [Place], picture: Picture) -> Bool {
+  for y in 0..=size - picture.height {
+    for x in 0..=size - picture.width {
+      is_clear = in_use.all(used => {
+        used.x >= x + picture.width
+          or used.y >= y + picture.height
+          or x >= used.x + used.width
+          or y >= used.y + used.height
+      })
+
+      if is_clear { return true }
+    }
+  }
+
+  false
+}
