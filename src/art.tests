@@ -170,6 +170,15 @@ test "a file that can't be shown says why" {
   expect art.found_in(1s) == ["a.pgm it ends early", "wide.pgm it's larger than the sheet"]
 }
 
+test "a file may have 32 bytes for each of the sheet's pixels, and 1 MB more" {
+  var art = watching()
+  image = "P2 1 1 255 98"
+  padded = image.pad_end(4 * 4 * 32 + 1_048_576)
+  io.save("art/a.pgm", padded)
+  io.save("art/huge.pgm", padded + " ")
+  expect art.found_in(1s) == ["a.pgm b", "huge.pgm it's larger than the sheet"]
+}
+
 test "a file that's missing for a moment isn't removed" {
   var art = watching()
   io.rename("art/a.pgm", "art/a.pgm~")

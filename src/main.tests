@@ -61,6 +61,35 @@ test "an acknowledgment of a map that doesn't exist is never believed" {
   })
 }
 
+test "an acknowledgment that's empty, too long or a folder frees nothing, and stops nothing" {
+  in_studio(() => {
+    watcher = start_watcher()
+    use_up_the_room()
+    save("a", gray("3", 2, 2))
+    match each<Str?>("", "3" + " ".repeat(64), none) {
+      some(text) => write_file("out/ack", text)
+      none => main_host().run_function(() => io.make_folders("out/ack"))
+    }
+
+    wait(1s)
+    expect latest_map().map == 3 and not watcher.stderr().contains("trying again")
+    main_host().run_function(() => io.remove("out/ack"))
+    acknowledge(3)
+    expect latest_map().view() == "33bb/33bb/..../...."
+  })
+}
+
+test "an acknowledgment that goes back has no effect" {
+  in_studio(() => {
+    _ = start_watcher()
+    use_up_the_room()
+    acknowledge(3)
+    acknowledge(1)
+    save("a", gray("3", 2, 2))
+    expect latest_map().view() == "33bb/33bb/..../...."
+  })
+}
+
 test "a half-saved image leaves the previous one showing" {
   in_studio(() => {
     watcher = start_watcher()
@@ -105,6 +134,16 @@ test "scattered gaps bring a fresh sheet, and the old one lasts until the game h
 
     acknowledge(3)
     expect read_file_bytes("out/sheet-1.pam") is none
+  })
+}
+
+test "the clean-up of old sheets leaves other files alone" {
+  in_studio(() => {
+    others = ["sheet-0.pam.bak", "sheet-00.pam", "sheet-09.pam", "sheet-old.pam"]
+    for name in others { write_file("out/{name}", "mine") }
+    _ = start_watcher()
+    acknowledge(1)
+    expect latest_map().map == 1 and others.all(name => read_file("out/{name}") == "mine")
   })
 }
 

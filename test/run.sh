@@ -51,3 +51,14 @@ grep -qF '"new/folder/c.pgm":{"x":0,"y":0,' out/map.json
 test "$(pixel 0)" = c
 wait_for grep -q "not updating pipe.pgm" log
 wait_for grep -q "not updating link.pgm" log
+
+# The game hasn't acknowledged map 3, but may have read it. So its number isn't used again, even when
+# the map is lost while no watcher is running.
+kill $watcher
+wait $watcher || true
+rm out/map.json
+"$PROGRAM" art out 2> log &
+watcher=$!
+wait_for map_is 4
+grep -qF '"sheet":"sheet-4.pam","size":16,' out/map.json
+test "$(pixel 0)" = c
