@@ -34,7 +34,6 @@ pub proof fn a_shown_map_is_never_painted_over(shown: Layout, turns: [Turn], at:
   claim spares(turns[at].step, shown)
 
   every_later_map_protects(shown, turns, at)
-  a_step_protects(shown, map_before(turns, at, shown), turns[at])
 }
 
 // Whether a later layout still shows or holds all the space of `shown`, or has left its sheet.
@@ -55,31 +54,5 @@ proof fn every_later_map_protects(shown: Layout, turns: [Turn], at: Int) {
   claim protects(map_before(turns, at, shown), shown)
   decreases at
 
-  if at > 0 {
-    every_later_map_protects(shown, turns, at - 1)
-    a_step_protects(shown, map_before(turns, at - 1, shown), turns[at - 1])
-  }
-}
-
-proof fn a_step_protects(shown: Layout, current: Layout, turn: Turn) {
-  require not shown.is_blank() and protects(current, shown) and turn.acknowledged <= shown.number
-  require current.allows(turn.step, turn.acknowledged)
-  claim protects(turn.step.layout, shown) and spares(turn.step, shown)
-
-  if turn.step.layout.first_map == shown.first_map {
-    prove every _, rect in shown.images {
-      keeps_from(turn.step.layout, rect, shown.number)
-        and every _, painted in turn.step.placed { not painted.overlaps(rect) }
-    } by {
-      a_step_keeps(current, turn, rect, shown.number)
-    }
-  }
-}
-
-proof fn a_step_keeps(current: Layout, turn: Turn, rect: Rect, map: MapNumber) {
-  require keeps_from(current, rect, map) and turn.acknowledged <= map <= current.number
-  require current.allows(turn.step, turn.acknowledged)
-  require turn.step.layout.first_map == current.first_map
-  claim keeps_from(turn.step.layout, rect, map)
-  claim every _, painted in turn.step.placed { not painted.overlaps(rect) }
+  if at > 0 { every_later_map_protects(shown, turns, at - 1) }
 }
