@@ -169,7 +169,7 @@ pub fn Output.publish(self, current: Layout, step: Step, images: Map<Text, Image
   }
 
   // The sheet is on the disk before a map points to it, and isn't painted after that.
-  claim before io.Folder.save(_, _, _, _, _) { io.File.sync returned _ }
+  claim before io.Folder.save(_, _, _, _, _) { io.File.sync returned _ and Sheet.sync returned _ }
   claim before Sheet.paint { not Sheet.sync called }
 
   // So is the map's number.

@@ -33,7 +33,9 @@ type Watcher {
 // Runs until the task is canceled. After a failure, such as a full disk, it can't know what was
 // written, so it starts over from the files just as it would after a crash.
 pub fn run(options: Options) {
+  // Nothing gets around the rules that `Output.publish` keeps.
   claim never uses Sheet.paint except [Output.publish]
+  claim never uses io.Folder.save except [Output.publish]
 
   var published = Published {}
   loop {
