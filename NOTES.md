@@ -23,8 +23,9 @@
 - A save is complete when the file holds exactly one whole image and no program has it open for
   writing. A text image has to end in a space or a newline, or its last number could be cut short.
 - Two unfinished saves can't be told from finished ones: a program that dies while overwriting an
-  image in place with one of the same length, and another user's overwrite that began before the
-  watcher started. Saving to a temporary name and renaming avoids both.
+  image in place with one of the same length, and another user's overwrite that the watcher missed
+  the start of, because it wasn't running or had a flood of other changes to read. Saving to a
+  temporary name and renaming avoids both.
 - An image leaves the map once its file has been missing for 2 seconds, since some editors remove a
   file before they save it. A renamed image is a new one.
 - Names that begin with a dot are ignored, files and folders alike. Links inside ART aren't followed.
@@ -45,7 +46,7 @@
   ignored until the file is written again, or the watcher starts over.
 - After a failure such as a full disk or a removed folder, the watcher starts over every 5 seconds. A
   missing map or sheet is made again from the art files, in the same size, but a damaged map.json
-  stops it.
+  stops it. An image that's half saved just then, or no longer fits, has no previous version to keep.
 - Each sheet's header has the number of its latest map in a comment, so the numbering survives the
   loss of either file. If both go while no watcher is running, it goes on from the acknowledgment.
 - OUT can't be inside ART, and only one watcher can use it at a time.
