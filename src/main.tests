@@ -147,6 +147,21 @@ test "the clean-up of old sheets leaves other files alone" {
   })
 }
 
+test "an artist's image in OUT is left alone, even if it's named like a sheet" {
+  in_studio(() => {
+    sprites = "P7\nWIDTH 1\nHEIGHT 1\nDEPTH 4\nMAXVAL 255\nENDHDR\nmine"
+    write_file("out/sheet-1.pam", sprites)
+    watcher = start_watcher()
+    acknowledge(latest_map().map)
+    expect read_file("out/sheet-1.pam") == sprites
+
+    watcher.signal(:kill)
+    write_file("out/sheet-70.pam", sprites)
+    _ = start_watcher()
+    expect read_file("out/sheet-70.pam") == sprites
+  })
+}
+
 test "an image with no room keeps its previous version until there is some" {
   in_studio(() => {
     watcher = start_watcher()
