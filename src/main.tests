@@ -401,6 +401,38 @@ test "while artists save at the same time, what a lagging game shows never chang
   })
 }
 
+type SheetNumber = Int where 0 <= it <= 9
+
+// A file that someone else puts in OUT. The larger size is that of a real sheet.
+data Stranger { number: SheetNumber, filler: u8, size: Small }
+type Upset = fresh_sheet | restart | lose_map
+
+test "whatever others put in OUT is never changed or removed" (turns: [(Stranger, Upset); 6]) {
+  in_studio(() => {
+    var watcher = start_watcher(), theirs = Map<Text, List<u8>>()
+    for turn, (stranger, upset) in turns {
+      name = "out/sheet-{stranger.number}.pam"
+      if read_file_bytes(name) is none {
+        theirs[name] = List.filled([0, 20, 4096 + 4 * 4 * 4][stranger.size - 1], stranger.filler)
+        write_file(name, theirs[name])
+      }
+
+      match upset {
+        :fresh_sheet => save("a", if turn % 2 == 0 { gray("A", 1, 4) } else { gray("A", 4, 1) })
+        :restart => {
+          watcher.signal(:kill)
+          watcher = start_watcher()
+        }
+        :lose_map => remove_file("out/map.json")
+      }
+
+      wait(6s)
+      acknowledge(latest_map().map)
+      for path, contents in theirs { expect read_file_bytes(path) == contents }
+    }
+  })
+}
+
 type Name = a | b | c | d
 type Side = Int where 1 <= it <= 4
 type Shade = Int where 0 <= it <= 3
