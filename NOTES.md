@@ -49,4 +49,6 @@
   stops it. An image that's half saved just then, or no longer fits, has no previous version to keep.
 - Each sheet's header has the number of its latest map in a comment, so the numbering survives the
   loss of either file. If both go while no watcher is running, it goes on from the acknowledgment.
+- Someone else's file in OUT is left alone, even if it's named like a sheet. If it has the name that a
+  fresh sheet needs, that counts as a failure until the file is moved or another map is made.
 - OUT can't be inside ART, and only one watcher can use it at a time.

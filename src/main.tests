@@ -162,6 +162,16 @@ test "an artist's image in OUT is left alone, even if it's named like a sheet" {
   })
 }
 
+test "a lost map is made again even if someone else's file has the next sheet's name" {
+  in_studio(() => {
+    _ = start_watcher()
+    write_file("out/sheet-2.pam", "mine")
+    remove_file(each("out/map.json", "out/sheet-1.pam"))
+    wait(6s)
+    expect latest_map().sheet == "sheet-3.pam" and read_file("out/sheet-2.pam") == "mine"
+  })
+}
+
 test "an image with no room keeps its previous version until there is some" {
   in_studio(() => {
     watcher = start_watcher()

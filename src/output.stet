@@ -46,16 +46,23 @@ pub fn Output.recover(edit self, published: MapNumber, side: Length) -> Layout {
   @folder.sync()
   layout = match @load() {
     some(saved) if @has_sheet(saved) => saved
-    some(saved) => Layout.blank(saved.number, saved.side)
-    none => Layout.blank(@highest_known_map(published), @latest_side() else side)
+    some(saved) => @blank(saved.number, saved.side)
+    none => @blank(@highest_known_map(published), @latest_side() else side)
   }
 
   // These were being prepared, and no map points to them.
   for first_map in @sheets() {
-    if first_map > layout.number { @folder.remove(sheet.file_name(first_map)) }
+    if first_map > layout.number { @remove_sheet(sheet.file_name(first_map)) }
   }
 
   layout
+}
+
+// Skips any number whose sheet would need the name of someone else's file.
+fn Output.blank(self, after: MapNumber, side: Length) -> Layout {
+  name = sheet.file_name(after + 1)
+  if @folder.exists(name) and not sheet.is_sheet(@folder, name) { return @blank(after + 1, side) }
+  Layout.blank(after, side)
 }
 
 fn Output.load(self) -> Layout? {
@@ -211,10 +218,20 @@ fn Output.remove_old_sheets(self, current: Layout) {
 
   if @acknowledged < current.first_map { return }
   for first_map in @sheets() {
-    if first_map < current.first_map { @folder.remove(sheet.file_name(first_map)) }
+    if first_map < current.first_map { @remove_sheet(sheet.file_name(first_map)) }
   }
 }
 
+pub fn Output.remove_sheet(self, name: Str) {
+  // A file that merely has a sheet's name is left alone.
+  claim before io.Folder.remove(_, removed, _) {
+    removed == name and sheet.is_sheet(_, removed) returned true
+  }
+
+  if sheet.is_sheet(@folder, name) { @folder.remove(name) }
+}
+
+// The numbers in all the names that look like a sheet's, whoever made those files.
 fn Output.sheets(self) -> List<MapNumber> {
   @folder.list_names()
     .filter_map(name => sheet.first_map_of(name))

@@ -6,6 +6,7 @@ import ./netpbm { bytes_per_pixel }
 
 // The header is padded to a page, so that a game can map just the pixels.
 pub const pixels_offset = 4096
+const header_end = "\nENDHDR\n"
 
 // One of the header's comment lines has the number of the latest map that the sheet was painted
 // for.
@@ -25,17 +26,25 @@ pub fn first_map_of(name: Str) -> MapNumber? {
 
 // Makes a transparent sheet. It never opens an existing file, which the game could be reading.
 pub fn Sheet.create(folder: io.Folder, first_map: MapNumber, side: Length) -> Sheet {
-  file = folder.create_new(file_name(first_map), replacing: none)
-  file.write_at(0, header(side))
-  file.resize(file_size(side))
-  folder.sync()
-  Sheet { file, side }
+  // The name appears with the header, so that even a sheet that's left unfinished `is_sheet`.
+  folder.save_new(file_name(first_map), header(side))
+  sheet = Sheet.open(folder, first_map, side)
+  sheet.file.resize(file_size(side))
+  sheet
+}
+
+// Whether the file has a sheet's padded header. Someone else's picture may have a sheet's name.
+pub fn is_sheet(folder: io.Folder, name: Str) -> Bool {
+  if folder.stat(name)?.kind != :file { return false }
+  file = folder.open(name) catch io.Error { reason: :denied, .. } { return false }
+  file.read_exact(pixels_offset - header_end.size, header_end.size) == header_end.bytes
 }
 
 // Returns none if the sheet is missing, or its file isn't the size of any sheet.
 pub fn side_of(folder: io.Folder, first_map: MapNumber) -> Length? {
-  stat = try folder.stat(file_name(first_map))
-  if stat.kind is not :file or stat.size < pixels_offset { return none }
+  name = file_name(first_map)
+  stat = try folder.stat(name)
+  if stat.size < pixels_offset or not is_sheet(folder, name) { return none }
   side = try Length.of(((stat.size - pixels_offset) / bytes_per_pixel).isqrt())
   if stat.size == file_size(side) { side } else { none }
 }
@@ -74,7 +83,7 @@ pub fn Sheet.stamp(self, map: MapNumber) {
 // Returns none if the sheet has no stamp, as when it was never finished.
 pub fn stamp_of(folder: io.Folder, first_map: MapNumber) -> MapNumber? {
   name = file_name(first_map)
-  if folder.stat(name)?.kind != :file { return none }
+  if not is_sheet(folder, name) { return none }
   stamp = try folder.open(name).read_exact(stamp_offset, stamp_size)
   MapNumber.of(try (try stamp.trim().strip_prefix("map ")).parse_digits(10))
 }
@@ -87,15 +96,18 @@ fn file_size(side: Length) -> Int { pixels_offset + side * side * bytes_per_pixe
 
 fn header(side: Length) -> Text {
   fields = "P7\nWIDTH {side}\nHEIGHT {side}\nDEPTH 4\nMAXVAL 255\nTUPLTYPE RGB_ALPHA\n"
-  end = "\nENDHDR\n"
 
   // Some readers take only short lines, so the padding is many comments.
   var text = fields + "#"
-  while text.size + end.size < pixels_offset {
+  while text.size + header_end.size < pixels_offset {
     text.add(
-      if text.size % 64 == 0 and text.size + end.size + 2 <= pixels_offset { "\n#" } else { " " }
+      if text.size % 64 == 0 and text.size + header_end.size + 2 <= pixels_offset {
+        "\n#"
+      } else {
+        " "
+      }
     )
   }
 
-  text + end
+  text + header_end
 }

@@ -37,6 +37,9 @@ pub fn run(options: Options) {
   claim never uses Sheet.paint except [Output.publish]
   claim never uses io.Folder.save except [Output.publish]
 
+  // Nor around the check that a file is a sheet before it's removed.
+  claim never uses io.Folder.remove except [Output.remove_sheet]
+
   var published = Published {}
   loop {
     run_until_failure(options, edit published) catch io.Error(failure) {
