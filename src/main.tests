@@ -310,6 +310,59 @@ test "a late acknowledgment of a lost map doesn't take the game's sheet away" {
   })
 }
 
+// Puts a new file in its place, as version control or a backup program would.
+fn replace_file(name: Str, contents: [u8]) {
+  main_host().run_function(() => io.Folder.open_to_edit("out").save(name, contents))
+}
+
+fn output_file(name: Str) -> List<u8> { read_file_bytes("out/{name}") else panic("{name} is gone") }
+
+test "an older map that's put back doesn't take the game's pixels or numbers back" {
+  in_studio(() => {
+    watcher = start_watcher()
+    backup = output_file("map.json")
+    for _ in 0..each(1, 2, 3) {
+      acknowledge(latest_map().map)
+      save("a", gray("{latest_map().map}", each(2, 4), 2))
+    }
+
+    game = latest_map()
+    shown = game.view()
+    is_running = each(false, true)
+    if not is_running { watcher.signal(:kill) }
+    replace_file("map.json", backup)
+    write_file("art/b.pgm", gray("B", 2, 2))
+    if not is_running { _ = start_watcher() }
+    wait(6s)
+    expect game.view() == shown
+    expect latest_map().map > game.map and latest_map().view().contains("BB")
+  })
+}
+
+test "a sheet that's replaced is given up, since the game still has the file that was there" {
+  in_studio(() => {
+    _ = start_watcher()
+    replace_file("sheet-1.pam", output_file("sheet-1.pam"))
+    wait(6s)
+    expect latest_map().sheet == "sheet-2.pam" and latest_map().view() == "aabb/aabb/..../...."
+  })
+}
+
+test "no map points into an older copy of its sheet" {
+  in_studio(() => {
+    watcher = start_watcher()
+    backup = output_file("sheet-1.pam")
+    save("a", gray("A", 2, 2))
+    save("a", "P5 2 2")
+    is_running = each(false, true)
+    if not is_running { watcher.signal(:kill) }
+    write_file("out/sheet-1.pam", backup)
+    if not is_running { _ = start_watcher() }
+    wait(6s)
+    expect latest_map().view() == "bb../bb../..../...."
+  })
+}
+
 test "the numbering goes on if the whole of OUT is removed under a running watcher" {
   in_studio(() => {
     _ = start_watcher()
