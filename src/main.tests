@@ -508,14 +508,31 @@ type Deed =
   | remove
 
 // Most turns have no trouble, so that saves pile up behind a lagging game.
-type Luck = Int where 0 <= it <= 20
-type Trouble = nothing | kill | lose_map | kill_and_lose_map
+type Luck = Int where 0 <= it <= 25
+
+// Each of these costs the watcher its map.
+type Loss = remove_map | put_back_map | replace_sheet
+data Trouble { is_killed: Bool = false, loss: Loss? = none }
 
 table trouble(luck: Luck) -> Trouble {
-  3 or 4 => :kill
-  5      => :lose_map
-  6      => :kill_and_lose_map
-  else   => :nothing
+  3 or 4 => Trouble { is_killed: true }
+  5      => Trouble { loss: :remove_map }
+  6      => Trouble { is_killed: true, loss: :remove_map }
+  7      => Trouble { loss: :put_back_map }
+  8      => Trouble { is_killed: true, loss: :put_back_map }
+  9      => Trouble { loss: :replace_sheet }
+  else   => Trouble {}
+}
+
+// `backups` has earlier versions of map.json, oldest first, and `age` chooses one.
+fn suffer(loss: Loss, backups: [List<u8>], age: Int) {
+  older = backups.filter(backup => backup != output_file("map.json"))
+  match loss {
+    :put_back_map if older.last_items(age + 1).first() is some(backup) =>
+      replace_file("map.json", backup)
+    :remove_map | :put_back_map => remove_file("out/map.json")
+    :replace_sheet => replace_file(latest_map().sheet, output_file(latest_map().sheet))
+  }
 }
 
 // The deeds of a turn are done at the same moment, and while the watcher is down if it's killed.
@@ -561,11 +578,13 @@ test "the maps agree with a plain model of the rules" (turns: [Turn; 20]) {
   in_studio(() => {
     var watcher = start_watcher("--size 6"), model = Model.new(latest_map())
     var files = Map.of(["a.pgm", "b.pgm"], name => (Text(name), model.shown(name)))
+    var backups = List<List<u8>>()
     for Turn { first, second, luck, game_lag } in turns {
-      is_killed = trouble(luck) is :kill | :kill_and_lose_map
-      is_map_lost = trouble(luck) is :lose_map | :kill_and_lose_map
+      Trouble { is_killed, loss } = trouble(luck)
+      is_map_lost = loss is not none
+      _ = backups.push_unique(output_file("map.json"))
       if is_killed { watcher.signal(:kill) }
-      if is_map_lost { remove_file("out/map.json") }
+      if loss is some(what) { suffer(what, backups, game_lag else 0) }
       do_deed(edit files, model, first.0, first.1)
       if second is some((name, deed)) { do_deed(edit files, model, name, deed) }
       if is_killed { watcher = start_command("art out") } else if is_map_lost { wait(5s) }

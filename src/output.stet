@@ -42,6 +42,9 @@ pub fn Output.open(path: Path) -> Output {
 // the given side if nothing else says. `published` is the last map that this process knows of,
 // or 0.
 pub fn Output.recover(edit self, published: MapNumber, side: Length) -> Layout {
+  // Whatever is in the files, the numbering doesn't go back on what this process has published.
+  claim if succeeds { result.number >= published }
+
   // An earlier run may have stopped between replacing the map and making that durable.
   @folder.sync()
   layout = match @load() {
