@@ -339,6 +339,20 @@ test "an older map that's put back doesn't take the game's pixels or numbers bac
   })
 }
 
+test "with an older map and no sheet, the numbering goes on from the acknowledgment" {
+  in_studio(() => {
+    watcher = start_watcher()
+    backup = output_file("map.json")
+    use_up_the_room()
+    acknowledge(3)
+    watcher.signal(:kill)
+    replace_file("map.json", backup)
+    remove_file("out/sheet-1.pam")
+    _ = start_watcher()
+    expect latest_map().map == 4
+  })
+}
+
 test "a sheet that's replaced is given up, since the game still has the file that was there" {
   in_studio(() => {
     _ = start_watcher()

@@ -11,12 +11,16 @@ import ./sheet { Sheet }
 const map_name = "map.json"
 const ack_name = "ack"
 const max_ack_bytes = 64
+const default_side = 4096
 
 pub table Refusal | message: LogLine {
   in_use          | "another livesheet is using it"
   damaged_map     | "its map.json is damaged. Remove that file to start a fresh sheet"
   too_small       | "the images on its sheet don't fit in that --size"
 }
+
+// What's remembered of the latest map across a failure, in case OUT has gone or been replaced.
+pub data Published { number: MapNumber = 0, side: Length = default_side, sheet: io.Stat? = none }
 
 pub type Output {
   folder: io.Folder,
@@ -28,6 +32,9 @@ pub type Output {
   // The acknowledgment file as it was when it was last found to be wrong. It stays ignored until
   // it's written again, or a wrong number would be believed once the maps had counted up to it.
   bad_ack: io.Stat? = none,
+  // The files of the latest map, as they were when it was published or recovered.
+  map_stat: io.Stat? = none,
+  sheet_stat: io.Stat? = none,
 }
 
 pub fn Output.open(path: Path) -> Output {
@@ -38,19 +45,23 @@ pub fn Output.open(path: Path) -> Output {
   Output { folder, lock, watch: file_watch.watch_tree(path, []) }
 }
 
-// Returns the layout to go on from. If the map or its sheet is gone, that's a blank one, which has
-// the given side if nothing else says. `published` is the last map that this process knows of,
-// or 0.
-pub fn Output.recover(edit self, published: MapNumber, side: Length) -> Layout {
+// Returns the layout to go on from. That's a blank one if the map or its sheet is gone, or isn't
+// the one that the game was last given.
+pub fn Output.recover(edit self, published: Published) -> Layout {
   // Whatever is in the files, the numbering doesn't go back on what this process has published.
-  claim if succeeds { result.number >= published }
+  claim if succeeds { result.number >= published.number }
 
   // An earlier run may have stopped between replacing the map and making that durable.
   @folder.sync()
   layout = match @load() {
-    some(saved) if @has_sheet(saved) => saved
-    some(saved) => @blank(saved.number, saved.side)
-    none => @blank(@highest_known_map(published), @latest_side() else side)
+    some(saved) if saved.number >= max(published.number, @latest_confirmed()) => {
+      if @has_sheet(saved, published) {
+        saved
+      } else {
+        @blank(@highest_known_map(saved.number), saved.side)
+      }
+    }
+    else => @blank(@highest_known_map(published.number), @latest_side() else published.side)
   }
 
   // These were being prepared, and no map points to them.
@@ -58,11 +69,23 @@ pub fn Output.recover(edit self, published: MapNumber, side: Length) -> Layout {
     if first_map > layout.number { @remove_sheet(sheet.file_name(first_map)) }
   }
 
+  @note_files(layout)
   layout
+}
+
+fn Output.note_files(edit self, layout: Layout) {
+  @map_stat = @folder.stat(map_name)
+  @sheet_stat = @folder.stat(sheet.file_name(layout.first_map))
+}
+
+pub fn Output.published(self, current: Layout) -> Published {
+  Published { number: current.number, side: current.side, sheet: @sheet_stat }
 }
 
 // Skips any number whose sheet would need the name of someone else's file.
 fn Output.blank(self, after: MapNumber, side: Length) -> Layout {
+  claim if succeeds { result.number >= after }
+
   name = sheet.file_name(after + 1)
   if @folder.exists(name) and not sheet.is_sheet(@folder, name) { return @blank(after + 1, side) }
   Layout.blank(after, side)
@@ -76,6 +99,8 @@ fn Output.load(self) -> Layout? {
 // Numbering has to go on from here. The game may have read a map that it hasn't acknowledged yet,
 // and its acknowledgment would pass for one of a new map with the same number.
 fn Output.highest_known_map(edit self, published: MapNumber) -> MapNumber {
+  claim if succeeds { result >= published }
+
   sheets = @sheets()
   var highest = if published > 0 { published } else { sheets.max() else 0 }
   for first_map in sheets {
@@ -86,6 +111,11 @@ fn Output.highest_known_map(edit self, published: MapNumber) -> MapNumber {
   max(highest, @read_ack(map_file.max_number))
 }
 
+// A map with a lower number than this is an older one that has been put back.
+fn Output.latest_confirmed(self) -> MapNumber {
+  @sheets().filter_map(first_map => sheet.confirmation_of(@folder, first_map)).max() else 0
+}
+
 fn Output.latest_side(self) -> Length? {
   for first_map in reverse @sheets().sorted() {
     return sheet.side_of(@folder, first_map) else continue
@@ -94,11 +124,23 @@ fn Output.latest_side(self) -> Length? {
   none
 }
 
-fn Output.has_sheet(self, layout: Layout) -> Bool {
-  sheet.side_of(@folder, layout.first_map) == layout.side
+// Whether the layout's sheet is there, with this map's pixels in it.
+fn Output.has_sheet(self, layout: Layout, published: Published) -> Bool {
+  stat = @folder.stat(sheet.file_name(layout.first_map)) else return false
+
+  // Even an exact copy won't do, since the game keeps reading the file that it opened.
+  if layout.first_map <= published.number
+      and published.sheet is some(opened)
+      and not stat.is_same_file(opened) {
+    return false
+  }
+
+  is_older_copy = sheet.stamp_of(@folder, layout.first_map) is some(stamp) and stamp < layout.number
+  not is_older_copy and sheet.side_of(@folder, layout.first_map) == layout.side
 }
 
-// Returns when the game has written its acknowledgment, a file has gone, or the task is canceled.
+// Returns when the game has written its acknowledgment, the map or a sheet has changed, or the task
+// is canceled.
 pub fn Output.wait(edit self) {
   loop {
     changes = @watch.next() catch e {
@@ -110,19 +152,24 @@ pub fn Output.wait(edit self) {
   }
 }
 
-// Most changes here are the watcher's own writes.
 fn is_news(change: unix.Change) -> Bool {
-  change.name == ack_name or change.kind is :removed | :moved_away | :events_lost | :watch_ended
+  if change.kind is :events_lost | :watch_ended { return true }
+  name = change.name.utf8() else return false
+  name == ack_name or name == map_name or sheet.first_map_of(name) is not none
 }
 
-// Fails if the map or its sheet has gone, or the last wait failed. That wait runs beside another,
-// where it can't fail by itself.
+// Fails if the map or its sheet has gone or been replaced, or the last wait failed. That wait runs
+// beside another, where it can't fail by itself.
 pub fn Output.check_intact(self, current: Layout) {
   if @watch_failure is some(failure) { fail failure }
-  if not @folder.exists(map_name) { fail @folder.error(map_name, :missing) }
-  if not @has_sheet(current) {
-    fail @folder.error(sheet.file_name(current.first_map), :missing)
+  if @map_stat is none or @folder.stat(map_name) != @map_stat { fail @loss_of(map_name) }
+  if not @has_sheet(current, @published(current)) {
+    fail @loss_of(sheet.file_name(current.first_map))
   }
+}
+
+fn Output.loss_of(self, name: Str) -> io.Error {
+  @folder.error(name, if @folder.exists(name) { :changed } else { :missing })
 }
 
 // Reads the acknowledgment, and removes the sheets that the game has left. Returns whether the game
@@ -169,13 +216,13 @@ pub fn Output.shows(self, layout: Layout, name: Str, image: Image) -> Bool {
 }
 
 // Paints the images that the step has placed, and then replaces the map.
-pub fn Output.publish(self, current: Layout, step: Step, images: Map<Text, Image>) {
+pub fn Output.publish(edit self, current: Layout, step: Step, images: Map<Text, Image>) {
   // Every map goes through here, so this holds each one to rule 2 (see history.stet).
   proved require current.allows(step, @acknowledged)
 
   // On the sheet that the game is using, nothing is painted but free space.
   claim before Sheet.paint(_, rect, _) {
-    step.layout.first_map != current.first_map or current.is_free(rect, @acknowledged)
+    step.layout.first_map != current.first_map or current.is_free(rect, old @acknowledged)
   }
 
   // The sheet is on the disk before a map points to it, and isn't painted after that.
@@ -186,6 +233,9 @@ pub fn Output.publish(self, current: Layout, step: Step, images: Map<Text, Image
   claim before Sheet.sync {
     any Sheet.stamp(_, map) returned _ { map == step.layout.number }
   }
+
+  // The sheet never says that a map was saved before it was.
+  claim before Sheet.confirm(_, map) { map == step.layout.number and io.Folder.save returned _ }
 
   next = step.layout
   target = if next.number == next.first_map {
@@ -199,6 +249,8 @@ pub fn Output.publish(self, current: Layout, step: Step, images: Map<Text, Image
   target.stamp(next.number)
   target.sync()
   @folder.save(map_name, map_file.encode(next))
+  target.confirm(next.number)
+  @note_files(next)
 }
 
 // Unchanged images are copied from the previous sheet, because their files may be half saved by

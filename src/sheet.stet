@@ -9,8 +9,9 @@ pub const pixels_offset = 4096
 const header_end = "\nENDHDR\n"
 
 // One of the header's comment lines has the number of the latest map that the sheet was painted
-// for.
+// for, and the next has the latest that was then saved.
 const stamp_offset = 130
+const confirmation_offset = 194
 const stamp_size = 32
 
 pub type Sheet { file: io.File, side: Length }
@@ -76,15 +77,28 @@ pub fn Sheet.pixels(self, rect: Rect) -> List<u8> {
 }
 
 // Records a map's number, so that the numbering can go on if the map is lost.
-pub fn Sheet.stamp(self, map: MapNumber) {
-  @file.write_at(stamp_offset, " map {map}".pad_end(stamp_size))
-}
+pub fn Sheet.stamp(self, map: MapNumber) { @write_number(stamp_offset, map) }
 
 // Returns none if the sheet has no stamp, as when it was never finished.
 pub fn stamp_of(folder: io.Folder, first_map: MapNumber) -> MapNumber? {
+  read_number(folder, first_map, stamp_offset)
+}
+
+// Records that a map was saved. The stamp can't say so, since a crash may come between the two.
+pub fn Sheet.confirm(self, map: MapNumber) { @write_number(confirmation_offset, map) }
+
+pub fn confirmation_of(folder: io.Folder, first_map: MapNumber) -> MapNumber? {
+  read_number(folder, first_map, confirmation_offset)
+}
+
+fn Sheet.write_number(self, offset: Int, map: MapNumber) {
+  @file.write_at(offset, " map {map}".pad_end(stamp_size))
+}
+
+fn read_number(folder: io.Folder, first_map: MapNumber, offset: Int) -> MapNumber? {
   name = file_name(first_map)
   if not is_sheet(folder, name) { return none }
-  stamp = try folder.open(name).read_exact(stamp_offset, stamp_size)
+  stamp = try folder.open(name).read_exact(offset, stamp_size)
   MapNumber.of(try (try stamp.trim().strip_prefix("map ")).parse_digits(10))
 }
 

@@ -28,13 +28,16 @@ test "a stamp reads back, and leaves the sheet a valid image" {
   expect stamp_of(folder, 7) is none and stamp_of(folder, 8) is none
   for map in [72_057_594_037_927_936, 9] {
     sheet.stamp(map)
+    sheet.confirm(map - 1)
+    expect confirmation_of(folder, 7) == map - 1
     expect stamp_of(folder, 7) == map and netpbm.decode(io.read("out/sheet-7.pam")) == blank
   }
 }
 
 test "a stamp falls inside one comment for a side of any length" {
   text = header(each(1, 10, 100, 4096, 65_536))
-  expect text[stamp_offset - 2..stamp_offset + stamp_size] == "\n#" + " ".repeat(stamp_size)
+  offset = each(stamp_offset, confirmation_offset)
+  expect text[offset - 2..offset + stamp_size] == "\n#" + " ".repeat(stamp_size)
 }
 
 test "an existing sheet is never made again" {

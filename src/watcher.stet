@@ -3,19 +3,15 @@ import io
 import tasks
 import ./art { Art, Finding }
 import ./geometry { Length }
-import ./layout { Changes, Layout, MapNumber, Step }
+import ./layout { Changes, Layout, Step }
 import ./netpbm { Image }
-import ./output { Output, Refusal }
+import ./output { Output, Published, Refusal }
 import ./plan
 import ./sheet { Sheet }
 
-const default_side = 4096
 const retry_time = 5s
 
 pub data Options { art: Path, output: Path, side: Length? }
-
-// What's remembered of the latest map across a failure, in case all of OUT has gone.
-data Published { number: MapNumber = 0, side: Length = default_side }
 
 type Watcher {
   art: Art,
@@ -56,11 +52,7 @@ fn run_until_failure(options: Options, edit published: Published) {
   var watcher = Watcher.start(options, published)
   while not tasks.is_canceled() {
     watcher.take_turn() catch io.Error(failure) {
-      layout = watcher.layout
-      if not layout.is_blank() {
-        published = Published { number: layout.number, side: layout.side }
-      }
-
+      if not watcher.layout.is_blank() { published = watcher.output.published(watcher.layout) }
       fail failure
     }
   }
@@ -68,13 +60,16 @@ fn run_until_failure(options: Options, edit published: Published) {
 
 fn Watcher.start(options: Options, published: Published) -> Watcher {
   var output = Output.open(options.output)
-  var layout = output.recover(published.number, published.side)
-  if options.side is some(side) and side != layout.side { layout = resize(output, layout, side) }
+  var layout = output.recover(published)
+  if options.side is some(side) and side != layout.side {
+    layout = resize(edit output, layout, side)
+  }
+
   art = Art.open(options.art, layout.side, layout.images.keys())
   Watcher { art, output, layout }
 }
 
-fn resize(output: Output, layout: Layout, side: Length) -> Layout {
+fn resize(edit output: Output, layout: Layout, side: Length) -> Layout {
   if layout.is_blank() { return Layout.blank(layout.number, side) }
   step = layout.repacked(side, Map()) else layout.copied(side, Map()) else fail Refusal.too_small
   output.publish(layout, step, Map())
