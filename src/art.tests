@@ -197,6 +197,16 @@ test "moving a folder renames its images" {
   expect art.found_in(3s) == ["new/b.pgm b", "old/b.pgm removed"]
 }
 
+test "the images of a folder that gave way to a link are removed" {
+  Fs.files["art/walls/b.pgm"] = copy "P5 1 1 255\nb".bytes
+  io.make_folders("empty")
+  var art = Art.open("art", 4, [])
+  expect art.found_in(1s) == ["a.pgm aa", "walls/b.pgm b"]
+  io.remove_tree("art/walls")
+  file_details.make_symlink("../empty", "art/walls")
+  expect art.found_in(3s) == ["walls/b.pgm removed"]
+}
+
 test "when the kernel's queue overflows, everything is looked at again" {
   var art = watching()
   Watch.read.answer_next(:ok([unix.Change { id: -1, kind: :events_lost }]))
