@@ -207,6 +207,52 @@ test "the images of a folder that gave way to a link are removed" {
   expect art.found_in(3s) == ["walls/b.pgm removed"]
 }
 
+type Room = hall | yard
+type Shade = Int where 0 <= it <= 9
+type Chore = save(Shade) | remove | move_to(Room) | put_file | put_link
+
+fn do_chore(room: Room, chore: Chore) {
+  path: Path = "art/{room.name}"
+  top = io.Folder.open_to_edit("art")
+  is_folder = top.stat(room.name)?.kind == :folder
+  if chore is :move_to(other) {
+    if top.exists(room.name) and other != room {
+      top.remove_tree(other.name)
+      top.rename(room.name, other.name)
+    }
+
+    return
+  }
+
+  if not (is_folder and chore is :save(_)) { top.remove_tree(room.name) }
+  match chore {
+    :save(shade) => {
+      top.make_folders("{room.name}/deep")
+      top.save("{room.name}/deep/{shade % 2}.pgm", "P5 1 1 255\n{shade}")
+    }
+    :put_file => top.save(room.name, "notes")
+    :put_link => file_details.make_symlink("../elsewhere", path)
+    :remove | :move_to(_) => {}
+  }
+}
+
+test "however the folders are rearranged, what's been found is what a new look finds" (
+  rounds: [[(Room, Chore); 2]; 6],
+) {
+  Fs.files["elsewhere/deep/0.pgm"] = copy "P5 1 1 255\ne".bytes
+  var art = watching(), found = Map.of_pairs([(Text("a.pgm"), Text("aa"))])
+  for chores in rounds {
+    for (room, chore) in chores { do_chore(room, chore) }
+    for line in art.found_in(3s) {
+      (name, some(outcome)) = line.cut(' ') else panic("a line has a name and an outcome")
+      if outcome == "removed" { _ = found.swap_remove(name) } else { found[name] = outcome }
+    }
+
+    expect found.map((name, outcome) => "{name} {outcome}").sorted()
+      == Art.open("art", 4, []).found_in(1s)
+  }
+}
+
 test "when the kernel's queue overflows, everything is looked at again" {
   var art = watching()
   Watch.read.answer_next(:ok([unix.Change { id: -1, kind: :events_lost }]))
