@@ -28,7 +28,8 @@
   temporary name and renaming avoids both.
 - An image leaves the map once its file has been missing for 2 seconds, since some editors remove a
   file before they save it. A renamed image is a new one.
-- Names that begin with a dot are ignored, files and folders alike. Links inside ART aren't followed.
+- Names that begin with a dot are ignored, files and folders alike. Links inside ART aren't followed,
+  so the images of a folder that's replaced by a link are missing.
 - Saving the same pixels again makes no map.
 - Samples are scaled to 8 bits, and an image without alpha is opaque.
 - Images are neither rotated nor padded, so a game that filters should keep inside each rectangle.

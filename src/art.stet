@@ -162,6 +162,8 @@ fn Art.look_at(edit self, name: Str) -> Finding? {
       netpbm.Problem(problem) => Problem.malformed(problem)
       io.Error(failure) => match failure.reason {
         :missing | :not_folder | :is_folder => return @note_absence(name)
+        // A link in the place of one of its folders.
+        :link if failure.path != @folder.name_of(name) => return @note_absence(name)
         :changed => Problem.still_open
         :too_large => Problem.too_large
         else => Problem.unreadable(failure.reason)
