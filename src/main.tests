@@ -1,4 +1,5 @@
 // These tests run the real main on a simulated machine.
+import file_details
 import server/scenarios {
   CommandResult, HostProcess, main_host, read_file_bytes, remove_file, run_command, set_disk_fault,
   start_command, wait, write_file, read_file,
@@ -384,6 +385,25 @@ test "the numbering goes on if the whole of OUT is removed under a running watch
     main_host().run_function(() => io.remove_tree("out"))
     wait(6s)
     expect latest_map().map == 4 and latest_map().view() == "22bb/22bb/..../...."
+  })
+}
+
+fn point_link(link: Path, target: Path) {
+  main_host().run_function(() => {
+    io.remove(link)
+    file_details.make_symlink(target, link)
+  })
+}
+
+test "when ART is a link that's pointed elsewhere, the images there are shown" {
+  in_studio(() => {
+    write_file("next/a.pgm", gray("A", 2, 2))
+    point_link("current", "art")
+    _ = start_command("current out --size 4")
+    wait(1s)
+    point_link("current", "next")
+    wait(15s)
+    expect latest_map().view() == "..../..../AA../AA.."
   })
 }
 
