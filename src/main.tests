@@ -388,10 +388,11 @@ test "the numbering goes on if the whole of OUT is removed under a running watch
   })
 }
 
-fn point_link(link: Path, target: Path) {
+fn point_link(link: Str, target: Str) {
   main_host().run_function(() => {
-    io.remove(link)
-    file_details.make_symlink(target, link)
+    top = io.Folder.open_to_edit(".")
+    top.remove(link)
+    file_details.make_symlink_below(top, link, target)
   })
 }
 
@@ -404,6 +405,41 @@ test "when ART is a link that's pointed elsewhere, the images there are shown" {
     point_link("current", "next")
     wait(15s)
     expect latest_map().view() == "..../..../AA../AA.."
+  })
+}
+
+type Switch = point_elsewhere | move_parent | move_folder | remove_folder
+
+test "however ART or OUT comes to name another folder, a save in ART shows in OUT" {
+  in_studio(() => {
+    for name in ["art", "out"] {
+      main_host().run_function(() => {
+        io.remove_tree("./{name}")
+        io.make_folders("./{name}-parent/folder")
+      })
+
+      point_link(name, "{name}-parent/folder")
+    }
+
+    _ = start_watcher()
+    name = each("art", "out")
+    switch = each(Switch.all)
+    main_host().run_function(() => {
+      match switch {
+        :point_elsewhere => io.make_folders("next")
+        :move_parent => io.rename("./{name}-parent", "old")
+        :move_folder => io.rename("./{name}-parent/folder", "old")
+        :remove_folder => io.remove_tree("./{name}-parent/folder")
+      }
+
+      io.make_folders("./{name}-parent/folder")
+    })
+
+    if switch is :point_elsewhere { point_link(name, "next") }
+    main_host().run_function(() => io.save("art/new.pgm", gray("n", 1, 1)))
+    wait(11s)
+    map = main_host().run_function(() => io.read_text("out/map.json"))
+    expect map.contains("new.pgm") and not map.starts_with(`{"map":1,`)
   })
 }
 
