@@ -48,6 +48,8 @@
 - After a failure such as a full disk or a removed folder, the watcher starts over every 5 seconds. A
   missing map or sheet is made again from the art files, in the same size, but a damaged map.json
   stops it. An image that's half saved just then, or no longer fits, has no previous version to keep.
+- If ART or OUT comes to name another folder, as when a link is repointed, the watcher moves to that
+  one within about 10 seconds.
 - An older map.json that's put back counts as a missing one. So does an older copy of the sheet, or
   any file that takes the sheet's place while the watcher is running.
 - Each sheet's header has the number of its latest map in a comment, so the numbering survives the

@@ -35,7 +35,7 @@ pub fn Problem.message(self) -> LogLine {
 }
 
 pub type Art {
-  folder: io.Folder,
+  pub readonly folder: io.Folder,
   watch: file_watch.TreeWatch,
   side: Length,
   reported: List<unix.Change> = [],

@@ -23,7 +23,7 @@ pub table Refusal | message: LogLine {
 pub data Published { number: MapNumber = 0, side: Length = default_side, sheet: io.Stat? = none }
 
 pub type Output {
-  folder: io.Folder,
+  pub readonly folder: io.Folder,
   lock: io.Lock,
   watch: file_watch.TreeWatch,
   watch_failure: io.Error? = none,

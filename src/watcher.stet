@@ -11,9 +11,14 @@ import ./sheet { Sheet }
 
 const retry_time = 5s
 
+// No watch reports that a path has come to name another folder, so it's checked at least this
+// often.
+const path_check_time = 5s
+
 pub data Options { art: Path, output: Path, side: Length? }
 
 type Watcher {
+  options: Options,
   art: Art,
   output: Output,
   layout: Layout,
@@ -66,7 +71,7 @@ fn Watcher.start(options: Options, published: Published) -> Watcher {
   }
 
   art = Art.open(options.art, layout.side, layout.images.keys())
-  Watcher { art, output, layout }
+  Watcher { options, art, output, layout }
 }
 
 fn resize(edit output: Output, layout: Layout, side: Length) -> Layout {
@@ -79,8 +84,21 @@ fn resize(edit output: Output, layout: Layout, side: Length) -> Layout {
 
 fn Watcher.take_turn(edit self) {
   @catch_up()
-  tasks.cancel_when_with(edit @output, () => @art.wait(), (edit output) => output.wait())
+  tasks.limit_waits(path_check_time, () => {
+    tasks.cancel_when_with(edit @output, () => @art.wait(), (edit output) => output.wait())
+  })
+
+  check_path(@options.art, @art.folder)
+  check_path(@options.output, @output.folder)
   @output.check_intact(@layout)
+}
+
+// Fails unless the path still leads to the folder that was opened.
+fn check_path(path: Path, folder: io.Folder) {
+  named = io.stat(path) else fail io.error(path, :missing)
+  if folder.stat() is not some(opened) or not named.is_same_file(opened) {
+    fail io.error(path, :changed)
+  }
 }
 
 fn Watcher.catch_up(edit self) {
