@@ -264,3 +264,49 @@ test "the watch fails once its folder is gone" {
   io.remove_tree("art")
   expect art.found_in(3s) fails io.Error { reason: :missing, .. }
 }
+
+// The kernel's queue of changes, which takes time to read, and overflows in a large burst.
+type Backlog { changes: List<unix.Change> = [] }
+
+const queue_capacity = 100
+
+Backlog is Watch {
+  fn read(edit self, w: unix.Watcher) -> Watch.read {
+    if @changes.is_empty() {
+      burst = Watch.read(w)
+      :ok(changes) = burst else return burst
+      @changes = copy changes.first_items(queue_capacity)
+      if changes.size > queue_capacity { @changes.push(unix.Change { id: -1, kind: :events_lost }) }
+    }
+
+    if tasks.sleep(1ms) is not :woke { return :canceled }
+    :ok([@changes.remove(0)])
+  }
+
+  forward open, add, add_tree, remove, close
+}
+
+fn flood(files: Int) {
+  for index in 0..files { io.open_to_write("art/{index}.txt").close() }
+}
+
+test "another user's save in place isn't read while its report waits behind others" {
+  give_to_another_user()
+  var art = Art.open("art", 4, [])
+  flood(10)
+  file = io.open_to_write("art/a.pgm")
+  file.write_at(11, "b")
+  with Watch = Backlog {} { expect not art.found_in(1s).has("a.pgm ba") }
+  file.close()
+}
+
+test "another user's save in place isn't taken for finished when the queue overflows" {
+  give_to_another_user()
+  var art = watching()
+  file = io.open_to_write("art/a.pgm")
+  file.write_at(11, "b")
+  expect art.found_in(1s) == ["a.pgm it's still being written"]
+  flood(queue_capacity)
+  with Watch = Backlog {} { expect not art.found_in(1s).has("a.pgm ba") }
+  file.close()
+}
