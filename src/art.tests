@@ -310,3 +310,27 @@ test "another user's save in place isn't taken for finished when the queue overf
   with Watch = Backlog {} { expect not art.found_in(1s).has("a.pgm ba") }
   file.close()
 }
+
+type FloodSize = Int where 0 <= it <= 80
+type Pause = Int where 0 <= it <= 1500
+
+test "however floods fall around a save in place, it's found only when it's finished" (
+  can_ask_kernel: Bool,
+  steps: [(FloodSize, Pause); 3],
+) {
+  if not can_ask_kernel { give_to_another_user() }
+  var art = Art.open("art", 4, [])
+  still_open = "a.pgm it's still being written"
+  file = io.open_to_write("art/a.pgm")
+  with Watch = Backlog {} {
+    for step, (files, pause) in steps {
+      flood(files)
+      file.write_at(if step < 2 { 11 } else { 12 }, "b")
+      expect art.found_in(Duration.from_ms(pause)).all(line => line == still_open)
+    }
+
+    flood(steps[0].0)
+    file.close()
+    expect art.found_in(10s).filter(line => line != still_open) == ["a.pgm bb"]
+  }
+}
