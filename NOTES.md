@@ -23,9 +23,11 @@
 - A save is complete when the file holds exactly one whole image and no program has it open for
   writing. A text image has to end in a space or a newline, or its last number could be cut short.
 - Two unfinished saves can't be told from finished ones: a program that dies while overwriting an
-  image in place with one of the same length, and another user's overwrite that the watcher missed
-  the start of, because it wasn't running or had a flood of other changes to read. Saving to a
-  temporary name and renaming avoids both.
+  image in place with one of the same length, and another user's overwrite that began while the
+  watcher wasn't running, or pauses for 5 seconds after a flood of changes has overflowed the kernel's
+  queue. Saving to a temporary name and renaming avoids both.
+- Another user's save takes a second or two longer while ART is flooded with changes, and 5 seconds
+  after an overflow.
 - An image leaves the map once its file has been missing for 2 seconds, since some editors remove a
   file before they save it. A renamed image is a new one.
 - Names that begin with a dot are ignored, files and folders alike. Links inside ART aren't followed,

@@ -20,6 +20,14 @@ const open_retry = 250ms
 
 const error_retry = 5s
 
+// When only the watch can tell of an unfinished save, its queue is read until it has been quiet for
+// this long. The limit is for a flood that never pauses, and is ample for a full queue.
+const quiet_time = 10ms
+const catch_up_limit = 1s
+
+// After an overflow, how long such a save has to show itself by another write.
+const overflow_doubt = 5s
+
 pub type Finding = saved(Image) | removed | unusable(Problem)
 
 // Why a file can't be shown as it is now.
@@ -43,6 +51,7 @@ pub type Art {
   due: Map<Text, MonotonicTime> = Map(),  // When to look at each image that may have changed.
   unclosed: Set<Text> = Set(),  // The images that were written to, and not closed since.
   absent: Set<Text> = Set(),  // The images that were missing at the last look.
+  doubt_ends: MonotonicTime? = none,  // When the watch can be trusted again after an overflow.
 }
 
 // Every image is due at once, as is each of those that an earlier run left `shown`.
@@ -71,19 +80,39 @@ pub fn Art.findings(edit self) -> Map<Text, Finding> {
     findings[name] = @look_at(name) else continue
   }
 
-  // A write that began during the reads has been reported by now, and voids what was read.
-  tasks.limit_waits(2ms, () => {
-    while not @reported.any(change => change.kind is :watch_ended) {
-      @reported.append(@watch.next() else break)
-    }
+  // A write that began before the reads ended has been reported by now, and voids what was read.
+  // So does an overflow, which may hide one.
+  unsure = findings.filter_map((name, finding) => {
+    if finding is :saved(_) and @depends_on_watch(name) { copy name } else { none }
   })
 
+  @catch_up(if unsure.is_empty() { 2ms } else { catch_up_limit })
   for change in @reported {
     if change.kind is :written { _ = findings.swap_remove(name_of(change)) }
+    if change.kind is :events_lost {
+      for name in unsure { _ = findings.swap_remove(name) }
+    }
   }
 
   @note_reported()
   findings
+}
+
+fn Art.catch_up(edit self, limit: Duration) {
+  tasks.limit_waits(limit, () => {
+    var has_ended = false
+    while not has_ended {
+      changes = tasks.limit_waits(quiet_time, () => @watch.next()) else break
+      has_ended = changes.any(change => change.kind is :watch_ended)
+      @reported.append(changes)
+    }
+  })
+}
+
+// Whether the kernel won't say who has the file open.
+fn Art.depends_on_watch(self, name: Str) -> Bool {
+  answer = @folder.is_open_for_writing(name) catch _ { return true }
+  answer is none
 }
 
 // This may list folders, so it's kept out of the waits, which can be canceled at any point.
@@ -107,6 +136,7 @@ fn Art.note(edit self, change: unix.Change) {
     :watch_ended => fail @folder.error("", :missing)
     :events_lost => {
       @unclosed.clear()  // Their closes may be among what was lost.
+      @doubt_ends = Clock.monotonic() + overflow_doubt
       @look_below("", settled)
     }
     _ if change.is_folder => if not is_hidden(name) { @look_below(name, settled) }
@@ -156,6 +186,11 @@ fn report_unlisted(failure: io.Error) {
 
 // Returns none if it's too early to say.
 fn Art.look_at(edit self, name: Str) -> Finding? {
+  if @doubt_ends is some(time) and Clock.monotonic() < time and @depends_on_watch(name) {
+    @look_by(name, time)
+    return none
+  }
+
   image = @read(name) catch e {
     problem = match e {
       Problem(problem) => problem
