@@ -8,6 +8,29 @@
   the game let go of all the old maps.
 - **What is a "simple pixel grid"?** Here, a Netpbm file: PGM, PPM or PAM.
 - **Can several games share a sheet?** SPEC.md speaks of one, so there is one acknowledgment file.
+- **Do artists save as another user than the watcher's?** Then the kernel won't say who has a file
+  open, and the watcher has only its reports of changes. An overwrite in place can show half done if
+  it began while the watcher was down, goes through a mapping, is `touch`ed meanwhile, or pauses for 5
+  seconds after a flood has overflowed the reports. And a save that's followed at once by
+  `touch -c -m` doesn't show until it's saved again. Giving the watcher CAP_LEASE avoids all of these.
+- **Must a save survive its editor's crash?** If a program dies after writing part of a file that
+  already has its full length, by overwriting or by reserving the space first, that half shows. Only
+  saving to a temporary name and renaming avoids it, and the watcher doesn't insist on that.
+- **Should the watcher keep a record outside OUT?** It has none. So if map.json and the sheets go
+  while it's down, numbering goes on from the acknowledgment, which may be behind the game, and the
+  size from `--size` or 4096. Nor can it tell if all of OUT was put back then, or the sheet was swapped
+  for an exact copy. Restart the game after any of those.
+- **Should a lost map keep the previous images?** The map is made again from the art files, so an
+  image that's half saved just then, or no longer fits, drops out. A running watcher could instead
+  write the map again from memory, at the price of fighting an `rm -r` of OUT.
+- **May the game acknowledge a map too early?** That's ignored, but a restart forgets that it was too
+  early, and believes it once the maps have reached that number.
+- **Can ART hold far more than the sheet?** Every image that waits for room stays in memory, so forty
+  of 4096 by 4096 take 2.7 GB. And of those that don't fit together, only the latest eight, which after
+  a restart are the last by name, are each tried on a fresh sheet. Another that would fit is told
+  that there's no room until it's saved again.
+- **Do artists use hard links?** A save through one name isn't noticed under another until a restart,
+  since Linux doesn't report it. The alternative is to poll every image.
 
 ## Rules that always hold
 1. No two images in a map overlap, and none sticks out of the sheet.
@@ -22,10 +45,8 @@
 ## Other rules
 - A save is complete when the file holds exactly one whole image and no program has it open for
   writing. A text image has to end in a space or a newline, or its last number could be cut short.
-- Two unfinished saves can't be told from finished ones: a program that dies while overwriting an
-  image in place with one of the same length, and another user's overwrite that began while the
-  watcher wasn't running, or pauses for 5 seconds after a flood of changes has overflowed the kernel's
-  queue. Saving to a temporary name and renaming avoids both.
+- An image is read once it has gone 30 ms without a write, so one that's rewritten faster than that
+  shows only when there's a pause.
 - Another user's save takes a second or two longer while ART is flooded with changes, and 5 seconds
   after an overflow.
 - An image leaves the map once its file has been missing for 2 seconds, since some editors remove a
@@ -39,9 +60,8 @@
 - An image that's larger than the sheet, or that there's no room for, keeps its previous version. It's
   tried again when room may have appeared. The sheet never grows by itself.
 - A file of more than 32 bytes for each of the sheet's pixels, plus 1 MB, counts as too large unread.
-- Packing is a heuristic, so a nearly full sheet may refuse an image that could fit. If several new or
-  grown images don't fit together, only the latest eight are each tried on a fresh sheet. An image
-  that hasn't grown is always taken.
+- Packing is a heuristic, so a nearly full sheet may refuse an image that could fit. An image that
+  hasn't grown is always taken.
 - A fresh sheet waits until the game is on the current one, so there are normally at most two.
 - A restart keeps the sheet, its size and the positions. Another `--size` makes a fresh sheet at once,
   and is refused if the last map's images don't fit in it.
@@ -49,13 +69,13 @@
   ignored until the file is written again, or the watcher starts over.
 - After a failure such as a full disk or a removed folder, the watcher starts over every 5 seconds. A
   missing map or sheet is made again from the art files, in the same size, but a damaged map.json
-  stops it. An image that's half saved just then, or no longer fits, has no previous version to keep.
+  stops it.
 - If ART or OUT comes to name another folder, as when a link is repointed, the watcher moves to that
   one within about 10 seconds.
 - An older map.json that's put back counts as a missing one. So does an older copy of the sheet, or
   any file that takes the sheet's place while the watcher is running.
 - Each sheet's header has the number of its latest map in a comment, so the numbering survives the
-  loss of either file. If both go while no watcher is running, it goes on from the acknowledgment.
+  loss of either file.
 - Someone else's file in OUT is left alone, even if it's named like a sheet. If it has the name that a
   fresh sheet needs, that counts as a failure until the file is moved or another map is made.
 - OUT can't be inside ART, and only one watcher can use it at a time.
