@@ -7,7 +7,7 @@ import server/scenarios {
 import sim
 import tasks
 import ./model { Model }
-import ./studio { Picture, acknowledge, gray, latest_map, save }
+import ./studio { Picture, acknowledge, flat, gray, latest_map, save }
 
 with scenarios
 
@@ -15,6 +15,10 @@ fn in_studio(scene: fn()) {
   a = gray("a", 2, 2)
   b = gray("b", 2, 2)
   scenarios.run(main, autostart: false, files: [("art/a.pgm", a), ("art/b.pgm", b)], scene)
+}
+
+fn in_empty_studio(scene: fn()) {
+  scenarios.run(main, autostart: false, files: [("art/notes.txt", List<u8>())], scene)
 }
 
 fn start_watcher(options: Str = "--size 4") -> HostProcess {
@@ -59,6 +63,38 @@ test "an acknowledgment of a map that doesn't exist is never believed" {
     expect watcher.stderr().count("isn't the number of a published map") == 1
     acknowledge(3)
     expect latest_map().view() == "33bb/33bb/..../...."
+  })
+}
+
+test "an acknowledgment that came too early isn't believed after a restart" {
+  in_empty_studio(() => {
+    save("a", flat(10, 2, 2).file())
+    watcher = start_watcher("--size 8")
+    first = latest_map()
+    acknowledge(3)
+    save("a", flat(20, 2, 2).file())
+    save("a", flat(30, 2, 2).file())
+    watcher.signal(:kill)
+    _ = start_watcher("--size 8")
+    save("a", flat(40, 2, 2).file())
+    expect latest_map().map == 4 and latest_map().pictures()["a.pgm"] == flat(40, 2, 2)
+    expect first.pictures()["a.pgm"] == flat(10, 2, 2)
+  })
+}
+
+test "a right acknowledgment counts even if it's written while the watcher is down" {
+  in_empty_studio(() => {
+    save("a", flat(10, 4, 8).file())
+    watcher = start_watcher("--size 8")
+    acknowledge(1)
+    if each(false, true) { acknowledge(2) }  // The same number, too early.
+    save("a", flat(20, 4, 8).file())
+    watcher.signal(:kill)
+    acknowledge(2)
+    _ = start_watcher("--size 8")
+    save("a", flat(30, 4, 8).file())
+    expect latest_map().map == 3 and latest_map().sheet == "sheet-1.pam"
+    expect latest_map().pictures()["a.pgm"] == flat(30, 4, 8)
   })
 }
 

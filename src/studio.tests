@@ -48,6 +48,10 @@ pub data Picture { width: Int, height: Int, samples: List<u8> }
 
 pub fn Picture.file(self) -> List<u8> { concat(["P5 {@width} {@height} 255\n", @samples]) }
 
+pub fn flat(level: u8, width: Int, height: Int) -> Picture {
+  Picture { width, height, samples: List.filled(width * height, level) }
+}
+
 // Each image as a game on this map sees it now.
 pub fn GameMap.pictures(self) -> Map<Text, Picture> {
   sheet = read_file_bytes("out/{@sheet}") else panic("{@sheet} is gone")
