@@ -570,6 +570,46 @@ test "while artists save at the same time, what a lagging game shows never chang
   })
 }
 
+type Break = restart | resize | start_over | lose_map | lose_map_while_down
+
+fn interrupt(watcher: HostProcess, how: Break) {
+  if how is :restart | :resize | :lose_map_while_down { watcher.signal(:kill) }
+  if how is :lose_map | :lose_map_while_down { remove_file("out/map.json") }
+  match how {
+    :restart | :lose_map_while_down => _ = start_watcher()
+    :resize => _ = start_watcher("--size 5")
+    :start_over => {
+      main_host().run_function(() => io.rename("art", "away"))
+      wait(1s)
+      main_host().run_function(() => io.rename("away", "art"))
+      wait(5s)
+    }
+    :lose_map => wait(6s)
+  }
+}
+
+test "whatever follows an acknowledgment that came too early, the game's pixels stay" {
+  in_studio(() => {
+    var watcher = start_watcher()
+    game = latest_map()
+    if each(false, true) {
+      watcher.signal(:kill)
+      acknowledge(each(2, 3))
+      watcher = start_watcher(each("--size 4", "--size 6"))
+    } else {
+      acknowledge(each(2, 3))
+    }
+
+    for turn in 0..each(0, 1, 2) { save("a", gray("{turn}", 2, 2)) }
+    interrupt(watcher, each(Break.all))
+    for letter in ["x", "y", "z"] { save("a", gray(letter, 2, 2)) }
+    expect game.view() == "aabb/aabb/..../...."
+
+    acknowledge(latest_map().map)
+    expect latest_map().view().contains("zz")
+  })
+}
+
 type SheetNumber = Int where 0 <= it <= 9
 
 // A file that someone else puts in OUT. The larger size is that of a real sheet.
