@@ -23,8 +23,6 @@
 - **Should a lost map keep the previous images?** The map is made again from the art files, so an
   image that's half saved just then, or no longer fits, drops out. A running watcher could instead
   write the map again from memory, at the price of fighting an `rm -r` of OUT.
-- **May the game acknowledge a map too early?** That's ignored, but a restart forgets that it was too
-  early, and believes it once the maps have reached that number.
 - **Can ART hold far more than the sheet?** Every image that waits for room stays in memory, so forty
   of 4096 by 4096 take 2.7 GB. And of those that don't fit together, only the latest eight, which after
   a restart are the last by name, are each tried on a fresh sheet. Another that would fit is told
@@ -35,7 +33,7 @@
 ## Rules that always hold
 1. No two images in a map overlap, and none sticks out of the sheet.
 2. Pixels that the game may still be showing are never painted over or removed: space isn't reused
-   until the game has moved past every map that points to it.
+   until the game has moved past every map that points to it, whether or not the watcher restarts.
 3. An image that I didn't change stays where it is, for as long as the sheet is the same one.
 4. A half-saved image never shows. The previous one stays until the save is complete.
 5. A map never points to pixels that aren't there yet, even after a crash, and its number only
@@ -66,7 +64,8 @@
 - A restart keeps the sheet, its size and the positions. Another `--size` makes a fresh sheet at once,
   and is refused if the last map's images don't fit in it.
 - An acknowledgment that goes back has no effect. One that isn't the number of a published map is
-  ignored until the file is written again, or the watcher starts over.
+  ignored until the file is written again, however often the watcher restarts. If the map is lost,
+  the numbering goes on from above it, so it frees nothing.
 - After a failure such as a full disk or a removed folder, the watcher starts over every 5 seconds. A
   missing map or sheet is made again from the art files, in the same size, but a damaged map.json
   stops it.

@@ -1,5 +1,6 @@
-// map.json, which tells the game where each image is. It also lists the held space, so that one
-// atomic save both publishes a map and records all that a restarted watcher has to know.
+// map.json, which tells the game where each image is. It also has the held space and any wrong
+// acknowledgment, so that one atomic save both publishes a map and records all that a restarted
+// watcher has to know.
 import json { Json }
 import ./geometry { Length, Rect }
 import ./layout { Held, Layout, MapNumber }
@@ -7,6 +8,9 @@ import ./sheet
 
 // A larger number in a file is damage. Counting on from this one is still exact in any JSON reader.
 pub const max_number = 1_000_000_000_000_000
+
+// `ignored_ack` names the version of the acknowledgment file that was found to be wrong.
+pub data SavedMap { layout: Layout, ignored_ack: Text? = none }
 
 data Document {
   map: MapNumber,
@@ -16,24 +20,26 @@ data Document {
   images: Map<Text, Rect>,
   first_map: MapNumber,
   held: List<Held>,
+  ignored_ack: Text? = none,
 }
 
 Document is Json { is_saved = true }
 
-pub fn encode(layout: Layout) -> Text { json.encode(Document.of(layout)) + "\n" }
+pub fn encode(saved: SavedMap) -> Text { json.encode(Document.of(saved)) + "\n" }
 
 // Returns none if the file is damaged.
-pub fn decode(file: [u8]) -> Layout? {
+pub fn decode(file: [u8]) -> SavedMap? {
   document = json.decode_saved<Document>(file) catch _ { return none }
-  document.layout()
+  document.saved_map()
 }
 
-fn Document.of(layout: Layout) -> Document {
-  // A restart finds every position and all the held space.
-  claim if 1 <= layout.first_map <= layout.number <= max_number {
-    result.layout() is some(restored) and identical(restored, layout)
+fn Document.of(saved: SavedMap) -> Document {
+  // A restart finds every position, all the held space, and which acknowledgment to ignore.
+  claim if 1 <= saved.layout.first_map <= saved.layout.number <= max_number {
+    result.saved_map() is some(restored) and identical(restored, saved)
   }
 
+  SavedMap { layout, ignored_ack } = saved
   Document {
     map: layout.number,
     sheet: sheet.file_name(layout.first_map),
@@ -42,10 +48,12 @@ fn Document.of(layout: Layout) -> Document {
     images: layout.images,
     first_map: layout.first_map,
     held: layout.held,
+    ignored_ack,
   }
 }
 
-fn Document.layout(self) -> Layout? {
+fn Document.saved_map(self) -> SavedMap? {
   if @map > max_number { return none }
-  Layout.restore(@map, @first_map, @size, @images, @held)
+  layout = try Layout.restore(@map, @first_map, @size, @images, @held)
+  SavedMap { layout, ignored_ack: @ignored_ack }
 }

@@ -7,7 +7,7 @@ fn second_map() -> Layout {
 }
 
 test "a map is written as the README shows, and reads back" {
-  text = encode(second_map())
+  text = encode(SavedMap { layout: second_map() })
   expect text.trim_end()
     == `{"map":2,"sheet":"sheet-1.pam","size":8,"offset":4096,`
       + `"images":{"a.ppm":{"x":2,"y":0,"width":2,"height":3}},"first_map":1,`
@@ -17,17 +17,22 @@ test "a map is written as the README shows, and reads back" {
 
 type Small = Int where 1 <= it <= 3
 
-test "any names and any held space read back" (names: [Text; 3], sizes: List<(Small, Small)>) {
+test "any names, held space and ignored acknowledgment read back" (
+  names: [Text; 3],
+  sizes: List<(Small, Small)>,
+  ignored_ack: Text?,
+) {
   var layout = second_map()
   for turn, (width, height) in sizes {
     changes = Changes { saved: Map.of_pairs([(copy names[turn % 3], Extent { width, height })]) }
     layout = layout.next(changes, layout.number - 2).layout
-    expect decode(encode(layout)) == layout
+    saved = SavedMap { layout, ignored_ack }
+    expect decode(encode(saved)) == saved
   }
 }
 
 test "a map that breaks a rule is refused" {
-  text = encode(second_map())
+  text = encode(SavedMap { layout: second_map() })
   expect decode(text[..40]) is none
   expect decode(text.replace(`"x":2`, `"x":1`)) is none
   expect decode(text.replace(`"x":2`, `"x":7`)) is none

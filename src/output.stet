@@ -4,7 +4,7 @@ import io
 import unix
 import ./geometry { Length }
 import ./layout { Layout, MapNumber, Step }
-import ./map_file
+import ./map_file { SavedMap }
 import ./netpbm { Image }
 import ./sheet { Sheet }
 
@@ -29,9 +29,9 @@ pub type Output {
   watch_failure: io.Error? = none,
   // The latest map that the game has acknowledged since the folder was opened, or 0.
   pub readonly acknowledged: MapNumber = 0,
-  // The acknowledgment file as it was when it was last found to be wrong. It stays ignored until
-  // it's written again, or a wrong number would be believed once the maps had counted up to it.
-  bad_ack: io.Stat? = none,
+  // The version of the acknowledgment file that was found to be wrong. It stays ignored until it's
+  // written again, or a wrong number would be believed once the maps had counted up to it.
+  ignored_ack: Text? = none,
   // The files of the latest map, as they were when it was published or recovered.
   map_stat: io.Stat? = none,
   sheet_stat: io.Stat? = none,
@@ -91,9 +91,11 @@ fn Output.blank(self, after: MapNumber, side: Length) -> Layout {
   Layout.blank(after, side)
 }
 
-fn Output.load(self) -> Layout? {
+fn Output.load(edit self) -> Layout? {
   file = @folder.read(map_name) catch io.Error { reason: :missing, .. } { return none }
-  map_file.decode(file) else fail Refusal.damaged_map
+  saved = map_file.decode(file) else fail Refusal.damaged_map
+  @ignored_ack = saved.ignored_ack
+  saved.layout
 }
 
 // Numbering has to go on from here. The game may have read a map that it hasn't acknowledged yet,
@@ -192,7 +194,7 @@ fn Output.read_ack(edit self, latest: MapNumber) -> MapNumber {
   claim if succeeds { result <= latest }
 
   stat = @folder.stat(ack_name) else return 0
-  if stat == @bad_ack { return 0 }
+  if version_of(stat) == @ignored_ack { return 0 }
   contents = @folder.read(ack_name, max_ack_bytes) catch e {
     if e.reason is :missing | :changed { return 0 }  // The game is writing it, and we'll be woken.
     if e.reason is not :too_large | :is_folder | :link | :not_file | :denied { fail e }
@@ -200,14 +202,21 @@ fn Output.read_ack(edit self, latest: MapNumber) -> MapNumber {
     return 0
   }
 
+  // The verdict has to be on the version that was read.
+  if @folder.stat(ack_name) != stat { return 0 }
+  @ignored_ack = none
+
   // A file that's half written is empty or has a smaller number, and both are safe.
   digits = contents.trim()
   if digits.is_empty() { return 0 }
   if digits.parse_digits(10) is some(number) and number <= latest { return number }
   Log.line("ignoring {@folder.name_of(ack_name)}: it isn't the number of a published map")
-  @bad_ack = stat
+  @ignored_ack = version_of(stat)
   0
 }
+
+// This leaves out the device's number, which can change when the machine restarts.
+fn version_of(stat: io.Stat) -> Text { "{stat.inode} {stat.size} {stat.modified}" }
 
 // Returns whether the sheet already has this image under that name.
 pub fn Output.shows(self, layout: Layout, name: Str, image: Image) -> Bool {
@@ -237,6 +246,11 @@ pub fn Output.publish(edit self, current: Layout, step: Step, images: Map<Text, 
   // The sheet never says that a map was saved before it was.
   claim before Sheet.confirm(_, map) { map == step.layout.number and io.Folder.save returned _ }
 
+  // An acknowledgment can only be told to be too early before its map exists.
+  claim before io.Folder.save(_, _, _, _, _) {
+    any Output.read_ack(_, latest) returned _ { latest == current.number }
+  }
+
   next = step.layout
   target = if next.number == next.first_map {
     Sheet.create(@folder, next.first_map, next.side)
@@ -248,7 +262,8 @@ pub fn Output.publish(edit self, current: Layout, step: Step, images: Map<Text, 
   if next.first_map != current.first_map { @carry_over(current, step, target) }
   target.stamp(next.number)
   target.sync()
-  @folder.save(map_name, map_file.encode(next))
+  _ = @read_ack(current.number)
+  @folder.save(map_name, map_file.encode(SavedMap { layout: next, ignored_ack: @ignored_ack }))
   target.confirm(next.number)
   @note_files(next)
 }
