@@ -223,6 +223,30 @@ test "an image with no room keeps its previous version until there is some" {
   })
 }
 
+test "an image that a fresh sheet would take shows, however many others wait" {
+  in_empty_studio(() => {
+    save("bar", flat(1, 2, 8).file())
+    killed = start_watcher("--size 8")
+    acknowledge(1)
+    save("bar", flat(2, 2, 8).file())
+    acknowledge(2)
+    expect latest_map().images["bar.pgm"].x == 2
+    killed.signal(:kill)
+
+    others = each(7, 8, 200)
+    write_file("art/a.pgm", flat(3, 6, 8).file())
+    for index in 1..=others { write_file("art/z{index}.pgm", flat(4, 7, 1).file()) }
+    watcher = start_watcher("--size 8")
+    acknowledge(latest_map().map)
+    expect latest_map().sheet == "sheet-3.pam"
+    expect latest_map().images.keys().sorted() == ["a.pgm", "bar.pgm"]
+    expect not watcher.stderr().contains("a.pgm: there's no room")
+    for index in 1..=others {
+      expect watcher.stderr().count("z{index}.pgm: there's no room") == 1
+    }
+  })
+}
+
 // Fills the sheet with versions of `a` that the game may be on, so that the next save has to wait.
 fn use_up_the_room() {
   for letter in ["1", "2"] { save("a", gray(letter, 2, 2)) }
