@@ -87,3 +87,41 @@ test "with a game that keeps up, planning ends, and only an image that grew can 
     }
   }
 }
+
+// A crowd of waiting images, each of which is thin enough for its area not to rule it out.
+type Crowd = Int where 0 <= it <= 20
+type Long = Int where 9 <= it <= 16
+
+test "an image is told that there's no room only if there'd be none for it alone" (
+  bar_width: Small,
+  wanted: [(Long, Long); 2],
+  crowds: [(Crowd, Long); 2],
+) {
+  // The bar is away from the edge, so that gaps are narrower than the room that there is.
+  var layout = packed(16, [("bar", bar_width, 16)]).next(saving([("bar", bar_width, 16)]), 1).layout
+  var changes = Changes {}
+  for turn, (width, height) in wanted {
+    changes.saved["wanted {turn}"] = Extent { width, height }
+    (crowd, length) = crowds[turn]
+    for index in 0..crowd {
+      changes.saved["{turn} {index}"] = Extent { width: length, height: 1 + index % 8 }
+    }
+  }
+
+  loop {
+    match decide(layout, changes, layout.number) {
+      :publish(step) => {
+        changes.saved.retain((name, _) => not step.placed.has(name))
+        layout = step.layout
+      }
+      :wait(delays) => {
+        for name, extent in changes.saved {
+          alone = Changes { saved: Map.of_pairs([(copy name, extent)]) }
+          expect delays[name] is :no_room and decide(layout, alone, layout.number) is :wait(_)
+        }
+
+        return
+      }
+    }
+  }
+}
