@@ -24,9 +24,7 @@
   image that's half saved just then, or no longer fits, drops out. A running watcher could instead
   write the map again from memory, at the price of fighting an `rm -r` of OUT.
 - **Can ART hold far more than the sheet?** Every image that waits for room stays in memory, so forty
-  of 4096 by 4096 take 2.7 GB. And of those that don't fit together, only the latest eight, which after
-  a restart are the last by name, are each tried on a fresh sheet. Another that would fit is told
-  that there's no room until it's saved again.
+  of 4096 by 4096 take 2.7 GB.
 - **Do artists use hard links?** A save through one name isn't noticed under another until a restart,
   since Linux doesn't report it. The alternative is to poll every image.
 
@@ -38,7 +36,8 @@
 4. A half-saved image never shows. The previous one stays until the save is complete.
 5. A map never points to pixels that aren't there yet, even after a crash, and its number only
    goes up.
-6. What I save shows up if there's room for it, and making room never drops another image.
+6. What I save shows up if there's room for it, whatever else is waiting, and making room never drops
+   another image.
 
 ## Other rules
 - A save is complete when the file holds exactly one whole image and no program has it open for
@@ -60,6 +59,8 @@
 - A file of more than 32 bytes for each of the sheet's pixels, plus 1 MB, counts as too large unread.
 - Packing is a heuristic, so a nearly full sheet may refuse an image that could fit. An image that
   hasn't grown is always taken.
+- When the waiting images don't all fit, each is tried on a fresh sheet by itself, the latest first,
+  and is told that there's no room only after that. Other saves get a turn every 100 ms meanwhile.
 - A fresh sheet waits until the game is on the current one, so there are normally at most two.
 - A restart keeps the sheet, its size and the positions. Another `--size` makes a fresh sheet at once,
   and is refused if the last map's images don't fit in it.

@@ -2,20 +2,24 @@
 // fresh sheet.
 import ./geometry { Extent }
 import ./layout { Changes, Layout, MapNumber, Step }
-
-// When the grown and new images don't all fit, this many of the latest get a packing of their own.
-// Each costs as much as packing the whole sheet, and holds up the next save.
-const max_single_tries = 8
+import ./trials { Trials }
 
 pub table Delay  | message: LogLine {
   game_is_behind | "waiting for the game to acknowledge the latest map"
+  untried        | "it has yet to be tried on a fresh sheet"
   no_room        | "there's no room for it. Remove an image, or restart with a larger --size"
 }
 
 pub type Plan = publish(Step) | wait(Map<Text, Delay>)
 
-// Call this again after each step, since a step may leave some of the changes for later.
-pub fn decide(layout: Layout, changes: Changes, acknowledged: MapNumber) -> Plan {
+// Call this again after each step, since a step may leave some of the changes for later, and for as
+// long as an image is :untried.
+pub fn decide(
+  layout: Layout,
+  changes: Changes,
+  acknowledged: MapNumber,
+  edit trials: Trials,
+) -> Plan {
   // Nothing that the game may be showing is painted over, and its space stays held.
   claim if result is :publish(step) { layout.allows(step, acknowledged) }
 
@@ -59,21 +63,24 @@ pub fn decide(layout: Layout, changes: Changes, acknowledged: MapNumber) -> Plan
   soon = layout.next(changes, layout.number).placed
   stuck = changes.saved.keys().filter(name => not soon.has(name))
   may_start_sheet = acknowledged >= layout.first_map
-  if may_start_sheet and fresh_sheet(layout, changes.saved, stuck) is some(fresh) {
+  if may_start_sheet and fresh_sheet(layout, changes.saved, stuck, edit trials) is some(fresh) {
     return :publish(fresh)
   }
 
   :wait(Map.of(changes.saved.keys(), name => {
-    (
-      copy name,
-      if may_start_sheet and not soon.has(name) { Delay.no_room } else { Delay.game_is_behind },
-    )
+    if not may_start_sheet or soon.has(name) { return (copy name, Delay.game_is_behind) }
+    (copy name, if trials.untried.has(name) { Delay.untried } else { Delay.no_room })
   }))
 }
 
 // Looks for a fresh sheet that takes at least one of the stuck images. An image that can never fit
 // mustn't hold up the rest.
-fn fresh_sheet(layout: Layout, saved: Map<Text, Extent>, stuck: [Text]) -> Step? {
+fn fresh_sheet(
+  layout: Layout,
+  saved: Map<Text, Extent>,
+  stuck: [Text],
+  edit trials: Trials,
+) -> Step? {
   claim if result is some(step) { layout.is_carried_over(step, Map()) }
   claim if result is some(step) { layout.shows_only(step, Changes { saved }) }
   claim if any name in stuck {
@@ -92,18 +99,30 @@ fn fresh_sheet(layout: Layout, saved: Map<Text, Extent>, stuck: [Text]) -> Step?
   var ungrown = copy saved
   ungrown.retain((name, extent) => layout.has_place_for(name, extent))
   spare_for_one = spare - growth(layout, ungrown)
-  hopefuls = stuck.filter(name => {
-    not ungrown.has(name) and growth_of(layout, name, saved[name]) <= spare_for_one
+  hopefuls = stuck
+    .filter(name => not ungrown.has(name) and growth_of(layout, name, saved[name]) <= spare_for_one)
+    .map(name => (copy name, saved[name]))
+
+  found = trials.search(layout, ungrown, hopefuls, (name, extent) => {
+    taking_one(layout, ungrown, name, extent) is not none
   })
 
-  for name in hopefuls.last_items(max_single_tries).reversed() {
-    var chosen = copy ungrown
-    chosen[name] = saved[name]
-    if layout.repacked(layout.side, chosen) is some(step) { return step }
+  if found is some(name) and taking_one(layout, ungrown, name, saved[name]) is some(step) {
+    return step
   }
 
   if not stuck.any(name => ungrown.has(name)) { return none }
   layout.repacked(layout.side, ungrown) else layout.copied(layout.side, ungrown)
+}
+
+// A fresh sheet with this image, and if possible the ungrown ones too. Packing is a heuristic, so
+// it can fail with smaller images where it works without them.
+fn taking_one(layout: Layout, ungrown: Map<Text, Extent>, name: Str, extent: Extent) -> Step? {
+  var chosen = copy ungrown
+  chosen[name] = extent
+  if layout.repacked(layout.side, chosen) is some(step) { return step }
+  if growth(layout, ungrown) == 0 { return none }
+  layout.repacked(layout.side, Map.of_pairs([(Text(name), extent)]))
 }
 
 // How many more pixels the images would cover in these versions.

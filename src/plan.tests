@@ -10,6 +10,17 @@ fn packed(side: Length, images: [(Str, Length, Length)]) -> Layout {
   Layout.blank(0, side).next(saving(images), 0).layout
 }
 
+// Decides with time for just one try at a time, until no image is left to try.
+fn settle(layout: Layout, changes: Changes, acknowledged: MapNumber) -> Plan {
+  var trials = Trials(0s)
+  for _ in 0..=changes.saved.size {
+    plan = decide(layout, changes, acknowledged, edit trials)
+    if plan is not :wait(delays) or not delays.any((_, delay) => delay is :untried) { return plan }
+  }
+
+  panic("the tries never end")
+}
+
 fn describe(plan: Plan) -> Text {
   match plan {
     :publish(step) => "sheet {step.layout.first_map}: {step.placed.keys().sorted().join(" ")}"
@@ -18,38 +29,38 @@ fn describe(plan: Plan) -> Text {
 }
 
 test "an empty folder gets a first map, and then no more" {
-  expect describe(decide(Layout.blank(0, 4), Changes {}, 0)) == "sheet 1: "
-  expect decide(packed(4, []), Changes {}, 1) == :wait(Map())
+  expect describe(settle(Layout.blank(0, 4), Changes {}, 0)) == "sheet 1: "
+  expect settle(packed(4, []), Changes {}, 1) == :wait(Map())
 }
 
 test "space that's only held is waited for" {
   changes = saving([("a", 2, 4)])
   layout = packed(4, [("a", 2, 4)]).next(changes, 1).layout
-  expect describe(decide(layout, changes, 1)) == "a game_is_behind"
-  expect describe(decide(layout, changes, 2)) == "sheet 1: a"
+  expect describe(settle(layout, changes, 1)) == "a game_is_behind"
+  expect describe(settle(layout, changes, 2)) == "sheet 1: a"
 }
 
 test "a map that only removes an image keeps the space that was already held" {
   second = packed(4, [("a", 2, 4), ("b", 1, 1)]).next(saving([("a", 1, 1)]), 1).layout
-  :publish(third) = decide(second, Changes { removed: Set.of(["b"]) }, 1) else panic("no map")
-  expect describe(decide(third.layout, saving([("c", 2, 4)]), 1)) == "c game_is_behind"
-  expect describe(decide(third.layout, saving([("c", 2, 4)]), 2)) == "sheet 1: c"
+  :publish(third) = settle(second, Changes { removed: Set.of(["b"]) }, 1) else panic("no map")
+  expect describe(settle(third.layout, saving([("c", 2, 4)]), 1)) == "c game_is_behind"
+  expect describe(settle(third.layout, saving([("c", 2, 4)]), 2)) == "sheet 1: c"
 }
 
 test "a fresh sheet waits until the game is on the current one" {
   layout = packed(4, [("a", 4, 4)])
-  expect describe(decide(layout, saving([("a", 4, 4)]), 0)) == "a game_is_behind"
-  expect describe(decide(layout, saving([("a", 4, 4)]), 1)) == "sheet 2: a"
+  expect describe(settle(layout, saving([("a", 4, 4)]), 0)) == "a game_is_behind"
+  expect describe(settle(layout, saving([("a", 4, 4)]), 1)) == "sheet 2: a"
 }
 
 test "an image that can never fit holds up no other" {
   layout = packed(4, [("a", 4, 1), ("b", 2, 2)])
-  expect describe(decide(layout, saving([("a", 4, 2), ("pole", 1, 4), ("huge", 4, 4)]), 1))
+  expect describe(settle(layout, saving([("a", 4, 2), ("pole", 1, 4), ("huge", 4, 4)]), 1))
     == "sheet 2: a"
 
   full = packed(4, [("a", 4, 2), ("b", 2, 2), ("c", 2, 1)])
-  expect describe(decide(full, saving([("pole", 1, 3), ("b", 2, 2)]), 1)) == "sheet 2: b"
-  expect describe(decide(full, saving([("pole", 1, 3)]), 1)) == "pole no_room"
+  expect describe(settle(full, saving([("pole", 1, 3), ("b", 2, 2)]), 1)) == "sheet 2: b"
+  expect describe(settle(full, saving([("pole", 1, 3)]), 1)) == "pole no_room"
 }
 
 test "an image is updated even in an arrangement that packing wouldn't find" {
@@ -61,7 +72,7 @@ test "an image is updated even in an arrangement that packing wouldn't find" {
   ])
   layout = Layout.restore(1, 1, 5, pinwheel, []) else panic("the pinwheel is valid")
   expect layout.repacked(5, Map()) is none
-  expect decide(layout, saving([("top", 3, 2)]), 1) is :publish(step)
+  expect settle(layout, saving([("top", 3, 2)]), 1) is :publish(step)
     and step.layout.images == pinwheel
     and step.layout.first_map == 2
 }
@@ -75,7 +86,7 @@ test "with a game that keeps up, planning ends, and only an image that grew can 
   var layout = packed(8, []), changes = Changes {}
   for batch in batches {
     for (image, width, height) in batch { changes.saved[image.name] = Extent { width, height } }
-    while decide(layout, changes, layout.number) is :publish(step) {
+    while settle(layout, changes, layout.number) is :publish(step) {
       expect not step.placed.is_empty()
       changes.saved.retain((name, _) => not step.placed.has(name))
       layout = step.layout
@@ -99,7 +110,7 @@ test "an image is told that there's no room only if there'd be none for it alone
 ) {
   // The bar is away from the edge, so that gaps are narrower than the room that there is.
   var layout = packed(16, [("bar", bar_width, 16)]).next(saving([("bar", bar_width, 16)]), 1).layout
-  var changes = Changes {}
+  var changes = Changes {}, trials = Trials(0s)
   for turn, (width, height) in wanted {
     changes.saved["wanted {turn}"] = Extent { width, height }
     (crowd, length) = crowds[turn]
@@ -109,15 +120,16 @@ test "an image is told that there's no room only if there'd be none for it alone
   }
 
   loop {
-    match decide(layout, changes, layout.number) {
+    match decide(layout, changes, layout.number, edit trials) {
       :publish(step) => {
         changes.saved.retain((name, _) => not step.placed.has(name))
         layout = step.layout
       }
+      :wait(delays) if delays.any((_, delay) => delay is :untried) => {}
       :wait(delays) => {
         for name, extent in changes.saved {
           alone = Changes { saved: Map.of_pairs([(copy name, extent)]) }
-          expect delays[name] is :no_room and decide(layout, alone, layout.number) is :wait(_)
+          expect delays[name] is :no_room and settle(layout, alone, layout.number) is :wait(_)
         }
 
         return

@@ -8,12 +8,16 @@ import ./netpbm { Image }
 import ./output { Output, Published, Refusal }
 import ./plan
 import ./sheet { Sheet }
+import ./trials { Trials }
 
 const retry_time = 5s
 
 // No watch reports that a path has come to name another folder, so it's checked at least this
 // often.
 const path_check_time = 5s
+
+// How long waiting images are tried on a fresh sheet before other saves get their turn.
+const trial_time = 100ms
 
 pub data Options { art: Path, output: Path, side: Length? }
 
@@ -29,6 +33,7 @@ type Watcher {
   notices: Map<Text, Text> = Map(),
   // Whether planning again could give another answer. On a full sheet it's costly.
   has_news: Bool = true,
+  trials: Trials = Trials(trial_time),
 }
 
 // Runs until the task is canceled. After a failure, such as a full disk, it can't know what was
@@ -84,9 +89,11 @@ fn resize(edit output: Output, layout: Layout, side: Length) -> Layout {
 
 fn Watcher.take_turn(edit self) {
   @catch_up()
-  tasks.limit_waits(path_check_time, () => {
-    tasks.cancel_when_with(edit @output, () => @art.wait(), (edit output) => output.wait())
-  })
+  if not @has_news {
+    tasks.limit_waits(path_check_time, () => {
+      tasks.cancel_when_with(edit @output, () => @art.wait(), (edit output) => output.wait())
+    })
+  }
 
   check_path(@options.art, @art.folder)
   check_path(@options.output, @output.folder)
@@ -106,11 +113,15 @@ fn Watcher.catch_up(edit self) {
   if @output.follow_game(@layout) { @has_news = true }
 
   while @has_news {
-    match plan.decide(@layout, @changes(), @output.acknowledged) {
+    match plan.decide(@layout, @changes(), @output.acknowledged, edit @trials) {
       :publish(step) => @publish(step)
       :wait(delays) => {
-        for name, delay in delays { @notify(name, delay.message) }
-        @has_news = false
+        for name, delay in delays {
+          if delay is not :untried { @notify(name, delay.message) }
+        }
+
+        @has_news = delays.any((_, delay) => delay is :untried)
+        return
       }
     }
   }

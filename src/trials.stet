@@ -1,0 +1,74 @@
+// Tries the waiting images on a fresh sheet, one at a time. Each try costs as much as packing the
+// whole sheet, so the work is done a little at a time, and a failure is remembered.
+import ./geometry { Extent }
+import ./layout { Layout }
+
+// Packing goes by sizes alone, so this is all that matters about an image.
+data Sizes { shown: Extent?, saved: Extent }
+
+pub type Trials {
+  time_limit: Duration,
+  // How many of the sheet's images there were of each kind. Failures only hold until this changes.
+  company: Map<Sizes, Int> = Map(),
+  // The number of the latest try of each kind of image that has failed.
+  failures: Map<Sizes, Int> = Map(),
+  tries: Int = 0,
+  first_valid_try: Int = 1,
+  // The images that the last search had no time for.
+  pub readonly untried: Set<Text> = Set(),
+}
+
+// A search makes one try, and then goes on until it has taken that long.
+pub fn Trials.new(time_limit: Duration) -> Trials { Trials { time_limit } }
+
+// Looks for one of the hopefuls that `fits` a fresh sheet, beside the layout's images and the saved
+// versions of the `ungrown` ones.
+pub fn Trials.search(
+  edit self,
+  layout: Layout,
+  ungrown: Map<Text, Extent>,
+  hopefuls: [(Text, Extent)],
+  fits: fn(Str, Extent) -> Bool,
+) -> Text? {
+  @untried.clear()
+  if hopefuls.is_empty() { return none }
+  @note_company(layout, ungrown)
+  kinds = Set.of(hopefuls.map(((name, extent)) => sizes_of(layout, name, extent)))
+  @failures.retain((kind, _) => kinds.has(kind))
+
+  // The latest saves go first, and then whatever was tried longest ago. So every image gets its
+  // turn, even if the sheet changes after each search.
+  queue = hopefuls.reversed()
+    .sorted_by(((name, extent)) => @failures.get(sizes_of(layout, name, extent)) else 0)
+  deadline = Clock.monotonic() + @time_limit
+  var has_time = true
+  for (name, extent) in queue {
+    kind = sizes_of(layout, name, extent)
+    if @failures.get(kind) is some(number) and number >= @first_valid_try { continue }
+    if not has_time {
+      @untried.add(name)
+      continue
+    }
+
+    if fits(name, extent) { return name }
+    @tries += 1
+    @failures[kind] = @tries
+    has_time = Clock.monotonic() < deadline
+  }
+
+  none
+}
+
+fn Trials.note_company(edit self, layout: Layout, ungrown: Map<Text, Extent>) {
+  var company = Map<Sizes, Int>()
+  for name, rect in layout.images {
+    company.increment(sizes_of(layout, name, ungrown.get(name) else rect.extent()))
+  }
+
+  if company != @company { @first_valid_try = @tries + 1 }
+  @company = company
+}
+
+fn sizes_of(layout: Layout, name: Str, saved: Extent) -> Sizes {
+  Sizes { shown: layout.images.get(name)?.extent(), saved }
+}
