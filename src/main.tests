@@ -358,6 +358,22 @@ test "a map or a sheet that's removed is made again, and the numbering goes on" 
   })
 }
 
+test "a half-saved image stays in the game when the map is removed or emptied" {
+  in_empty_studio(() => {
+    save("a", flat(10, 2, 2).file())
+    save("b", flat(50, 2, 2).file())
+    watcher = start_watcher("--size 8")
+    acknowledge(1)
+    whole = flat(20, 2, 2).file()
+    save("a", whole[..whole.size - 2])
+    if each(true, false) { remove_file("out/map.json") } else { write_file("out/map.json", "") }
+    wait(10s)
+    expect watcher.exit_code() is none and latest_map().map > 1
+    expect latest_map().pictures()
+      == Map.of_pairs([(Text("a.pgm"), flat(10, 2, 2)), (Text("b.pgm"), flat(50, 2, 2))])
+  })
+}
+
 test "a late acknowledgment of a lost map doesn't take the game's sheet away" {
   in_studio(() => {
     watcher = start_watcher()
