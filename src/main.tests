@@ -416,6 +416,58 @@ test "an older map that's put back doesn't take the game's pixels or numbers bac
   })
 }
 
+type Harm = remove | put_back | cut_short | drop_an_image | move_an_image | misname_sheet | renumber
+type Setting = calm | art_is_away | disk_is_full | again
+
+fn harm_map(harm: Harm, backup: [u8]) {
+  text = read_file("out/map.json") else panic("there's no map")
+  match harm {
+    :remove => remove_file("out/map.json")
+    :put_back => replace_file("map.json", backup)
+    :cut_short => write_file("out/map.json", text[..20])
+
+    // These leave a map that's valid.
+    :drop_an_image => write_file("out/map.json", text.replace("a.pgm", "x.pgm"))
+    :move_an_image => write_file("out/map.json", text.replace(`"y":0`, `"y":4`))
+    :misname_sheet => write_file("out/map.json", text.replace("sheet-", "sheep-"))
+    :renumber => write_file("out/map.json", text.replace(`{"map":`, `{"map":7`))
+  }
+}
+
+test "whatever happens to the map of a running watcher, the game keeps every image" {
+  in_studio(() => {
+    watcher = start_watcher("--size 8")
+    backup = output_file("map.json")
+    save("a", gray("A", 2, 2))
+    game = latest_map()
+    shown = game.pictures()
+    save("a", each(concat(["P5 2 2"]), gray("x", 9, 1), gray("x", 8, 8)))  // None can be shown.
+
+    setting = each(Setting.all)
+    match setting {
+      :calm => {}
+      :art_is_away => main_host().run_function(() => io.rename("art", "away"))
+      :disk_is_full => {
+        write_file("art/c.pgm", gray("c", 1, 1))
+        set_disk_fault(:full)
+        wait(1s)
+        set_disk_fault(:ok)
+        remove_file("art/c.pgm")
+      }
+      :again => {
+        remove_file("out/map.json")
+        wait(6s)
+      }
+    }
+
+    last = latest_map().map
+    harm_map(each(Harm.all), backup)
+    wait(10s)
+    expect watcher.exit_code() is none and game.pictures() == shown
+    expect latest_map().map > last and latest_map().pictures() == shown
+  })
+}
+
 test "with an older map and no sheet, the numbering goes on from the acknowledgment" {
   in_studio(() => {
     watcher = start_watcher()
@@ -697,7 +749,7 @@ type Deed =
 type Luck = Int where 0 <= it <= 25
 
 // Each of these costs the watcher its map.
-type Loss = remove_map | put_back_map | replace_sheet
+type Loss = remove_map | put_back_map | empty_map | replace_sheet
 data Trouble { is_killed: Bool = false, loss: Loss? = none }
 
 table trouble(luck: Luck) -> Trouble {
@@ -707,6 +759,7 @@ table trouble(luck: Luck) -> Trouble {
   7      => Trouble { loss: :put_back_map }
   8      => Trouble { is_killed: true, loss: :put_back_map }
   9      => Trouble { loss: :replace_sheet }
+  10     => Trouble { loss: :empty_map }
   else   => Trouble {}
 }
 
@@ -717,6 +770,7 @@ fn suffer(loss: Loss, backups: [List<u8>], age: Int) {
     :put_back_map if older.last_items(age + 1).first() is some(backup) =>
       replace_file("map.json", backup)
     :remove_map | :put_back_map => remove_file("out/map.json")
+    :empty_map => write_file("out/map.json", "")
     :replace_sheet => replace_file(latest_map().sheet, output_file(latest_map().sheet))
   }
 }
@@ -774,7 +828,10 @@ test "the maps agree with a plain model of the rules" (turns: [Turn; 20]) {
       do_deed(edit files, model, first.0, first.1)
       if second is some((name, deed)) { do_deed(edit files, model, name, deed) }
       if is_killed { watcher = start_command("art out") } else if is_map_lost { wait(5s) }
-      if is_killed or is_map_lost { model.restart(is_map_lost) }
+      if is_killed or is_map_lost {
+        model.restart(is_map_lost, is_map_lost and (is_killed or loss == :replace_sheet))
+      }
+
       model.look_at(files)
       check_for(3, edit model)
 

@@ -16,6 +16,7 @@ pub type Model {
   seen: List<Seen>,
   acknowledged: Int = 0,
   is_map_lost: Bool = false,
+  are_pixels_lost: Bool = false,
 }
 
 pub fn Model.new(first: GameMap) -> Model {
@@ -33,10 +34,12 @@ pub fn Model.look_at(edit self, files: Map<Text, Picture?>) {
   for name, file in files { @wanted[name] = file else continue }
 }
 
-// A restart forgets the saves that were waiting, and without a map it has only the files to go by.
-pub fn Model.restart(edit self, is_map_lost: Bool) {
+// A restart forgets the saves that were waiting. If it can't go on from the last map's pixels, it
+// has only the files to go by.
+pub fn Model.restart(edit self, is_map_lost: Bool, are_pixels_lost: Bool) {
   @is_map_lost = is_map_lost
-  @wanted = if is_map_lost { Map() } else { @latest().pictures }
+  @are_pixels_lost = are_pixels_lost
+  @wanted = if are_pixels_lost { Map() } else { @latest().pictures }
 }
 
 // Moves the game on to the map that's `lag` before the latest, unless it's past that one.
@@ -68,6 +71,10 @@ pub fn Model.check_map(edit self, map: GameMap) {
 
   if replace(edit @is_map_lost, false) {
     expect @seen.all(earlier => earlier.map.sheet != map.sheet)
+
+    // Rule 7.
+    expect @are_pixels_lost
+      or before.pictures.all((name, _) => now.pictures.has(name) or not @wanted.has(name))
   } else {
     @check_step(before, now)
   }
