@@ -20,9 +20,6 @@
   while it's down, numbering goes on from the acknowledgment, which may be behind the game, and the
   size from `--size` or 4096. Nor can it tell if all of OUT was put back then, or the sheet was swapped
   for an exact copy. Restart the game after any of those.
-- **Should a lost map keep the previous images?** The map is made again from the art files, so an
-  image that's half saved just then, or no longer fits, drops out. A running watcher could instead
-  write the map again from memory, at the price of fighting an `rm -r` of OUT.
 - **Can ART hold far more than the sheet?** Every image that waits for room stays in memory, so forty
   of 4096 by 4096 take 2.7 GB.
 - **Do artists use hard links?** A save through one name isn't noticed under another until a restart,
@@ -38,6 +35,7 @@
    goes up.
 6. What I save shows up if there's room for it, whatever else is waiting, and making room never drops
    another image.
+7. Losing only the map, under a running watcher, never takes an image out of the game.
 
 ## Other rules
 - A save is complete when the file holds exactly one whole image and no program has it open for
@@ -67,9 +65,11 @@
 - An acknowledgment that goes back has no effect. One that isn't the number of a published map is
   ignored until the file is written again, however often the watcher restarts. If the map is lost,
   the numbering goes on from above it, so it frees nothing.
-- After a failure such as a full disk or a removed folder, the watcher starts over every 5 seconds. A
-  missing map or sheet is made again from the art files, in the same size, but a damaged map.json
-  stops it.
+- After a failure such as a full disk or a removed folder, the watcher starts over every 5 seconds.
+- If map.json is removed or changed in any way while the watcher is running, it starts over, and
+  copies the last map's images to a fresh sheet. Newer saves follow in the next map.
+- A lost sheet, or a map that's missing at a start, is made again from the art files, in the same
+  size. A damaged map.json stops a watcher that's starting, or that has lost its sheet as well.
 - If ART or OUT comes to name another folder, as when a link is repointed, the watcher moves to that
   one within about 10 seconds.
 - An older map.json that's put back counts as a missing one. So does an older copy of the sheet, or

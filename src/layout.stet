@@ -73,6 +73,9 @@ pub fn Layout.blank(after: MapNumber, side: Length) -> Layout {
 
 pub fn Layout.is_blank(self) -> Bool { @first_map > @number }
 
+// The same images under a later number, for the next map to follow.
+pub fn Layout.renumbered(self, number: MapNumber) -> Layout { Layout { ..self, number } }
+
 // Rebuilds a layout that was saved. Returns none if the parts break a rule.
 pub fn Layout.restore(
   number: MapNumber,

@@ -19,8 +19,17 @@ pub table Refusal | message: LogLine {
   too_small       | "the images on its sheet don't fit in that --size"
 }
 
-// What's remembered of the latest map across a failure, in case OUT has gone or been replaced.
-pub data Published { number: MapNumber = 0, side: Length = default_side, sheet: io.Stat? = none }
+// What's remembered of the latest map across a failure, in case its files have gone or been
+// replaced. The layout is blank until there has been a failure.
+pub data Published {
+  layout: Layout = Layout.blank(0, default_side),
+  map_text: List<u8>? = none,
+  sheet: io.Stat? = none,
+}
+
+// The layout to go on from. If it's from memory, map.json no longer has it, and a later map may
+// have used the sheet's free space, so the next map has to be on a fresh sheet.
+pub data Recovery { layout: Layout, is_from_memory: Bool = false }
 
 pub type Output {
   pub readonly folder: io.Folder,
@@ -32,8 +41,9 @@ pub type Output {
   // The version of the acknowledgment file that was found to be wrong. It stays ignored until it's
   // written again, or a wrong number would be believed once the maps had counted up to it.
   ignored_ack: Text? = none,
-  // The files of the latest map, as they were when it was published or recovered.
-  map_stat: io.Stat? = none,
+  // The files of the latest map, as they were when it was published or recovered. The map's Stat
+  // wouldn't do, since it could only be taken after someone had had the chance to change the file.
+  map_text: List<u8>? = none,
   sheet_stat: io.Stat? = none,
 }
 
@@ -45,55 +55,83 @@ pub fn Output.open(path: Path) -> Output {
   Output { folder, lock, watch: file_watch.watch_tree(path, []) }
 }
 
-// Returns the layout to go on from. That's a blank one if the map or its sheet is gone, or isn't
-// the one that the game was last given.
-pub fn Output.recover(edit self, published: Published) -> Layout {
+pub fn Output.recover(edit self, published: Published) -> Recovery {
   // Whatever is in the files, the numbering doesn't go back on what this process has published.
-  claim if succeeds { result.number >= published.number }
+  claim if succeeds { result.layout.number >= published.layout.number }
+  claim if succeeds and result.is_from_memory {
+    identical(result.layout.images, published.layout.images)
+      and result.layout.side == published.layout.side
+  }
 
   // An earlier run may have stopped between replacing the map and making that durable.
   @folder.sync()
-  layout = match @load() {
-    some(saved) if saved.number >= max(published.number, @latest_confirmed()) => {
-      if @has_sheet(saved, published) {
-        saved
-      } else {
-        @blank(@highest_known_map(saved.number), saved.side)
-      }
-    }
-    else => @blank(@highest_known_map(published.number), @latest_side() else published.side)
-  }
+  @map_text = @read_map()
+  recovery = @choose_layout(published)
 
   // These were being prepared, and no map points to them.
   for first_map in @sheets() {
-    if first_map > layout.number { @remove_sheet(sheet.file_name(first_map)) }
+    if first_map > recovery.layout.number { @remove_sheet(sheet.file_name(first_map)) }
   }
 
-  @note_files(layout)
-  layout
+  @sheet_stat = @folder.stat(sheet.file_name(recovery.layout.first_map))
+  recovery
 }
 
-fn Output.note_files(edit self, layout: Layout) {
-  @map_stat = @folder.stat(map_name)
-  @sheet_stat = @folder.stat(sheet.file_name(layout.first_map))
+// Takes the layout from map.json if that's the one that the game was last given, or else from
+// memory. It's a blank one if neither has a sheet to go with it.
+fn Output.choose_layout(edit self, published: Published) -> Recovery {
+  last = published.layout
+  can_use_memory = @has_pixels_of(published)
+  saved = @load() catch Refusal(refusal) {
+    if not can_use_memory { fail refusal }
+    none
+  }
+
+  var after = last.number, side = @latest_side() else last.side
+  if saved is some(layout) and layout.number >= max(last.number, @latest_confirmed()) {
+    // A map can be damaged and still be valid.
+    is_altered = can_use_memory and layout.number == last.number and @map_text != published.map_text
+    opened = if layout.first_map <= last.number { published.sheet } else { none }
+    if not is_altered and @has_sheet(layout, opened) { return Recovery { layout } }
+    (after, side) = (layout.number, layout.side)
+  }
+
+  number = @skip_taken_names(@highest_known_map(after))
+  if can_use_memory {
+    return Recovery { layout: last.renumbered(number), is_from_memory: true }
+  }
+
+  Recovery { layout: Layout.blank(number, side) }
+}
+
+// Whether the remembered map's images are still on its sheet. A step that failed may have painted
+// free space since, but more than one would mean that another watcher has been here.
+fn Output.has_pixels_of(self, published: Published) -> Bool {
+  last = published.layout
+  not last.is_blank()
+    and @has_sheet(last, published.sheet)
+    and (sheet.stamp_of(@folder, last.first_map) else 0) <= last.number + 1
 }
 
 pub fn Output.published(self, current: Layout) -> Published {
-  Published { number: current.number, side: current.side, sheet: @sheet_stat }
+  Published { layout: current, map_text: @map_text, sheet: @sheet_stat }
 }
 
-// Skips any number whose sheet would need the name of someone else's file.
-fn Output.blank(self, after: MapNumber, side: Length) -> Layout {
-  claim if succeeds { result.number >= after }
+// Skips any number after which a fresh sheet would need the name of someone else's file.
+fn Output.skip_taken_names(self, after: MapNumber) -> MapNumber {
+  claim if succeeds { result >= after }
 
   name = sheet.file_name(after + 1)
-  if @folder.exists(name) and not sheet.is_sheet(@folder, name) { return @blank(after + 1, side) }
-  Layout.blank(after, side)
+  is_taken = @folder.exists(name) and not sheet.is_sheet(@folder, name)
+  if is_taken { @skip_taken_names(after + 1) } else { after }
+}
+
+fn Output.read_map(self) -> List<u8>? {
+  @folder.read(map_name) catch io.Error { reason: :missing, .. } { none }
 }
 
 fn Output.load(edit self) -> Layout? {
-  file = @folder.read(map_name) catch io.Error { reason: :missing, .. } { return none }
-  saved = map_file.decode(file) else fail Refusal.damaged_map
+  saved = map_file.decode(try @map_text) else fail Refusal.damaged_map
   @ignored_ack = saved.ignored_ack
   saved.layout
 }
@@ -126,16 +164,13 @@ fn Output.latest_side(self) -> Length? {
   none
 }
 
-// Whether the layout's sheet is there, with this map's pixels in it.
-fn Output.has_sheet(self, layout: Layout, published: Published) -> Bool {
+// Whether the layout's sheet is there, with this map's pixels in it. `opened` is the file that the
+// game was given under that name, if that's known.
+fn Output.has_sheet(self, layout: Layout, opened: io.Stat?) -> Bool {
   stat = @folder.stat(sheet.file_name(layout.first_map)) else return false
 
   // Even an exact copy won't do, since the game keeps reading the file that it opened.
-  if layout.first_map <= published.number
-      and published.sheet is some(opened)
-      and not stat.is_same_file(opened) {
-    return false
-  }
+  if opened is some(given) and not stat.is_same_file(given) { return false }
 
   is_older_copy = sheet.stamp_of(@folder, layout.first_map) is some(stamp) and stamp < layout.number
   not is_older_copy and sheet.side_of(@folder, layout.first_map) == layout.side
@@ -164,10 +199,8 @@ fn is_news(change: unix.Change) -> Bool {
 // beside another, where it can't fail by itself.
 pub fn Output.check_intact(self, current: Layout) {
   if @watch_failure is some(failure) { fail failure }
-  if @map_stat is none or @folder.stat(map_name) != @map_stat { fail @loss_of(map_name) }
-  if not @has_sheet(current, @published(current)) {
-    fail @loss_of(sheet.file_name(current.first_map))
-  }
+  if @read_map() != @map_text { fail @loss_of(map_name) }
+  if not @has_sheet(current, @sheet_stat) { fail @loss_of(sheet.file_name(current.first_map)) }
 }
 
 fn Output.loss_of(self, name: Str) -> io.Error {
@@ -263,9 +296,11 @@ pub fn Output.publish(edit self, current: Layout, step: Step, images: Map<Text, 
   target.stamp(next.number)
   target.sync()
   _ = @read_ack(current.number)
-  @folder.save(map_name, map_file.encode(SavedMap { layout: next, ignored_ack: @ignored_ack }))
+  text = map_file.encode(SavedMap { layout: next, ignored_ack: @ignored_ack })
+  @folder.save(map_name, text)
   target.confirm(next.number)
-  @note_files(next)
+  @sheet_stat = @folder.stat(sheet.file_name(next.first_map))
+  @map_text = text.into_bytes()
 }
 
 // Unchanged images are copied from the previous sheet, because their files may be half saved by

@@ -5,7 +5,7 @@ import ./art { Art, Finding }
 import ./geometry { Length }
 import ./layout { Changes, Layout, Step }
 import ./netpbm { Image }
-import ./output { Output, Published, Refusal }
+import ./output { Output, Published, Recovery, Refusal }
 import ./plan
 import ./sheet { Sheet }
 import ./trials { Trials }
@@ -50,7 +50,7 @@ pub fn run(options: Options) {
   loop {
     run_until_failure(options, edit published) catch io.Error(failure) {
       // If it never worked, someone is there to see why.
-      if published.number == 0 { fail failure }
+      if published.layout.is_blank() { fail failure }
       Log.line("trying again in {retry_time}: {failure}")
     }
 
@@ -59,7 +59,7 @@ pub fn run(options: Options) {
 }
 
 fn run_until_failure(options: Options, edit published: Published) {
-  var watcher = Watcher.start(options, published)
+  var watcher = Watcher.start(options, edit published)
   while not tasks.is_canceled() {
     watcher.take_turn() catch io.Error(failure) {
       if not watcher.layout.is_blank() { published = watcher.output.published(watcher.layout) }
@@ -68,18 +68,29 @@ fn run_until_failure(options: Options, edit published: Published) {
   }
 }
 
-fn Watcher.start(options: Options, published: Published) -> Watcher {
+fn Watcher.start(options: Options, edit published: Published) -> Watcher {
   var output = Output.open(options.output)
-  var layout = output.recover(published)
-  if options.side is some(side) and side != layout.side {
-    layout = resize(edit output, layout, side)
+  Recovery { layout: recovered, is_from_memory } = output.recover(published)
+  side = options.side else recovered.side
+  layout = if is_from_memory or side != recovered.side {
+    move_to_fresh_sheet(edit output, recovered, side)
+  } else {
+    recovered
   }
 
+  if is_from_memory { published = output.published(layout) }
   art = Art.open(options.art, layout.side, layout.images.keys())
   Watcher { options, art, output, layout }
 }
 
-fn resize(edit output: Output, layout: Layout, side: Length) -> Layout {
+fn move_to_fresh_sheet(edit output: Output, layout: Layout, side: Length) -> Layout {
+  // Every image comes along, and in a sheet of the same size there's always room.
+  claim if succeeds and not layout.is_blank() {
+    every name, _ in layout.images { result.images.has(name) }
+  }
+
+  claim if side >= layout.side { never fails Refusal }
+
   if layout.is_blank() { return Layout.blank(layout.number, side) }
   step = layout.repacked(side, Map()) else layout.copied(side, Map()) else fail Refusal.too_small
   output.publish(layout, step, Map())
