@@ -20,8 +20,6 @@
   while it's down, numbering goes on from the acknowledgment, which may be behind the game, and the
   size from `--size` or 4096. Nor can it tell if all of OUT was put back then, or the sheet was swapped
   for an exact copy. Restart the game after any of those.
-- **Can ART hold far more than the sheet?** Every image that waits for room stays in memory, so forty
-  of 4096 by 4096 take 2.7 GB.
 - **Do artists use hard links?** A save through one name isn't noticed under another until a restart,
   since Linux doesn't report it. The alternative is to poll every image.
 
@@ -57,6 +55,8 @@
 - A file of more than 32 bytes for each of the sheet's pixels, plus 1 MB, counts as too large unread.
 - Packing is a heuristic, so a nearly full sheet may refuse an image that could fit. An image that
   hasn't grown is always taken.
+- An image that has to wait is read again when there's room. If its file is half saved or unusable
+  by then, the save that was waiting never shows, and the previous version stays until the next.
 - When the waiting images don't all fit, each is tried on a fresh sheet by itself, the latest first,
   and is told that there's no room only after that. Other saves get a turn every 100 ms meanwhile.
 - A fresh sheet waits until the game is on the current one, so there are normally at most two.

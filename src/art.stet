@@ -4,7 +4,7 @@ import io
 import system
 import tasks
 import unix
-import ./geometry { Extent, Length }
+import ./geometry { Extent, Length, Rect }
 import ./netpbm { Image }
 
 // How long a file has to be quiet after a write. This is longer than a tick of the kernel's file
@@ -28,7 +28,11 @@ const catch_up_limit = 1s
 // After an overflow, how long such a save has to show itself by another write.
 const overflow_doubt = 5s
 
-pub type Finding = saved(Image) | removed | unusable(Problem)
+pub type Finding =
+  | saved(Image)
+  | measured(Extent)  // A whole image too, whose pixels weren't kept.
+  | removed
+  | unusable(Problem)
 
 // Why a file can't be shown as it is now.
 pub type Problem = still_open | too_large | malformed(netpbm.Problem) | unreadable(system.FsError)
@@ -71,13 +75,36 @@ pub fn Art.wait(edit self) {
 }
 
 // Looks at each image that's due.
-pub fn Art.findings(edit self) -> Map<Text, Finding> {
+pub fn Art.findings(edit self, shown: Map<Text, Rect> = Map()) -> Map<Text, Finding> {
   @note_reported()
   now = Clock.monotonic()
-  var findings = Map<Text, Finding>()
-  for name in @due.filter_map((name, time) => if time <= now { copy name } else { none }) {
+  @look_at_each(@due.filter_map((name, time) => if time <= now { copy name } else { none }), shown)
+}
+
+// Whether the image may have changed, in which case there's a finding about it to come.
+pub fn Art.is_due(self, name: Str) -> Bool { @due.has(name) }
+
+// Looks at these images now, except that one that's due is left until its time.
+pub fn Art.look_again(edit self, names: [Text]) -> Map<Text, Finding> {
+  @look_at_each(names.filter(name => not @is_due(name)), Map())
+}
+
+// This keeps one sheet's worth of pixels. Beyond that, it only keeps those of an image that has the
+// size that it's `shown` in, since they're needed to tell whether it has changed.
+fn Art.look_at_each(edit self, names: [Text], shown: Map<Text, Rect>) -> Map<Text, Finding> {
+  var findings = Map<Text, Finding>(), room = @side * @side
+  for name in names {
     _ = @due.swap_remove(name)
-    findings[name] = @look_at(name) else continue
+    var finding = @look_at(name) else continue
+    if finding is :saved(Image { extent, .. }) {
+      if extent.area() <= room or shown.get(name)?.extent() == extent {
+        room -= extent.area()
+      } else {
+        finding = :measured(extent)
+      }
+    }
+
+    findings[name] = finding
   }
 
   // A write that began before the reads ended has been reported by now, and voids what was read.
@@ -249,9 +276,9 @@ fn Art.read(self, name: Str) -> Image {
     contents
   })
 
-  image = netpbm.decode(bytes)
-  if not image.extent.fits_in(Extent { width: @side, height: @side }) { fail Problem.too_large }
-  image
+  sheet = Extent { width: @side, height: @side }
+  if not netpbm.extent_of(bytes).fits_in(sheet) { fail Problem.too_large }
+  netpbm.decode(bytes)
 }
 
 // The kernel only answers for this user's own files. For others, the watch's reports have to do.

@@ -18,6 +18,7 @@ fn Art.found_in(edit self, time: Duration) -> List<Text> {
     for name, finding in @findings() {
       _ = lines.push_unique(match finding {
         :saved(image) => "{name} {image.pixels.chunks(4).map(pixel => pixel[0]).utf8_lossy()}"
+        :measured(extent) => "{name} {extent.width} by {extent.height}"
         :removed => "{name} removed"
         :unusable(problem) => "{name} {problem.message()}"
       })
@@ -161,6 +162,22 @@ test "however a save falls around the read, only the finished image is found" {
   }
 
   expect art.found_in(1s) == ["a.pgm bb"]
+}
+
+test "a look keeps a sheet's worth of pixels, and those that may be showing" {
+  for name in ["b", "c", "d"] { io.save("art/{name}.pgm", "P5 4 3 255\n" + name.repeat(12)) }
+  var art = Art.open("art", 4, [])
+  found = art.findings(Map.of_pairs([("d.pgm", Rect { x: 0, y: 0, width: 4, height: 3 })]))
+  expect found["c.pgm"] == :measured(Extent { width: 4, height: 3 })
+  expect ["a.pgm", "b.pgm", "d.pgm"].all(name => found[name] is :saved(_))
+  expect art.look_again(["c.pgm"])["c.pgm"] is :saved(_)
+}
+
+test "looking again doesn't cut short the time that a missing file has to come back" {
+  var art = watching()
+  io.remove("art/a.pgm")
+  expect art.found_in(1s).is_empty() and art.look_again(["a.pgm"]).is_empty()
+  expect art.found_in(2s) == ["a.pgm removed"]
 }
 
 test "a file that can't be shown says why" {

@@ -266,7 +266,7 @@ test "an image that's removed while its save waits for room doesn't come back" {
   })
 }
 
-test "a save that waits for room gives way to a later one, but not to half of one" {
+test "a save that waits for room gives way to a later one" {
   in_studio(() => {
     _ = start_watcher()
     use_up_the_room()
@@ -274,11 +274,27 @@ test "a save that waits for room gives way to a later one, but not to half of on
     (later, outcome) = each(
       (gray("4", 2, 2), "44bb/44bb/..../...."),
       (gray("2", 2, 2), "..bb/..bb/..22/..22"),  // This is the version that's showing.
-      (concat(["P5 2 2 255\n44"]), "33bb/33bb/..../...."),
     )
     save("a", later)
     acknowledge(3)
     expect latest_map().view() == outcome
+  })
+}
+
+test "a waiting image that's half saved when room appears waits for that save, and holds up none" {
+  in_studio(() => {
+    _ = start_watcher()
+    use_up_the_room()
+    save("a", gray("3", 2, 2))
+    save("c", gray("c", 2, 2))
+    write_file("art/a.pgm", "P5 2 2 255\n44")
+    wait(each(0s, 1s))  // The watcher may not have looked at it yet.
+    acknowledge(2)
+    expect latest_map().view() == "ccbb/ccbb/..22/..22"
+    acknowledge(4)
+    expect latest_map().map == 4
+    save("a", gray("4", 2, 2))
+    expect latest_map().view() == "ccbb/ccbb/44../44.."
   })
 }
 

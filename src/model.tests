@@ -28,10 +28,14 @@ fn Model.latest(self) -> Seen { @seen[@seen.size - 1] }
 
 pub fn Model.shown(self, name: Str) -> Picture? { @latest().pictures.get(name) }
 
-// `files` has every file that exists, with none for one that's half saved.
+// `files` has every file that exists, with none for one that's half saved. A save that was waiting
+// for room then waits for that one to end.
 pub fn Model.look_at(edit self, files: Map<Text, Picture?>) {
   @wanted.retain((name, _) => files.has(name))
-  for name, file in files { @wanted[name] = file else continue }
+  for name, file in files {
+    was_wanted = @wanted.swap_remove(name) is not none
+    if file is not none or was_wanted { @wanted[name] = file else @shown(name) else continue }
+  }
 }
 
 // A restart forgets the saves that were waiting. If it can't go on from the last map's pixels, it

@@ -30,6 +30,12 @@ const whitespace = ascii_set(" \t\r\n\u{b}\u{c}")
 const word_ends = ascii_set(" \t\r\n\u{b}\u{c}#")
 const line_ends = ascii_set("\r\n")
 
+// Reads just the header.
+pub fn extent_of(file: [u8]) -> Extent {
+  var input = Input { rest: file }
+  input.header().extent
+}
+
 pub fn decode(file: [u8]) -> Image {
   var input = Input { rest: file }
   header = input.header()

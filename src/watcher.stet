@@ -26,9 +26,9 @@ type Watcher {
   art: Art,
   output: Output,
   layout: Layout,
-  // Whole images that aren't in a map yet, with the most recently saved last.
-  saved: Map<Text, Image> = Map(),
-  removed: Set<Text> = Set(),
+  // What isn't in a map yet, with the most recently saved last. Pixels aren't kept from one turn to
+  // the next, since any amount of art may be waiting.
+  changes: Changes = Changes {},
   // The last thing that was logged about each image that isn't showing, so that it's said once.
   notices: Map<Text, Text> = Map(),
   // Whether planning again could give another answer. On a full sheet it's costly.
@@ -120,12 +120,14 @@ fn check_path(path: Path, folder: io.Folder) {
 }
 
 fn Watcher.catch_up(edit self) {
-  for name, finding in take @art.findings() { @accept(name, finding) }
+  var images = Map<Text, Image>()
+  for name, finding in take @art.findings(@layout.images) { @accept(name, finding, edit images) }
   if @output.follow_game(@layout) { @has_news = true }
 
   while @has_news {
-    match plan.decide(@layout, @changes(), @output.acknowledged, edit @trials) {
-      :publish(step) => @publish(step)
+    match plan.decide(@layout, @changes, @output.acknowledged, edit @trials) {
+      :publish(step) if step.placed.all((name, _) => images.has(name)) => @publish(step, images)
+      :publish(step) => @read_again(step, edit images)
       :wait(delays) => {
         for name, delay in delays {
           if delay is not :untried { @notify(name, delay.message) }
@@ -138,61 +140,93 @@ fn Watcher.catch_up(edit self) {
   }
 }
 
-fn Watcher.accept(edit self, name: Str, take finding: Finding) {
+// Gets the pixels that the step needs. The files may have changed, so it has to be planned again.
+fn Watcher.read_again(edit self, step: Step, edit images: Map<Text, Image>) {
+  images.retain((name, _) => step.placed.has(name))
+  missing = step.placed.keys().filter(name => not images.has(name))
+
+  // These come back with their next findings. Until then they mustn't keep the room from others.
+  @changes.saved.retain((name, _) => {
+    images.has(name) or not (step.placed.has(name) or @art.is_due(name))
+  })
+
+  for name, finding in take @art.look_again(missing) { @accept(name, finding, edit images) }
+}
+
+fn Watcher.accept(edit self, name: Str, take finding: Finding, edit images: Map<Text, Image>) {
   // A removed image leaves the map, and no save of it is left waiting to bring it back.
   claim if old finding is :removed {
-    not @saved.has(name) and @removed.has(name) == @layout.images.has(name)
+    not @changes.saved.has(name) and @changes.removed.has(name) == @layout.images.has(name)
   }
 
   // No earlier save is left waiting to replace a later one.
   claim if old finding is :saved(image) {
-    not @removed.has(name) and if @saved.get(name) is some(waiting) { waiting == image }
+    not @changes.removed.has(name)
+      and if @changes.saved.get(name) is some(waiting) {
+        waiting == image.extent and images.get(name) == image
+      }
   }
 
-  // A half-saved file changes nothing.
+  claim if old finding is :measured(extent) {
+    not @changes.removed.has(name) and @changes.saved.get(name) == extent and not images.has(name)
+  }
+
+  // A half-saved file isn't waiting to be shown, and it changes nothing else.
   claim if old finding is :unusable(_) {
-    identical(@saved, old @saved) and identical(@removed, old @removed)
+    identical(@changes.removed, old @changes.removed) and every other: Text {
+      @changes.saved.get(other)
+        == if other == name { none } else { (old @changes).saved.get(other) }
+    }
   }
 
+  _ = images.swap_remove(name)
   match take finding {
     :saved(image) => {
       @forget_change(name)
-      if not @output.shows(@layout, name, image) { @saved[name] = image }
+      if @output.shows(@layout, name, image) { return }
+      @changes.saved[name] = image.extent
+      images[name] = image
+    }
+    :measured(extent) => {
+      @forget_change(name)
+      @changes.saved[name] = extent
     }
     :removed => {
       @forget_change(name)
-      if @layout.images.has(name) { @removed.add(name) }
+      if @layout.images.has(name) { @changes.removed.add(name) }
     }
-    :unusable(problem) => @notify(name, problem.message())
+    :unusable(problem) => {
+      @forget_save(name)
+      @notify(name, problem.message())
+    }
   }
 }
 
+fn Watcher.forget_save(edit self, name: Str) {
+  if not @changes.saved.has(name) { return }
+  @changes.saved.retain((other, _) => other != name)
+  @has_news = true
+}
+
 fn Watcher.forget_change(edit self, name: Str) {
-  if @saved.has(name) { @saved.retain((other, _) => other != name) }
-  _ = @removed.swap_remove(name)
+  @forget_save(name)
+  _ = @changes.removed.swap_remove(name)
   _ = @notices.swap_remove(name)
   @has_news = true
 }
 
-fn Watcher.changes(self) -> Changes {
-  Changes {
-    saved: Map.of_pairs(@saved.map((name, image) => (copy name, image.extent))),
-    removed: @removed,
-  }
-}
-
-fn Watcher.publish(edit self, take step: Step) {
+fn Watcher.publish(edit self, take step: Step, images: Map<Text, Image>) {
   proved require @layout.allows(step, @output.acknowledged)
   claim if succeeds { identical(@layout, (old step).layout) }
 
-  @output.publish(@layout, step, @saved)
+  @output.publish(@layout, step, images)
   next = step.layout
   note: LogLine = if next.number == next.first_map { ", on a fresh sheet" } else { "" }
-  Log.line("map {next.number}: {step.placed.size} placed, {@removed.size} removed{note}")
+  Log.line("map {next.number}: {step.placed.size} placed, {@changes.removed.size} removed{note}")
 
-  @saved.retain((name, _) => not step.placed.has(name))
+  @changes.saved.retain((name, _) => not step.placed.has(name))
   @notices.retain((name, _) => not step.placed.has(name))
-  @removed.clear()
+  @changes.removed.clear()
   @layout = next
 }
 
