@@ -139,6 +139,52 @@ test "a half-saved image leaves the previous one showing" {
   })
 }
 
+// The simulated kernel tells root about every file, as CAP_LEASE would, and others about their own.
+const root = 0
+const own_user = 1000
+const other_user = 7
+
+fn act_as(user: Int) {
+  main_host().edit_disk(disk => { disk.user = user })
+}
+
+fn give(name: Str, user: Int) {
+  act_as(root)
+  main_host().run_function(() => file_details.chown("art/{name}.pgm", user, none))
+  act_as(own_user)
+}
+
+fn warnings(watcher: HostProcess) -> List<Text> {
+  watcher.stderr().lines().filter(line => line.contains("CAP_LEASE")).map(line => Text(line))
+}
+
+test "another user's saves show, with one warning unless the kernel will say who has them open" {
+  in_studio(() => {
+    (are_theirs, has_lease) = each((true, false), (true, true), (false, false))
+    for name in ["a", "b"] {
+      give(name, if are_theirs { other_user } else { own_user })
+    }
+
+    if has_lease { act_as(root) }
+    watcher = start_watcher("--size 8")
+    for level in [u8(10), 20, 30] {
+      for name in ["a", "b"] {
+        save(name, flat(level, 2, 2).file())
+        expect latest_map().pictures()["{name}.pgm"] == flat(level, 2, 2)
+        acknowledge(latest_map().map)
+      }
+    }
+
+    if are_theirs and not has_lease {
+      expect warnings(watcher) is [line]
+        and line.contains("a.pgm")
+        and line.contains("a half-saved image may show")
+    } else {
+      expect warnings(watcher).is_empty()
+    }
+  })
+}
+
 test "saving the same pixels again makes no map, but another shape does" {
   in_studio(() => {
     _ = start_watcher()
