@@ -185,6 +185,36 @@ test "another user's saves show, with one warning unless the kernel will say who
   })
 }
 
+test "the warning comes once in a run, at the first image that the kernel won't say about" {
+  in_studio(() => {
+    for name in ["a", "b"] { give(name, own_user) }
+
+    // It won't say about these either, but they're never shown.
+    main_host().run_function(() => {
+      file_details.make_symlink("a.pgm", "art/link.pgm")
+      file_details.make_pipe("art/pipe.pgm", 0o600)
+      io.save("art/private.pgm", gray("p", 1, 1))
+      file_details.chmod("art/private.pgm", 0)
+    })
+
+    watcher = start_watcher()
+    expect warnings(watcher).is_empty()
+
+    give("b", other_user)
+    save("b", each(gray("B", 2, 2), gray("b", 2, 2), gray("B", 9, 9), concat(["P5 2 2"])))
+    expect warnings(watcher) is [line] and line.contains("b.pgm")
+
+    how = each(Break.start_over, Break.lose_map)
+    for _ in 0..2 { interrupt(watcher, how) }
+    give("a", other_user)
+    save("a", gray("A", 1, 1))
+    expect latest_map().view().contains("A") and warnings(watcher).size == 1
+
+    watcher.signal(:kill)
+    expect warnings(start_watcher()).size == 1
+  })
+}
+
 test "saving the same pixels again makes no map, but another shape does" {
   in_studio(() => {
     _ = start_watcher()
