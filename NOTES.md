@@ -8,11 +8,6 @@
   the game let go of all the old maps.
 - **What is a "simple pixel grid"?** Here, a Netpbm file: PGM, PPM or PAM.
 - **Can several games share a sheet?** SPEC.md speaks of one, so there is one acknowledgment file.
-- **Do artists save as another user than the watcher's?** Then the kernel won't say who has a file
-  open, and the watcher has only its reports of changes. An overwrite in place can show half done if
-  it began while the watcher was down, goes through a mapping, is `touch`ed meanwhile, or pauses for 5
-  seconds after a flood has overflowed the reports. And a save that's followed at once by
-  `touch -c -m` doesn't show until it's saved again. Giving the watcher CAP_LEASE avoids all of these.
 - **Must a save survive its editor's crash?** If a program dies after writing part of a file that
   already has its full length, by overwriting or by reserving the space first, that half shows. Only
   saving to a temporary name and renaming avoids it, and the watcher doesn't insist on that.
@@ -28,7 +23,8 @@
 2. Pixels that the game may still be showing are never painted over or removed: space isn't reused
    until the game has moved past every map that points to it, whether or not the watcher restarts.
 3. An image that I didn't change stays where it is, for as long as the sheet is the same one.
-4. A half-saved image never shows. The previous one stays until the save is complete.
+4. A half-saved image never shows. The previous one stays until the save is complete. For another
+   user's files, that's only certain with CAP_LEASE, and the watcher warns if it lacks it.
 5. A map never points to pixels that aren't there yet, even after a crash, and its number only
    goes up.
 6. What I save shows up if there's room for it, whatever else is waiting, and making room never drops

@@ -56,13 +56,21 @@ pub type Art {
   unclosed: Set<Text> = Set(),  // The images that were written to, and not closed since.
   absent: Set<Text> = Set(),  // The images that were missing at the last look.
   doubt_ends: MonotonicTime? = none,  // When the watch can be trusted again after an overflow.
+  pub readonly has_warned: Bool,  // Whether this run has said that a half-saved image may show.
 }
 
 // Every image is due at once, as is each of those that an earlier run left `shown`.
-pub fn Art.open(path: Path, side: Length, shown: [Text]) -> Art {
+pub fn Art.open(path: Path, side: Length, shown: [Text], has_warned: Bool = false) -> Art {
   // The watch begins before the listing, so that no save can fall between the two.
   watch = file_watch.watch_tree(path, [])
-  var art = Art { folder: io.Folder.open_to_read(path), watch, side, known: Set.of(shown) }
+  var art = Art {
+    folder: io.Folder.open_to_read(path),
+    watch,
+    side,
+    known: Set.of(shown),
+    has_warned,
+  }
+
   art.look_below("", Clock.monotonic())
   art
 }
@@ -261,7 +269,7 @@ fn Art.note_absence(edit self, name: Str) -> Finding? {
 
 // A file that's being overwritten in place looks whole all along, so this also asks who has it
 // open.
-fn Art.read(self, name: Str) -> Image {
+fn Art.read(edit self, name: Str) -> Image {
   // Nobody was seen to have the file open for writing, either before it was read or after.
   claim before io.File.read_all { Art.check_closed(_, name) returned _ }
   claim if succeeds {
@@ -281,9 +289,17 @@ fn Art.read(self, name: Str) -> Image {
   netpbm.decode(bytes)
 }
 
-// The kernel only answers for this user's own files. For others, the watch's reports have to do.
-fn Art.check_closed(self, name: Str) {
-  if @folder.is_open_for_writing(name) else @unclosed.has(name) { fail Problem.still_open }
+// Without CAP_LEASE, the kernel only answers for this user's own files. For others, the watch's
+// reports have to do.
+fn Art.check_closed(edit self, name: Str) {
+  is_open = @folder.is_open_for_writing(name)
+  if is_open is none and not replace(edit @has_warned, true) {
+    Log.line(
+      "the kernel won't say who has {name} open, so a half-saved image may show. Grant CAP_LEASE to prevent that"
+    )
+  }
+
+  if is_open else @unclosed.has(name) { fail Problem.still_open }
 }
 
 // Keeps a stray huge file from using up the memory. A pixel takes at most 18 bytes, as text, so

@@ -21,6 +21,9 @@ const trial_time = 100ms
 
 pub data Options { art: Path, output: Path, side: Length? }
 
+// What a run remembers when it starts over.
+data Memory { published: Published = Published {}, has_warned: Bool = false }
+
 type Watcher {
   options: Options,
   art: Art,
@@ -46,11 +49,11 @@ pub fn run(options: Options) {
   // Nor around the check that a file is a sheet before it's removed.
   claim never uses io.Folder.remove except [Output.remove_sheet]
 
-  var published = Published {}
+  var memory = Memory {}
   loop {
-    run_until_failure(options, edit published) catch io.Error(failure) {
+    run_until_failure(options, edit memory) catch io.Error(failure) {
       // If it never worked, someone is there to see why.
-      if published.layout.is_blank() { fail failure }
+      if memory.published.layout.is_blank() { fail failure }
       Log.line("trying again in {retry_time}: {failure}")
     }
 
@@ -58,19 +61,23 @@ pub fn run(options: Options) {
   }
 }
 
-fn run_until_failure(options: Options, edit published: Published) {
-  var watcher = Watcher.start(options, edit published)
+fn run_until_failure(options: Options, edit memory: Memory) {
+  var watcher = Watcher.start(options, edit memory)
   while not tasks.is_canceled() {
     watcher.take_turn() catch io.Error(failure) {
-      if not watcher.layout.is_blank() { published = watcher.output.published(watcher.layout) }
+      if not watcher.layout.is_blank() {
+        memory.published = watcher.output.published(watcher.layout)
+      }
+
+      memory.has_warned = watcher.art.has_warned
       fail failure
     }
   }
 }
 
-fn Watcher.start(options: Options, edit published: Published) -> Watcher {
+fn Watcher.start(options: Options, edit memory: Memory) -> Watcher {
   var output = Output.open(options.output)
-  Recovery { layout: recovered, is_from_memory } = output.recover(published)
+  Recovery { layout: recovered, is_from_memory } = output.recover(memory.published)
   side = options.side else recovered.side
   layout = if is_from_memory or side != recovered.side {
     move_to_fresh_sheet(edit output, recovered, side)
@@ -78,8 +85,8 @@ fn Watcher.start(options: Options, edit published: Published) -> Watcher {
     recovered
   }
 
-  if is_from_memory { published = output.published(layout) }
-  art = Art.open(options.art, layout.side, layout.images.keys())
+  if is_from_memory { memory.published = output.published(layout) }
+  art = Art.open(options.art, layout.side, layout.images.keys(), memory.has_warned)
   Watcher { options, art, output, layout }
 }
 
