@@ -225,6 +225,31 @@ test "saving the same pixels again makes no map, but another shape does" {
   })
 }
 
+test "a save through one hard link updates the other, until the two are parted" {
+  in_empty_studio(() => {
+    save("a", flat(10, 2, 2).file())
+    main_host().run_function(() => file_details.make_hard_link("art/a.pgm", "art/b.pgm"))
+    _ = start_watcher("--size 8")
+    acknowledge(1)
+
+    main_host().run_function(() => io.open_to_write("art/a.pgm").write_at(0, flat(20, 2, 2).file()))
+    wait(1s)
+    linked = latest_map()
+    expect linked.pictures().values() == [flat(20, 2, 2), flat(20, 2, 2)]
+    acknowledge(linked.map)
+
+    main_host().run_function(() => {
+      io.save("new.pgm", flat(30, 2, 2).file())
+      io.rename("new.pgm", "art/a.pgm")
+    })
+
+    wait(1s)
+    expect latest_map().pictures()["a.pgm"] == flat(30, 2, 2)
+    expect latest_map().pictures()["b.pgm"] == flat(20, 2, 2)
+    expect latest_map().images["b.pgm"] == linked.images["b.pgm"]
+  })
+}
+
 test "a removed image leaves the map" {
   in_studio(() => {
     _ = start_watcher()

@@ -62,3 +62,9 @@ watcher=$!
 wait_for map_is 4
 grep -qF '"sheet":"sheet-4.pam","size":16,' out/map.json
 test "$(pixel 0)" = c
+
+# Linux reports a save only under the name that it went through, but a hard link is updated too.
+ln art/a.pgm art/twin.pgm
+wait_for map_is 5
+printf 'P5 2 1 255\ndd' > art/twin.pgm
+wait_for grep -q 'map 6: 2 placed' log
