@@ -253,6 +253,17 @@ fn do_chore(room: Room, chore: Chore) {
   }
 }
 
+// Adds the next findings to those so far, and compares them with a new look at the folder.
+fn Art.expect_a_new_look(edit self, edit found: Map<Text, Text>) {
+  for line in @found_in(3s) {
+    (name, some(outcome)) = line.cut(' ') else panic("a line has a name and an outcome")
+    if outcome == "removed" { _ = found.swap_remove(name) } else { found[name] = outcome }
+  }
+
+  expect found.map((name, outcome) => "{name} {outcome}").sorted()
+    == Art.open("art", 4, []).found_in(1s)
+}
+
 test "however the folders are rearranged, what's been found is what a new look finds" (
   rounds: [[(Room, Chore); 2]; 6],
 ) {
@@ -260,13 +271,81 @@ test "however the folders are rearranged, what's been found is what a new look f
   var art = watching(), found = Map.of_pairs([(Text("a.pgm"), Text("aa"))])
   for chores in rounds {
     for (room, chore) in chores { do_chore(room, chore) }
-    for line in art.found_in(3s) {
-      (name, some(outcome)) = line.cut(' ') else panic("a line has a name and an outcome")
-      if outcome == "removed" { _ = found.swap_remove(name) } else { found[name] = outcome }
-    }
+    art.expect_a_new_look(edit found)
+  }
+}
 
-    expect found.map((name, outcome) => "{name} {outcome}").sorted()
-      == Art.open("art", 4, []).found_in(1s)
+table Slot | path: Str {
+  a        | "a.pgm"
+  b        | "b.pgm"
+  deep     | "deep/c.pgm"
+}
+
+type LinkChore = overwrite(Shade) | replace(Shade) | link_to(Slot) | move_to(Slot) | remove
+
+fn do_link_chore(slot: Slot, chore: LinkChore) {
+  top = io.Folder.open_to_edit("art")
+  top.make_folders("deep")
+  match chore {
+    :overwrite(shade) => {
+      file = top.open_to_write(slot.path)
+      file.write_at(0, "P5 2 1 255\n{shade}{shade}")
+      file.close()
+    }
+    :replace(shade) => top.save(slot.path, "P5 2 1 255\n{shade}{shade}")
+    :link_to(other) => if other != slot and top.exists(other.path) {
+      top.remove(slot.path)
+      file_details.make_hard_link_in(top, other.path, slot.path)
+    }
+    :move_to(other) => if top.exists(slot.path) { top.rename(slot.path, other.path) }
+    :remove => top.remove(slot.path)
+  }
+}
+
+test "however images are linked, saved and parted, what's been found is what a new look finds" (
+  can_ask_kernel: Bool,
+  rounds: [[(Slot, LinkChore); 2]; 6],
+) {
+  if not can_ask_kernel { give_to_another_user() }
+  do_link_chore(:b, :link_to(:a))
+  var art = Art.open("art", 4, []), found = Map<Text, Text>()
+  art.expect_a_new_look(edit found)
+  for chores in rounds {
+    for (slot, chore) in chores { do_link_chore(slot, chore) }
+    art.expect_a_new_look(edit found)
+  }
+}
+
+test "a half save updates none of a file's names, even one that comes or goes meanwhile" {
+  if each(false, true) { give_to_another_user() }
+  do_link_chore(:b, :link_to(:a))
+  var art = Art.open("art", 4, [])
+  expect art.found_in(1s) == ["a.pgm aa", "b.pgm aa"]
+
+  (through, other) = each((Slot.a, Slot.b), (Slot.b, Slot.a))
+  file = io.open_to_write("art/{through.path}")
+  file.write_at(11, "b")
+  var lines = art.found_in(each(0s, 1s))
+  var names = [through.path, other.path]
+  if each(false, true) {
+    do_link_chore(:deep, :link_to(other))  // Its folder is new too.
+    names[1] = Slot.deep.path
+    do_link_chore(other, :remove)
+  }
+
+  lines.append(art.found_in(1m))
+  expect not lines.any(line => line.ends_with("ba"))
+  file.write_at(12, "b")
+  file.close()
+  expect art.found_in(1s) == names.sorted().map(name => "{name} bb")
+}
+
+test "no name gets a save that begins during its read, through another" {
+  give_to_another_user()
+  do_link_chore(:b, :link_to(:a))
+  var art = Art.open("art", 4, []), artist = Overwriter { ends_in_read: false, changes_time: false }
+  with Disk = edit artist {
+    expect art.findings().all((_, finding) => finding is not :saved(_))
   }
 }
 
