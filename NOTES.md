@@ -15,8 +15,6 @@
   while it's down, numbering goes on from the acknowledgment, which may be behind the game, and the
   size from `--size` or 4096. Nor can it tell if all of OUT was put back then, or the sheet was swapped
   for an exact copy. Restart the game after any of those.
-- **Do artists use hard links?** A save through one name isn't noticed under another until a restart,
-  since Linux doesn't report it. The alternative is to poll every image.
 
 ## Rules that always hold
 1. No two images in a map overlap, and none sticks out of the sheet.

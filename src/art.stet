@@ -5,6 +5,7 @@ import system
 import tasks
 import unix
 import ./geometry { Extent, Length, Rect }
+import ./links { FileId, Links }
 import ./netpbm { Image }
 
 // How long a file has to be quiet after a write. This is longer than a tick of the kernel's file
@@ -15,7 +16,7 @@ const settle_time = 30ms
 const removal_grace = 2s
 
 // How often to look at a file that's open for writing. Its close may be reported a moment before
-// the kernel stops counting the writer, or not at all if the writer used another hard link.
+// the kernel stops counting the writer, or not at all if the writer used a name outside ART.
 const open_retry = 250ms
 
 const error_retry = 5s
@@ -53,10 +54,10 @@ pub type Art {
   reported: List<unix.Change> = [],
   known: Set<Text>,  // The images that exist, or whose removal hasn't been reported yet.
   due: Map<Text, MonotonicTime> = Map(),  // When to look at each image that may have changed.
-  unclosed: Set<Text> = Set(),  // The images that were written to, and not closed since.
-  absent: Set<Text> = Set(),  // The images that were missing at the last look.
+  links: Links = Links(),
+  absent: Set<Text> = Set(),          // The images that were missing at the last look.
   doubt_ends: MonotonicTime? = none,  // When the watch can be trusted again after an overflow.
-  pub readonly has_warned: Bool,  // Whether this run has said that a half-saved image may show.
+  pub readonly has_warned: Bool,      // Whether this run has said that a half-saved image may show.
 }
 
 // Every image is due at once, as is each of those that an earlier run left `shown`.
@@ -84,7 +85,7 @@ pub fn Art.wait(edit self) {
 
 // Looks at each image that's due.
 pub fn Art.findings(edit self, shown: Map<Text, Rect> = Map()) -> Map<Text, Finding> {
-  @note_reported()
+  _ = @note_reported()
   now = Clock.monotonic()
   @look_at_each(@due.filter_map((name, time) => if time <= now { copy name } else { none }), shown)
 }
@@ -129,7 +130,9 @@ fn Art.look_at_each(edit self, names: [Text], shown: Map<Text, Rect>) -> Map<Tex
     }
   }
 
-  @note_reported()
+  sources = Map.of(findings.keys(), name => (copy name, @links.file_of(name)))
+  written = @note_reported()
+  findings.retain((name, _) => sources[name] is not some(id) or not written.has(id))
   findings
 }
 
@@ -150,9 +153,27 @@ fn Art.depends_on_watch(self, name: Str) -> Bool {
   answer is none
 }
 
-// This may list folders, so it's kept out of the waits, which can be canceled at any point.
-fn Art.note_reported(edit self) {
-  for change in replace(edit @reported, []) { @note(change) }
+// This may list folders, so it's kept out of the waits, which can be canceled at any point. Returns
+// the files that were written to.
+fn Art.note_reported(edit self) -> Set<FileId> {
+  var changed = Set<FileId>(), written = Set<FileId>()
+  for change in replace(edit @reported, []) {
+    @note(change)
+    id = @links.file_of(name_of(change)) else continue
+    changed.add(id)
+    if change.kind is :written { written.add(id) }
+  }
+
+  // What's reported under one of a file's names goes for all of them.
+  settled = Clock.monotonic() + settle_time
+  for id in changed {
+    for name in @links.names_of(id) {
+      @look_by(name, settled)
+      if written.has(id) { @due[name] = settled }  // Only a write puts a look off.
+    }
+  }
+
+  written
 }
 
 fn name_of(change: unix.Change) -> Text { system.decode_file_name(change.name) }
@@ -170,22 +191,34 @@ fn Art.note(edit self, change: unix.Change) {
   match change.kind {
     :watch_ended => fail @folder.error("", :missing)
     :events_lost => {
-      @unclosed.clear()  // Their closes may be among what was lost.
+      @links = Links()  // What was lost may have closed any file.
       @doubt_ends = Clock.monotonic() + overflow_doubt
       @look_below("", settled)
     }
     _ if change.is_folder => if not is_hidden(name) { @look_below(name, settled) }
     _ if not is_image(name) => {}
-    :written => {
-      @unclosed.add(name)
-      @look_by(name, settled)
-      @due[name] = settled  // Only a write puts a look off.
-    }
-    :closed_after_write | :moved_here | :moved_away | :removed => {
-      _ = @unclosed.swap_remove(name)
+    else => {
+      @follow_name(name, change)
       @look_by(name, settled)
     }
-    :created | :metadata_changed | :unreadable => @look_by(name, settled)
+  }
+}
+
+// Reports lag, so a write is put down to the file that had the name as of the earlier reports, and
+// not to the one that has it now.
+fn Art.follow_name(edit self, name: Str, change: unix.Change) {
+  if change.kind is :moved_here | :moved_away | :removed { @links.point(name, none) }
+  if change.kind is :created or @links.file_of(name) is none {
+    @links.point(name, @folder.stat(name) catch e {
+      if e.reason is not :not_folder | :link | :denied { fail e }
+      none
+    })
+  }
+
+  // The watch makes up a write and a close for each file in a new folder. That close mustn't end a
+  // save through another name.
+  if change.kind is :written | :closed_after_write and not change.was_listed {
+    @links.set_unclosed(name, change.kind is :written)
   }
 }
 
@@ -198,20 +231,21 @@ fn Art.look_by(edit self, name: Str, time: MonotonicTime) {
 // Makes each image due that is below a folder, or was. "" is the whole art folder.
 fn Art.look_below(edit self, folder: Str, time: MonotonicTime) {
   prefix: Text = if folder.is_empty() { "" } else { "{folder}/" }
-  for name in @known.filter(name => name.starts_with(prefix)) { @look_by(name, time) }
-
   entries = @folder.walk(
     folder,
     below => not is_hidden(below),
     (_, e) => report_unlisted(e),
   ) catch e {
     if folder.is_empty() { fail e }
-    return report_unlisted(e)
+    report_unlisted(e)
+    []
   }
 
-  for entry in entries {
-    name = prefix + entry.name
-    if entry.stat.kind is not :folder and is_image(name) { @look_by(name, time) }
+  var listed = Map.of(entries, entry => (prefix + entry.name, entry.stat))
+  listed.retain((name, stat) => stat.kind is not :folder and is_image(name))
+  for name in @known.filter(name => name.starts_with(prefix)).keys() + listed.keys() {
+    @links.point(name, listed.get(name))
+    @look_by(name, time)
   }
 }
 
@@ -299,7 +333,7 @@ fn Art.check_closed(edit self, name: Str) {
     )
   }
 
-  if is_open else @unclosed.has(name) { fail Problem.still_open }
+  if is_open else @links.is_unclosed(name) { fail Problem.still_open }
 }
 
 // Keeps a stray huge file from using up the memory. A pixel takes at most 18 bytes, as text, so
