@@ -33,6 +33,11 @@ pub fn decode(file: [u8]) -> SavedMap? {
   document.saved_map()
 }
 
+// The number that the file gives itself. This skips the checks, which take seconds for a huge map.
+pub fn number_of(file: [u8]) -> MapNumber? {
+  json.decode_saved<Document>(file).map catch _ { none }
+}
+
 fn Document.of(saved: SavedMap) -> Document {
   // A restart finds every position, all the held space, and which acknowledgment to ignore.
   claim if 1 <= saved.layout.first_map <= saved.layout.number <= max_number {

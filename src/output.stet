@@ -82,17 +82,16 @@ pub fn Output.recover(edit self, published: Published) -> Recovery {
 fn Output.choose_layout(edit self, published: Published) -> Recovery {
   last = published.layout
   can_use_memory = @has_pixels_of(published)
-  saved = @load() catch Refusal(refusal) {
+  is_outdated = can_use_memory and not @may_have_map_since(published)
+  saved = (if is_outdated { none } else { @load() }) catch Refusal(refusal) {
     if not can_use_memory { fail refusal }
     none
   }
 
   var after = last.number, side = @latest_side() else last.side
   if saved is some(layout) and layout.number >= max(last.number, @latest_confirmed()) {
-    // A map can be damaged and still be valid.
-    is_altered = can_use_memory and layout.number == last.number and @map_text != published.map_text
     opened = if layout.first_map <= last.number { published.sheet } else { none }
-    if not is_altered and @has_sheet(layout, opened) { return Recovery { layout } }
+    if @has_sheet(layout, opened) { return Recovery { layout } }
     (after, side) = (layout.number, layout.side)
   }
 
@@ -102,6 +101,14 @@ fn Output.choose_layout(edit self, published: Published) -> Recovery {
   }
 
   Recovery { layout: Layout.blank(number, side) }
+}
+
+// Whether map.json is the remembered map, or says that it's a later one. The text has to be
+// compared, since a map can be damaged and still be valid.
+fn Output.may_have_map_since(self, published: Published) -> Bool {
+  text = @map_text else return false
+  text == published.map_text
+    or map_file.number_of(text) is some(number) and number > published.layout.number
 }
 
 // Whether the remembered map's images are still on its sheet. A step that failed may have painted
