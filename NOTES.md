@@ -1,20 +1,8 @@
 # Notes
 
 ## Open questions
-- **What if the game stops acknowledging, or isn't running?** SPEC.md doesn't say. The watcher can't
-  tell that from a slow game, so it frees nothing. Changes go into free space while there is some,
-  and then wait. They appear as soon as the game acknowledges the latest map.
-- **When are gaps "too scattered"?** Here, when a saved image fits in no gap, and wouldn't even if
-  the game let go of all the old maps.
-- **What is a "simple pixel grid"?** Here, a Netpbm file: PGM, PPM or PAM.
-- **Can several games share a sheet?** SPEC.md speaks of one, so there is one acknowledgment file.
-- **Must a save survive its editor's crash?** If a program dies after writing part of a file that
-  already has its full length, by overwriting or by reserving the space first, that half shows. Only
-  saving to a temporary name and renaming avoids it, and the watcher doesn't insist on that.
-- **Should the watcher keep a record outside OUT?** It has none. So if map.json and the sheets go
-  while it's down, numbering goes on from the acknowledgment, which may be behind the game, and the
-  size from `--size` or 4096. Nor can it tell if all of OUT was put back then, or the sheet was swapped
-  for an exact copy. Restart the game after any of those.
+- **Should a running watcher go on if map.json is damaged and its sheet is lost too?** It stops, as
+  it would at a start, since OUT may then be another folder and that map someone else's.
 
 ## Rules that always hold
 1. No two images in a map overlap, and none sticks out of the sheet.
@@ -30,6 +18,14 @@
 7. Losing only the map, under a running watcher, never takes an image out of the game.
 
 ## Other rules
+- A "simple pixel grid" is a Netpbm file: PGM, PPM or PAM.
+- Gaps are "too scattered" when a saved image fits in none, and wouldn't even if the game let go of
+  all the old maps.
+- A game that's silent or isn't running counts as a slow one, so nothing is freed for it.
+- There's one game to a sheet, and so one acknowledgment file.
+- The watcher keeps no record outside OUT. If map.json and the sheets go while it's down, numbering
+  goes on from the acknowledgment, and the size from `--size` or 4096.
+- A file that's whole and closed counts as saved, even if its editor died partway through it.
 - A save is complete when the file holds exactly one whole image and no program has it open for
   writing. A text image has to end in a space or a newline, or its last number could be cut short.
 - An image is read once it has gone 30 ms without a write, so one that's rewritten faster than that
@@ -40,6 +36,8 @@
   file before they save it. A renamed image is a new one.
 - Names that begin with a dot are ignored, files and folders alike. Links inside ART aren't followed,
   so the images of a folder that's replaced by a link are missing.
+- A hard link that's made, saved through and removed before the watcher has seen it counts as a name
+  outside ART.
 - Saving the same pixels again makes no map.
 - Samples are scaled to 8 bits, and an image without alpha is opaque.
 - Images are neither rotated nor padded, so a game that filters should keep inside each rectangle.
@@ -47,8 +45,7 @@
 - An image that's larger than the sheet, or that there's no room for, keeps its previous version. It's
   tried again when room may have appeared. The sheet never grows by itself.
 - A file of more than 32 bytes for each of the sheet's pixels, plus 1 MB, counts as too large unread.
-- Packing is a heuristic, so a nearly full sheet may refuse an image that could fit. An image that
-  hasn't grown is always taken.
+- However full the sheet is, an image that hasn't grown is always taken.
 - An image that has to wait is read again when there's room. If its file is half saved or unusable
   by then, the save that was waiting never shows, and the previous version stays until the next.
 - When the waiting images don't all fit, each is tried on a fresh sheet by itself, the latest first,
@@ -66,8 +63,8 @@
   size. A damaged map.json stops a watcher that's starting, or that has lost its sheet as well.
 - If ART or OUT comes to name another folder, as when a link is repointed, the watcher moves to that
   one within about 10 seconds.
-- An older map.json that's put back counts as a missing one. So does an older copy of the sheet, or
-  any file that takes the sheet's place while the watcher is running.
+- An older map.json that's put back counts as a missing one. The sheet counts as lost if an older copy
+  is put back, or if any file takes its place while the watcher is running.
 - Each sheet's header has the number of its latest map in a comment, so the numbering survives the
   loss of either file.
 - Someone else's file in OUT is left alone, even if it's named like a sheet. If it has the name that a

@@ -34,7 +34,8 @@ type Watcher {
   changes: Changes = Changes {},
   // The last thing that was logged about each image that isn't showing, so that it's said once.
   notices: Map<Text, Text> = Map(),
-  // Whether planning again could give another answer. On a full sheet it's costly.
+  // Whether planning again could give another answer, as it can while images are still being tried.
+  // On a full sheet it's costly.
   has_news: Bool = true,
   trials: Trials = Trials(trial_time),
 }
