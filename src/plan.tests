@@ -77,6 +77,13 @@ test "an image is updated even in an arrangement that packing wouldn't find" {
     and step.layout.first_map == 2
 }
 
+test "an image that a fresh sheet takes alone isn't kept off it by one that has shrunk" {
+  layout = packed(5, [("a", 2, 4), ("b", 3, 3), ("c", 2, 1)])
+  expect layout.repacked(5, saving([("a", 1, 4), ("new", 3, 2)]).saved) is none
+  step = taking_one(layout, saving([("a", 1, 4)]).saved, "new", Extent { width: 3, height: 2 })
+  expect step?.placed.keys() == ["new"]
+}
+
 type Name = a | b | c | d | e | f
 type Small = Int where 1 <= it <= 6
 
