@@ -1,21 +1,22 @@
 # Notes
 
 ## Open questions
-- **Should a running watcher go on if map.json is damaged and its sheet is lost too?** It stops, as
-  it would at a start, since OUT may then be another folder and that map someone else's.
+None.
 
 ## Rules that always hold
-1. No two images in a map overlap, and none sticks out of the sheet.
-2. Pixels that the game may still be showing are never painted over or removed: space isn't reused
+1. No two cells in a map overlap, and none sticks out of the sheet. A cell is an image with its margin.
+2. No pixel of a cell that the game may still be showing is painted over or removed: space isn't reused
    until the game has moved past every map that points to it, whether or not the watcher restarts.
 3. An image that I didn't change stays where it is, for as long as the sheet is the same one.
 4. A half-saved image never shows. The previous one stays until the save is complete. For another
    user's files, that's only certain with CAP_LEASE, and the watcher warns if it lacks it.
-5. A map never points to pixels that aren't there yet, even after a crash, and its number only
+5. A map never points to a cell that isn't complete, even after a crash, and its number only
    goes up.
 6. What I save shows up if there's room for it, whatever else is waiting, and making room never drops
    another image.
 7. Losing only the map, under a running watcher, never takes an image out of the game.
+8. With a margin of M, the game can shrink the sheet by any power of two up to M, and filter it, and
+   each image shows only its own pixels.
 
 ## Other rules
 - A "simple pixel grid" is a Netpbm file: PGM, PPM or PAM.
@@ -24,7 +25,7 @@
 - A game that's silent or isn't running counts as a slow one, so nothing is freed for it.
 - There's one game to a sheet, and so one acknowledgment file.
 - The watcher keeps no record outside OUT. If map.json and the sheets go while it's down, numbering
-  goes on from the acknowledgment, and the size from `--size` or 4096.
+  goes on from the acknowledgment, the size from `--size` or 4096, and the margin from `--margin` or 0.
 - A file that's whole and closed counts as saved, even if its editor died partway through it.
 - A save is complete when the file holds exactly one whole image and no program has it open for
   writing. A text image has to end in a space or a newline, or its last number could be cut short.
@@ -40,32 +41,38 @@
   outside ART.
 - Saving the same pixels again makes no map.
 - Samples are scaled to 8 bits, and an image without alpha is opaque.
-- Images are neither rotated nor padded, so a game that filters should keep inside each rectangle.
-  Pixels outside the map's rectangles mean nothing.
+- Images aren't rotated. Pixels outside the map's cells mean nothing.
+- Every rule about an image's space goes for its whole cell: being too large, fitting a gap, waiting
+  and being held for the game.
+- Any margin goes with any size of sheet, even one that then has room for no cell.
 - An image that's larger than the sheet, or that there's no room for, keeps its previous version. It's
   tried again when room may have appeared. The sheet never grows by itself.
 - A file of more than 32 bytes for each of the sheet's pixels, plus 1 MB, counts as too large unread.
-- However full the sheet is, an image that hasn't grown is always taken.
+- However full the sheet is, a save whose cell hasn't grown is always taken, even if the image has.
 - An image that has to wait is read again when there's room. If its file is half saved or unusable
   by then, the save that was waiting never shows, and the previous version stays until the next.
 - When the waiting images don't all fit, each is tried on a fresh sheet by itself, the latest first,
   and is told that there's no room only after that. Other saves get a turn every 100 ms meanwhile.
 - A fresh sheet waits until the game is on the current one, so there are normally at most two.
-- A restart keeps the sheet, its size and the positions. Another `--size` makes a fresh sheet at once,
-  and is refused if the last map's images don't fit in it.
+- A restart keeps the sheet, its size, its margin and the positions. Another `--size`, `--margin` or
+  both make one fresh sheet at once, from the pixels that the last map shows, and are refused if those
+  images don't all fit. A smaller margin is never refused, unless the size shrinks too.
+- An OUT that was written before there were margins has a margin of 0.
 - An acknowledgment that goes back has no effect. One that isn't the number of a published map is
   ignored until the file is written again, however often the watcher restarts. If the map is lost,
   the numbering goes on from above it, so it frees nothing.
 - After a failure such as a full disk or a removed folder, the watcher starts over every 5 seconds.
 - If map.json is removed or changed in any way while the watcher is running, it starts over, and
   copies the last map's images to a fresh sheet. Newer saves follow in the next map.
-- A lost sheet, or a map that's missing at a start, is made again from the art files, in the same
-  size. A damaged map.json stops a watcher that's starting, or that has lost its sheet as well.
+- A lost sheet, or a map that's missing at a start, is made again from the art files, with the same
+  size and margin.
+- A damaged map.json stops a watcher that's starting, or that has lost its sheet as well, since OUT may
+  then be another folder and that map someone else's.
 - If ART or OUT comes to name another folder, as when a link is repointed, the watcher moves to that
   one within about 10 seconds.
 - An older map.json that's put back counts as a missing one. The sheet counts as lost if an older copy
   is put back, or if any file takes its place while the watcher is running.
-- Each sheet's header has the number of its latest map in a comment, so the numbering survives the
+- Each sheet's header has its margin and the number of its latest map in comments, so both survive the
   loss of either file.
 - Someone else's file in OUT is left alone, even if it's named like a sheet. If it has the name that a
   fresh sheet needs, that counts as a failure until the file is moved or another map is made.
