@@ -4,7 +4,8 @@ import io
 import system
 import tasks
 import unix
-import ./geometry { Extent, Length, Rect }
+import ./cells
+import ./geometry { Extent, Length }
 import ./links { FileId, Links }
 import ./netpbm { Image }
 
@@ -84,7 +85,7 @@ pub fn Art.wait(edit self) {
 }
 
 // Looks at each image that's due.
-pub fn Art.findings(edit self, shown: Map<Text, Rect> = Map()) -> Map<Text, Finding> {
+pub fn Art.findings(edit self, shown: Map<Text, cells.Slot> = Map()) -> Map<Text, Finding> {
   _ = @note_reported()
   now = Clock.monotonic()
   @look_at_each(@due.filter_map((name, time) => if time <= now { copy name } else { none }), shown)
@@ -100,13 +101,13 @@ pub fn Art.look_again(edit self, names: [Text]) -> Map<Text, Finding> {
 
 // This keeps one sheet's worth of pixels. Beyond that, it only keeps those of an image that has the
 // size that it's `shown` in, since they're needed to tell whether it has changed.
-fn Art.look_at_each(edit self, names: [Text], shown: Map<Text, Rect>) -> Map<Text, Finding> {
+fn Art.look_at_each(edit self, names: [Text], shown: Map<Text, cells.Slot>) -> Map<Text, Finding> {
   var findings = Map<Text, Finding>(), room = @side * @side
   for name in names {
     _ = @due.swap_remove(name)
     var finding = @look_at(name) else continue
     if finding is :saved(Image { extent, .. }) {
-      if extent.area() <= room or shown.get(name)?.extent() == extent {
+      if extent.area() <= room or shown.get(name)?.image.extent() == extent {
         room -= extent.area()
       } else {
         finding = :measured(extent)

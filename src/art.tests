@@ -1,6 +1,7 @@
 import file_details
 import system { Disks, FakeDisk, FakeLog }
 import unix { FakeWatch }
+import ./geometry { Rect }
 
 fn disk() -> FakeDisk {
   var fake = FakeDisk.new()
@@ -167,7 +168,8 @@ test "however a save falls around the read, only the finished image is found" {
 test "a look keeps a sheet's worth of pixels, and those that may be showing" {
   for name in ["b", "c", "d"] { io.save("art/{name}.pgm", "P5 4 3 255\n" + name.repeat(12)) }
   var art = Art.open("art", 4, [])
-  found = art.findings(Map.of_pairs([("d.pgm", Rect { x: 0, y: 0, width: 4, height: 3 })]))
+  shown = cells.Slot.around(Rect { x: 0, y: 0, width: 4, height: 3 }, 0)
+  found = art.findings(Map.of_pairs([("d.pgm", shown)]))
   expect found["c.pgm"] == :measured(Extent { width: 4, height: 3 })
   expect ["a.pgm", "b.pgm", "d.pgm"].all(name => found[name] is :saved(_))
   expect art.look_again(["c.pgm"])["c.pgm"] is :saved(_)

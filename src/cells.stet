@@ -32,7 +32,11 @@ pub fn Slot.within(space: Rect, image: Extent, margin: Margin) -> Slot {
 
 // Whether a map could give this rectangle for an image.
 pub fn has_cell(image: Rect, margin: Margin, side: Length) -> Bool {
-  image.x >= margin and image.y >= margin and fits_on_sheet(image.extent(), margin, side)
+  image.x >= margin
+    and image.y >= margin
+    and image.x % grid(margin) == 0
+    and image.y % grid(margin) == 0
+    and fits_on_sheet(image.extent(), margin, side)
 }
 
 // Works out the cell from the image's rectangle, as the game does.

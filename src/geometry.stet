@@ -32,6 +32,10 @@ pub fn Rect.resized(self, extent: Extent) -> Rect {
 
 pub fn Rect.is_on_sheet(self, side: Length) -> Bool { @right() <= side and @bottom() <= side }
 
+pub fn Rect.is_on_grid(self, step: Length) -> Bool {
+  @x % step == 0 and @y % step == 0 and @right() % step == 0 and @bottom() % step == 0
+}
+
 pub fn Rect.contains(self, other: Rect) -> Bool {
   @x <= other.x and other.right() <= @right() and @y <= other.y and other.bottom() <= @bottom()
 }

@@ -19,14 +19,14 @@ spec fn is_run_behind(shown: Layout, turns: [Turn]) -> Bool {
   }
 }
 
-// Whether the step is on another sheet than the map `shown`, or paints over none of its images.
+// Whether the step is on another sheet than the map `shown`, or paints over none of its cells.
 spec fn spares(step: Step, shown: Layout) -> Bool {
   step.layout.first_map != shown.first_map or every _, painted in step.placed {
-    every _, rect in shown.images { not painted.overlaps(rect) }
+    every _, slot in shown.images { not painted.cell.overlaps(slot.cell) }
   }
 }
 
-// Until the game acknowledges a later map, nothing is painted over an image of the map `shown`,
+// Until the game acknowledges a later map, nothing is painted over a cell of the map `shown`,
 // however many maps follow. Nor is that map's number ever used again.
 pub proof fn a_shown_map_is_never_painted_over(shown: Layout, turns: [Turn], at: Int) {
   require is_run_behind(shown, turns) and 0 <= at < turns.size
@@ -41,11 +41,11 @@ spec fn protects(later: Layout, shown: Layout) -> Bool {
   later.number >= shown.number
     and later.first_map >= shown.first_map
     and (later.first_map > shown.first_map
-      or every _, rect in shown.images { keeps_from(later, rect, shown.number) })
+      or every _, slot in shown.images { keeps_from(later, slot.cell, shown.number) })
 }
 
 spec fn keeps_from(layout: Layout, rect: Rect, map: MapNumber) -> Bool {
-  (any _, image in layout.images { image == rect })
+  (any _, slot in layout.images { slot.cell == rect })
     or any each in layout.held { each.rect == rect and each.last_map >= map }
 }
 

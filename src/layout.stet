@@ -1,13 +1,14 @@
 // Where each image is, which space the game may still be reading, and how one map leads to the
 // next.
 import json { Json }
+import ./cells { Margin, Slot, cell_extent, grid }
 import ./gaps { Gaps }
 import ./geometry { Extent, Length, Rect }
 
 // Maps count from 1. An acknowledgment of 0 means that the game hasn't acknowledged any.
 pub type MapNumber = Size
 
-// Space that the current map doesn't use, but that maps up to `last_map` may point to.
+// A cell that the current map doesn't use, but that maps up to `last_map` may point to.
 pub data Held { rect: Rect, last_map: MapNumber }
 pub Held is Json
 
@@ -18,25 +19,26 @@ pub type Layout {
   pub readonly number: MapNumber,
   pub readonly first_map: MapNumber,  // The first map on this sheet, which also names the sheet.
   pub readonly side: Length,
-  pub readonly images: Map<Text, Rect>,
+  pub readonly margin: Margin,
+  pub readonly images: Map<Text, Slot>,
   pub readonly held: List<Held>,
 }
-  // No image sticks out of the sheet, overlaps another, or overlaps space that's held for the game.
-  claim every _, rect in @images { rect.is_on_sheet(@side) }
+  // No cell sticks out of the sheet, overlaps another, or overlaps space that's held for the game.
+  claim every _, slot in @images { slot.cell.is_on_sheet(@side) }
   claim are_apart(@images)
-  claim every _, rect in @images {
-    every each in @held { not rect.overlaps(each.rect) }
+  claim every _, slot in @images {
+    every each in @held { not slot.cell.overlaps(each.rect) }
   }
 
-spec fn are_apart(images: Map<Text, Rect>) -> Bool {
-  every name, rect in images {
-    every other_name, other in images { name == other_name or not rect.overlaps(other) }
+spec fn are_apart(images: Map<Text, Slot>) -> Bool {
+  every name, slot in images {
+    every other_name, other in images { name == other_name or not slot.cell.overlaps(other.cell) }
   }
 }
 
 // A new map, and the saved images that it's the first to show. On a fresh sheet, the pixels of the
 // others come from the previous sheet.
-pub data Step { layout: Layout, placed: Map<Text, Rect> }
+pub data Step { layout: Layout, placed: Map<Text, Slot> }
 
 // What rule 2 asks of a single step, when the game has acknowledged that map. The step either stays
 // on this sheet, or starts one that no map has named yet.
@@ -44,8 +46,9 @@ pub spec fn Layout.allows(self, step: Step, acknowledged: MapNumber) -> Bool {
   step.layout.number == @number + 1
     and if step.layout.first_map == @first_map {
       step.layout.side == @side
+        and step.layout.margin == @margin
         and @stays_held_in(step.layout, acknowledged)
-        and every _, painted in step.placed { @is_free(painted, acknowledged) }
+        and every _, painted in step.placed { @is_free(painted.cell, acknowledged) }
     } else {
       step.layout.first_map == @number + 1
     }
@@ -53,22 +56,22 @@ pub spec fn Layout.allows(self, step: Step, acknowledged: MapNumber) -> Bool {
 
 // Space that the next map gives up is held, and stays held until the game acknowledges a later map.
 pub spec fn Layout.stays_held_in(self, next: Layout, acknowledged: MapNumber) -> Bool {
-  (every name, rect in @images {
-    next.images.get(name) == rect or next.held.has(Held { rect, last_map: @number })
+  (every name, slot in @images {
+    next.images.get(name) == slot or next.held.has(Held { rect: slot.cell, last_map: @number })
   }) and every each in @held { each.last_map < acknowledged or next.held.has(each) }
 }
 
 // Whether the rectangle avoids what this map shows, and what's held for one that the game may be
 // on.
 pub spec fn Layout.is_free(self, painted: Rect, acknowledged: MapNumber) -> Bool {
-  (every _, rect in @images { not painted.overlaps(rect) }) and every each in @held {
+  (every _, slot in @images { not painted.overlaps(slot.cell) }) and every each in @held {
     each.last_map < acknowledged or not painted.overlaps(each.rect)
   }
 }
 
 // An empty sheet that no map points to yet. Its first map will follow map number `after`.
-pub fn Layout.blank(after: MapNumber, side: Length) -> Layout {
-  Layout { number: after, first_map: after + 1, side, images: Map(), held: [] }
+pub fn Layout.blank(after: MapNumber, side: Length, margin: Margin) -> Layout {
+  Layout { number: after, first_map: after + 1, side, margin, images: Map(), held: [] }
 }
 
 pub fn Layout.is_blank(self) -> Bool { @first_map > @number }
@@ -76,21 +79,28 @@ pub fn Layout.is_blank(self) -> Bool { @first_map > @number }
 // The same images under a later number, for the next map to follow.
 pub fn Layout.renumbered(self, number: MapNumber) -> Layout { Layout { ..self, number } }
 
-// Rebuilds a layout that was saved. Returns none if the parts break a rule.
+// Rebuilds a layout that was saved, from the images' own rectangles. Returns none if the parts
+// break a rule.
 pub fn Layout.restore(
   number: MapNumber,
   first_map: MapNumber,
   side: Length,
-  take images: Map<Text, Rect>,
+  margin: Margin,
+  rects: Map<Text, Rect>,
   take held: List<Held>,
 ) -> Layout? {
-  is_valid = 1 <= first_map <= number and images.all((name, rect) => {
-    rect.is_on_sheet(side)
-      and images.all((other_name, other) => not rect.overlaps(other) or name == other_name)
-      and held.all(each => not rect.overlaps(each.rect))
+  if not rects.all((_, rect) => cells.has_cell(rect, margin, side)) { return none }
+  if not held.all(each => each.rect.is_on_grid(grid(margin))) { return none }
+  images = Map.of(rects.entry_list(), entry => (copy entry.key, Slot.around(entry.value, margin)))
+  is_valid = 1 <= first_map <= number and images.all((name, slot) => {
+    slot.cell.is_on_sheet(side)
+      and images.all(
+        (other_name, other) => not slot.cell.overlaps(other.cell) or name == other_name
+      )
+      and held.all(each => not slot.cell.overlaps(each.rect))
   })
 
-  if is_valid { Layout { number, first_map, side, images, held } } else { none }
+  if is_valid { Layout { number, first_map, side, margin, images, held } } else { none }
 }
 
 // Returns the next map on the same sheet, with as many of the saved images as there's free space
@@ -101,8 +111,8 @@ pub fn Layout.next(self, changes: Changes, acknowledged: MapNumber) -> Step {
   claim @allows(result, acknowledged)
 
   // A placed image has the size that it was saved with.
-  claim every name, rect in result.placed {
-    result.layout.images.get(name) == rect and changes.saved.get(name) == rect.extent()
+  claim every name, slot in result.placed {
+    result.layout.images.get(name) == slot and changes.saved.get(name) == slot.image.extent()
   }
 
   // Any other stays exactly where it was, unless it was removed.
@@ -111,26 +121,27 @@ pub fn Layout.next(self, changes: Changes, acknowledged: MapNumber) -> Step {
   }
 
   var held = @held.filter(each => each.last_map >= acknowledged)
-  placed = place(changes.saved, @side, @images.values() + held.map(each => each.rect))
+  used = @images.map((_, slot) => slot.cell) + held.map(each => each.rect)
+  placed = place(changes.saved, @side, @margin, used)
   var images = copy placed
-  for name, rect in @images {
+  for name, slot in @images {
     invariant every shown_name, shown in images {
       placed.get(shown_name) == shown
         or (@images.get(shown_name) == shown and not _rest.has(shown_name))
     }
 
     invariant every waiting, shown in @images {
-      every each in held { not _rest.has(waiting) or not shown.overlaps(each.rect) }
+      every each in held { not _rest.has(waiting) or not shown.cell.overlaps(each.rect) }
     }
 
     invariant every _, shown in images {
-      every each in held { not shown.overlaps(each.rect) }
+      every each in held { not shown.cell.overlaps(each.rect) }
     }
 
     if placed.has(name) or changes.removed.has(name) {
-      held.push(Held { rect, last_map: @number })
+      held.push(Held { rect: slot.cell, last_map: @number })
     } else {
-      images[name] = rect
+      images[name] = slot
     }
   }
 
@@ -142,130 +153,149 @@ pub fn Layout.next(self, changes: Changes, acknowledged: MapNumber) -> Step {
 pub spec fn Layout.is_carried_over(self, step: Step, saved: Map<Text, Extent>) -> Bool {
   step.layout.number == @number + 1
     and step.layout.first_map == @number + 1
-    and (every name, rect in @images {
+    and (every name, slot in @images {
       step.layout.images.get(name) is some(moved)
-        and (step.placed.has(name) or moved.extent() == rect.extent())
+        and (step.placed.has(name) or moved.image.extent() == slot.image.extent())
     })
     and every name, extent in saved {
-      step.placed.get(name) is some(rect) and rect.extent() == extent
+      step.placed.get(name) is some(slot) and slot.image.extent() == extent
     }
 }
 
 // Whether each image in the step's map is a saved one, or else one of this layout's that's still
 // wanted. Either way its rectangle has the size of the pixels that go there.
 pub spec fn Layout.shows_only(self, step: Step, changes: Changes) -> Bool {
-  (every name, rect in step.placed {
-    step.layout.images.get(name) == rect and changes.saved.get(name) == rect.extent()
+  (every name, slot in step.placed {
+    step.layout.images.get(name) == slot and changes.saved.get(name) == slot.image.extent()
   })
-    and every name, rect in step.layout.images {
+    and every name, slot in step.layout.images {
       step.placed.has(name)
-        or (@remaining(name, changes) is some(was) and was.extent() == rect.extent())
+        or (@remaining(name, changes) is some(was) and was.image.extent() == slot.image.extent())
     }
 }
 
 // Packs a fresh sheet with every image, in its saved version if it has one. Returns none unless
 // they all fit.
-pub fn Layout.repacked(self, side: Length, saved: Map<Text, Extent>) -> Step? {
+pub fn Layout.repacked(self, side: Length, margin: Margin, saved: Map<Text, Extent>) -> Step? {
   claim if result is some(step) { @is_carried_over(step, saved) and step.layout.side == side }
+  claim if result is some(step) { step.layout.margin == margin }
   claim if result is some(step) { @shows_only(step, Changes { saved }) }
 
   var extents = copy saved
-  for name, rect in @images {
+  for name, slot in @images {
     invariant every each, extent in saved { extents.get(each) == extent }
     invariant every each, _ in extents { saved.has(each) or @images.has(each) }
     invariant every each, shown in @images {
-      _rest.has(each) or saved.has(each) or extents.get(each) == shown.extent()
+      _rest.has(each) or saved.has(each) or extents.get(each) == shown.image.extent()
     }
 
-    if not saved.has(name) { extents[name] = rect.extent() }
+    if not saved.has(name) { extents[name] = slot.image.extent() }
   }
 
-  images = place(extents, side, [])
+  images = place(extents, side, margin, [])
   if not extents.all((name, _) => images.has(name)) { return none }
-  @fresh_sheet(side, images, saved)
+  @fresh_sheet(side, margin, images, saved)
 }
 
-// Makes a fresh sheet on which every image keeps its corner. Packing is a heuristic, and this can
-// work where it doesn't. Returns none if an image is new, has grown or would stick out.
-pub fn Layout.copied(self, side: Length, saved: Map<Text, Extent>) -> Step? {
+// Makes a fresh sheet on which every cell keeps its corner. Packing is a heuristic, and this can
+// work where it doesn't. Returns none if a cell is new, has grown or would stick out.
+pub fn Layout.copied(self, side: Length, margin: Margin, saved: Map<Text, Extent>) -> Step? {
   claim if result is some(step) { @is_carried_over(step, saved) and step.layout.side == side }
+  claim if result is some(step) { step.layout.margin == margin }
   claim if result is some(step) { @shows_only(step, Changes { saved }) }
-  claim if side >= @side and every name, extent in saved { @has_place_for(name, extent) } {
+  claim if side >= @side
+      and margin <= @margin
+      and every name, extent in saved { @has_place_for(name, extent) } {
     result is not none
   }
 
-  if not saved.all((name, extent) => @has_place_for(name, extent)) { return none }
-  var images = Map<Text, Rect>()
-  for name, rect in @images {
+  if margin > @margin or not saved.all((name, extent) => @has_place_for(name, extent)) {
+    return none
+  }
+
+  var images = Map<Text, Slot>()
+  for name, slot in @images {
     invariant every each, shown in images {
-      shown.is_on_sheet(side)
+      shown.cell.is_on_sheet(side)
         and @images.get(each) is some(was)
-        and was.contains(shown)
-        and shown.extent() == (saved.get(each) else was.extent())
+        and was.cell.contains(shown.cell)
+        and shown.image.extent() == (saved.get(each) else was.image.extent())
     }
 
     invariant every each, _ in @images { _rest.has(each) or images.has(each) }
 
-    resized = rect.resized(saved.get(name) else rect.extent())
-    if not resized.is_on_sheet(side) { return none }
+    resized = Slot.within(slot.cell, saved.get(name) else slot.image.extent(), margin)
+    if not resized.cell.is_on_sheet(side) { return none }
     images[name] = resized
   }
 
-  @fresh_sheet(side, images, saved)
+  @fresh_sheet(side, margin, images, saved)
 }
 
-// Whether an image of this size would fit where its previous version is.
+// Whether the cell for an image of this size would fit in that of its previous version.
 pub fn Layout.has_place_for(self, name: Str, extent: Extent) -> Bool {
-  @images.get(name) is some(rect) and extent.fits_in(rect.extent())
+  @images.get(name) is some(slot) and cell_extent(extent, @margin).fits_in(slot.cell.extent())
 }
 
 fn Layout.fresh_sheet(
   self,
   side: Length,
-  images: Map<Text, Rect>,
+  margin: Margin,
+  images: Map<Text, Slot>,
   saved: Map<Text, Extent>,
 ) -> Step {
-  proved require are_apart(images) and every _, rect in images { rect.is_on_sheet(side) }
-  claim identical(result.layout.images, images) and result.layout.side == side
+  proved require are_apart(images) and every _, slot in images { slot.cell.is_on_sheet(side) }
+  claim identical(result.layout.images, images)
+  claim result.layout.side == side and result.layout.margin == margin
   claim result.layout.number == @number + 1 and result.layout.first_map == @number + 1
-  claim every name, rect in images { not saved.has(name) or result.placed.get(name) == rect }
-  claim every name, rect in result.placed { saved.has(name) and images.get(name) == rect }
+  claim every name, slot in images { not saved.has(name) or result.placed.get(name) == slot }
+  claim every name, slot in result.placed { saved.has(name) and images.get(name) == slot }
 
   var placed = copy images
   placed.retain((name, _) => saved.has(name))
   Step {
-    layout: Layout { number: @number + 1, first_map: @number + 1, side, images, held: [] },
+    layout: Layout { number: @number + 1, first_map: @number + 1, side, margin, images, held: [] },
     placed,
   }
 }
 
-// Finds places for as many of the images as fit around the rectangles that are in use.
-fn place(extents: Map<Text, Extent>, side: Length, used: [Rect]) -> Map<Text, Rect> {
+// Finds places for as many of the images as fit around the cells that are in use.
+fn place(
+  extents: Map<Text, Extent>,
+  side: Length,
+  margin: Margin,
+  used: [Rect],
+) -> Map<Text, Slot> {
   claim are_apart(result)
-  claim every name, rect in result {
-    extents.get(name) == rect.extent() and rect.is_on_sheet(side)
+  claim every name, slot in result {
+    extents.get(name) == slot.image.extent() and slot.cell.is_on_sheet(side)
   }
 
-  claim every _, rect in result {
-    every other in used { not rect.overlaps(other) }
+  claim every _, slot in result {
+    every other in used { not slot.cell.overlaps(other) }
   }
 
-  var gaps = Gaps.around(side, used), placed = Map<Text, Rect>()
-  for name in tallest_first(extents) {
+  var gaps = Gaps.around(side, used), placed = Map<Text, Slot>()
+  for name in tallest_first(extents, margin) {
     invariant gaps.side == side and every other in used { gaps.avoids(other) }
-    invariant every _, rect in placed { gaps.avoids(rect) }
+    invariant every _, slot in placed { gaps.avoids(slot.cell) }
 
-    placed[name] = gaps.allocate(extents[name]) else continue
+    extent = extents[name]
+    cell = gaps.allocate(cell_extent(extent, margin)) else continue
+    placed[name] = Slot.within(cell, extent, margin)
   }
 
   placed
 }
 
-spec fn Layout.remaining(self, name: Text, changes: Changes) -> Rect? {
+spec fn Layout.remaining(self, name: Text, changes: Changes) -> Slot? {
   if changes.removed.has(name) { none } else { @images.get(name) }
 }
 
 // This order packs tightly, and doesn't depend on the order that the files were read in.
-fn tallest_first(extents: Map<Text, Extent>) -> List<Text> {
-  extents.keys().sorted_by(name => (-extents[name].height, -extents[name].width, name[..]))
+fn tallest_first(extents: Map<Text, Extent>, margin: Margin) -> List<Text> {
+  extents
+    .map((name, extent) => (name[..], cell_extent(extent, margin)))
+    .sorted_by(((name, cell)) => (-cell.height, -cell.width, name))
+    .map(((name, _)) => Text(name))
 }

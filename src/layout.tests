@@ -1,13 +1,16 @@
+import ./studio { with_margin }
+
 fn saving(images: [(Str, Length, Length)]) -> Changes {
   Changes {
     saved: Map.of(images, ((name, width, height)) => (Text(name), Extent { width, height })),
   }
 }
 
-fn Layout.corner(self, name: Str) -> (Int, Int) { (@images[name].x, @images[name].y) }
+fn Layout.corner(self, name: Str) -> (Int, Int) { (@images[name].image.x, @images[name].image.y) }
 
 test "the first map packs the tallest image first" {
-  layout = Layout.blank(0, 8).next(saving([("low", 4, 2), ("tall", 4, 8), ("mid", 4, 5)]), 0).layout
+  layout =
+    Layout.blank(0, 8, 0).next(saving([("low", 4, 2), ("tall", 4, 8), ("mid", 4, 5)]), 0).layout
   expect layout.number == 1 and layout.first_map == 1
   expect layout.corner("tall") == (0, 0)
   expect layout.corner("mid") == (4, 0)
@@ -15,7 +18,7 @@ test "the first map packs the tallest image first" {
 }
 
 test "a changed image's space is reused only once the game is past the last map that had it" {
-  first = Layout.blank(0, 8).next(saving([("a", 4, 8)]), 0).layout
+  first = Layout.blank(0, 8, 0).next(saving([("a", 4, 8)]), 0).layout
   second = first.next(saving([("a", 4, 8)]), 1).layout
   expect second.corner("a") == (4, 0)
 
@@ -24,7 +27,7 @@ test "a changed image's space is reused only once the game is past the last map 
 }
 
 test "a removed image's space isn't given to an image in the same map" {
-  first = Layout.blank(0, 8).next(saving([("a", 8, 8)]), 0).layout
+  first = Layout.blank(0, 8, 0).next(saving([("a", 8, 8)]), 0).layout
   second = first.next(Changes { ..saving([("b", 1, 1)]), removed: Set.of(["a"]) }, 1).layout
   expect second.images.is_empty()
   expect second.next(saving([("b", 1, 1)]), 2).layout.corner("b") == (0, 0)
@@ -38,8 +41,9 @@ type Action = save(Name, Small, Small) | remove(Name) | acknowledge(lag: Small)
 test "an image goes to the first place that no map since the acknowledged one points to" (
   actions: List<Action>,
 ) {
-  var layout = Layout.blank(0, 8), acknowledged: MapNumber = 0
-  var maps: List<Map<Text, Rect>> = [Map()]
+  (side, margin) = each<(Length, Margin)>((8, 0), (12, 1), (21, 2), (38, 4))
+  var layout = Layout.blank(0, side, margin), acknowledged: MapNumber = 0
+  var maps: List<Map<Text, Slot>> = [Map()]
   for action in actions {
     var changes = Changes {}, expected = copy maps[maps.size - 1]
     match action {
@@ -53,8 +57,10 @@ test "an image goes to the first place that no map since the acknowledged one po
       }
       :save(image, width, height) => {
         changes.saved[image.name] = Extent { width, height }
-        in_use = maps[acknowledged..].flat_map(map => map.values())
-        if first_free_place(in_use, width, height) is some(rect) { expected[image.name] = rect }
+        in_use = maps[acknowledged..].flat_map(map => map.map((_, slot) => slot.cell))
+        if first_free_place(side, margin, in_use, width, height) is some(slot) {
+          expected[image.name] = slot
+        }
       }
     }
 
@@ -64,11 +70,26 @@ test "an image goes to the first place that no map since the acknowledged one po
   }
 }
 
-fn first_free_place(in_use: [Rect], width: Small, height: Small) -> Rect? {
-  for y in 0..=8 - height {
-    for x in 0..=8 - width {
-      rect = Rect { x, y, width, height }
-      if not in_use.any(used => used.overlaps(rect)) { return rect }
+fn first_free_place(
+  side: Length,
+  margin: Margin,
+  in_use: [Rect],
+  width: Small,
+  height: Small,
+) -> Slot? {
+  for y in margin..side {
+    for x in margin..side {
+      if margin > 0 and (x % margin != 0 or y % margin != 0) { continue }
+      cell = Rect {
+        x: x - margin,
+        y: y - margin,
+        width: with_margin(width, margin),
+        height: with_margin(height, margin),
+      }
+
+      if cell.is_on_sheet(side) and not in_use.any(used => used.overlaps(cell)) {
+        return Slot { image: Rect { x, y, width, height }, cell }
+      }
     }
   }
 

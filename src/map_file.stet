@@ -50,7 +50,7 @@ fn Document.of(saved: SavedMap) -> Document {
     sheet: sheet.file_name(layout.first_map),
     size: layout.side,
     offset: sheet.pixels_offset,
-    images: layout.images,
+    images: Map.of(layout.images.entry_list(), entry => (copy entry.key, entry.value.image)),
     first_map: layout.first_map,
     held: layout.held,
     ignored_ack,
@@ -59,6 +59,6 @@ fn Document.of(saved: SavedMap) -> Document {
 
 fn Document.saved_map(self) -> SavedMap? {
   if @map > max_number { return none }
-  layout = try Layout.restore(@map, @first_map, @size, @images, @held)
+  layout = try Layout.restore(@map, @first_map, @size, 0, @images, @held)
   SavedMap { layout, ignored_ack: @ignored_ack }
 }

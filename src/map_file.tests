@@ -3,7 +3,7 @@ import ./layout { Changes }
 
 fn second_map() -> Layout {
   changes = Changes { saved: Map.of_pairs([("a.ppm", Extent { width: 2, height: 3 })]) }
-  Layout.blank(0, 8).next(changes, 0).layout.next(changes, 0).layout
+  Layout.blank(0, 8, 0).next(changes, 0).layout.next(changes, 0).layout
 }
 
 test "a map is written as the README shows, and reads back" {

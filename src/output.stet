@@ -22,7 +22,7 @@ pub table Refusal | message: LogLine {
 // What's remembered of the latest map across a failure, in case its files have gone or been
 // replaced. The layout is blank until there has been a failure.
 pub data Published {
-  layout: Layout = Layout.blank(0, default_side),
+  layout: Layout = Layout.blank(0, default_side, 0),
   map_text: List<u8>? = none,
   sheet: io.Stat? = none,
 }
@@ -100,7 +100,7 @@ fn Output.choose_layout(edit self, published: Published) -> Recovery {
     return Recovery { layout: last.renumbered(number), is_from_memory: true }
   }
 
-  Recovery { layout: Layout.blank(number, side) }
+  Recovery { layout: Layout.blank(number, side, 0) }
 }
 
 // Whether map.json is the remembered map, or says that it's a later one. The text has to be
@@ -260,7 +260,7 @@ fn version_of(stat: io.Stat) -> Text { "{stat.inode} {stat.size} {stat.modified}
 
 // Returns whether the sheet already has this image under that name.
 pub fn Output.shows(self, layout: Layout, name: Str, image: Image) -> Bool {
-  rect = layout.images.get(name) else return false
+  rect = layout.images.get(name)?.image else return false
   rect.extent() == image.extent and @sheet_of(layout).pixels(rect) == image.pixels
 }
 
@@ -298,7 +298,7 @@ pub fn Output.publish(edit self, current: Layout, step: Step, images: Map<Text, 
     @sheet_of(next)
   }
 
-  for name, rect in step.placed { target.paint(rect, images[name].pixels) }
+  for name, slot in step.placed { target.paint(slot.image, images[name].pixels) }
   if next.first_map != current.first_map { @carry_over(current, step, target) }
   target.stamp(next.number)
   target.sync()
@@ -314,8 +314,10 @@ pub fn Output.publish(edit self, current: Layout, step: Step, images: Map<Text, 
 // now.
 fn Output.carry_over(self, current: Layout, step: Step, target: Sheet) {
   source = @sheet_of(current)
-  for name, rect in step.layout.images {
-    if not step.placed.has(name) { target.paint(rect, source.pixels(current.images[name])) }
+  for name, slot in step.layout.images {
+    if not step.placed.has(name) {
+      target.paint(slot.image, source.pixels(current.images[name].image))
+    }
   }
 }
 

@@ -1,5 +1,6 @@
 // Decides what to do about the artists' changes: use free space, wait for the game, or start a
 // fresh sheet.
+import ./cells { cell_extent }
 import ./geometry { Extent }
 import ./layout { Changes, Layout, MapNumber, Step }
 import ./trials { Trials }
@@ -34,8 +35,8 @@ pub fn decide(
 
   // Within a sheet, an unchanged image stays where it is.
   claim if result is :publish(step) and step.layout.first_map == layout.first_map {
-    every name, rect in layout.images {
-      changes.saved.has(name) or changes.removed.has(name) or step.layout.images.get(name) == rect
+    every name, slot in layout.images {
+      changes.saved.has(name) or changes.removed.has(name) or step.layout.images.get(name) == slot
     }
   }
 
@@ -44,12 +45,13 @@ pub fn decide(
     acknowledged >= layout.first_map
   }
 
-  // A removal never waits. Once the game has caught up, nor does an image that hasn't grown.
+  // A removal never waits. Once the game has caught up, nor does a save whose cell hasn't grown.
   claim if result is :wait(_) { changes.removed.is_empty() }
   claim if result is :wait(_) and acknowledged == layout.number {
     every name, extent in changes.saved {
       if layout.images.get(name) is some(was) {
-        extent.width > was.width or extent.height > was.height
+        cell = cell_extent(extent, layout.margin)
+        cell.width > was.cell.width or cell.height > was.cell.height
       }
     }
   }
@@ -90,12 +92,13 @@ fn fresh_sheet(
   }
 
   if stuck.is_empty() { return none }
-  spare = layout.side * layout.side - layout.images.values().sum(rect => rect.extent().area())
-  if growth(layout, saved) <= spare and layout.repacked(layout.side, saved) is some(step) {
+  spare = layout.side * layout.side - layout.images.values().sum(slot => slot.cell.extent().area())
+  if growth(layout, saved) <= spare
+      and layout.repacked(layout.side, layout.margin, saved) is some(step) {
     return step
   }
 
-  // Images that haven't grown can always be taken, if need be where their previous versions are.
+  // Cells that haven't grown can always be taken, if need be where their previous versions are.
   var ungrown = copy saved
   ungrown.retain((name, extent) => layout.has_place_for(name, extent))
   spare_for_one = spare - growth(layout, ungrown)
@@ -112,7 +115,8 @@ fn fresh_sheet(
   }
 
   if not stuck.any(name => ungrown.has(name)) { return none }
-  layout.repacked(layout.side, ungrown) else layout.copied(layout.side, ungrown)
+  layout.repacked(layout.side, layout.margin, ungrown)
+    else layout.copied(layout.side, layout.margin, ungrown)
 }
 
 // A fresh sheet with this image, and if possible the ungrown ones too. Packing is a heuristic, so
@@ -120,16 +124,16 @@ fn fresh_sheet(
 fn taking_one(layout: Layout, ungrown: Map<Text, Extent>, name: Str, extent: Extent) -> Step? {
   var chosen = copy ungrown
   chosen[name] = extent
-  if layout.repacked(layout.side, chosen) is some(step) { return step }
+  if layout.repacked(layout.side, layout.margin, chosen) is some(step) { return step }
   if growth(layout, ungrown) == 0 { return none }
-  layout.repacked(layout.side, Map.of_pairs([(Text(name), extent)]))
+  layout.repacked(layout.side, layout.margin, Map.of_pairs([(Text(name), extent)]))
 }
 
-// How many more pixels the images would cover in these versions.
+// How many more pixels the images' cells would cover in these versions.
 fn growth(layout: Layout, saved: Map<Text, Extent>) -> Int {
   saved.map((name, extent) => growth_of(layout, name, extent)).sum()
 }
 
 fn growth_of(layout: Layout, name: Str, extent: Extent) -> Int {
-  extent.area() - (layout.images.get(name)?.extent().area() else 0)
+  cell_extent(extent, layout.margin).area() - (layout.images.get(name)?.cell.extent().area() else 0)
 }

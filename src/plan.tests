@@ -1,3 +1,4 @@
+import ./cells { Margin }
 import ./geometry { Length, Rect }
 
 fn saving(images: [(Str, Length, Length)]) -> Changes {
@@ -6,8 +7,8 @@ fn saving(images: [(Str, Length, Length)]) -> Changes {
   }
 }
 
-fn packed(side: Length, images: [(Str, Length, Length)]) -> Layout {
-  Layout.blank(0, side).next(saving(images), 0).layout
+fn packed(side: Length, images: [(Str, Length, Length)], margin: Margin = 0) -> Layout {
+  Layout.blank(0, side, margin).next(saving(images), 0).layout
 }
 
 // Decides with time for just one try at a time, until no image is left to try.
@@ -29,7 +30,7 @@ fn describe(plan: Plan) -> Text {
 }
 
 test "an empty folder gets a first map, and then no more" {
-  expect describe(settle(Layout.blank(0, 4), Changes {}, 0)) == "sheet 1: "
+  expect describe(settle(Layout.blank(0, 4, 0), Changes {}, 0)) == "sheet 1: "
   expect settle(packed(4, []), Changes {}, 1) == :wait(Map())
 }
 
@@ -70,16 +71,44 @@ test "an image is updated even in an arrangement that packing wouldn't find" {
     ("bottom", Rect { x: 2, y: 3, width: 3, height: 2 }),
     ("left", Rect { x: 0, y: 2, width: 2, height: 3 }),
   ])
-  layout = Layout.restore(1, 1, 5, pinwheel, []) else panic("the pinwheel is valid")
-  expect layout.repacked(5, Map()) is none
+  layout = Layout.restore(1, 1, 5, 0, pinwheel, []) else panic("the pinwheel is valid")
+  expect layout.repacked(5, 0, Map()) is none
   expect settle(layout, saving([("top", 3, 2)]), 1) is :publish(step)
-    and step.layout.images == pinwheel
+    and Map.of_pairs(step.layout.images.map((name, slot) => (copy name, slot.image))) == pinwheel
     and step.layout.first_map == 2
+}
+
+// The same arrangement, of cells that are 60 by 40 or 40 by 60.
+fn pinwheel_with_margin() -> Layout {
+  images: Map<Text, Rect> = Map.of_pairs([
+    ("top", Rect { x: 2, y: 2, width: 55, height: 35 }),
+    ("right", Rect { x: 62, y: 2, width: 35, height: 55 }),
+    ("bottom", Rect { x: 42, y: 62, width: 55, height: 35 }),
+    ("left", Rect { x: 2, y: 42, width: 35, height: 55 }),
+  ])
+  Layout.restore(1, 1, 100, 2, images, []) else panic("the pinwheel is valid")
+}
+
+test "an image that grows inside its cell is taken, even where packing would fail" {
+  layout = pinwheel_with_margin()
+  expect layout.repacked(100, 2, Map()) is none
+  expect describe(settle(layout, saving([("top", 56, 36)]), 1)) == "sheet 2: top"
+  expect describe(settle(layout, saving([("top", 57, 36)]), 1)) == "top no_room"
+}
+
+test "a smaller margin has room, even where packing would fail" {
+  layout = pinwheel_with_margin()
+  margin = each<Margin>(0, 1)
+  expect layout.repacked(100, margin, Map()) is none
+  expect layout.copied(100, margin, Map()) is some(step)
+    and step.layout.images["right"].image
+      == Rect { x: 60 + margin, y: margin, width: 35, height: 55 }
+  expect layout.copied(200, 4, Map()) is none
 }
 
 test "an image that a fresh sheet takes alone isn't kept off it by one that has shrunk" {
   layout = packed(5, [("a", 2, 4), ("b", 3, 3), ("c", 2, 1)])
-  expect layout.repacked(5, saving([("a", 1, 4), ("new", 3, 2)]).saved) is none
+  expect layout.repacked(5, 0, saving([("a", 1, 4), ("new", 3, 2)]).saved) is none
   step = taking_one(layout, saving([("a", 1, 4)]).saved, "new", Extent { width: 3, height: 2 })
   expect step?.placed.keys() == ["new"]
 }
@@ -90,7 +119,8 @@ type Small = Int where 1 <= it <= 6
 test "with a game that keeps up, planning ends, and only an image that grew can be left out" (
   batches: List<List<(Name, Small, Small)>>,
 ) {
-  var layout = packed(8, []), changes = Changes {}
+  (side, margin) = each<(Length, Margin)>((8, 0), (13, 1), (21, 2))
+  var layout = packed(side, [], margin), changes = Changes {}
   for batch in batches {
     for (image, width, height) in batch { changes.saved[image.name] = Extent { width, height } }
     while settle(layout, changes, layout.number) is :publish(step) {
@@ -101,7 +131,7 @@ test "with a game that keeps up, planning ends, and only an image that grew can 
 
     for name, extent in changes.saved {
       expect not layout.has_place_for(name, extent)
-      expect layout.repacked(8, Map.of_pairs([(copy name, extent)])) is none
+      expect layout.repacked(side, margin, Map.of_pairs([(copy name, extent)])) is none
     }
   }
 }

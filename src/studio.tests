@@ -17,6 +17,13 @@ pub fn acknowledge(map: Int) {
   wait(1s)
 }
 
+// The width of the cell of an image that's this wide.
+pub fn with_margin(length: Int, margin: Int) -> Int {
+  var rounded = length
+  while margin > 0 and rounded % margin != 0 { rounded += 1 }
+  rounded + 2 * margin
+}
+
 pub data Place { x: Int, y: Int, width: Int, height: Int }
 pub data GameMap { map: Int, sheet: Text, size: Int, offset: Int, images: Map<Text, Place> }
 GameMap is json.Json

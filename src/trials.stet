@@ -1,9 +1,10 @@
 // Tries the waiting images on a fresh sheet, one at a time. Each try costs as much as packing the
 // whole sheet, so the work is done a little at a time, and a failure is remembered.
+import ./cells { cell_extent }
 import ./geometry { Extent }
 import ./layout { Layout }
 
-// Packing goes by sizes alone, so this is all that matters about an image.
+// Packing goes by the sizes of cells alone, so this is all that matters about an image.
 data Sizes { shown: Extent?, saved: Extent }
 
 pub type Trials {
@@ -61,8 +62,8 @@ pub fn Trials.search(
 
 fn Trials.note_company(edit self, layout: Layout, ungrown: Map<Text, Extent>) {
   var company = Map<Sizes, Int>()
-  for name, rect in layout.images {
-    company.increment(sizes_of(layout, name, ungrown.get(name) else rect.extent()))
+  for name, slot in layout.images {
+    company.increment(sizes_of(layout, name, ungrown.get(name) else slot.image.extent()))
   }
 
   if company != @company { @first_valid_try = @tries + 1 }
@@ -70,5 +71,5 @@ fn Trials.note_company(edit self, layout: Layout, ungrown: Map<Text, Extent>) {
 }
 
 fn sizes_of(layout: Layout, name: Str, saved: Extent) -> Sizes {
-  Sizes { shown: layout.images.get(name)?.extent(), saved }
+  Sizes { shown: layout.images.get(name)?.cell.extent(), saved: cell_extent(saved, layout.margin) }
 }

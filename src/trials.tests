@@ -4,7 +4,7 @@ import ./layout { Changes }
 fn line(width: Length) -> Extent { Extent { width, height: 1 } }
 
 fn showing(width: Length) -> Layout {
-  Layout.blank(0, 8).next(Changes { saved: Map.of_pairs([("shown", line(width))]) }, 0).layout
+  Layout.blank(0, 8, 0).next(Changes { saved: Map.of_pairs([("shown", line(width))]) }, 0).layout
 }
 
 const waiting: List<(Text, Extent)> = [("a", line(1)), ("b", line(2)), ("c", line(3))]
@@ -42,4 +42,9 @@ test "every image gets its turn while the sheet keeps changing, and a new save g
     == ["c", "b", "a"]
   expect trials.tried(showing(4)) == "c"
   expect trials.tried(showing(5), waiting + [("d", line(4))]) == "d"
+}
+
+test "images whose cells have the same size are tried once" {
+  var trials = Trials(1s)
+  expect trials.tried(Layout.blank(0, 8, 2)) == "cb"
 }

@@ -99,8 +99,10 @@ fn move_to_fresh_sheet(edit output: Output, layout: Layout, side: Length) -> Lay
 
   claim if side >= layout.side { never fails Refusal }
 
-  if layout.is_blank() { return Layout.blank(layout.number, side) }
-  step = layout.repacked(side, Map()) else layout.copied(side, Map()) else fail Refusal.too_small
+  if layout.is_blank() { return Layout.blank(layout.number, side, layout.margin) }
+  step = layout.repacked(side, layout.margin, Map())
+    else layout.copied(side, layout.margin, Map())
+    else fail Refusal.too_small
   output.publish(layout, step, Map())
   Log.line("map {step.layout.number}: on a fresh sheet of {side} by {side}")
   step.layout
