@@ -2,6 +2,7 @@
 import file_watch
 import io
 import unix
+import ./cells { Fill }
 import ./geometry { Length }
 import ./layout { Layout, MapNumber, Step }
 import ./map_file { SavedMap }
@@ -264,14 +265,14 @@ pub fn Output.shows(self, layout: Layout, name: Str, image: Image) -> Bool {
   rect.extent() == image.extent and @sheet_of(layout).pixels(rect) == image.pixels
 }
 
-// Paints the images that the step has placed, and then replaces the map.
+// Paints the cells that the step has placed, and then replaces the map.
 pub fn Output.publish(edit self, current: Layout, step: Step, images: Map<Text, Image>) {
   // Every map goes through here, so this holds each one to rule 2 (see history.stet).
   proved require current.allows(step, @acknowledged)
 
   // On the sheet that the game is using, nothing is painted but free space.
-  claim before Sheet.paint(_, rect, _) {
-    step.layout.first_map != current.first_map or current.is_free(rect, old @acknowledged)
+  claim before Sheet.paint(_, slot, _, _) {
+    step.layout.first_map != current.first_map or current.is_free(slot.cell, old @acknowledged)
   }
 
   // The sheet is on the disk before a map points to it, and isn't painted after that.
@@ -298,7 +299,7 @@ pub fn Output.publish(edit self, current: Layout, step: Step, images: Map<Text, 
     @sheet_of(next)
   }
 
-  for name, slot in step.placed { target.paint(slot.image, images[name].pixels) }
+  for name, slot in step.placed { target.paint(slot, images[name].pixels, Fill.for_name(name)) }
   if next.first_map != current.first_map { @carry_over(current, step, target) }
   target.stamp(next.number)
   target.sync()
@@ -316,7 +317,7 @@ fn Output.carry_over(self, current: Layout, step: Step, target: Sheet) {
   source = @sheet_of(current)
   for name, slot in step.layout.images {
     if not step.placed.has(name) {
-      target.paint(slot.image, source.pixels(current.images[name].image))
+      target.paint(slot, source.pixels(current.images[name].image), Fill.for_name(name))
     }
   }
 }

@@ -1,5 +1,6 @@
 // A sheet's file: a PAM image that's painted in place while the game has it open or mapped.
 import io
+import ./cells { Fill, Slot }
 import ./geometry { Length, Rect }
 import ./layout { MapNumber }
 import ./netpbm { bytes_per_pixel }
@@ -54,14 +55,38 @@ pub fn Sheet.open(folder: io.Folder, first_map: MapNumber, side: Length) -> Shee
   Sheet { file: folder.open_to_write(file_name(first_map), create: false), side }
 }
 
-pub fn Sheet.paint(self, rect: Rect, pixels: [u8]) {
-  require rect.is_on_sheet(@side) and pixels.size == rect.extent().area() * bytes_per_pixel
+// Paints the whole cell from the image's pixels. It goes a row at a time, so that no cell has to be
+// held in memory.
+pub fn Sheet.paint(self, slot: Slot, pixels: [u8], fill: Fill) {
+  require slot.cell.is_on_sheet(@side) and slot.cell.contains(slot.image)
+  require pixels.size == slot.image.extent().area() * bytes_per_pixel
 
-  row_size = rect.width * bytes_per_pixel
-  for row in 0..rect.height {
-    @file.write_at(@offset(rect.x, rect.y + row), pixels[row * row_size..(row + 1) * row_size])
+  Slot { image, cell } = slot
+  row_size = image.width * bytes_per_pixel
+  for y in cell.y..cell.bottom() {
+    start = fill.source(y - image.y, image.height) * row_size
+    @file.write_at(@offset(cell.x, y), widened(pixels[start..start + row_size], slot, fill))
   }
 }
+
+// One of the image's rows, with the margin on each side of it.
+fn widened(row: [u8], slot: Slot, fill: Fill) -> List<u8> {
+  Slot { image, cell } = slot
+  var pixels = List<u8>()
+  pixels.reserve(cell.width * bytes_per_pixel)
+  for x in cell.x..image.x {
+    pixels.extend(pixel_at(row, fill.source(x - image.x, image.width)))
+  }
+
+  pixels.extend(row)
+  for x in image.right()..cell.right() {
+    pixels.extend(pixel_at(row, fill.source(x - image.x, image.width)))
+  }
+
+  pixels
+}
+
+fn pixel_at(row: [u8], x: Int) -> [u8] { row[x * bytes_per_pixel..(x + 1) * bytes_per_pixel] }
 
 pub fn Sheet.pixels(self, rect: Rect) -> List<u8> {
   require rect.is_on_sheet(@side)
