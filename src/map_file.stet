@@ -2,6 +2,7 @@
 // acknowledgment, so that one atomic save both publishes a map and records all that a restarted
 // watcher has to know.
 import json { Json }
+import ./cells { Margin }
 import ./geometry { Length, Rect }
 import ./layout { Held, Layout, MapNumber }
 import ./sheet
@@ -16,6 +17,7 @@ data Document {
   map: MapNumber,
   sheet: Text,
   size: Length,
+  margin: Margin? = none,  // It's left out if it's 0.
   offset: Int,
   images: Map<Text, Rect>,
   first_map: MapNumber,
@@ -49,6 +51,7 @@ fn Document.of(saved: SavedMap) -> Document {
     map: layout.number,
     sheet: sheet.file_name(layout.first_map),
     size: layout.side,
+    margin: if layout.margin > 0 { layout.margin } else { none },
     offset: sheet.pixels_offset,
     images: Map.of(layout.images.entry_list(), entry => (copy entry.key, entry.value.image)),
     first_map: layout.first_map,
@@ -59,6 +62,6 @@ fn Document.of(saved: SavedMap) -> Document {
 
 fn Document.saved_map(self) -> SavedMap? {
   if @map > max_number { return none }
-  layout = try Layout.restore(@map, @first_map, @size, 0, @images, @held)
+  layout = try Layout.restore(@map, @first_map, @size, @margin else 0, @images, @held)
   SavedMap { layout, ignored_ack: @ignored_ack }
 }

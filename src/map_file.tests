@@ -1,9 +1,9 @@
 import ./geometry { Extent }
 import ./layout { Changes }
 
-fn second_map() -> Layout {
+fn second_map(side: Length = 8, margin: Margin = 0) -> Layout {
   changes = Changes { saved: Map.of_pairs([("a.ppm", Extent { width: 2, height: 3 })]) }
-  Layout.blank(0, 8, 0).next(changes, 0).layout.next(changes, 0).layout
+  Layout.blank(0, side, margin).next(changes, 0).layout.next(changes, 0).layout
 }
 
 test "a map is written as the README shows, and reads back" {
@@ -22,7 +22,7 @@ test "any names, held space and ignored acknowledgment read back" (
   sizes: List<(Small, Small)>,
   ignored_ack: Text?,
 ) {
-  var layout = second_map()
+  var layout = each(second_map(), second_map(21, 2))
   for turn, (width, height) in sizes {
     changes = Changes { saved: Map.of_pairs([(copy names[turn % 3], Extent { width, height })]) }
     layout = layout.next(changes, layout.number - 2).layout
@@ -40,4 +40,25 @@ test "a map that breaks a rule is refused" {
   expect decode(text.replace(`"map":2`, `"map":72057594037927936`)) is none
   expect decode(text.replace(`"images":{`, `"images":{"b":{"x":3,"y":2,"width":1,"height":1},`))
     is none
+}
+
+test "a map with a margin gives each image's own rectangle, and holds whole cells" {
+  expect encode(SavedMap { layout: second_map(16, 2) }).trim_end()
+    == `{"map":2,"sheet":"sheet-1.pam","size":16,"margin":2,"offset":4096,`
+      + `"images":{"a.ppm":{"x":8,"y":2,"width":2,"height":3}},"first_map":1,`
+      + `"held":[{"rect":{"x":0,"y":0,"width":6,"height":8},"last_map":1}]}`
+}
+
+test "a map whose cells break a rule is refused" {
+  (right, wrong) = each(
+    (`"margin":2`, `"margin":3`),
+    (`"x":8`, `"x":6`),
+    (`"x":8`, `"x":9`),
+    (`"x":8`, `"x":14`),
+    (`"y":2`, `"y":0`),
+    (`"width":2`, `"width":65536`),
+    (`"width":6`, `"width":5`),
+    (`"images":{`, `"images":{"b":{"x":12,"y":2,"width":1,"height":1},`),
+  )
+  expect decode(encode(SavedMap { layout: second_map(16, 2) }).replace(right, wrong)) is none
 }

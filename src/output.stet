@@ -2,7 +2,7 @@
 import file_watch
 import io
 import unix
-import ./cells { Fill }
+import ./cells { Fill, Margin }
 import ./geometry { Length }
 import ./layout { Layout, MapNumber, Step }
 import ./map_file { SavedMap }
@@ -62,6 +62,7 @@ pub fn Output.recover(edit self, published: Published) -> Recovery {
   claim if succeeds and result.is_from_memory {
     identical(result.layout.images, published.layout.images)
       and result.layout.side == published.layout.side
+      and result.layout.margin == published.layout.margin
   }
 
   // An earlier run may have stopped between replacing the map and making that durable.
@@ -89,11 +90,12 @@ fn Output.choose_layout(edit self, published: Published) -> Recovery {
     none
   }
 
-  var after = last.number, side = @latest_side() else last.side
+  var after = last.number
+  var (side, margin) = @latest_side_and_margin() else (last.side, last.margin)
   if saved is some(layout) and layout.number >= max(last.number, @latest_confirmed()) {
     opened = if layout.first_map <= last.number { published.sheet } else { none }
     if @has_sheet(layout, opened) { return Recovery { layout } }
-    (after, side) = (layout.number, layout.side)
+    (after, side, margin) = (layout.number, layout.side, layout.margin)
   }
 
   number = @skip_taken_names(@highest_known_map(after))
@@ -101,7 +103,7 @@ fn Output.choose_layout(edit self, published: Published) -> Recovery {
     return Recovery { layout: last.renumbered(number), is_from_memory: true }
   }
 
-  Recovery { layout: Layout.blank(number, side, 0) }
+  Recovery { layout: Layout.blank(number, side, margin) }
 }
 
 // Whether map.json is the remembered map, or says that it's a later one. The text has to be
@@ -164,12 +166,16 @@ fn Output.latest_confirmed(self) -> MapNumber {
   @sheets().filter_map(first_map => sheet.confirmation_of(@folder, first_map)).max() else 0
 }
 
-fn Output.latest_side(self) -> Length? {
+fn Output.latest_side_and_margin(self) -> (Length, Margin)? {
   for first_map in reverse @sheets().sorted() {
-    return sheet.side_of(@folder, first_map) else continue
+    return @side_and_margin_of(first_map) else continue
   }
 
   none
+}
+
+fn Output.side_and_margin_of(self, first_map: MapNumber) -> (Length, Margin)? {
+  (try sheet.side_of(@folder, first_map), try sheet.margin_of(@folder, first_map))
 }
 
 // Whether the layout's sheet is there, with this map's pixels in it. `opened` is the file that the
@@ -181,7 +187,7 @@ fn Output.has_sheet(self, layout: Layout, opened: io.Stat?) -> Bool {
   if opened is some(given) and not stat.is_same_file(given) { return false }
 
   is_older_copy = sheet.stamp_of(@folder, layout.first_map) is some(stamp) and stamp < layout.number
-  not is_older_copy and sheet.side_of(@folder, layout.first_map) == layout.side
+  not is_older_copy and @side_and_margin_of(layout.first_map) == (layout.side, layout.margin)
 }
 
 // Returns when the game has written its acknowledgment, the map or a sheet has changed, or the task
@@ -294,7 +300,7 @@ pub fn Output.publish(edit self, current: Layout, step: Step, images: Map<Text, 
 
   next = step.layout
   target = if next.number == next.first_map {
-    Sheet.create(@folder, next.first_map, next.side)
+    Sheet.create(@folder, next.first_map, next.side, next.margin)
   } else {
     @sheet_of(next)
   }

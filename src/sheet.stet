@@ -1,6 +1,6 @@
 // A sheet's file: a PAM image that's painted in place while the game has it open or mapped.
 import io
-import ./cells { Fill, Slot }
+import ./cells { Fill, Margin, Slot }
 import ./geometry { Length, Rect }
 import ./layout { MapNumber }
 import ./netpbm { bytes_per_pixel }
@@ -15,6 +15,9 @@ const stamp_offset = 130
 const confirmation_offset = 194
 const stamp_size = 32
 
+// The line after those has the margin, unless that's 0.
+const margin_offset = 258
+
 pub type Sheet { file: io.File, side: Length }
 
 pub fn file_name(first_map: MapNumber) -> Text { "sheet-{first_map}.pam" }
@@ -27,9 +30,14 @@ pub fn first_map_of(name: Str) -> MapNumber? {
 }
 
 // Makes a transparent sheet. It never opens an existing file, which the game could be reading.
-pub fn Sheet.create(folder: io.Folder, first_map: MapNumber, side: Length) -> Sheet {
+pub fn Sheet.create(
+  folder: io.Folder,
+  first_map: MapNumber,
+  side: Length,
+  margin: Margin,
+) -> Sheet {
   // The name appears with the header, so that even a sheet that's left unfinished `is_sheet`.
-  folder.save_new(file_name(first_map), header(side))
+  folder.save_new(file_name(first_map), header(side, margin))
   sheet = Sheet.open(folder, first_map, side)
   sheet.file.resize(file_size(side))
   sheet
@@ -49,6 +57,13 @@ pub fn side_of(folder: io.Folder, first_map: MapNumber) -> Length? {
   if stat.size < pixels_offset or not is_sheet(folder, name) { return none }
   side = try Length.of(((stat.size - pixels_offset) / bytes_per_pixel).isqrt())
   if stat.size == file_size(side) { side } else { none }
+}
+
+// Returns none if the sheet is missing, or its margin's line is damaged.
+pub fn margin_of(folder: io.Folder, first_map: MapNumber) -> Margin? {
+  comment = try read_comment(folder, first_map, margin_offset)
+  if comment.trim().is_empty() { return 0 }
+  Margin.of(try (try comment.trim().strip_prefix("margin ")).parse_digits(10))
 }
 
 pub fn Sheet.open(folder: io.Folder, first_map: MapNumber, side: Length) -> Sheet {
@@ -121,10 +136,14 @@ fn Sheet.write_number(self, offset: Int, map: MapNumber) {
 }
 
 fn read_number(folder: io.Folder, first_map: MapNumber, offset: Int) -> MapNumber? {
+  stamp = try read_comment(folder, first_map, offset)
+  MapNumber.of(try (try stamp.trim().strip_prefix("map ")).parse_digits(10))
+}
+
+fn read_comment(folder: io.Folder, first_map: MapNumber, offset: Int) -> List<u8>? {
   name = file_name(first_map)
   if not is_sheet(folder, name) { return none }
-  stamp = try folder.open(name).read_exact(offset, stamp_size)
-  MapNumber.of(try (try stamp.trim().strip_prefix("map ")).parse_digits(10))
+  folder.open(name).read_exact(offset, stamp_size)
 }
 
 pub fn Sheet.sync(self) { @file.sync() }
@@ -133,12 +152,13 @@ fn Sheet.offset(self, x: Int, y: Int) -> Int { pixels_offset + (y * @side + x) *
 
 fn file_size(side: Length) -> Int { pixels_offset + side * side * bytes_per_pixel }
 
-fn header(side: Length) -> Text {
+fn header(side: Length, margin: Margin) -> Text {
   fields = "P7\nWIDTH {side}\nHEIGHT {side}\nDEPTH 4\nMAXVAL 255\nTUPLTYPE RGB_ALPHA\n"
 
   // Some readers take only short lines, so the padding is many comments.
   var text = fields + "#"
   while text.size + header_end.size < pixels_offset {
+    if text.size == margin_offset and margin > 0 { text.add(" margin {margin}") }
     text.add(
       if text.size % 64 == 0 and text.size + header_end.size + 2 <= pixels_offset {
         "\n#"

@@ -6,7 +6,7 @@ with Fs, Disk, FileInfo, FileControl = FakeDisk.new()
 test "a sheet is a PAM image, and painting changes only the rectangle" {
   folder = io.Folder.open_or_create("out")
   rect = Rect { x: 1, y: 1, width: 1, height: 2 }
-  Sheet.create(folder, 7, 3).paint(Slot.around(rect, 0), [1, 2, 3, 4, 5, 6, 7, 8], :nearest)
+  Sheet.create(folder, 7, 3, 0).paint(Slot.around(rect, 0), [1, 2, 3, 4, 5, 6, 7, 8], :nearest)
 
   var expected = List.filled(36, u8(0))
   for index in 0..4 {
@@ -25,11 +25,11 @@ test "painting fills the whole cell from the image, and nothing else" (
   height: Small,
   fill: Fill,
 ) {
-  margin = each<cells.Margin>(0, 1, 2, 8)
+  margin = each<Margin>(0, 1, 2, 8)
   folder = io.Folder.open_or_create("out")
   pixels = List.filled_by(width * height * 4, at => u8(1 + at))
   slot = Slot.around(Rect { x: 16, y: 8, width, height }, margin)
-  Sheet.create(folder, 1, 33).paint(slot, pixels, fill)
+  Sheet.create(folder, 1, 33, margin).paint(slot, pixels, fill)
 
   var expected = List.filled(33 * 33 * 4, u8(0))
   for down in -margin..with_margin(height, margin) - margin {
@@ -50,30 +50,31 @@ test "painting fills the whole cell from the image, and nothing else" (
 }
 
 test "the header fills one page for a side of any length" {
-  expect header(each(1, 10, 100, 4096, 65_536)).size == 4096
+  expect header(each(1, 10, 100, 4096, 65_536), each(0, 64)).size == 4096
 }
 
-test "a stamp reads back, and leaves the sheet a valid image" {
+test "a stamp and the margin read back, and leave the sheet a valid image" {
   folder = io.Folder.open_or_create("out")
-  sheet = Sheet.create(folder, 7, each(1, 10, 100))
+  margin = each<Margin>(0, 1, 64)
+  sheet = Sheet.create(folder, 7, each(1, 10, 100), margin)
   blank = netpbm.decode(io.read("out/sheet-7.pam"))
   expect stamp_of(folder, 7) is none and stamp_of(folder, 8) is none
   for map in [72_057_594_037_927_936, 9] {
     sheet.stamp(map)
     sheet.confirm(map - 1)
-    expect confirmation_of(folder, 7) == map - 1
+    expect confirmation_of(folder, 7) == map - 1 and margin_of(folder, 7) == margin
     expect stamp_of(folder, 7) == map and netpbm.decode(io.read("out/sheet-7.pam")) == blank
   }
 }
 
 test "a stamp falls inside one comment for a side of any length" {
-  text = header(each(1, 10, 100, 4096, 65_536))
+  text = header(each(1, 10, 100, 4096, 65_536), each(0, 64))
   offset = each(stamp_offset, confirmation_offset)
   expect text[offset - 2..offset + stamp_size] == "\n#" + " ".repeat(stamp_size)
 }
 
 test "an existing sheet is never made again" {
   folder = io.Folder.open_or_create("out")
-  _ = Sheet.create(folder, 1, 2)
-  expect Sheet.create(folder, 1, 2) fails io.Error { reason: :exists, .. }
+  _ = Sheet.create(folder, 1, 2, 0)
+  expect Sheet.create(folder, 1, 2, 0) fails io.Error { reason: :exists, .. }
 }
