@@ -4,7 +4,7 @@ import io
 import system
 import tasks
 import unix
-import ./cells
+import ./cells { Margin }
 import ./geometry { Extent, Length }
 import ./links { FileId, Links }
 import ./netpbm { Image }
@@ -37,12 +37,18 @@ pub type Finding =
   | unusable(Problem)
 
 // Why a file can't be shown as it is now.
-pub type Problem = still_open | too_large | malformed(netpbm.Problem) | unreadable(system.FsError)
+pub type Problem =
+  | still_open
+  | too_large
+  | cell_too_large
+  | malformed(netpbm.Problem)
+  | unreadable(system.FsError)
 
 pub fn Problem.message(self) -> LogLine {
   match self {
     :still_open => "it's still being written"
     :too_large => "it's larger than the sheet"
+    :cell_too_large => "it's larger than the sheet with its margin"
     :malformed(problem) => problem.message
     :unreadable(reason) => "{reason}"
   }
@@ -52,6 +58,7 @@ pub type Art {
   pub readonly folder: io.Folder,
   watch: file_watch.TreeWatch,
   side: Length,
+  margin: Margin,
   reported: List<unix.Change> = [],
   known: Set<Text>,  // The images that exist, or whose removal hasn't been reported yet.
   due: Map<Text, MonotonicTime> = Map(),  // When to look at each image that may have changed.
@@ -62,13 +69,20 @@ pub type Art {
 }
 
 // Every image is due at once, as is each of those that an earlier run left `shown`.
-pub fn Art.open(path: Path, side: Length, shown: [Text], has_warned: Bool = false) -> Art {
+pub fn Art.open(
+  path: Path,
+  side: Length,
+  margin: Margin,
+  shown: [Text],
+  has_warned: Bool = false,
+) -> Art {
   // The watch begins before the listing, so that no save can fall between the two.
   watch = file_watch.watch_tree(path, [])
   var art = Art {
     folder: io.Folder.open_to_read(path),
     watch,
     side,
+    margin,
     known: Set.of(shown),
     has_warned,
   }
@@ -286,7 +300,7 @@ fn Art.look_at(edit self, name: Str) -> Finding? {
 fn retry_time(problem: Problem) -> Duration? {
   match problem {
     :still_open => open_retry
-    :too_large | :malformed(_) | :unreadable(:denied | :link | :not_file) => none
+    :too_large | :cell_too_large | :malformed(_) | :unreadable(:denied | :link | :not_file) => none
     :unreadable(_) => error_retry
   }
 }
@@ -319,8 +333,10 @@ fn Art.read(edit self, name: Str) -> Image {
     contents
   })
 
-  sheet = Extent { width: @side, height: @side }
-  if not netpbm.extent_of(bytes).fits_in(sheet) { fail Problem.too_large }
+  if not cells.fits_on_sheet(netpbm.extent_of(bytes), @margin, @side) {
+    fail if @margin == 0 { Problem.too_large } else { Problem.cell_too_large }
+  }
+
   netpbm.decode(bytes)
 }
 

@@ -32,7 +32,7 @@ fn Art.found_in(edit self, time: Duration) -> List<Text> {
 }
 
 fn watching() -> Art {
-  var art = Art.open("art", 4, [])
+  var art = Art.open("art", 4, 0, [])
   expect art.found_in(1s) == ["a.pgm aa"]
   art
 }
@@ -46,7 +46,7 @@ test "images are found at any depth, and other files are left alone" {
   }
 
   expect art.found_in(1s) == ["deep/er/B.PGM b"]
-  expect Art.open("art", 4, []).found_in(1s) == ["a.pgm aa", "deep/er/B.PGM b"]
+  expect Art.open("art", 4, 0, []).found_in(1s) == ["a.pgm aa", "deep/er/B.PGM b"]
 }
 
 // The kernel won't say who has another user's file open.
@@ -69,7 +69,7 @@ test "a save in place is read only once its file is closed" (can_ask_kernel: Boo
 test "a save that began before the watch isn't read either" {
   file = io.open_to_write("art/a.pgm")
   file.write_at(11, "b")
-  var art = Art.open("art", 4, [])
+  var art = Art.open("art", 4, 0, [])
   expect art.found_in(1s) == ["a.pgm it's still being written"]
   file.close()
 }
@@ -149,7 +149,7 @@ test "a save that begins and ends during the read is noticed by the file's time"
 
 test "however a save falls around the read, only the finished image is found" {
   if each(false, true) { give_to_another_user() }
-  var art = Art.open("art", 4, [])
+  var art = Art.open("art", 4, 0, [])
   var artist = Overwriter { ends_in_read: each(false, true), changes_time: each(false, true) }
   if each(false, true) { artist.begin() }  // The watcher hasn't heard of this yet.
 
@@ -167,7 +167,7 @@ test "however a save falls around the read, only the finished image is found" {
 
 test "a look keeps a sheet's worth of pixels, and those that may be showing" {
   for name in ["b", "c", "d"] { io.save("art/{name}.pgm", "P5 4 3 255\n" + name.repeat(12)) }
-  var art = Art.open("art", 4, [])
+  var art = Art.open("art", 4, 0, [])
   shown = cells.Slot.around(Rect { x: 0, y: 0, width: 4, height: 3 }, 0)
   found = art.findings(Map.of_pairs([("d.pgm", shown)]))
   expect found["c.pgm"] == :measured(Extent { width: 4, height: 3 })
@@ -210,7 +210,7 @@ test "a file that's missing for a moment isn't removed" {
 
 test "moving a folder renames its images" {
   Fs.files["art/old/b.pgm"] = copy "P5 1 1 255\nb".bytes
-  var art = Art.open("art", 4, ["gone.pgm"])
+  var art = Art.open("art", 4, 0, ["gone.pgm"])
   expect art.found_in(3s) == ["a.pgm aa", "gone.pgm removed", "old/b.pgm b"]
   io.rename("art/old", "art/new")
   expect art.found_in(3s) == ["new/b.pgm b", "old/b.pgm removed"]
@@ -219,7 +219,7 @@ test "moving a folder renames its images" {
 test "the images of a folder that gave way to a link are removed" {
   Fs.files["art/walls/b.pgm"] = copy "P5 1 1 255\nb".bytes
   io.make_folders("empty")
-  var art = Art.open("art", 4, [])
+  var art = Art.open("art", 4, 0, [])
   expect art.found_in(1s) == ["a.pgm aa", "walls/b.pgm b"]
   io.remove_tree("art/walls")
   file_details.make_symlink("../empty", "art/walls")
@@ -263,7 +263,7 @@ fn Art.expect_a_new_look(edit self, edit found: Map<Text, Text>) {
   }
 
   expect found.map((name, outcome) => "{name} {outcome}").sorted()
-    == Art.open("art", 4, []).found_in(1s)
+    == Art.open("art", 4, 0, []).found_in(1s)
 }
 
 test "however the folders are rearranged, what's been found is what a new look finds" (
@@ -310,7 +310,7 @@ test "however images are linked, saved and parted, what's been found is what a n
 ) {
   if not can_ask_kernel { give_to_another_user() }
   do_link_chore(:b, :link_to(:a))
-  var art = Art.open("art", 4, []), found = Map<Text, Text>()
+  var art = Art.open("art", 4, 0, []), found = Map<Text, Text>()
   art.expect_a_new_look(edit found)
   for chores in rounds {
     for (slot, chore) in chores { do_link_chore(slot, chore) }
@@ -321,7 +321,7 @@ test "however images are linked, saved and parted, what's been found is what a n
 test "a half save updates none of a file's names, even one that comes or goes meanwhile" {
   if each(false, true) { give_to_another_user() }
   do_link_chore(:b, :link_to(:a))
-  var art = Art.open("art", 4, [])
+  var art = Art.open("art", 4, 0, [])
   expect art.found_in(1s) == ["a.pgm aa", "b.pgm aa"]
 
   (through, other) = each((Slot.a, Slot.b), (Slot.b, Slot.a))
@@ -345,7 +345,8 @@ test "a half save updates none of a file's names, even one that comes or goes me
 test "no name gets a save that begins during its read, through another" {
   give_to_another_user()
   do_link_chore(:b, :link_to(:a))
-  var art = Art.open("art", 4, []), artist = Overwriter { ends_in_read: false, changes_time: false }
+  var art = Art.open("art", 4, 0, [])
+  var artist = Overwriter { ends_in_read: false, changes_time: false }
   with Disk = edit artist {
     expect art.findings().all((_, finding) => finding is not :saved(_))
   }
@@ -390,7 +391,7 @@ fn flood(files: Int) {
 
 test "another user's save in place isn't read while its report waits behind others" {
   give_to_another_user()
-  var art = Art.open("art", 4, [])
+  var art = Art.open("art", 4, 0, [])
   flood(10)
   file = io.open_to_write("art/a.pgm")
   file.write_at(11, "b")
@@ -417,7 +418,7 @@ test "however floods fall around a save in place, it's found only when it's fini
   steps: [(FloodSize, Pause); 3],
 ) {
   if not can_ask_kernel { give_to_another_user() }
-  var art = Art.open("art", 4, [])
+  var art = Art.open("art", 4, 0, [])
   still_open = "a.pgm it's still being written"
   file = io.open_to_write("art/a.pgm")
   with Watch = Backlog {} {

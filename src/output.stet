@@ -18,6 +18,7 @@ pub table Refusal | message: LogLine {
   in_use          | "another livesheet is using it"
   damaged_map     | "its map.json is damaged. Remove that file to start a fresh sheet"
   too_small       | "the images on its sheet don't fit in that --size"
+  margin_too_wide | "the images on its sheet don't fit with that --margin. Try a larger --size"
 }
 
 // What's remembered of the latest map across a failure, in case its files have gone or been
@@ -91,7 +92,7 @@ fn Output.choose_layout(edit self, published: Published) -> Recovery {
   }
 
   var after = last.number
-  var (side, margin) = @latest_side_and_margin() else (last.side, last.margin)
+  var (side, margin) = @latest_side_and_margin(last.first_map) else (last.side, last.margin)
   if saved is some(layout) and layout.number >= max(last.number, @latest_confirmed()) {
     opened = if layout.first_map <= last.number { published.sheet } else { none }
     if @has_sheet(layout, opened) { return Recovery { layout } }
@@ -166,8 +167,10 @@ fn Output.latest_confirmed(self) -> MapNumber {
   @sheets().filter_map(first_map => sheet.confirmation_of(@folder, first_map)).max() else 0
 }
 
-fn Output.latest_side_and_margin(self) -> (Length, Margin)? {
+// A sheet from before `oldest` may be from before a change of size or margin.
+fn Output.latest_side_and_margin(self, oldest: MapNumber) -> (Length, Margin)? {
   for first_map in reverse @sheets().sorted() {
+    if first_map < oldest { break }
     return @side_and_margin_of(first_map) else continue
   }
 

@@ -25,7 +25,16 @@ pub fn with_margin(length: Int, margin: Int) -> Int {
 }
 
 pub data Place { x: Int, y: Int, width: Int, height: Int }
-pub data GameMap { map: Int, sheet: Text, size: Int, offset: Int, images: Map<Text, Place> }
+
+pub data GameMap {
+  map: Int,
+  sheet: Text,
+  size: Int,
+  margin: Int = 0,
+  offset: Int,
+  images: Map<Text, Place>,
+}
+
 GameMap is json.Json
 
 pub fn latest_map() -> GameMap {
@@ -60,10 +69,30 @@ pub fn flat(level: u8, width: Int, height: Int) -> Picture {
 }
 
 // Each image as a game on this map sees it now.
-pub fn GameMap.pictures(self) -> Map<Text, Picture> {
+pub fn GameMap.pictures(self) -> Map<Text, Picture> { @pictures_at(@images) }
+
+pub fn GameMap.cells(self) -> Map<Text, Place> {
+  Map.of_pairs(
+    @images.map(
+      (name, place) => (
+        copy name,
+        Place {
+          x: place.x - @margin,
+          y: place.y - @margin,
+          width: with_margin(place.width, @margin),
+          height: with_margin(place.height, @margin),
+        },
+      )
+    )
+  )
+}
+
+pub fn GameMap.cell_pictures(self) -> Map<Text, Picture> { @pictures_at(@cells()) }
+
+fn GameMap.pictures_at(self, places: Map<Text, Place>) -> Map<Text, Picture> {
   sheet = read_file_bytes("out/{@sheet}") else panic("{@sheet} is gone")
   var pictures = Map<Text, Picture>()
-  for name, Place { x, y, width, height } in @images {
+  for name, Place { x, y, width, height } in places {
     var samples = List<u8>()
     for row in y..y + height {
       for column in x..x + width { samples.push(sheet[@offset + (row * @size + column) * 4]) }

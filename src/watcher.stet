@@ -2,6 +2,7 @@
 import io
 import tasks
 import ./art { Art, Finding }
+import ./cells { Margin }
 import ./geometry { Length }
 import ./layout { Changes, Layout, Step }
 import ./netpbm { Image }
@@ -19,7 +20,7 @@ const path_check_time = 5s
 // How long waiting images are tried on a fresh sheet before other saves get their turn.
 const trial_time = 100ms
 
-pub data Options { art: Path, output: Path, side: Length? }
+pub data Options { art: Path, output: Path, side: Length?, margin: Margin? }
 
 // What a run remembers when it starts over.
 data Memory { published: Published = Published {}, has_warned: Bool = false }
@@ -80,31 +81,40 @@ fn Watcher.start(options: Options, edit memory: Memory) -> Watcher {
   var output = Output.open(options.output)
   Recovery { layout: recovered, is_from_memory } = output.recover(memory.published)
   side = options.side else recovered.side
-  layout = if is_from_memory or side != recovered.side {
-    move_to_fresh_sheet(edit output, recovered, side)
+  margin = options.margin else recovered.margin
+  layout = if is_from_memory or side != recovered.side or margin != recovered.margin {
+    move_to_fresh_sheet(edit output, recovered, side, margin)
   } else {
     recovered
   }
 
   if is_from_memory { memory.published = output.published(layout) }
-  art = Art.open(options.art, layout.side, layout.images.keys(), memory.has_warned)
+  art = Art.open(options.art, layout.side, layout.margin, layout.images.keys(), memory.has_warned)
   Watcher { options, art, output, layout }
 }
 
-fn move_to_fresh_sheet(edit output: Output, layout: Layout, side: Length) -> Layout {
-  // Every image comes along, and in a sheet of the same size there's always room.
+fn move_to_fresh_sheet(
+  edit output: Output,
+  layout: Layout,
+  side: Length,
+  margin: Margin,
+) -> Layout {
+  // Every image comes along, and there's always room unless the sheet shrinks or the margin grows.
   claim if succeeds and not layout.is_blank() {
     every name, _ in layout.images { result.images.has(name) }
   }
 
-  claim if side >= layout.side { never fails Refusal }
+  claim if side >= layout.side and margin <= layout.margin { never fails Refusal }
+  claim if succeeds { result.side == side and result.margin == margin }
 
-  if layout.is_blank() { return Layout.blank(layout.number, side, layout.margin) }
-  step = layout.repacked(side, layout.margin, Map())
-    else layout.copied(side, layout.margin, Map())
-    else fail Refusal.too_small
+  if layout.is_blank() { return Layout.blank(layout.number, side, margin) }
+  step = layout.repacked(side, margin, Map()) else layout.copied(side, margin, Map()) else {
+    fail if margin == layout.margin { Refusal.too_small } else { Refusal.margin_too_wide }
+  }
+
   output.publish(layout, step, Map())
-  Log.line("map {step.layout.number}: on a fresh sheet of {side} by {side}")
+  note: LogLine = if margin > 0 { ", with a margin of {margin}" } else { "" }
+  Log.line("map {step.layout.number}: on a fresh sheet of {side} by {side}{note}")
   step.layout
 }
 
