@@ -6,8 +6,8 @@ import server/scenarios {
 }
 import sim
 import tasks
-import ./model { Model }
-import ./studio { Picture, Place, acknowledge, flat, gray, latest_map, save }
+import ./model { Model, check_cells }
+import ./studio { Picture, Place, acknowledge, flat, gray, latest_map, save, with_margin }
 
 with scenarios
 
@@ -1089,8 +1089,12 @@ fn drawing(name: Name, shade: Shade, width: Int, height: Int) -> Picture {
   Picture { width, height, samples }
 }
 
+fn Name.file(self) -> Text {
+  if self is :d { "d.tile.pgm" } else { "{@name}.pgm" }
+}
+
 fn do_deed(edit files: Map<Text, Picture?>, model: Model, name: Name, deed: Deed) {
-  file = "{name.name}.pgm"
+  file = name.file()
   shown = model.shown(file) else drawing(name, 0, 3, 3)
   if deed is :remove {
     if files.swap_remove(file) is not none { remove_file("art/{file}") }
@@ -1120,8 +1124,16 @@ fn check_for(seconds: Int, edit model: Model) {
 }
 
 test "the maps agree with a plain model of the rules" (turns: [Turn; 20]) {
+  compare_with_model("--size 6", turns)
+}
+
+test "the maps agree with the model when there's a margin" (turns: [Turn; 20], is_wide: Bool) {
+  compare_with_model(if is_wide { "--size 15 --margin 2" } else { "--size 10 --margin 1" }, turns)
+}
+
+fn compare_with_model(options: Str, turns: [Turn]) {
   in_studio(() => {
-    var watcher = start_watcher("--size 6"), model = Model.new(latest_map())
+    var watcher = start_watcher(options), model = Model.new(latest_map())
     var files = Map.of(["a.pgm", "b.pgm"], name => (Text(name), model.shown(name)))
     var backups = List<List<u8>>()
     for Turn { first, second, luck, game_lag } in turns {
@@ -1143,5 +1155,61 @@ test "the maps agree with a plain model of the rules" (turns: [Turn; 20]) {
       write_file("out/ack", "{model.acknowledge(game_lag else continue)}")
       check_for(1, edit model)
     }
+  })
+}
+
+type SheetSize = Int where 8 <= it <= 26
+type MarginChoice = Int where 0 <= it <= 3
+
+test "any change of margin and size keeps every image, or is refused and changes nothing" (
+  sizes: [(Side, Side); 4],
+  starts: [(MarginChoice, SheetSize?); 6],
+) {
+  in_empty_studio(() => {
+    pictures = Map.of(Name.all, name => {
+      (width, height) = sizes[Int(name)]
+      (name.file(), drawing(name, 0, width, height))
+    })
+
+    for file, picture in pictures { write_file("art/{file}", picture.file()) }
+    start_watcher("--size 14").signal(:kill)
+    for file, _ in pictures { write_file("art/{file}", "P5 2 2") }
+
+    for (choice, new_size) in starts {
+      before = latest_map()
+      sheet = output_file(before.sheet)
+      (margin, size) = ([0, 1, 2, 4][choice], new_size else before.size)
+      watcher = start_watcher("--margin {margin} --size {size}")
+      after = latest_map()
+      expect output_file(before.sheet) == sheet and after.pictures() == pictures
+      check_cells(after)
+      if watcher.exit_code() is some(code) {
+        expect code == 1 and after == before and (margin > before.margin or size < before.size)
+        expect watcher.stderr().contains("--margin") == (margin != before.margin)
+        expect size < 2 * with_margin(4, margin)
+      } else {
+        is_change = margin != before.margin or size != before.size
+        expect after.margin == margin and after.size == size
+        expect after.map == before.map + (if is_change { 1 } else { 0 })
+        watcher.signal(:kill)
+      }
+    }
+  })
+}
+
+test "whatever fails while the margin changes, every cell that a map points to is complete" {
+  in_studio(() => {
+    save("d.tile", drawing(:d, 0, 3, 2).file())
+    start_watcher("--size 16 --margin 1").signal(:kill)
+    first = latest_map()
+    main_host().run_function(() => io.sync_tree("."))
+    simulate(() => start_watcher("--margin 2").signal(:kill))
+    survivor = latest_map()
+    check_cells(first)
+    check_cells(survivor)
+    expect survivor.pictures() == first.pictures()
+
+    _ = start_watcher("")
+    expect latest_map() == survivor
   })
 }

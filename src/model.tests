@@ -1,11 +1,15 @@
 // A plain model of the rules in NOTES.md, to compare the whole watcher's maps with. It remembers
 // the maps themselves, and knows nothing of held space, gaps or how a sheet is packed.
-import ./studio { GameMap, Picture, Place }
+import ./studio { GameMap, Picture, Place, with_margin }
 
 type Pictures = Map<Text, Picture>
 
 // A map, and what it showed when the game first read it.
-data Seen { map: GameMap, pictures: Pictures }
+data Seen { map: GameMap, pictures: Pictures, cells: Pictures }
+
+fn Seen.new(map: GameMap) -> Seen {
+  Seen { map, pictures: map.pictures(), cells: map.cell_pictures() }
+}
 
 pub type Model {
   // Each image's last complete save that the watcher can know of.
@@ -21,7 +25,7 @@ pub type Model {
 
 pub fn Model.new(first: GameMap) -> Model {
   pictures = first.pictures()
-  Model { wanted: pictures, was_wanted: pictures, seen: [Seen { map: first, pictures }] }
+  Model { wanted: pictures, was_wanted: pictures, seen: [Seen(first)] }
 }
 
 fn Model.latest(self) -> Seen { @seen[@seen.size - 1] }
@@ -53,20 +57,52 @@ pub fn Model.acknowledge(edit self, lag: Int) -> Int {
   @acknowledged
 }
 
+// Rules 1 and 8.
+pub fn check_cells(map: GameMap) {
+  // This panics at a pixel that's in two cells or off the sheet.
+  _ = GameMap { ..map, images: map.cells() }.view()
+
+  cells = map.cell_pictures()
+  for name, picture in map.pictures() {
+    Place { x, y, .. } = map.images[name]
+    expect map.margin == 0 or (x % map.margin == 0 and y % map.margin == 0)
+    expect cells[name] == framed(picture, map.margin, name.ends_with(".tile.pgm"))
+  }
+}
+
+// What the picture's cell has to hold.
+fn framed(picture: Picture, margin: Int, is_tile: Bool = false) -> Picture {
+  (width, height) = (with_margin(picture.width, margin), with_margin(picture.height, margin))
+  samples = List.filled_by(width * height, at => {
+    x = step_inside(at % width - margin, picture.width, is_tile)
+    y = step_inside(at / width - margin, picture.height, is_tile)
+    picture.samples[y * picture.width + x]
+  })
+
+  Picture { width, height, samples }
+}
+
+fn step_inside(from: Int, length: Int, is_tile: Bool) -> Int {
+  stride = if is_tile { length } else { 1 }
+  var at = from
+  while at < 0 { at += stride }
+  while at >= length { at -= stride }
+  at
+}
+
 // Checks what has to be true at any moment.
 pub fn Model.check_map(edit self, map: GameMap) {
   before = @latest()
-  now = Seen { map, pictures: map.pictures() }
+  now = Seen(map)
 
-  // Rule 1. It panics at a pixel that's in two images or off the sheet.
-  _ = map.view()
+  check_cells(map)
 
   // Rule 2.
-  for earlier in @seen { expect earlier.map.pictures() == earlier.pictures }
+  for earlier in @seen { expect Seen(earlier.map) == earlier }
 
   // Rule 5.
   if map == before.map { return }
-  expect map.map > before.map.map
+  expect map.map > before.map.map and map.margin == before.map.margin
 
   // Rules 4 and 5: an image is all of one complete save, and never goes back to an older one.
   for name, picture in now.pictures {
@@ -112,31 +148,30 @@ fn Model.check_step(self, before: Seen, now: Seen) {
   if is_same_sheet { return }
   expect @acknowledged > 0 and @seen[0].map.sheet == before.map.sheet and not unshown.is_empty()
   if unshown is [only] {
-    expect not has_gap(now.map.size, before.map.images.values(), only)
+    expect not has_gap(now.map.size, before.map.cells().values(), framed(only, now.map.margin))
   }
 }
 
 // Checks what has to be true once the watcher has had time for all that has happened.
 pub fn Model.check_settled(edit self, sheets: [Text]) {
-  Seen { map, pictures } = @latest()
+  Seen { map, pictures, cells } = @latest()
   expect not @is_map_lost and pictures.all((name, _) => @wanted.has(name))
   if @acknowledged > 0 and @seen[0].map.sheet == map.sheet { expect sheets == [map.sheet] }
 
   // Rule 6: a save that isn't showing has no room.
   has_every_map = @seen.size == map.map - max(@acknowledged, 1) + 1
   in_use =
-    @seen.filter(each => each.map.sheet == map.sheet).flat_map(each => each.map.images.values())
+    @seen.filter(each => each.map.sheet == map.sheet).flat_map(each => each.map.cells().values())
   for name, picture in @wanted {
     if pictures.get(name) == picture { continue }
-    if has_every_map { expect not has_gap(map.size, in_use, picture) }
+    cell = framed(picture, map.margin)
+    if has_every_map { expect not has_gap(map.size, in_use, cell) }
     if @acknowledged < map.map { continue }
 
     // Nor would it have on a fresh sheet, as far as any packing is sure to find.
-    expect pictures.get(name) is not some(was)
-      or picture.width > was.width
-      or picture.height > was.height
-    var together = copy pictures
-    together[name] = picture
+    expect cells.get(name) is not some(was) or cell.width > was.width or cell.height > was.height
+    var together = copy cells
+    together[name] = cell
     expect together.values().sum(each => each.width) > map.size
     expect together.values().sum(each => each.height) > map.size
   }
