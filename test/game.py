@@ -22,6 +22,13 @@ def wait_for(what, condition, seconds=60):
         time.sleep(0.002)
 
 
+def cell(place, margin):
+    def with_margin(length):
+        return length + -length % max(margin, 1) + 2 * margin
+
+    return place["x"] - margin, place["y"] - margin, with_margin(place["width"]), with_margin(place["height"])
+
+
 class Game:
     def __init__(self):
         self.map = {"map": 0, "sheet": None, "images": {}}
@@ -41,16 +48,16 @@ class Game:
         write("out/ack", b"%d\n" % latest["map"])
 
     def look(self, name):
-        """Returns an image's width, height and color. Every test image has just one color."""
+        """Returns an image's width, height and color. Every test image has just one color, all over its cell."""
         place = self.map["images"].get(name)
         if place is None:
             return None
-        x, y, width, height = place["x"], place["y"], place["width"], place["height"]
+        x, y, width, height = cell(place, self.map.get("margin", 0))
         starts = [self.map["offset"] + (row * self.map["size"] + x) * 4 for row in range(y, y + height)]
         color = self.pixels[starts[0]:starts[0] + 4]
         for start in starts:
             assert self.pixels[start:start + width * 4] == color * width, f"{name} is torn"
-        return width, height, color
+        return place["width"], place["height"], color
 
     def wait_to_see(self, images):
         def sees_all():
