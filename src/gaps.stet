@@ -2,8 +2,9 @@
 // Gaps overlap each other, so an image that fits anywhere fits in a single gap.
 import ./geometry { Extent, Length, Rect }
 
-pub type Gaps { pub readonly side: Length, free: List<Rect> }
-  claim every gap in @free { gap.is_on_sheet(@side) }
+// All that's cut out is on a grid with lines `step` apart, so every gap begins on it too.
+pub type Gaps { pub readonly side: Length, pub readonly step: Length, free: List<Rect> }
+  claim every gap in @free { gap.is_on_sheet(@side) and gap.begins_on_grid(@step) }
 
 // Whether none of the rectangle's pixels can be given out.
 pub spec fn Gaps.avoids(self, rect: Rect) -> Bool {
@@ -11,11 +12,12 @@ pub spec fn Gaps.avoids(self, rect: Rect) -> Bool {
 }
 
 // The space that's left on a square sheet around the rectangles that are in use.
-pub fn Gaps.around(side: Length, used: [Rect]) -> Gaps {
-  claim result.side == side
+pub fn Gaps.around(side: Length, step: Length, used: [Rect]) -> Gaps {
+  proved require every rect in used { rect.is_on_grid(step) }
+  claim result.side == side and result.step == step
   claim every rect in used { result.avoids(rect) }
 
-  var gaps = Gaps { side, free: [Rect { x: 0, y: 0, width: side, height: side }] }
+  var gaps = Gaps { side, step, free: [Rect { x: 0, y: 0, width: side, height: side }] }
 
   // This works down from the top, and sets aside the gaps that it has passed, since no later
   // rectangle can touch them. Otherwise a scattered sheet would take quadratic time.
@@ -38,9 +40,10 @@ pub fn Gaps.around(side: Length, used: [Rect]) -> Gaps {
 
 // Takes the highest place that fits, and the leftmost of those. Returns none if there's no place.
 pub fn Gaps.allocate(edit self, extent: Extent) -> Rect? {
-  claim @side == old @side
+  proved require extent.width % @step == 0 and extent.height % @step == 0
+  claim @side == old @side and @step == old @step
   claim if result is some(rect) {
-    rect.extent() == extent and rect.is_on_sheet(@side) and @avoids(rect)
+    rect.extent() == extent and rect.is_on_sheet(@side) and rect.is_on_grid(@step) and @avoids(rect)
   }
 
   claim every used: Rect {
@@ -56,7 +59,8 @@ pub fn Gaps.allocate(edit self, extent: Extent) -> Rect? {
 }
 
 fn Gaps.cut_out(edit self, rect: Rect) {
-  claim @side == old @side and @avoids(rect)
+  proved require rect.is_on_grid(@step)
+  claim @side == old @side and @step == old @step and @avoids(rect)
   claim every used: Rect {
     if (old self).avoids(used) { @avoids(used) }
   }
@@ -75,6 +79,9 @@ fn Gaps.cut_out(edit self, rect: Rect) {
 fn pieces_around(gap: Rect, rect: Rect) -> List<Rect> {
   require gap.overlaps(rect)
   claim every piece in result { gap.contains(piece) and not piece.overlaps(rect) }
+  claim every piece in result {
+    (piece.x == gap.x or piece.x == rect.right()) and (piece.y == gap.y or piece.y == rect.bottom())
+  }
 
   var pieces = List<Rect>()
   if gap.x < rect.x { pieces.push(Rect { ..gap, width: rect.x - gap.x }) }

@@ -33,7 +33,7 @@ test "a place is found wherever a search of every pixel finds one" (
   wanted: List<(Small, Small)>,
 ) {
   used = taken.first_items(6).map(((x, y, width, height)) => Rect { x, y, width, height })
-  var gaps = Gaps.around(side, used), grid = Grid {}
+  var gaps = Gaps.around(side, 1, used), grid = Grid {}
   for rect in used { grid.used.extend(pixels_of(rect)) }
   for (width, height) in wanted {
     expect gaps.allocate(Extent { width, height }) == grid.allocate(width, height)
@@ -41,7 +41,7 @@ test "a place is found wherever a search of every pixel finds one" (
 }
 
 test "the largest sheet can be filled to its last pixel" {
-  var gaps = Gaps.around(65_536, [])
+  var gaps = Gaps.around(65_536, 1, [])
   expect gaps.allocate(Extent { width: 65_536, height: 65_535 }) is some(Rect { x: 0, y: 0, .. })
   expect gaps.allocate(Extent { width: 65_535, height: 1 }) is some(Rect { x: 0, y: 65_535, .. })
   expect gaps.allocate(Extent { width: 1, height: 1 }) is some(Rect { x: 65_535, y: 65_535, .. })

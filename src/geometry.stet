@@ -32,15 +32,17 @@ pub fn Rect.resized(self, extent: Extent) -> Rect {
 
 pub fn Rect.is_on_sheet(self, side: Length) -> Bool { @right() <= side and @bottom() <= side }
 
+pub fn Rect.begins_on_grid(self, step: Length) -> Bool { @x % step == 0 and @y % step == 0 }
+
 pub fn Rect.is_on_grid(self, step: Length) -> Bool {
-  @x % step == 0 and @y % step == 0 and @right() % step == 0 and @bottom() % step == 0
+  @begins_on_grid(step) and @right() % step == 0 and @bottom() % step == 0
 }
 
 pub fn Rect.contains(self, other: Rect) -> Bool {
   @x <= other.x and other.right() <= @right() and @y <= other.y and other.bottom() <= @bottom()
 }
 
-spec fn has_pixel(rect: Rect, x: Int, y: Int) -> Bool {
+pub spec fn has_pixel(rect: Rect, x: Int, y: Int) -> Bool {
   rect.x <= x < rect.x + rect.width and rect.y <= y < rect.y + rect.height
 }
 

@@ -29,6 +29,9 @@ pub type Layout {
   claim every _, slot in @images {
     every each in @held { not slot.cell.overlaps(each.rect) }
   }
+  // Each cell is the one that the game works out from the image's rectangle.
+  claim every _, slot in @images { slot.has_margin(@margin) }
+  claim every each in @held { each.rect.is_on_grid(grid(@margin)) }
 
 spec fn are_apart(images: Map<Text, Slot>) -> Bool {
   every name, slot in images {
@@ -79,6 +82,19 @@ pub fn Layout.is_blank(self) -> Bool { @first_map > @number }
 // The same images under a later number, for the next map to follow.
 pub fn Layout.renumbered(self, number: MapNumber) -> Layout { Layout { ..self, number } }
 
+// Each image's own rectangle, which is what the game is given.
+pub fn Layout.rects(self) -> Map<Text, Rect> {
+  claim are_rects_of(result, @images)
+
+  Map.of(@images.entry_list(), entry => (copy entry.key, entry.value.image))
+}
+
+spec fn are_rects_of(rects: Map<Text, Rect>, images: Map<Text, Slot>) -> Bool {
+  rects.size == images.size and every at in 0..images.size {
+    rects.key_at(at) == images.key_at(at) and rects.value_at(at) == images.value_at(at).image
+  }
+}
+
 // Rebuilds a layout that was saved, from the images' own rectangles. Returns none if the parts
 // break a rule.
 pub fn Layout.restore(
@@ -89,9 +105,9 @@ pub fn Layout.restore(
   rects: Map<Text, Rect>,
   take held: List<Held>,
 ) -> Layout? {
-  if not rects.all((_, rect) => cells.has_cell(rect, margin, side)) { return none }
+  if not rects.all((_, rect) => cells.has_cell(rect, margin)) { return none }
   if not held.all(each => each.rect.is_on_grid(grid(margin))) { return none }
-  images = Map.of(rects.entry_list(), entry => (copy entry.key, Slot.around(entry.value, margin)))
+  images = slots_around(rects, margin)
   is_valid = 1 <= first_map <= number and images.all((name, slot) => {
     slot.cell.is_on_sheet(side)
       and images.all(
@@ -101,6 +117,25 @@ pub fn Layout.restore(
   })
 
   if is_valid { Layout { number, first_map, side, margin, images, held } } else { none }
+}
+
+fn slots_around(rects: Map<Text, Rect>, margin: Margin) -> Map<Text, Slot> {
+  proved require every _, rect in rects { cells.has_cell(rect, margin) }
+  claim are_rects_of(rects, result) and every _, slot in result { slot.has_margin(margin) }
+
+  Map.of(rects.entry_list(), entry => (copy entry.key, Slot.around(entry.value, margin)))
+}
+
+// The rectangles and the margin are enough to get every cell back.
+pub proof fn cells_follow_from_rects(layout: Layout) {
+  claim every _, rect in layout.rects() { cells.has_cell(rect, layout.margin) }
+  claim identical(slots_around(layout.rects(), layout.margin), layout.images)
+
+  maps_go_by_entries()
+  prove identical(
+    slots_around(layout.rects(), layout.margin).entry_list(),
+    layout.images.entry_list(),
+  )
 }
 
 // Returns the next map on the same sheet, with as many of the saved images as there's free space
@@ -217,6 +252,7 @@ pub fn Layout.copied(self, side: Length, margin: Margin, saved: Map<Text, Extent
   for name, slot in @images {
     invariant every each, shown in images {
       shown.cell.is_on_sheet(side)
+        and shown.has_margin(margin)
         and @images.get(each) is some(was)
         and was.cell.contains(shown.cell)
         and shown.image.extent() == (saved.get(each) else was.image.extent())
@@ -224,7 +260,9 @@ pub fn Layout.copied(self, side: Length, margin: Margin, saved: Map<Text, Extent
 
     invariant every each, _ in @images { _rest.has(each) or images.has(each) }
 
-    resized = Slot.within(slot.cell, saved.get(name) else slot.image.extent(), margin)
+    extent = saved.get(name) else slot.image.extent()
+    proof cells.a_smaller_margin_fits_in_the_cell(slot, @margin, margin, extent)
+    resized = Slot.within(slot.cell, extent, margin)
     if not resized.cell.is_on_sheet(side) { return none }
     images[name] = resized
   }
@@ -234,7 +272,7 @@ pub fn Layout.copied(self, side: Length, margin: Margin, saved: Map<Text, Extent
 
 // Whether the cell for an image of this size would fit in that of its previous version.
 pub fn Layout.has_place_for(self, name: Str, extent: Extent) -> Bool {
-  @images.get(name) is some(slot) and cell_extent(extent, @margin).fits_in(slot.cell.extent())
+  @images.get(name) is some(slot) and cells.cell_fits_in(extent, @margin, slot.cell.extent())
 }
 
 fn Layout.fresh_sheet(
@@ -245,6 +283,7 @@ fn Layout.fresh_sheet(
   saved: Map<Text, Extent>,
 ) -> Step {
   proved require are_apart(images) and every _, slot in images { slot.cell.is_on_sheet(side) }
+  proved require every _, slot in images { slot.has_margin(margin) }
   claim identical(result.layout.images, images)
   claim result.layout.side == side and result.layout.margin == margin
   claim result.layout.number == @number + 1 and result.layout.first_map == @number + 1
@@ -266,7 +305,9 @@ fn place(
   margin: Margin,
   used: [Rect],
 ) -> Map<Text, Slot> {
+  proved require every rect in used { rect.is_on_grid(grid(margin)) }
   claim are_apart(result)
+  claim every _, slot in result { slot.has_margin(margin) }
   claim every name, slot in result {
     extents.get(name) == slot.image.extent() and slot.cell.is_on_sheet(side)
   }
@@ -275,7 +316,7 @@ fn place(
     every other in used { not slot.cell.overlaps(other) }
   }
 
-  var gaps = Gaps.around(side, used), placed = Map<Text, Slot>()
+  var gaps = Gaps.around(side, grid(margin), used), placed = Map<Text, Slot>()
   for name in tallest_first(extents, margin) {
     invariant gaps.side == side and every other in used { gaps.avoids(other) }
     invariant every _, slot in placed { gaps.avoids(slot.cell) }

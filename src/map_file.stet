@@ -4,7 +4,7 @@
 import json { Json }
 import ./cells { Margin }
 import ./geometry { Length, Rect }
-import ./layout { Held, Layout, MapNumber }
+import ./layout { Held, Layout, MapNumber, cells_follow_from_rects }
 import ./sheet
 
 // A larger number in a file is damage. Counting on from this one is still exact in any JSON reader.
@@ -47,13 +47,14 @@ fn Document.of(saved: SavedMap) -> Document {
   }
 
   SavedMap { layout, ignored_ack } = saved
+  proof cells_follow_from_rects(layout)
   Document {
     map: layout.number,
     sheet: sheet.file_name(layout.first_map),
     size: layout.side,
     margin: if layout.margin > 0 { layout.margin } else { none },
     offset: sheet.pixels_offset,
-    images: Map.of(layout.images.entry_list(), entry => (copy entry.key, entry.value.image)),
+    images: layout.rects(),
     first_map: layout.first_map,
     held: layout.held,
     ignored_ack,
