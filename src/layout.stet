@@ -169,6 +169,7 @@ pub fn Layout.next(self, changes: Changes, acknowledged: MapNumber) -> Step {
       every each in held { not _rest.has(waiting) or not shown.cell.overlaps(each.rect) }
     }
 
+    // Holding a cell never clashes with one that the next map already has.
     invariant every _, shown in images {
       every each in held { not shown.cell.overlaps(each.rect) }
     }
