@@ -6,6 +6,8 @@ import server/scenarios {
 }
 import sim
 import tasks
+import ./geometry { Extent }
+import ./layout { Layout }
 import ./model { Model, check_cells }
 import ./studio { Picture, Place, acknowledge, flat, gray, latest_map, save, with_margin }
 
@@ -1161,6 +1163,19 @@ fn compare_with_model(options: Str, turns: [Turn]) {
 type SheetSize = Int where 8 <= it <= 26
 type MarginChoice = Int where 0 <= it <= 3
 
+// Packing is a heuristic. It has to manage one row or one column, and to do as well with cells as
+// it does with images of their sizes.
+fn expect_no_packing(pictures: Map<Text, Picture>, size: Int, margin: Int) {
+  var cells = Map<Text, Extent>()
+  for name, Picture { width, height, .. } in pictures {
+    cells[name] = Extent { width: with_margin(width, margin), height: with_margin(height, margin) }
+  }
+
+  expect cells.values().sum(cell => cell.width) > size
+  expect cells.values().sum(cell => cell.height) > size
+  expect Layout.blank(0, size, 0).repacked(size, 0, cells) is none
+}
+
 test "any change of margin and size keeps every image, or is refused and changes nothing" (
   sizes: [(Side, Side); 4],
   starts: [(MarginChoice, SheetSize?); 6],
@@ -1186,7 +1201,7 @@ test "any change of margin and size keeps every image, or is refused and changes
       if watcher.exit_code() is some(code) {
         expect code == 1 and after == before and (margin > before.margin or size < before.size)
         expect watcher.stderr().contains("--margin") == (margin != before.margin)
-        expect size < 2 * with_margin(4, margin)
+        expect_no_packing(pictures, size, margin)
       } else {
         is_change = margin != before.margin or size != before.size
         expect after.margin == margin and after.size == size
