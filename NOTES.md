@@ -1,7 +1,10 @@
 # Notes
 
 ## Open questions
-None.
+- Is it right that the old name wins, when an image is renamed and a new file takes that name within
+  2 seconds? Some editors save that way, keeping a backup such as a.old.pgm, so rule 4 applies. If the
+  new file is unfinished or has no free space, the old name keeps the rectangle for now, and the new
+  name is a new image. The other choice would take the old name out of the game meanwhile.
 
 ## Rules that always hold
 1. No two cells in a map overlap, and none sticks out of the sheet. A cell is an image with its margin.
@@ -17,6 +20,9 @@ None.
 7. Losing only the map, under a running watcher, never takes an image out of the game.
 8. With a margin of M, the game can shrink the sheet by any power of two up to M, and filter it, and
    each image shows only its own pixels.
+9. A renamed image that keeps its place is in every map along the way, under exactly one of its names.
+10. Once the maps have caught up, the game sees the same art as if I had saved each image under its new
+    name in the first place.
 
 ## Other rules
 - A "simple pixel grid" is a Netpbm file: PGM, PPM or PAM.
@@ -34,7 +40,13 @@ None.
 - Another user's save takes a second or two longer while ART is flooded with changes, and 5 seconds
   after an overflow.
 - An image leaves the map once its file has been missing for 2 seconds, since some editors remove a
-  file before they save it. A renamed image is a new one.
+  file before they save it.
+- An image that's renamed within ART keeps its rectangle, with the exceptions in README.md. Its name
+  changes in the map after those 2 seconds, or as soon as there's a save to show under either name.
+- Images that were renamed with one folder, or that took each other's names, change in the same map,
+  which is the first that any of them calls for.
+- A renamed image that's half saved, unusable or waiting for room keeps its previous version under its
+  new name.
 - Names that begin with a dot are ignored, files and folders alike. Links inside ART aren't followed,
   so the images of a folder that's replaced by a link are missing.
 - A hard link that's made, saved through and removed before the watcher has seen it counts as a name
