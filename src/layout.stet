@@ -15,6 +15,11 @@ pub Held is Json
 // What the artists have done since a map was made.
 pub data Changes { saved: Map<Text, Extent> = Map(), removed: Set<Text> = Set() }
 
+// The new name of each renamed image, by the name that it has in the map.
+pub type NewNames = Map<Text, Text>
+
+fn new_name(name: Text, new_names: NewNames) -> Text { new_names.get(name) else name }
+
 pub type Layout {
   pub readonly number: MapNumber,
   pub readonly first_map: MapNumber,  // The first map on this sheet, which also names the sheet.
@@ -57,10 +62,12 @@ pub spec fn Layout.allows(self, step: Step, acknowledged: MapNumber) -> Bool {
     }
 }
 
-// Space that the next map gives up is held, and stays held until the game acknowledges a later map.
+// Space that the next map doesn't show under any name is held, and stays held until the game
+// acknowledges a later map.
 pub spec fn Layout.stays_held_in(self, next: Layout, acknowledged: MapNumber) -> Bool {
-  (every name, slot in @images {
-    next.images.get(name) == slot or next.held.has(Held { rect: slot.cell, last_map: @number })
+  (every _, slot in @images {
+    (any _, kept in next.images { kept == slot })
+      or next.held.has(Held { rect: slot.cell, last_map: @number })
   }) and every each in @held { each.last_map < acknowledged or next.held.has(each) }
 }
 
@@ -182,6 +189,73 @@ pub fn Layout.next(self, changes: Changes, acknowledged: MapNumber) -> Step {
   }
 
   Step { layout: Layout { ..self, number: @number + 1, images, held }, placed }
+}
+
+// Like `next`, but the images take their new names first, all at once, and `changes` goes by those.
+// Returns none if two images would have the same name.
+pub fn Layout.next_renamed(
+  self,
+  new_names: NewNames,
+  changes: Changes,
+  acknowledged: MapNumber,
+) -> Step? {
+  claim if result is some(step) {
+    @allows(step, acknowledged) and step.layout.first_map == @first_map
+  }
+
+  // It takes no free space and no acknowledgment.
+  claim (result is none) == @has_clash(new_names)
+
+  // An image that wasn't saved or removed keeps its rectangle, under its new name and no other.
+  claim if result is some(step) {
+    every name, slot in @images {
+      now = new_name(name, new_names)
+      changes.saved.has(now)
+        or changes.removed.has(now)
+        or every other: Text { (step.layout.images.get(other) == slot) == (other == now) }
+    }
+  }
+
+  // One that was saved is in the map too, even if there's no room for that save.
+  claim if result is some(step) {
+    every name, _ in @images {
+      now = new_name(name, new_names)
+      changes.removed.has(now) or step.layout.images.has(now)
+    }
+  }
+
+  // The map shows nothing else but what was saved, in the size that it was saved with.
+  claim if result is some(step) {
+    every now, slot in step.layout.images {
+      if step.placed.has(now) {
+        step.placed.get(now) == slot and changes.saved.get(now) == slot.image.extent()
+      } else {
+        not changes.removed.has(now)
+          and any name, was in @images { new_name(name, new_names) == now and was == slot }
+      }
+    }
+  }
+
+  (try @renamed(new_names)).next(changes, acknowledged)
+}
+
+spec fn Layout.has_clash(self, new_names: NewNames) -> Bool {
+  any name, _ in @images {
+    any other, _ in @images {
+      name != other and new_name(name, new_names) == new_name(other, new_names)
+    }
+  }
+}
+
+fn Layout.renamed(self, new_names: NewNames) -> Layout? {
+  var images = Map<Text, Slot>()
+  for name, slot in @images {
+    now = new_name(name, new_names)
+    if images.has(now) { return none }
+    images[now] = slot
+  }
+
+  Layout { ..self, images }
 }
 
 // Whether the step starts a fresh sheet that has all of this layout's images, and all the saved

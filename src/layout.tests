@@ -33,6 +33,25 @@ test "a removed image's space isn't given to an image in the same map" {
   expect second.next(saving([("b", 1, 1)]), 2).layout.corner("b") == (0, 0)
 }
 
+fn naming(pairs: [(Str, Str)]) -> NewNames { Map.of(pairs, ((from, to)) => (Text(from), Text(to))) }
+
+test "renamed images keep their places on a full sheet, and may take each other's names" {
+  first = Layout.blank(0, 8, 0).next(saving([("a", 4, 8), ("b", 4, 8)]), 0).layout
+  other = each("a", "c")
+  step = first.next_renamed(naming([("a", "b"), ("b", other)]), Changes {}, 0) else panic("a clash")
+  expect step.placed.is_empty() and step.layout.held.is_empty() and step.layout.images.size == 2
+  expect step.layout.corner("b") == (0, 0) and step.layout.corner(other) == (4, 0)
+  expect first.next_renamed(naming([("a", "b")]), Changes {}, 0) is none
+}
+
+test "the place of an image that's renamed and saved in one map is held for the game" {
+  first = Layout.blank(0, 8, 0).next(saving([("a", 4, 8)]), 0).layout
+  step = first.next_renamed(naming([("a", "b")]), saving([("b", 4, 8)]), 1) else panic("a clash")
+  expect step.layout.images.keys() == ["b"] and step.layout.corner("b") == (4, 0)
+  expect step.layout.next(saving([("a", 4, 8)]), 1).placed.is_empty()
+  expect step.layout.next(saving([("a", 4, 8)]), 2).layout.corner("a") == (0, 0)
+}
+
 type Name = a | b | c | d
 type Small = Int where 1 <= it <= 5
 type Action = save(Name, Small, Small) | remove(Name) | acknowledge(lag: Small)
