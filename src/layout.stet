@@ -15,6 +15,8 @@ pub Held is Json
 // What the artists have done since a map was made.
 pub data Changes { saved: Map<Text, Extent> = Map(), removed: Set<Text> = Set() }
 
+pub fn Changes.has(self, name: Str) -> Bool { @saved.has(name) or @removed.has(name) }
+
 // The new name of each renamed image, by the name that it has in the map.
 pub type NewNames = Map<Text, Text>
 

@@ -1,0 +1,73 @@
+import ./geometry { Extent }
+import ./layout { Layout }
+
+fn saving(names: Str) -> Changes {
+  Changes {
+    saved: Map.of(names.words().list(), name => (Text(name), Extent { width: 1, height: 1 })),
+  }
+}
+
+fn shown() -> Map<Text, Slot> { Layout.blank(0, 8, 0).next(saving("a b c"), 0).layout.images }
+
+// Follows a move such as "a>x b>y".
+fn Renames.hear(edit self, move: Str, delay: Duration = 2s) {
+  pairs = move.words().map(pair => {
+    (from, some(to)) = pair.cut('>') else panic("a pair has two names")
+    (Text(from), Text(to))
+  })
+
+  @follow(pairs, shown(), Clock.monotonic() + delay)
+}
+
+fn Renames.ready_in(edit self, time: Duration, changes: Changes = Changes {}) -> Text {
+  @take_ready(changes, Clock.monotonic() + time).map((from, to) => "{from}>{to}").sorted().join(" ")
+}
+
+fn outcome(moves: Str, margin: Margin = 0) -> Text {
+  var renames = Renames(margin)
+  for move in moves.words() { renames.hear(move) }
+  renames.ready_in(2s)
+}
+
+test "the names in between are skipped" {
+  expect outcome("a>x x>y") == "a>y"
+  expect outcome("a>x x>a") == ""
+  expect outcome("a>x b>a x>b") == "a>b b>a"
+}
+
+test "a file that isn't in the map has no place to keep, nor has one that's moved over an image" {
+  expect outcome("x>y") == "" and outcome("a>b") == ""
+  expect outcome("a>x b>x") == "a>x"
+  expect outcome("a>x a>y") == "a>x"  // The second is another file.
+}
+
+test "an image that becomes a tile keeps its place only if there's no margin" {
+  expect outcome("a>a.tile.pgm") == "a>a.tile.pgm"
+  expect outcome("a>a.tile.pgm", 1) == ""
+}
+
+test "an image's slot goes by its new name at once" {
+  var renames = Renames(0)
+  renames.hear("a>x")
+  expect renames.slot_of("x", shown()) == shown()["a"] and renames.slot_of("a", shown()) is none
+  expect renames.slot_of("b", shown()) == shown()["b"]
+}
+
+test "a rename waits for its own deadline, or for a change under either of its names" {
+  var renames = Renames(0)
+  renames.hear("a>x")
+  renames.hear("b>y", 3s)
+  expect renames.ready_in(1s, saving("c")) == ""
+  expect renames.ready_in(2s) == "a>x"
+  changes = each(saving("b"), saving("y"), Changes { removed: Set.of(["y"]) })
+  expect renames.ready_in(2s, changes) == "b>y"
+  expect renames.deadlines().is_empty() and not renames.involves("y")
+}
+
+test "renames that share a move or a name are ready together" {
+  var renames = Renames(0)
+  renames.hear("a>x b>y")
+  renames.hear("y>z")
+  renames.hear("c>b")
+  expect renames.ready_in(0s, saving(each("x", "z", "c"))) == "a>x b>z c>b"
+}
