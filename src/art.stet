@@ -6,14 +6,18 @@ import tasks
 import unix
 import ./cells { Margin }
 import ./geometry { Extent, Length }
+import ./layout { Changes, NewNames }
 import ./links { FileId, Links }
+import ./moves { Moves }
 import ./netpbm { Image }
+import ./renames { Move, Renames }
 
 // How long a file has to be quiet after a write. This is longer than a tick of the kernel's file
 // times, so a further write during the read changes the time.
 const settle_time = 30ms
 
-// Some editors save by removing or renaming the old file first.
+// Some editors save by removing or renaming the old file first, so a name stays in the map this
+// long.
 const removal_grace = 2s
 
 // How often to look at a file that's open for writing. Its close may be reported a moment before
@@ -63,6 +67,8 @@ pub type Art {
   known: Set<Text>,  // The images that exist, or whose removal hasn't been reported yet.
   due: Map<Text, MonotonicTime> = Map(),  // When to look at each image that may have changed.
   links: Links = Links(),
+  pub readonly moves: Moves,
+  pub readonly renames: Renames,
   absent: Set<Text> = Set(),          // The images that were missing at the last look.
   doubt_ends: MonotonicTime? = none,  // When the watch can be trusted again after an overflow.
   pub readonly has_warned: Bool,      // Whether this run has said that a half-saved image may show.
@@ -84,6 +90,8 @@ pub fn Art.open(
     side,
     margin,
     known: Set.of(shown),
+    moves: Moves(shown),
+    renames: Renames(margin),
     has_warned,
   }
 
@@ -91,16 +99,19 @@ pub fn Art.open(
   art
 }
 
-// Returns when something has happened in the folder, an image is due, or the task is canceled.
+// Returns when something has happened in the folder, an image or a rename is due, or the task is
+// canceled.
 pub fn Art.wait(edit self) {
-  timeout = if @due.values().min() is some(soonest) { soonest - Clock.monotonic() } else { forever }
+  times = @due.values() + @renames.deadlines()
+  timeout = if times.min() is some(soonest) { soonest - Clock.monotonic() } else { forever }
   if timeout <= 0s { return }
   @reported.append(tasks.limit_waits(timeout, () => @watch.next()) else [])
 }
 
 // Looks at each image that's due.
 pub fn Art.findings(edit self, shown: Map<Text, cells.Slot> = Map()) -> Map<Text, Finding> {
-  _ = @note_reported()
+  _ = @note_reported(shown)
+  if @due.is_empty() { @moves.forget_departures() }
   now = Clock.monotonic()
   @look_at_each(@due.filter_map((name, time) => if time <= now { copy name } else { none }), shown)
 }
@@ -109,8 +120,19 @@ pub fn Art.findings(edit self, shown: Map<Text, cells.Slot> = Map()) -> Map<Text
 pub fn Art.is_due(self, name: Str) -> Bool { @due.has(name) }
 
 // Looks at these images now, except that one that's due is left until its time.
-pub fn Art.look_again(edit self, names: [Text]) -> Map<Text, Finding> {
-  @look_at_each(names.filter(name => not @is_due(name)), Map())
+pub fn Art.look_again(
+  edit self,
+  names: [Text],
+  shown: Map<Text, cells.Slot> = Map(),
+) -> Map<Text, Finding> {
+  @look_at_each(names.filter(name => not @is_due(name)), shown)
+}
+
+pub fn Art.look_soon(edit self, name: Str) { @look_by(name, Clock.monotonic() + settle_time) }
+
+// The caller has to put each of these in a map, or else `look_soon` at both of its names.
+pub fn Art.take_renames(edit self, changes: Changes) -> NewNames {
+  @renames.take_ready(changes, Clock.monotonic())
 }
 
 // This keeps one sheet's worth of pixels. Beyond that, it only keeps those of an image that has the
@@ -120,8 +142,9 @@ fn Art.look_at_each(edit self, names: [Text], shown: Map<Text, cells.Slot>) -> M
   for name in names {
     _ = @due.swap_remove(name)
     var finding = @look_at(name) else continue
+    @moves.note_look(name, finding is :removed)
     if finding is :saved(Image { extent, .. }) {
-      if extent.area() <= room or shown.get(name)?.image.extent() == extent {
+      if extent.area() <= room or @renames.slot_of(name, shown)?.image.extent() == extent {
         room -= extent.area()
       } else {
         finding = :measured(extent)
@@ -146,8 +169,12 @@ fn Art.look_at_each(edit self, names: [Text], shown: Map<Text, cells.Slot>) -> M
   }
 
   sources = Map.of(findings.keys(), name => (copy name, @links.file_of(name)))
-  written = @note_reported()
+  slots = Map.of(findings.keys(), name => (copy name, @renames.slot_of(name, shown)))
+  written = @note_reported(shown)
   findings.retain((name, _) => sources[name] is not some(id) or not written.has(id))
+
+  // If an image has left or taken a name meanwhile, there's no telling which file was read.
+  findings.retain((name, _) => slots[name] == @renames.slot_of(name, shown))
   findings
 }
 
@@ -170,10 +197,10 @@ fn Art.depends_on_watch(self, name: Str) -> Bool {
 
 // This may list folders, so it's kept out of the waits, which can be canceled at any point. Returns
 // the files that were written to.
-fn Art.note_reported(edit self) -> Set<FileId> {
+fn Art.note_reported(edit self, shown: Map<Text, cells.Slot>) -> Set<FileId> {
   var changed = Set<FileId>(), written = Set<FileId>()
   for change in replace(edit @reported, []) {
-    @note(change)
+    @note(change, shown)
     id = @links.file_of(name_of(change)) else continue
     changed.add(id)
     if change.kind is :written { written.add(id) }
@@ -200,7 +227,7 @@ fn is_image(name: Str) -> Bool {
   extension.lower_ascii() is "pam" | "pgm" | "pnm" | "ppm" and not is_hidden(name)
 }
 
-fn Art.note(edit self, change: unix.Change) {
+fn Art.note(edit self, change: unix.Change, shown: Map<Text, cells.Slot>) {
   name = name_of(change)
   settled = Clock.monotonic() + settle_time
   match change.kind {
@@ -210,13 +237,25 @@ fn Art.note(edit self, change: unix.Change) {
       @doubt_ends = Clock.monotonic() + overflow_doubt
       @look_below("", settled)
     }
-    _ if change.is_folder => if not is_hidden(name) { @look_below(name, settled) }
+    _ if change.is_folder => if not is_hidden(name) {
+      @follow_move(@moves.note(name, change), shown)
+      @look_below(name, settled)
+    }
     _ if not is_image(name) => {}
     else => {
+      @follow_move(@moves.note(name, change), shown)
       @follow_name(name, change)
       @look_by(name, settled)
     }
   }
+}
+
+fn Art.follow_move(edit self, move: Move, shown: Map<Text, cells.Slot>) {
+  now = Clock.monotonic()
+  @renames.follow(move, shown, now + removal_grace)
+
+  // A listing won't find a file that has already left its new name, so this finds it missing.
+  for (_, to) in move { @look_by(to, now + settle_time) }
 }
 
 // Reports lag, so a write is put down to the file that had the name as of the earlier reports, and

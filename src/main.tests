@@ -9,7 +9,7 @@ import tasks
 import ./geometry { Extent }
 import ./layout { Layout }
 import ./model { Model, check_cells }
-import ./studio { Picture, Place, acknowledge, flat, gray, latest_map, save, with_margin }
+import ./studio { GameMap, Picture, Place, acknowledge, flat, gray, latest_map, save, with_margin }
 
 with scenarios
 
@@ -1038,6 +1038,139 @@ test "any other margin is a wrong command line" {
   in_studio(() => {
     expect run_command("art out --margin {each("3", "128", "x", "-1")}").exit_code == 2
     expect not main_host().run_function(() => io.exists("out"))
+  })
+}
+
+// Makes renames such as "a.pgm>b.pgm b.pgm>c.pgm", one straight after another.
+fn rename(renames: Str) {
+  main_host().run_function(() => {
+    for pair in renames.words() {
+      (from, some(to)) = pair.cut('>') else panic("a rename has two names")
+      io.Folder.open_to_edit("art").rename(from, to)
+    }
+  })
+}
+
+// The maps that come in that time.
+fn next_maps(time: Duration, acknowledges: Bool = true) -> List<GameMap> {
+  var maps = List<GameMap>(), last = latest_map().map
+  for _ in 0..time.ms() / 20 {
+    wait(20ms)
+    map = latest_map()
+    if replace(edit last, map.map) == map.map { continue }
+    if acknowledges { write_file("out/ack", "{map.map}") }
+    maps.push(map)
+  }
+
+  maps
+}
+
+// The map that would follow this one if just these images were renamed, all at once.
+fn renamed(map: GameMap, new_names: [(Str, Str)]) -> GameMap {
+  var images = copy map.images
+  for (from, _) in new_names { _ = images.swap_remove(from) }
+  for (from, to) in new_names { images[to] = map.images[from] }
+  GameMap { ..map, map: map.map + 1, images }
+}
+
+test "a renamed image keeps its place, on a full sheet with a silent game, and after a restart" {
+  in_empty_studio(() => {
+    save("a", flat(10, 4, 4).file())
+    watcher = start_watcher()
+    second = renamed(latest_map(), [("a.pgm", "b.pgm")])
+    rename("a.pgm>b.pgm")
+    expect next_maps(3s, acknowledges: false) == [second]
+    expect second.pictures()["b.pgm"] == flat(10, 4, 4)
+    expect watcher.stderr().lines()[1..] == ["map 2: 0 placed, 0 removed, 1 renamed"]
+
+    watcher.signal(:kill)
+    _ = start_watcher()
+    wait(3s)
+    expect latest_map() == second
+    rename("b.pgm>a.pgm")
+    expect next_maps(3s, acknowledges: false) == [renamed(second, [("b.pgm", "a.pgm")])]
+  })
+}
+
+const props_to_hall: [(Str, Str); 3] = [
+  ("props/a.pgm", "hall/a.pgm"),
+  ("props/b.pgm", "hall/b.pgm"),
+  ("props/old/c.pgm", "hall/old/c.pgm"),
+]
+
+fn save_props() {
+  for index, name in ["props/a", "props/b", "props/old/c", "d"] {
+    save(name, flat(u8(10 * index + 10), 2, 2).file())
+  }
+}
+
+test "a renamed folder's images all change their names in one map" {
+  in_empty_studio(() => {
+    save_props()
+    _ = start_watcher("--size 8 --margin 1")
+    acknowledge(1)
+    first = latest_map()
+    rename(each("props>hall", "props>yard yard>hall"))
+    expect next_maps(3s) == [renamed(first, props_to_hall)] and next_maps(6s).is_empty()
+    expect cell_of("hall/old/c") == flat(30, 4, 4)
+  })
+}
+
+test "an image that's renamed twice at once goes straight to its last name" {
+  in_empty_studio(() => {
+    save("a", flat(10, 4, 4).file())
+    main_host().run_function(() => io.make_folders("art/sub"))
+    _ = start_watcher()
+    first = latest_map()
+    rename("a.pgm>b.pgm b.pgm>sub/c.pgm")
+    expect next_maps(3s) == [renamed(first, [("a.pgm", "sub/c.pgm")])] and next_maps(3s).is_empty()
+  })
+}
+
+test "a save straight after a rename shows at once" {
+  in_empty_studio(() => {
+    save("a", flat(10, 2, 2).file())
+    _ = start_watcher(each("--size 8", "--size 2"))
+    acknowledge(1)
+    rename("a.pgm>b.pgm")
+    write_file("art/b.pgm", flat(20, 2, 2).file())
+    wait(100ms)
+    expect latest_map().pictures() == Map.of_pairs([(Text("b.pgm"), flat(20, 2, 2))])
+    expect next_maps(3s).is_empty()
+  })
+}
+
+test "a rename over another image is a save of that one" {
+  in_studio(() => {
+    _ = start_watcher()
+    rename("a.pgm>b.pgm")
+    wait(1s)
+    expect latest_map().pictures()["b.pgm"] == flat('a', 2, 2)
+    wait(2s)
+    expect latest_map().images.keys() == ["b.pgm"] and latest_map().view() == "..../..../aa../aa.."
+  })
+}
+
+test "an image that's moved out of ART, or to a name that's ignored, is removed" {
+  in_studio(() => {
+    save("c", gray("c", 2, 2))
+    _ = start_watcher("--size 8")
+    rename("a.pgm>a.txt b.pgm>.b.pgm")
+    main_host().run_function(() => io.rename("art/c.pgm", "c.pgm"))
+    expect next_maps(1s).is_empty()
+    wait(2s)
+    expect latest_map().images.is_empty()
+  })
+}
+
+test "a rename while the watcher is down makes a new image" {
+  in_empty_studio(() => {
+    save("a", flat(10, 2, 2).file())
+    start_watcher("--size 8").signal(:kill)
+    rename("a.pgm>b.pgm")
+    _ = start_watcher("--size 8")
+    wait(2s)
+    expect latest_map().pictures() == Map.of_pairs([(Text("b.pgm"), flat(10, 2, 2))])
   })
 }
 

@@ -2,7 +2,7 @@
 import file_watch
 import io
 import unix
-import ./cells { Fill, Margin }
+import ./cells { Fill, Margin, Slot }
 import ./geometry { Length }
 import ./layout { Layout, MapNumber, Step }
 import ./map_file { SavedMap }
@@ -268,9 +268,9 @@ fn Output.read_ack(edit self, latest: MapNumber) -> MapNumber {
 // This leaves out the device's number, which can change when the machine restarts.
 fn version_of(stat: io.Stat) -> Text { "{stat.inode} {stat.size} {stat.modified}" }
 
-// Returns whether the sheet already has this image under that name.
-pub fn Output.shows(self, layout: Layout, name: Str, image: Image) -> Bool {
-  rect = layout.images.get(name)?.image else return false
+// Returns whether the sheet already has this image in that slot.
+pub fn Output.shows(self, layout: Layout, slot: Slot?, image: Image) -> Bool {
+  rect = slot?.image else return false
   rect.extent() == image.extent and @sheet_of(layout).pixels(rect) == image.pixels
 }
 

@@ -2,9 +2,9 @@
 import io
 import tasks
 import ./art { Art, Finding }
-import ./cells { Margin }
+import ./cells { Margin, Slot }
 import ./geometry { Length }
-import ./layout { Changes, Layout, Step }
+import ./layout { Changes, Layout, NewNames, Step }
 import ./netpbm { Image }
 import ./output { Output, Published, Recovery, Refusal }
 import ./plan
@@ -141,8 +141,9 @@ fn check_path(path: Path, folder: io.Folder) {
 
 fn Watcher.catch_up(edit self) {
   var images = Map<Text, Image>()
-  for name, finding in take @art.findings(@layout.images) { @accept(name, finding, edit images) }
+  @accept_all(@art.findings(@layout.images), edit images)
   if @output.follow_game(@layout) { @has_news = true }
+  @publish_renames(images)
 
   while @has_news {
     match plan.decide(@layout, @changes, @output.acknowledged, edit @trials) {
@@ -160,6 +161,42 @@ fn Watcher.catch_up(edit self) {
   }
 }
 
+// This comes before any other step, since `changes` goes by the names that the files have now.
+fn Watcher.publish_renames(edit self, images: Map<Text, Image>) {
+  var new_names = @art.take_renames(@changes)
+  while not new_names.is_empty() {
+    var at_hand = copy @changes
+    at_hand.saved.retain((name, _) => images.has(name))
+    step = @layout.next_renamed(new_names, at_hand, @output.acknowledged)
+      else panic("no image is renamed over another")
+
+    // An old name that has a file again stays in the game, since an editor may be saving it.
+    ousted = new_names.keys().filter(
+      name => @art.moves.has_file(name)
+        and not step.layout.images.has(name)
+        and not @changes.removed.has(name)
+    )
+    if ousted.is_empty() {
+      @publish(step, images, new_names.size)
+      return
+    }
+
+    for name in ousted { @call_off_rename(name, edit new_names) }
+  }
+}
+
+// The image keeps its old name, so its file counts as a save under the new one. If another image
+// was to give up that name, the same then goes for it.
+fn Watcher.call_off_rename(edit self, old_name: Str, edit new_names: NewNames) {
+  var name = Text(old_name)
+  loop {
+    @forget_save(name)
+    _ = @changes.removed.swap_remove(name)
+    @art.look_soon(name)
+    name = new_names.swap_remove(name) else return
+  }
+}
+
 // Gets the pixels that the step needs. The files may have changed, so it has to be planned again.
 fn Watcher.read_again(edit self, step: Step, edit images: Map<Text, Image>) {
   images.retain((name, _) => step.placed.has(name))
@@ -170,13 +207,24 @@ fn Watcher.read_again(edit self, step: Step, edit images: Map<Text, Image>) {
     images.has(name) or not (step.placed.has(name) or @art.is_due(name))
   })
 
-  for name, finding in take @art.look_again(missing) { @accept(name, finding, edit images) }
+  @accept_all(@art.look_again(missing, @layout.images), edit images)
 }
+
+fn Watcher.accept_all(edit self, take findings: Map<Text, Finding>, edit images: Map<Text, Image>) {
+  // A save that was waiting from before a rename is found again under the file's new name.
+  waiting = @changes.saved.size
+  @changes.saved.retain((name, _) => not @art.renames.involves(name))
+  if @changes.saved.size < waiting { @has_news = true }
+
+  for name, finding in take findings { @accept(name, finding, edit images) }
+}
+
+fn Watcher.slot_of(self, name: Str) -> Slot? { @art.renames.slot_of(name, @layout.images) }
 
 fn Watcher.accept(edit self, name: Str, take finding: Finding, edit images: Map<Text, Image>) {
   // A removed image leaves the map, and no save of it is left waiting to bring it back.
   claim if old finding is :removed {
-    not @changes.saved.has(name) and @changes.removed.has(name) == @layout.images.has(name)
+    not @changes.saved.has(name) and @changes.removed.has(name) == (@slot_of(name) is not none)
   }
 
   // No earlier save is left waiting to replace a later one.
@@ -203,7 +251,7 @@ fn Watcher.accept(edit self, name: Str, take finding: Finding, edit images: Map<
   match take finding {
     :saved(image) => {
       @forget_change(name)
-      if @output.shows(@layout, name, image) { return }
+      if @output.shows(@layout, @slot_of(name), image) { return }
       @changes.saved[name] = image.extent
       images[name] = image
     }
@@ -213,7 +261,7 @@ fn Watcher.accept(edit self, name: Str, take finding: Finding, edit images: Map<
     }
     :removed => {
       @forget_change(name)
-      if @layout.images.has(name) { @changes.removed.add(name) }
+      if @slot_of(name) is not none { @changes.removed.add(name) }
     }
     :unusable(problem) => {
       @forget_save(name)
@@ -235,13 +283,20 @@ fn Watcher.forget_change(edit self, name: Str) {
   @has_news = true
 }
 
-fn Watcher.publish(edit self, take step: Step, images: Map<Text, Image>) {
+fn Watcher.publish(edit self, take step: Step, images: Map<Text, Image>, renamed: Int = 0) {
   proved require @layout.allows(step, @output.acknowledged)
   claim if succeeds { identical(@layout, (old step).layout) }
 
   @output.publish(@layout, step, images)
   next = step.layout
-  note: LogLine = if next.number == next.first_map { ", on a fresh sheet" } else { "" }
+  note: LogLine = if next.number == next.first_map {
+    ", on a fresh sheet"
+  } else if renamed > 0 {
+    ", {renamed} renamed"
+  } else {
+    ""
+  }
+
   Log.line("map {next.number}: {step.placed.size} placed, {@changes.removed.size} removed{note}")
 
   @changes.saved.retain((name, _) => not step.placed.has(name))
