@@ -138,11 +138,11 @@ pub fn Art.take_renames(edit self, changes: Changes) -> NewNames {
 // This keeps one sheet's worth of pixels. Beyond that, it only keeps those of an image that has the
 // size that it's `shown` in, since they're needed to tell whether it has changed.
 fn Art.look_at_each(edit self, names: [Text], shown: Map<Text, cells.Slot>) -> Map<Text, Finding> {
+  @follow_move(@moves.look_at(@folder, names), shown)
   var findings = Map<Text, Finding>(), room = @side * @side
   for name in names {
     _ = @due.swap_remove(name)
     var finding = @look_at(name) else continue
-    @moves.note_look(name, finding is :removed)
     if finding is :saved(Image { extent, .. }) {
       if extent.area() <= room or @renames.slot_of(name, shown)?.image.extent() == extent {
         room -= extent.area()
@@ -352,6 +352,7 @@ fn Art.note_absence(edit self, name: Str) -> Finding? {
 
   _ = @absent.swap_remove(name)
   _ = @known.swap_remove(name)
+  @moves.forget(name)
   :removed
 }
 

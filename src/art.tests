@@ -433,3 +433,18 @@ test "however floods fall around a save in place, it's found only when it's fini
     expect art.found_in(10s).filter(line => line != still_open) == ["a.pgm bb"]
   }
 }
+
+test "a rename whose reports are lost is followed, unless its size or time has changed too" {
+  var art = watching()
+  shown =
+    Map.of_pairs([(Text("a.pgm"), cells.Slot.around(Rect { x: 0, y: 0, width: 2, height: 1 }, 0))])
+  flood(queue_capacity)
+  io.rename("art/a.pgm", "art/b.pgm")
+  is_changed = each(false, true)
+  if is_changed { io.open_to_write("art/b.pgm").write_at(11, "bb") }
+  with Watch = Backlog {} {
+    while not art.findings(shown).has("b.pgm") { art.wait() }
+  }
+
+  expect art.renames.involves("b.pgm") == not is_changed
+}

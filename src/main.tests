@@ -1041,12 +1041,15 @@ test "any other margin is a wrong command line" {
   })
 }
 
-// Makes renames such as "a.pgm>b.pgm b.pgm>c.pgm", one straight after another.
+// Makes renames such as "a.pgm>b.pgm b.pgm>c.pgm", one straight after another, and any folders
+// that they need.
 fn rename(renames: Str) {
   main_host().run_function(() => {
     for pair in renames.words() {
       (from, some(to)) = pair.cut('>') else panic("a rename has two names")
-      io.Folder.open_to_edit("art").rename(from, to)
+      top = io.Folder.open_to_edit("art")
+      if to.cut_last('/') is (folder, some(_)) { top.make_folders(folder) }
+      top.rename(from, to)
     }
   })
 }
@@ -1171,6 +1174,47 @@ test "a rename while the watcher is down makes a new image" {
     _ = start_watcher("--size 8")
     wait(2s)
     expect latest_map().pictures() == Map.of_pairs([(Text("b.pgm"), flat(10, 2, 2))])
+  })
+}
+
+test "images keep their places in a folder that's too new for the watch to see into" {
+  in_empty_studio(() => {
+    save_props()
+    _ = start_watcher("--size 8 --margin 1")
+    first = latest_map()
+    rename("props>hall hall/old>hall/new")
+    second = renamed(first, props_to_hall[..2] + [("props/old/c.pgm", "hall/new/c.pgm")])
+    expect next_maps(3s) == [second]
+
+    rename("d.pgm>yard/e.pgm")
+    expect next_maps(3s) == [renamed(second, [("d.pgm", "yard/e.pgm")])]
+
+    main_host().run_function(() => {
+      io.make_folders("art/attic")
+      io.rename("art/yard", "art/attic/box")
+      io.open_to_write("art/attic/box/e.pgm").write_at(0, flat(50, 2, 2).file())
+    })
+
+    expect next_maps(100ms).all(map => map.images.size == 4 and not map.images.has("yard/e.pgm"))
+    expect cell_of("attic/box/e") == flat(50, 4, 4)
+  })
+}
+
+test "hard links each keep their own place, and a new link isn't a rename" {
+  in_empty_studio(() => {
+    save("props/a", stripes([10, 20], 2).file())
+    _ = start_watcher("--size 8 --margin 1")
+    main_host()
+      .run_function(() => file_details.make_hard_link("art/props/a.pgm", "art/props/0.tile.pgm"))
+    wait(1s)
+    linked = latest_map()
+    rename("props>new/hall")
+    expect next_maps(3s) == [
+      renamed(linked, [
+        ("props/a.pgm", "new/hall/a.pgm"),
+        ("props/0.tile.pgm", "new/hall/0.tile.pgm"),
+      ]),
+    ]
   })
 }
 
