@@ -1218,6 +1218,120 @@ test "hard links each keep their own place, and a new link isn't a rename" {
   })
 }
 
+test "an editor that keeps a backup under an image's name never takes the image out of the game" {
+  in_empty_studio(() => {
+    save("a", flat(10, 2, 2).file())
+    has_room = each(true, false)
+    _ = start_watcher(if has_room { "--size 4" } else { "--size 2" })
+    acknowledge(1)
+    first = latest_map()
+    rename("a.pgm>a.old.pgm")
+    var maps = next_maps(each(0s, 1s))
+    write_file("art/a.pgm", "P5 2 2")
+    pause = each(0s, 500ms, 5s)
+    maps.append(next_maps(pause))
+    expect latest_map().pictures()["a.pgm"] == flat(10, 2, 2)
+
+    write_file("art/a.pgm", flat(20, 2, 2).file())
+    maps.append(next_maps(200ms))
+    expect latest_map().pictures()["a.pgm"] == flat(20, 2, 2) and next_maps(3s).is_empty()
+    expect maps.all(map => map.images.has("a.pgm"))
+    if has_room {
+      expect latest_map().pictures()["a.old.pgm"] == flat(10, 2, 2)
+    }
+
+    keeps_place = latest_map().images.get("a.old.pgm") == first.images["a.pgm"]
+    expect keeps_place == (has_room and pause < 2s)
+  })
+}
+
+test "when the first name of a chain is being saved, the others count as saves" {
+  in_studio(() => {
+    _ = start_watcher()
+    rename("b.pgm>c.pgm a.pgm>b.pgm")
+    write_file("art/a.pgm", "P5 2 2")
+    wait(3s)
+    pictures =
+      latest_map().pictures().map((name, picture) => "{name} {picture.samples.utf8_lossy()}")
+    expect pictures.sorted() == ["a.pgm aaaa", "b.pgm aaaa", "c.pgm bbbb"]
+  })
+}
+
+test "a renamed image that's half saved, too large or waiting keeps its previous version" {
+  in_studio(() => {
+    watcher = start_watcher()
+    use_up_the_room()
+    save("a", each(concat(["P5 2 2"]), gray("3", 9, 1), gray("3", 2, 2)))
+    before = latest_map()
+    logged = watcher.stderr().size
+    rename("a.pgm>c.pgm")
+    expect next_maps(3s, acknowledges: false) == [renamed(before, [("a.pgm", "c.pgm")])]
+
+    is_waiting = read_file_bytes("art/c.pgm") == gray("3", 2, 2)
+    acknowledge(4)
+    expect latest_map().pictures()["c.pgm"] == flat(if is_waiting { '3' } else { '2' }, 2, 2)
+    expect latest_map().images.size == 2 and not watcher.stderr()[logged..].contains("a.pgm")
+  })
+}
+
+test "with a margin, an image that becomes a tile or stops being one gets another cell" {
+  in_empty_studio(() => {
+    (from, to) = each(("a.pgm", "a.tile.pgm"), ("a.tile.pgm", "a.pgm"))
+    write_file("art/{from}", drawing(:a, 0, 2, 2).file())
+    margin = each(0, 1)
+    _ = start_watcher("--size 8 --margin {margin}")
+    first = latest_map()
+    rename("{from}>{to}")
+    for map in next_maps(3s, acknowledges: false) { check_cells(map) }
+    check_cells(first)
+    expect latest_map().images.keys() == [to]
+    expect (latest_map().images[to] == first.images[from]) == (margin == 0)
+  })
+}
+
+test "a rename that isn't in a map yet holds up no other save, and outlasts a fresh sheet" {
+  in_studio(() => {
+    _ = start_watcher()
+    acknowledge(1)
+    rename("a.pgm>c.pgm")
+    save("b", gray("B", 1, 4))
+    fresh = latest_map()
+    expect fresh.view() == "Baa./Baa./B.../B..."
+    expect next_maps(2s) == [renamed(fresh, [("a.pgm", "c.pgm")])]
+  })
+}
+
+test "a save of one image of a renamed folder brings the others' new names with it" {
+  in_empty_studio(() => {
+    save_props()
+    _ = start_watcher("--size 8")
+    second = renamed(latest_map(), props_to_hall)
+    rename("props>hall")
+    main_host().run_function(() => io.save("art/hall/a.pgm", flat(50, 2, 2).file()))
+    expect next_maps(100ms) is [map] and Set.of(map.images.keys()) == Set.of(second.images.keys())
+    expect cell_of("hall/a") == flat(50, 2, 2) and next_maps(3s).is_empty()
+  })
+}
+
+test "whatever fails during a rename, the game's pixels stay, and the new name shows in the end" {
+  in_studio(() => {
+    watcher = start_watcher()
+    first = latest_map()
+    rename("a.pgm>c.pgm")
+    main_host().run_function(() => io.sync_tree("."))
+    simulate(() => {
+      wait(3s)
+      watcher.signal(:kill)
+    })
+
+    expect first.view() == "aabb/aabb/..../...." and latest_map().view().contains("aa")
+    _ = start_watcher()
+    wait(2s)
+    expect latest_map().pictures()
+      == Map.of_pairs([(Text("b.pgm"), flat('b', 2, 2)), (Text("c.pgm"), flat('a', 2, 2))])
+  })
+}
+
 type Name = a | b | c | d
 type Side = Int where 1 <= it <= 4
 type Shade = Int where 0 <= it <= 3
