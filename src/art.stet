@@ -113,7 +113,9 @@ pub fn Art.findings(edit self, shown: Map<Text, cells.Slot> = Map()) -> Map<Text
   _ = @note_reported(shown)
   if @due.is_empty() { @moves.forget_departures() }
   now = Clock.monotonic()
-  @look_at_each(@due.filter_map((name, time) => if time <= now { copy name } else { none }), shown)
+  names = @due.filter_map((name, time) => if time <= now { copy name } else { none })
+  if not names.is_empty() { @follow_unreported_moves(shown) }
+  @look_at_each(names, shown)
 }
 
 // Whether the image may have changed, in which case there's a finding about it to come.
@@ -138,7 +140,6 @@ pub fn Art.take_renames(edit self, changes: Changes) -> NewNames {
 // This keeps one sheet's worth of pixels. Beyond that, it only keeps those of an image that has the
 // size that it's `shown` in, since they're needed to tell whether it has changed.
 fn Art.look_at_each(edit self, names: [Text], shown: Map<Text, cells.Slot>) -> Map<Text, Finding> {
-  @follow_move(@moves.look_at(@folder, names), shown)
   var findings = Map<Text, Finding>(), room = @side * @side
   for name in names {
     _ = @due.swap_remove(name)
@@ -172,6 +173,10 @@ fn Art.look_at_each(edit self, names: [Text], shown: Map<Text, cells.Slot>) -> M
   slots = Map.of(findings.keys(), name => (copy name, @renames.slot_of(name, shown)))
   written = @note_reported(shown)
   findings.retain((name, _) => sources[name] is not some(id) or not written.has(id))
+
+  // A rename is called off if its old name has a file, unless that's known to be another image's.
+  soon = Clock.monotonic() + settle_time
+  if @renames.deadlines().any(time => time <= soon) { @follow_unreported_moves(shown) }
 
   // If an image has left or taken a name meanwhile, there's no telling which file was read.
   findings.retain((name, _) => slots[name] == @renames.slot_of(name, shown))
@@ -248,6 +253,12 @@ fn Art.note(edit self, change: unix.Change, shown: Map<Text, cells.Slot>) {
       @look_by(name, settled)
     }
   }
+}
+
+// This takes in images whose time hasn't come, since they may have traded names with the others.
+fn Art.follow_unreported_moves(edit self, shown: Map<Text, cells.Slot>) {
+  changed = @due.keys().filter(name => not @absent.has(name))
+  @follow_move(@moves.look_at(@folder, changed), shown)
 }
 
 fn Art.follow_move(edit self, move: Move, shown: Map<Text, cells.Slot>) {

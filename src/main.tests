@@ -1200,6 +1200,40 @@ test "images keep their places in a folder that's too new for the watch to see i
   })
 }
 
+test "an image is still followed after its folder is renamed over an empty one" {
+  in_empty_studio(() => {
+    save("yard/a", flat(10, 4, 4).file())
+    main_host().run_function(() => io.make_folders("art/loft"))
+    _ = start_watcher()
+    first = latest_map()
+    rename("yard>loft loft/a.pgm>hall/b.pgm")
+    expect next_maps(3s) == [renamed(first, [("yard/a.pgm", "hall/b.pgm")])]
+  })
+}
+
+test "an image takes the name of one that has just gone into a new folder, and both keep their places" {
+  in_studio(() => {
+    _ = start_watcher()
+    first = latest_map()
+    rename("a.pgm>old/a.pgm b.pgm>a.pgm")
+    expect next_maps(3s) == [renamed(first, [("a.pgm", "old/a.pgm"), ("b.pgm", "a.pgm")])]
+  })
+}
+
+test "an image that takes a name unreported, just as the map gives it up, calls off no rename" {
+  in_empty_studio(() => {
+    for name in ["a", "hall/a"] { save(name, flat(10, 2, 4).file()) }
+    _ = start_watcher()
+    first = latest_map()
+    rename("hall>yard")
+    wait(1900ms + 10ms * each(0..12))
+    rename("a.pgm>hall/a.pgm")
+    wait(3s)
+    expect latest_map().images
+      == renamed(first, [("hall/a.pgm", "yard/a.pgm"), ("a.pgm", "hall/a.pgm")]).images
+  })
+}
+
 test "hard links each keep their own place, and a new link isn't a rename" {
   in_empty_studio(() => {
     save("props/a", stripes([10, 20], 2).file())
@@ -1342,6 +1376,7 @@ type Deed =
   | undo            // back to the pixels that are showing
   | save_half
   | remove
+  | rename(Name)
 
 // Most turns have no trouble, so that saves pile up behind a lagging game.
 type Luck = Int where 0 <= it <= 25
@@ -1386,8 +1421,22 @@ fn Name.file(self) -> Text {
   if self is :d { "d.tile.pgm" } else { "{@name}.pgm" }
 }
 
-fn do_deed(edit files: Map<Text, Picture?>, model: Model, name: Name, deed: Deed) {
+fn do_deed(
+  edit files: Map<Text, Picture?>,
+  edit model: Model,
+  name: Name,
+  deed: Deed,
+  is_watched: Bool,
+) {
   file = name.file()
+  if deed is :rename(other) {
+    if other == name { return }
+    files[other.file()] = files.swap_remove(file) else return
+    rename("{file}>{other.file()}")
+    if is_watched { model.rename(file, other.file()) }
+    return
+  }
+
   shown = model.shown(file) else drawing(name, 0, 3, 3)
   if deed is :remove {
     if files.swap_remove(file) is not none { remove_file("art/{file}") }
@@ -1398,7 +1447,7 @@ fn do_deed(edit files: Map<Text, Picture?>, model: Model, name: Name, deed: Deed
     :save(shade, width, height) => drawing(name, shade, width, height)
     :repaint(shade) => drawing(name, shade, shown.width, shown.height)
     :undo => shown
-    :save_half | :remove => none
+    :save_half | :remove | :rename(_) => none
   }
 
   write_file("art/{file}", picture?.file() else concat(["P5 2 2 255\nxxx"]))
@@ -1435,10 +1484,11 @@ fn compare_with_model(options: Str, turns: [Turn]) {
       _ = backups.push_unique(output_file("map.json"))
       if is_killed { watcher.signal(:kill) }
       if loss is some(what) { suffer(what, backups, game_lag else 0) }
-      do_deed(edit files, model, first.0, first.1)
-      if second is some((name, deed)) { do_deed(edit files, model, name, deed) }
+      is_watched = not is_killed and not is_map_lost
+      do_deed(edit files, edit model, first.0, first.1, is_watched)
+      if second is some((name, deed)) { do_deed(edit files, edit model, name, deed, is_watched) }
       if is_killed { watcher = start_command("art out") } else if is_map_lost { wait(5s) }
-      if is_killed or is_map_lost {
+      if not is_watched {
         model.restart(is_map_lost, is_map_lost and (is_killed or loss == :replace_sheet))
       }
 
@@ -1448,6 +1498,52 @@ fn compare_with_model(options: Str, turns: [Turn]) {
       write_file("out/ack", "{model.acknowledge(game_lag else continue)}")
       check_for(1, edit model)
     }
+  })
+}
+
+type Room = hall | yard | loft
+type Tidying = move_image(Name, Room?, Name) | rename_room(Room, Room)
+
+// `paths` has each image's file. Nothing is renamed over anything else.
+fn tidy(edit paths: List<Text>, tidying: Tidying) {
+  match tidying {
+    :move_image(image, room, name) => {
+      to = (room.map(each => "{each.name}/") else "") + "{name.name}.pgm"
+      if not paths.has(to) { rename("{replace(edit paths[Int(image)], to)}>{to}") }
+    }
+    :rename_room(from, to) => {
+      if paths.any(path => path.starts_with(to.name)) { return }
+      if not paths.any(path => path.starts_with(from.name)) { return }
+      rename("{from.name}>{to.name}")
+      for edit path in paths { path = path.replace(from.name, to.name) }
+    }
+  }
+}
+
+test "however a full sheet's art is tidied, every map has each image in its place, under one name" (
+  steps: [(Tidying, Shade); 12],
+) {
+  in_empty_studio(() => {
+    var paths: List<Text> = ["a.pgm", "hall/a.pgm", "hall/b.pgm", "yard/a.pgm"]
+    for image, path in paths { write_file("art/{path}", flat(u8(image), 2, 2).file()) }
+    watcher = start_watcher("--size 8 --margin 1")
+    first = latest_map()
+    places = paths.map(path => first.images[path])
+    var names = paths.map(path => Set.of([path]))
+    for at, (tidying, pause) in steps {
+      tidy(edit paths, tidying)
+      for image, path in paths { names[image].add(path) }
+      time = if at == steps.size - 1 { 3s } else { [0s, 20ms, 40ms, 1s][pause] }
+      for map in next_maps(time, acknowledges: false) {
+        expect map.sheet == first.sheet and map.images.size == places.size
+        for image, place in places {
+          expect names[image].any(name => map.images.get(name) == place)
+        }
+      }
+    }
+
+    for image, path in paths { expect latest_map().images.get(path) == places[image] }
+    expect not watcher.stderr().contains("not updating")
   })
 }
 

@@ -18,6 +18,10 @@ pub type Model {
   was_wanted: Pictures = Map(),
   // The maps that the game may be on, oldest first. It misses one that's replaced at once.
   seen: List<Seen>,
+  // The images that have to keep their places, by their new names.
+  old_names: Map<Text, Text> = Map(),
+  // The versions that may keep theirs, if there's room for what's been saved under their old names.
+  backups: Pictures = Map(),
   acknowledged: Int = 0,
   is_map_lost: Bool = false,
   are_pixels_lost: Bool = false,
@@ -30,11 +34,35 @@ pub fn Model.new(first: GameMap) -> Model {
 
 fn Model.latest(self) -> Seen { @seen[@seen.size - 1] }
 
-pub fn Model.shown(self, name: Str) -> Picture? { @latest().pictures.get(name) }
+pub fn Model.shown(self, name: Str) -> Picture? {
+  if @old_names.get(name) is some(old_name) { return @latest().pictures[old_name] }
+  if @old_names.values().has(name) { none } else { @latest().pictures.get(name) }
+}
+
+// A rename that the watcher is there to see.
+pub fn Model.rename(edit self, from: Str, to: Str) {
+  changes_margin = @latest().map.margin > 0 and from.contains(".tile") != to.contains(".tile")
+  if @shown(from) is none or @shown(to) is not none or changes_margin { return }
+  old_name = @old_names.swap_remove(from) else from
+  if old_name != to { @old_names[to] = old_name }
+  if @wanted.swap_remove(from) is some(picture) { @wanted[to] = picture }
+  if @was_wanted.swap_remove(from) is some(picture) { @was_wanted[to] = picture }
+}
+
+// A save under a name that an image has only just left is a save of that image, by rule 4.
+fn Model.find_backups(edit self, files: Map<Text, Picture?>) {
+  for name, old_name in copy @old_names {
+    if not files.has(old_name) or @old_names.has(old_name) { continue }
+    _ = @old_names.swap_remove(name)
+    @backups[name] = @latest().pictures[old_name]
+    @wanted[old_name] = @backups[name]
+  }
+}
 
 // `files` has every file that exists, with none for one that's half saved. A save that was waiting
 // for room then waits for that one to end.
 pub fn Model.look_at(edit self, files: Map<Text, Picture?>) {
+  @find_backups(files)
   @wanted.retain((name, _) => files.has(name))
   for name, file in files {
     was_wanted = @wanted.swap_remove(name) is not none
@@ -92,7 +120,7 @@ fn step_inside(from: Int, length: Int, is_tile: Bool) -> Int {
 
 // Checks what has to be true at any moment.
 pub fn Model.check_map(edit self, map: GameMap) {
-  before = @latest()
+  var before = @latest()
   now = Seen(map)
 
   check_cells(map)
@@ -103,6 +131,8 @@ pub fn Model.check_map(edit self, map: GameMap) {
   // Rule 5.
   if map == before.map { return }
   expect map.map > before.map.map and map.margin == before.map.margin
+
+  renames = @follow_renames(edit before, now)
 
   // Rules 4 and 5: an image is all of one complete save, and never goes back to an older one.
   for name, picture in now.pictures {
@@ -116,22 +146,53 @@ pub fn Model.check_map(edit self, map: GameMap) {
     expect @are_pixels_lost
       or before.pictures.all((name, _) => now.pictures.has(name) or not @wanted.has(name))
   } else {
-    @check_step(before, now)
+    @check_step(before, now, renames)
   }
 
   @seen.push(now)
 }
 
-fn Model.check_step(self, before: Seen, now: Seen) {
-  var unshown = List<Picture>()
+// Gives the images of `before` the names that they've taken since. Returns how many have.
+fn Model.follow_renames(edit self, edit before: Seen, now: Seen) -> Int {
+  for name, picture in @backups {
+    if now.pictures.get(name) != picture { continue }
+    @was_wanted[name] = picture
+    _ = @wanted.get_or_insert(name, picture)
+  }
+
+  was = copy before
+  var taken = Map<Text, Text>()
+  while @old_names.keys().first_where(name => {
+    not now.pictures.has(@old_names[name]) or taken.has(@old_names[name])
+  }) is some(name) {
+    old_name = @old_names.swap_remove(name) else panic("it was just found")
+    taken[name] = old_name
+    _ = before.pictures.swap_remove(old_name)
+    _ = before.map.images.swap_remove(old_name)
+  }
+
+  for name, old_name in taken {
+    before.pictures[name] = was.pictures[old_name]
+    before.map.images[name] = was.map.images[old_name]
+  }
+
+  // Rule 9: no image has both names. Rule 6 then sees that it has one.
+  expect @old_names.all((name, _) => was.pictures.has(name) or not now.pictures.has(name))
+  taken.size
+}
+
+fn Model.check_step(self, before: Seen, now: Seen, renames: Int) {
+  var unshown = List<(Text, Picture)>()
   for source in [@was_wanted, @wanted] {
     for name, picture in source {
-      if before.pictures.get(name) != picture { _ = unshown.push_unique(picture) }
+      if before.pictures.get(name) != picture { _ = unshown.push_unique((copy name, picture)) }
     }
   }
 
   // Only a change makes a map.
-  expect not unshown.is_empty() or before.pictures.any((name, _) => not @wanted.has(name))
+  expect renames > 0
+    or not unshown.is_empty()
+    or before.pictures.any((name, _) => not @wanted.has(name))
 
   is_same_sheet = now.map.sheet == before.map.sheet
   for name, picture in before.pictures {
@@ -147,7 +208,7 @@ fn Model.check_step(self, before: Seen, now: Seen) {
   // A fresh sheet waits for the game, and is for an image that fits in no gap.
   if is_same_sheet { return }
   expect @acknowledged > 0 and @seen[0].map.sheet == before.map.sheet and not unshown.is_empty()
-  if unshown is [only] {
+  if unshown is [(_, only)] {
     expect not has_gap(now.map.size, before.map.cells().values(), framed(only, now.map.margin))
   }
 }
@@ -155,6 +216,7 @@ fn Model.check_step(self, before: Seen, now: Seen) {
 // Checks what has to be true once the watcher has had time for all that has happened.
 pub fn Model.check_settled(edit self, sheets: [Text]) {
   Seen { map, pictures, cells } = @latest()
+  expect @old_names.is_empty()
   expect not @is_map_lost and pictures.all((name, _) => @wanted.has(name))
   if @acknowledged > 0 and @seen[0].map.sheet == map.sheet { expect sheets == [map.sheet] }
 
@@ -177,6 +239,7 @@ pub fn Model.check_settled(edit self, sheets: [Text]) {
   }
 
   @was_wanted = @wanted
+  @backups.clear()
 }
 
 fn has_gap(size: Int, in_use: [Place], picture: Picture) -> Bool {

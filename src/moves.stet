@@ -20,7 +20,13 @@ pub fn Moves.has_file(self, name: Str) -> Bool { @present.has(name) }
 
 // Takes a change to an image or a folder, and returns the move that it completes, if any.
 pub fn Moves.note(edit self, path: Str, change: unix.Change) -> Move {
-  if change.kind is :moved_away | :removed {
+  // A removed folder was empty, and may be reported after the one that was renamed over it.
+  if change.kind is :removed {
+    if not change.is_folder { @forget(path) }
+    return []
+  }
+
+  if change.kind is :moved_away {
     prefix = "{path}/"
     names: List<Text> = if change.is_folder {
       @present.filter(name => name.starts_with(prefix)).keys()
@@ -28,11 +34,8 @@ pub fn Moves.note(edit self, path: Str, change: unix.Change) -> Move {
       [path]
     }
 
-    for name in names {
-      if change.kind is :removed { @forget(name) } else { _ = @present.swap_remove(name) }
-    }
-
-    if change.kind is :moved_away { @departures[change.move_id] = Departure { path, names } }
+    for name in names { _ = @present.swap_remove(name) }
+    @departures[change.move_id] = Departure { path, names }
     return []
   }
 
@@ -40,16 +43,14 @@ pub fn Moves.note(edit self, path: Str, change: unix.Change) -> Move {
   if change.kind is not :moved_here { return [] }
   from = @departures.swap_remove(change.move_id) else return []
   move = from.names.map(name => (copy name, path + name[from.path.size..]))
-  @record(move)
-  move
-}
-
-fn Moves.record(edit self, move: Move) {
-  for (from, to) in move {
-    _ = @present.swap_remove(from)
+  for (name, to) in move {
     @present.add(to)
-    if @stats.swap_remove(from) is some(stat) { @stats[to] = stat }
+
+    // The file that was there may have left unreported, so `look_at` still needs its Stat.
+    if not @stats.has(to) and @stats.swap_remove(name) is some(stat) { @stats[to] = stat }
   }
+
+  move
 }
 
 // Returns the moves to these names that weren't reported, as happens inside a folder that has only
@@ -58,11 +59,12 @@ pub fn Moves.look_at(edit self, folder: io.Folder, names: [Text]) -> Move {
   found = names.filter_map(name => Sighting { name, stat: try stat_of(folder, name) })
   var arrivals = Map<Int, List<Sighting>>()  // By inode.
   for each in found {
-    if not @stats.has(each.name) { arrivals.get_or_insert(each.stat.inode, []).push(each) }
+    if @stats.get(each.name) is some(was) and was.is_same_file(each.stat) { continue }
+    arrivals.get_or_insert(each.stat.inode, []).push(each)
   }
 
   move: Move = if arrivals.is_empty() { [] } else { @moves_to(arrivals, folder) }
-  @record(move)
+  for (from, _) in move { @forget(from) }
   for Sighting { name, stat } in found {
     @present.add(name)
     @stats[name] = stat

@@ -2,7 +2,7 @@
 import ./cells { Fill, Margin, Slot }
 import ./layout { Changes, NewNames }
 
-// The old and the new name of each file that one rename moved. A folder's rename moves many.
+// The old and the new name of each of the files that have moved at once, as a folder's do.
 pub type Move = List<(Text, Text)>
 
 data Rename {
@@ -37,24 +37,37 @@ pub fn Renames.deadlines(self) -> List<MonotonicTime> {
 // deadline.
 pub fn Renames.follow(edit self, move: Move, shown: Map<Text, Slot>, deadline: MonotonicTime) {
   @move_count += 1
-  for (from, to) in move {
-    if not @keeps_place(from, to, shown) { continue }
+  var moved = Map<Text, Rename>()
+  for to, from in @sources_that_keep_place(move, shown) {
     old_name = @old_names.swap_remove(from) else from
-    var rename = @pending.swap_remove(old_name) else Rename { new_name: from, deadline }
-    if to == old_name { continue }
-    rename.new_name = to
-    rename.moves.push(@move_count)
+    was = @pending.swap_remove(old_name) else Rename { new_name: from, deadline }
+    moved[old_name] = Rename { ..was, new_name: to, moves: was.moves + [@move_count] }
+  }
+
+  for old_name, rename in moved {
+    if rename.new_name == old_name { continue }
     @pending[old_name] = rename
-    @old_names[to] = old_name
+    @old_names[rename.new_name] = old_name
   }
 }
 
-// A move over another image is a save of that one. And a margin that's filled in another way needs
-// another cell, since the game is showing this one.
-fn Renames.keeps_place(self, from: Str, to: Str, shown: Map<Text, Slot>) -> Bool {
-  @slot_of(from, shown) is not none
-    and @slot_of(to, shown) is none
-    and (@margin == 0 or Fill.for_name(from) == Fill.for_name(to))
+// The names that those images had before the move, by the names that they have after it.
+fn Renames.sources_that_keep_place(self, move: Move, shown: Map<Text, Slot>) -> Map<Text, Text> {
+  // A margin that's filled in another way needs another cell, since the game is showing this one.
+  able = move.filter(((from, to)) => {
+    @slot_of(from, shown) is not none and (@margin == 0 or Fill.for_name(from) == Fill.for_name(to))
+  })
+
+  // A move over an image that stays is a save of that one, so the moved image stays too.
+  var sources = Map.of(able, ((from, to)) => (copy to, copy from))
+  leaving = Set.of(sources.values())
+  for (_, to) in able {
+    if leaving.has(to) or @slot_of(to, shown) is none { continue }
+    var taken = copy to
+    while sources.swap_remove(taken) is some(from) { taken = from }
+  }
+
+  sources
 }
 
 // Takes out the renames for the next map. One is ready at its deadline, or once there's a change

@@ -41,6 +41,13 @@ test "a file that isn't in the map has no place to keep, nor has one that's move
   expect outcome("a>x a>y") == "a>x"  // The second is another file.
 }
 
+test "the images of one move may take each other's names, unless the last is over one that stays" {
+  (move, expected) = each(("a>b b>a", "a>b b>a"), ("a>b b>x", "a>b b>x"), ("a>b b>c", ""))
+  var renames = Renames(0)
+  renames.hear(move)
+  expect renames.ready_in(2s) == expected
+}
+
 test "an image that becomes a tile keeps its place only if there's no margin" {
   expect outcome("a>a.tile.pgm") == "a>a.tile.pgm"
   expect outcome("a>a.tile.pgm", 1) == ""
