@@ -250,8 +250,31 @@ spec fn Layout.has_clash(self, new_names: NewNames) -> Bool {
 }
 
 fn Layout.renamed(self, new_names: NewNames) -> Layout? {
+  claim (result is none) == @has_clash(new_names)
+  claim if result is some(next) { identical(next, Layout { ..self, images: next.images }) }
+  claim if result is some(next) {
+    every name, slot in @images { next.images.get(new_name(name, new_names)) == slot }
+  }
+
+  claim if result is some(next) {
+    every now, slot in next.images {
+      any name, was in @images { new_name(name, new_names) == now and was == slot }
+    }
+  }
+
   var images = Map<Text, Slot>()
   for name, slot in @images {
+    invariant are_apart(images)
+    invariant every each, was in @images {
+      _rest.has(each) or images.get(new_name(each, new_names)) == was
+    }
+
+    invariant every taken, shown in images {
+      any each, was in @images {
+        not _rest.has(each) and new_name(each, new_names) == taken and was == shown
+      }
+    }
+
     now = new_name(name, new_names)
     if images.has(now) { return none }
     images[now] = slot
