@@ -40,7 +40,7 @@
 - Another user's save takes a second or two longer while ART is flooded with changes, and 5 seconds
   after an overflow.
 - An image leaves the map once its file has been missing for 2 seconds, since some editors remove a
-  file before they save it.
+  file before they save it. If the same file comes back sooner under another name, it was renamed.
 - An image that's renamed within ART keeps its rectangle, with the exceptions in README.md. Its name
   changes in the map after those 2 seconds, or as soon as there's a save to show under either name.
 - Images that were renamed with one folder, or that took each other's names, change in the same map,
