@@ -243,16 +243,26 @@ fn Art.note(edit self, change: unix.Change, shown: Map<Text, cells.Slot>) {
       @look_below("", settled)
     }
     _ if change.is_folder => if not is_hidden(name) {
-      @follow_move(@moves.note(name, change), shown)
+      @follow_reported_move(name, change, shown)
       @look_below(name, settled)
     }
     _ if not is_image(name) => {}
     else => {
-      @follow_move(@moves.note(name, change), shown)
+      @follow_reported_move(name, change, shown)
       @follow_name(name, change)
       @look_by(name, settled)
     }
   }
+}
+
+fn Art.follow_reported_move(
+  edit self,
+  name: Str,
+  change: unix.Change,
+  shown: Map<Text, cells.Slot>,
+) {
+  move = @moves.note(name, change, to => @renames.slot_of(to, shown) is not none)
+  @follow_move(move, shown)
 }
 
 // This takes in images whose time hasn't come, since they may have traded names with the others.

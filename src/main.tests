@@ -1234,6 +1234,16 @@ test "an image that takes a name unreported, just as the map gives it up, calls 
   })
 }
 
+test "an image isn't taken for a file that had its new name just before" {
+  in_studio(() => {
+    for name in ["c", "d"] { save(name, "P5 2 2") }
+    _ = start_watcher()
+    first = latest_map()
+    rename("c.pgm>d.pgm a.pgm>c.pgm")
+    expect next_maps(3s) == [renamed(first, [("a.pgm", "c.pgm")])]
+  })
+}
+
 test "hard links each keep their own place, and a new link isn't a rename" {
   in_empty_studio(() => {
     save("props/a", stripes([10, 20], 2).file())

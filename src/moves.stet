@@ -19,7 +19,7 @@ pub fn Moves.new(names: [Text]) -> Moves { Moves { present: Set.of(names) } }
 pub fn Moves.has_file(self, name: Str) -> Bool { @present.has(name) }
 
 // Takes a change to an image or a folder, and returns the move that it completes, if any.
-pub fn Moves.note(edit self, path: Str, change: unix.Change) -> Move {
+pub fn Moves.note(edit self, path: Str, change: unix.Change, is_shown: fn(Str) -> Bool) -> Move {
   // A removed folder was empty, and may be reported after the one that was renamed over it.
   if change.kind is :removed {
     if not change.is_folder { @forget(path) }
@@ -46,8 +46,11 @@ pub fn Moves.note(edit self, path: Str, change: unix.Change) -> Move {
   for (name, to) in move {
     @present.add(to)
 
-    // The file that was there may have left unreported, so `look_at` still needs its Stat.
-    if not @stats.has(to) and @stats.swap_remove(name) is some(stat) { @stats[to] = stat }
+    // Each Stat has to stay with its image. One that's shown under this name keeps it for now, and
+    // `look_at` finds out whether its file was replaced or has left unreported.
+    if is_shown(to) { continue }
+    _ = @stats.swap_remove(to)
+    if @stats.swap_remove(name) is some(stat) { @stats[to] = stat }
   }
 
   move

@@ -47,7 +47,8 @@ for path, image in zip(paths, images):
     os.makedirs(os.path.dirname(f"art/{path}"), exist_ok=True)
     write(f"art/{path}", pam(*image))
 
-watcher = subprocess.Popen([os.environ["PROGRAM"], "art", "out", "--size", str(per_row * SIDE)], stderr=open("log", "wb"))
+log = open("log", "wb")
+watcher = subprocess.Popen([os.environ["PROGRAM"], "art", "out", "--size", str(per_row * SIDE)], stderr=log)
 try:
     game.wait_to_see({paths[0]: images[0]})
     places = [game.map["images"][path] for path in paths]
