@@ -57,3 +57,64 @@ README.md or NOTES.md allows each of these. I saw each, and each could hurt an a
 - If the sheet is lost while an image is half saved, the next map lacks that image.
 - If OUT is wiped while the watcher is down, it starts again at map 1 on a new sheet-1.pam, with no
   warning to restart the game.
+
+## 2027-01-07, at 138017d
+This one left renames to the review above. I ran the built program with artists competing under a slow
+game, odd Netpbm headers and file names, pipes and links named like images, several ways of writing the
+acknowledgment, ART inside OUT, folders rearranged during an overflow, and `--size 65536`. I didn't try
+saves by another user, unreadable files or a full disk.
+
+500 random runs mixed saves, saves through a mapping, removals, kills, changes of size and margin, and
+lost maps and sheets, and checked every pixel of the game's cells. None showed a wrong pixel or number.
+Eight left a hidden `.sheet-N.pam.*.saving~` in OUT, which later starts didn't remove.
+
+With 50,000 images of mixed sizes, a save took 0.3 s and a restart 7 s. Exporting 50,000 images again
+while they all had no room held up another save for 16 s, and 20,000 did for 4 s.
+
+### Bugs, worst first
+Images are binary PGMs unless a case says otherwise, and numbers are their greys. Those that a case
+begins with are in map 1, and the game acknowledges each map unless a case says otherwise.
+
+**1. With a slow game, one image's frequent saves can keep another's from showing for as long as they last.**
+- Input: with `--size 6`, a.pgm is 2 by 2 and z.pgm is 6 by 2, both all 10, so the sheet is 44% full.
+  After map 1, the game reads the latest map, takes 1 s to load it, acknowledges it, and repeats. Save
+  a.pgm in a new grey every 0.4 s, as an editor that saves each stroke would. After eight of those,
+  save z.pgm once, all 99.
+- Right: z.pgm shows all 99 within a few acknowledgments. Rule 6 in NOTES.md says "What I save shows up
+  if there's room for it, whatever else is waiting".
+- Seen: after 60 s, 150 more maps have shown later saves of a.pgm, and the game has acknowledged map
+  156, but z.pgm is still all 10. Its only line says that it's waiting for the game. It shows once the
+  saves of a.pgm stop. That happened in all five tries, and in all three with every length 512 times
+  as large. It didn't with a save every 0.7 s, or with a game that takes 20 ms.
+
+**2. A copy of the sheet that someone keeps in OUT is deleted.**
+- Input: with `--size 4`, a.pgm is 1 by 1, all 10. In OUT, copy sheet-1.pam to sheet-0.pam and to
+  sheet-20270107.pam. Save a.pgm in 20. Then kill the watcher and start it again.
+- Right: both copies stay. NOTES.md says "Someone else's file in OUT is left alone, even if it's named
+  like a sheet", and the watcher never made a sheet of either name.
+- Seen: sheet-0.pam goes when map 2 is acknowledged, and sheet-20270107.pam at the restart. Nothing is
+  logged about either.
+
+**3. A CMYK image replaces the previous version with wrong colors and alpha, and no warning.**
+- Input: with `--size 4`, a.pam is one opaque red pixel. Save it again as a 1 by 1 PAM with `DEPTH 4`,
+  `MAXVAL 255` and `TUPLTYPE CMYK`, and the samples 0, 255, 255, 0, which is the same red.
+- Right: it shows opaque red, or it's refused with a line and the previous version stays. README.md says
+  that P7 is read, with no exceptions, and NOTES.md that "an image without alpha is opaque".
+- Seen: map 2 has red 0, green 255, blue 255 and alpha 0, a fully transparent cyan.
+
+### Known gaps, for the owner to decide
+README.md or NOTES.md allows each of these. I saw each, and each could hurt an artist.
+- Losing the sheet lets an image that was refused push out those that were showing. With `--size 4`,
+  three images of 2 by 2, and a ref.pgm of 4 by 4 that has no room, remove sheet-1.pam. From map 2 on,
+  the game has only ref.pgm.
+- Two saves that fit only together are both refused while a third waits that can never fit, despite
+  rule 6. With `--size 4`, save two images of 4 by 2 again as 2 by 4. Both show, unless a 4 by 4 is
+  waiting too.
+- If a waiting save is followed by one that's cut short, the game keeps the version from before both,
+  even once there's room.
+- Deleting images while the watcher is down makes no room for a larger `--margin`. The start is
+  refused on account of files that are gone, and advises a larger `--size`.
+- An image that's replaced by a symbolic link keeps showing the deleted file's pixels, even after a
+  restart. There is a warning.
+- A stray sheet-2.pam in OUT, when map 2 needs a fresh sheet, keeps that save out of the game. The
+  watcher logs a failure and starts over every 5 seconds.
