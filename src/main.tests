@@ -302,6 +302,25 @@ test "an artist's image in OUT is left alone, even if it's named like a sheet" {
   })
 }
 
+test "copies of the sheet that are kept in OUT stay there" {
+  in_empty_studio(() => {
+    save("a", flat(10, 4, 4).file())
+    watcher = start_watcher()
+    acknowledge(1)
+    kept = output_file("sheet-1.pam")
+    copies = ["out/sheet-0.pam", "out/sheet-20270107.pam"]
+    for path in copies { write_file(path, kept) }
+    save("a", flat(20, 4, 4).file())
+    expect latest_map().map == 2 and latest_map().sheet == "sheet-2.pam"
+    acknowledge(2)
+    expect read_file_bytes("out/sheet-1.pam") is none
+
+    watcher.signal(:kill)
+    _ = start_watcher()
+    expect copies.filter(path => read_file_bytes(path) != kept) == []
+  })
+}
+
 test "a lost map is made again even if someone else's file has the next sheet's name" {
   in_studio(() => {
     _ = start_watcher()
