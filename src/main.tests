@@ -207,7 +207,7 @@ test "the warning comes once in a run, at the first image that the kernel won't 
     expect warnings(watcher) is [line] and line.contains("b.pgm")
 
     how = each(Break.start_over, Break.lose_map)
-    for _ in 0..2 { interrupt(watcher, how) }
+    for _ in 0..2 { _ = interrupt(watcher, how) }
     give("a", other_user)
     save("a", gray("A", 1, 1))
     expect latest_map().view().contains("A") and warnings(watcher).size == 1
@@ -802,12 +802,13 @@ test "while artists save at the same time, what a lagging game shows never chang
 
 type Break = restart | resize | start_over | lose_map | lose_map_while_down
 
-fn interrupt(watcher: HostProcess, how: Break) {
+// Returns the watcher that's running afterward.
+fn interrupt(watcher: HostProcess, how: Break) -> HostProcess {
   if how is :restart | :resize | :lose_map_while_down { watcher.signal(:kill) }
   if how is :lose_map | :lose_map_while_down { remove_file("out/map.json") }
   match how {
-    :restart | :lose_map_while_down => _ = start_watcher()
-    :resize => _ = start_watcher("--size 5")
+    :restart | :lose_map_while_down => return start_watcher()
+    :resize => return start_watcher("--size 5")
     :start_over => {
       main_host().run_function(() => io.rename("art", "away"))
       wait(1s)
@@ -816,6 +817,8 @@ fn interrupt(watcher: HostProcess, how: Break) {
     }
     :lose_map => wait(6s)
   }
+
+  watcher
 }
 
 test "whatever follows an acknowledgment that came too early, the game's pixels stay" {
@@ -831,7 +834,7 @@ test "whatever follows an acknowledgment that came too early, the game's pixels 
     }
 
     for turn in 0..each(0, 1, 2) { save("a", gray("{turn}", 2, 2)) }
-    interrupt(watcher, each(Break.all))
+    _ = interrupt(watcher, each(Break.all))
     for letter in ["x", "y", "z"] { save("a", gray(letter, 2, 2)) }
     expect game.view() == "aabb/aabb/..../...."
 
@@ -869,6 +872,46 @@ test "whatever others put in OUT is never changed or removed" (turns: [(Stranger
       acknowledge(latest_map().map)
       for path, contents in theirs { expect read_file_bytes(path) == contents }
     }
+  })
+}
+
+fn sheet_names() -> Set<Text> {
+  names = main_host().run_function(() => io.list_names("out"))
+  Set.of(names.filter(name => name.starts_with("sheet-")))
+}
+
+test "under whatever numbers sheets are copied, just the watcher's own go, and every save shows" (
+  turns: [(SheetNumber, Break?); 6],
+) {
+  in_empty_studio(() => {
+    save("a", flat(99, 4, 4).file())
+    var watcher = start_watcher(), copies = Map<Text, List<u8>>()
+    for turn, (number, how) in turns {
+      name = "sheet-{max(latest_map().map + number - 5, 0)}.pam"
+      if not sheet_names().has(name) {
+        copies[name] = output_file(latest_map().sheet)
+        write_file("out/{name}", copies[name])
+      }
+
+      if how is some(kind) { watcher = interrupt(watcher, kind) }
+      acknowledge(latest_map().map)
+      save("a", flat(u8(turn), 4, 4).file())
+      expect latest_map().pictures()["a.pgm"] == flat(u8(turn), 4, 4)
+      acknowledge(latest_map().map)
+      expect sheet_names() == Set.of(copies.keys() + [latest_map().sheet])
+      expect copies.all((kept, contents) => output_file(kept) == contents)
+    }
+  })
+}
+
+test "a copy of an earlier sheet has no say in the size or the number of a map that's made again" {
+  in_studio(() => {
+    start_watcher().signal(:kill)
+    start_watcher("--size 9 --margin 1").signal(:kill)
+    write_file("out/sheet-20270107.pam", output_file("sheet-1.pam"))
+    remove_file("out/map.json")
+    _ = start_watcher("")
+    expect latest_map() is GameMap { map: 3, size: 9, margin: 1, .. }
   })
 }
 
@@ -1490,8 +1533,7 @@ fn check_for(seconds: Int, edit model: Model) {
     model.check_map(latest_map())
   }
 
-  names = main_host().run_function(() => io.list_names("out"))
-  model.check_settled(names.filter(name => name.starts_with("sheet-")))
+  model.check_settled(sheet_names().keys())
 }
 
 test "the maps agree with a plain model of the rules" (turns: [Turn; 20]) {
