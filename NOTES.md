@@ -23,6 +23,8 @@
 9. A renamed image that keeps its place is in every map along the way, under exactly one of its names.
 10. Once the maps have caught up, the game sees the same art as if I had saved each image under its new
     name in the first place.
+11. The watcher removes a sheet only if it made that sheet under that name. README.md gives the copies
+    that it can't tell from its own.
 
 ## Other rules
 - A "simple pixel grid" is a Netpbm file: PGM, PPM or PAM.
@@ -87,5 +89,5 @@
 - Each sheet's header has its margin and the number of its latest map in comments, so both survive the
   loss of either file.
 - Someone else's file in OUT is left alone, even if it's named like a sheet. If it has the name that a
-  fresh sheet needs, that counts as a failure until the file is moved or another map is made.
+  fresh sheet needs, the maps skip that number.
 - OUT can't be inside ART, and only one watcher can use it at a time.

@@ -91,6 +91,11 @@ pub fn Layout.is_blank(self) -> Bool { @first_map > @number }
 // The same images under a later number, for the next map to follow.
 pub fn Layout.renumbered(self, number: MapNumber) -> Layout { Layout { ..self, number } }
 
+// The same images, as the first map of a sheet with that number.
+pub fn Layout.starting_at(take self, number: MapNumber) -> Layout {
+  Layout { ..self, number, first_map: number }
+}
+
 // Each image's own rectangle, which is what the game is given.
 pub fn Layout.rects(self) -> Map<Text, Rect> {
   claim are_rects_of(result, @images)

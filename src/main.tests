@@ -904,6 +904,32 @@ test "under whatever numbers sheets are copied, just the watcher's own go, and e
   })
 }
 
+// A sheet as it was written before its header had its name.
+fn unnamed(name: Str) -> List<u8> { output_file(name).replace(name, " ".repeat(name.size)) }
+
+test "an OUT whose sheets don't record their names keeps its map and its copies, and is cleaned up" {
+  in_empty_studio(() => {
+    save("a", flat(10, 2, 2).file())
+    for size in [2, 4] { start_watcher("--size {size}").signal(:kill) }
+    second = latest_map()
+    for name in sheet_names() { write_file("out/{name}", unnamed(name)) }
+    unfinished = output_file("sheet-2.pam").replace("map 2", "     ")
+    write_file("out/sheet-3.pam", unfinished)
+    copies: List<Text> = ["sheet-0.pam", "sheet-20270107.pam"]
+    for name in copies { write_file("out/{name}", output_file("sheet-2.pam")) }
+
+    _ = start_watcher("")
+    acknowledge(2)
+    expect latest_map() == second and sheet_names() == Set.of(copies + ["sheet-2.pam"])
+
+    // From its next map on, a copy is told from the sheet under any number.
+    save("a", flat(20, 2, 2).file())
+    write_file("out/sheet-1.pam", output_file("sheet-2.pam"))
+    acknowledge(3)
+    expect sheet_names().has("sheet-1.pam")
+  })
+}
+
 test "a copy of an earlier sheet has no say in the size or the number of a map that's made again" {
   in_studio(() => {
     start_watcher().signal(:kill)

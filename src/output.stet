@@ -129,11 +129,11 @@ pub fn Output.published(self, current: Layout) -> Published {
 }
 
 // Skips any number after which a fresh sheet would need the name of someone else's file.
-fn Output.skip_taken_names(self, after: MapNumber) -> MapNumber {
+pub fn Output.skip_taken_names(self, after: MapNumber) -> MapNumber {
   claim if succeeds { result >= after }
 
   name = sheet.file_name(after + 1)
-  is_taken = @folder.exists(name) and not sheet.is_sheet(@folder, name)
+  is_taken = @folder.exists(name) and not sheet.is_own(@folder, name)
   if is_taken { @skip_taken_names(after + 1) } else { after }
 }
 
@@ -347,19 +347,25 @@ fn Output.remove_old_sheets(self, current: Layout) {
 }
 
 pub fn Output.remove_sheet(self, name: Str) {
-  // A file that merely has a sheet's name is left alone.
+  // A file that merely has a sheet's name is left alone, and so is a copy of a sheet.
   claim before io.Folder.remove(_, removed, _) {
-    removed == name and sheet.is_sheet(_, removed) returned true
+    removed == name and sheet.is_own(_, removed) returned true
   }
 
-  if sheet.is_sheet(@folder, name) { @folder.remove(name) }
+  if sheet.is_own(@folder, name) { @folder.remove(name) }
 }
 
-// The numbers in all the names that look like a sheet's, whoever made those files.
+// The numbers in all the names that look like a sheet's, apart from copies of sheets. Someone
+// else's picture is included, since it can't be told from a damaged sheet.
 fn Output.sheets(self) -> List<MapNumber> {
   @folder.list_names()
     .filter_map(name => sheet.first_map_of(name))
-    .filter(first_map => first_map <= map_file.max_number)
+    .filter(first_map => first_map <= map_file.max_number and not @is_copy(first_map))
+}
+
+fn Output.is_copy(self, first_map: MapNumber) -> Bool {
+  name = sheet.file_name(first_map)
+  sheet.is_sheet(@folder, name) and not sheet.is_own(@folder, name)
 }
 
 fn Output.sheet_of(self, layout: Layout) -> Sheet {

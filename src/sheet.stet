@@ -18,7 +18,10 @@ const stamp_size = 32
 // The line after those has the margin, unless that's 0.
 const margin_offset = 258
 
-pub type Sheet { file: io.File, side: Length }
+// The next has the name that the sheet was made under, which tells it from a copy.
+const name_offset = 322
+
+pub type Sheet { file: io.File, first_map: MapNumber, side: Length }
 
 pub fn file_name(first_map: MapNumber) -> Text { "sheet-{first_map}.pam" }
 
@@ -36,8 +39,8 @@ pub fn Sheet.create(
   side: Length,
   margin: Margin,
 ) -> Sheet {
-  // The name appears with the header, so that even a sheet that's left unfinished `is_sheet`.
-  folder.save_new(file_name(first_map), header(side, margin))
+  // The name appears with the header, so that even a sheet that's left unfinished `is_own`.
+  folder.save_new(file_name(first_map), header(first_map, side, margin))
   sheet = Sheet.open(folder, first_map, side)
   sheet.file.resize(file_size(side))
   sheet
@@ -48,6 +51,16 @@ pub fn is_sheet(folder: io.Folder, name: Str) -> Bool {
   if folder.stat(name)?.kind != :file { return false }
   file = folder.open(name) catch io.Error { reason: :denied, .. } { return false }
   file.read_exact(pixels_offset - header_end.size, header_end.size) == header_end.bytes
+}
+
+// Whether the file is a sheet that a watcher made under this name.
+pub fn is_own(folder: io.Folder, name: Str) -> Bool {
+  first_map = first_map_of(name) else return false
+  made_as = read_comment(folder, first_map, name_offset) else return false
+  if not made_as.trim().is_empty() { return made_as.trim() == name.bytes }
+
+  // Earlier versions recorded no name, but a sheet's maps never come before its first.
+  1 <= first_map <= (stamp_of(folder, first_map) else first_map)
 }
 
 // Returns none if the sheet is missing, or its file isn't the size of any sheet.
@@ -67,7 +80,7 @@ pub fn margin_of(folder: io.Folder, first_map: MapNumber) -> Margin? {
 }
 
 pub fn Sheet.open(folder: io.Folder, first_map: MapNumber, side: Length) -> Sheet {
-  Sheet { file: folder.open_to_write(file_name(first_map), create: false), side }
+  Sheet { file: folder.open_to_write(file_name(first_map), create: false), first_map, side }
 }
 
 // Paints the whole cell from the image's pixels. It goes a row at a time, so that no cell has to be
@@ -116,8 +129,12 @@ pub fn Sheet.pixels(self, rect: Rect) -> List<u8> {
   pixels
 }
 
-// Records a map's number, so that the numbering can go on if the map is lost.
-pub fn Sheet.stamp(self, map: MapNumber) { @write_number(stamp_offset, map) }
+// Records a map's number, so that the numbering can go on if the map is lost. This also gives its
+// name to a sheet that an earlier version made.
+pub fn Sheet.stamp(self, map: MapNumber) {
+  @write_number(stamp_offset, map)
+  @file.write_at(name_offset, " {file_name(@first_map)}")
+}
 
 // Returns none if the sheet has no stamp, as when it was never finished.
 pub fn stamp_of(folder: io.Folder, first_map: MapNumber) -> MapNumber? {
@@ -152,13 +169,14 @@ fn Sheet.offset(self, x: Int, y: Int) -> Int { pixels_offset + (y * @side + x) *
 
 fn file_size(side: Length) -> Int { pixels_offset + side * side * bytes_per_pixel }
 
-fn header(side: Length, margin: Margin) -> Text {
+fn header(first_map: MapNumber, side: Length, margin: Margin) -> Text {
   fields = "P7\nWIDTH {side}\nHEIGHT {side}\nDEPTH 4\nMAXVAL 255\nTUPLTYPE RGB_ALPHA\n"
 
   // Some readers take only short lines, so the padding is many comments.
   var text = fields + "#"
   while text.size + header_end.size < pixels_offset {
     if text.size == margin_offset and margin > 0 { text.add(" margin {margin}") }
+    if text.size == name_offset { text.add(" {file_name(first_map)}") }
     text.add(
       if text.size % 64 == 0 and text.size + header_end.size + 2 <= pixels_offset {
         "\n#"

@@ -50,7 +50,7 @@ test "painting fills the whole cell from the image, and nothing else" (
 }
 
 test "the header fills one page for a side of any length" {
-  expect header(each(1, 10, 100, 4096, 65_536), each(0, 64)).size == 4096
+  expect header(each(1, 1 << 56), each(1, 10, 100, 4096, 65_536), each(0, 64)).size == 4096
 }
 
 test "a stamp and the margin read back, and leave the sheet a valid image" {
@@ -68,7 +68,7 @@ test "a stamp and the margin read back, and leave the sheet a valid image" {
 }
 
 test "a stamp falls inside one comment for a side of any length" {
-  text = header(each(1, 10, 100, 4096, 65_536), each(0, 64))
+  text = header(each(1, 1 << 56), each(1, 10, 100, 4096, 65_536), each(0, 64))
   offset = each(stamp_offset, confirmation_offset)
   expect text[offset - 2..offset + stamp_size] == "\n#" + " ".repeat(stamp_size)
 }

@@ -108,11 +108,12 @@ fn move_to_fresh_sheet(
   claim if succeeds { result.side == side and result.margin == margin }
 
   if layout.is_blank() { return Layout.blank(layout.number, side, margin) }
-  step = layout.repacked(side, margin, Map()) else layout.copied(side, margin, Map()) else {
+  last = layout.renumbered(output.skip_taken_names(layout.number))
+  step = last.repacked(side, margin, Map()) else last.copied(side, margin, Map()) else {
     fail if margin == layout.margin { Refusal.too_small } else { Refusal.margin_too_wide }
   }
 
-  output.publish(layout, step, Map())
+  output.publish(last, step, Map())
   note: LogLine = if margin > 0 { ", with a margin of {margin}" } else { "" }
   Log.line("map {step.layout.number}: on a fresh sheet of {side} by {side}{note}")
   step.layout
@@ -285,9 +286,23 @@ fn Watcher.forget_change(edit self, name: Str) {
 
 fn Watcher.publish(edit self, take step: Step, images: Map<Text, Image>, renamed: Int = 0) {
   proved require @layout.allows(step, @output.acknowledged)
-  claim if succeeds { identical(@layout, (old step).layout) }
+  claim if succeeds {
+    planned = (old step).layout
+    if (old @layout).is_blank() or planned.first_map == old @layout.first_map {
+      identical(@layout, planned)
+    } else {
+      @layout.number >= planned.number and identical(@layout, planned.starting_at(@layout.number))
+    }
+  }
 
-  @output.publish(@layout, step, images)
+  if @layout.is_blank() or step.layout.first_map == @layout.first_map {
+    @output.publish(@layout, step, images)
+  } else {
+    last = @layout.renumbered(@output.skip_taken_names(@layout.number))
+    step.layout = step.layout.starting_at(last.number + 1)
+    @output.publish(last, step, images)
+  }
+
   next = step.layout
   note: LogLine = if next.number == next.first_map {
     ", on a fresh sheet"
