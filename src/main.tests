@@ -1464,6 +1464,48 @@ test "whatever fails during a rename, the game's pixels stay, and the new name s
   })
 }
 
+// The simulated disk gives the next new file the inode number that this frees.
+fn throw_away(path: Str) {
+  main_host().run_function(() => {
+    top = io.Folder.open_to_edit(".")
+    top.rename("art/{path}", "trash")
+    top.remove_tree("trash")
+  })
+}
+
+// Writes the file in place, as `cp` does, and makes its folder.
+fn copy_in(path: Str, contents: [u8]) {
+  main_host().run_function(() => {
+    top = io.Folder.open_to_edit("art")
+    if path.cut_last('/') is (folder, some(_)) { top.make_folders(folder) }
+    file = top.open_to_write(path)
+    file.resize(0)
+    file.write_at(0, contents)
+  })
+}
+
+fn cut_short(file: [u8]) -> [u8] { file[..file.size - 3] }
+
+test "a new image that gets a deleted one's inode doesn't get its pixels" {
+  in_empty_studio(() => {
+    copy_in("brick/albedo.pgm", flat(10, 2, 2).file())
+    save("n", flat(20, 2, 2).file())
+    has_room = each(false, true)
+    watcher = start_watcher(if has_room { "--size 8" } else { "--size 4" })
+    acknowledge(1)
+    wood = flat(99, 4, 4).file()
+    throw_away("brick")
+    copy_in("wood/albedo.pgm", if has_room { cut_short(wood) } else { wood })
+    expect next_maps(3s).map(map => map.images.keys()) == [["n.pgm"]]
+    expect watcher.stderr().contains("wood/albedo.pgm: there's no room") == not has_room
+
+    save("wood/albedo", wood)
+    if has_room {
+      expect latest_map().pictures()["wood/albedo.pgm"] == flat(99, 4, 4)
+    }
+  })
+}
+
 type Name = a | b | c | d
 type Side = Int where 1 <= it <= 4
 type Shade = Int where 0 <= it <= 3
