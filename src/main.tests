@@ -1506,6 +1506,35 @@ test "a new image that gets a deleted one's inode doesn't get its pixels" {
   })
 }
 
+type Fate = stays | moves | is_thrown_away | goes_with_folder | is_removed
+
+test "however files come and go, a name shows only its own file's pixels" (
+  steps: [(Fate, Side, Bool, Shade); 8],
+) {
+  in_empty_studio(() => {
+    // Each folder's name begins with the gray of the only file that's ever in it.
+    copy_in("0/albedo.pgm", gray("0", 2, 2))
+    _ = start_watcher()
+    for last, (fate, side, is_whole, pause) in steps {
+      match fate {
+        :stays => {}
+        :moves => rename("{last}>{last}-attic/box")
+        :is_thrown_away => throw_away("{last}/albedo.pgm")
+        :goes_with_folder => throw_away("{last}")
+        :is_removed => remove_file("art/{last}/albedo.pgm")
+      }
+
+      file = gray("{last + 1}", side, side)
+      copy_in("{last + 1}/albedo.pgm", if is_whole { file } else { cut_short(file) })
+      for _ in 0..[0, 1, 5, 110][pause] {
+        for map in next_maps(20ms) {
+          expect map.pictures().all((name, picture) => picture.samples[0] == name[0])
+        }
+      }
+    }
+  })
+}
+
 type Name = a | b | c | d
 type Side = Int where 1 <= it <= 4
 type Shade = Int where 0 <= it <= 3
