@@ -25,6 +25,8 @@
     name in the first place.
 11. The watcher removes a sheet only if it made that sheet under that name. README.md gives the copies
     that it can't tell from its own.
+12. A name in the game never shows an unrelated file's pixels. README.md gives the limit for a disk that
+    keeps no birth times.
 
 ## Other rules
 - A "simple pixel grid" is a Netpbm file: PGM, PPM or PAM.

@@ -5,7 +5,9 @@ import server/scenarios {
   start_command, wait, write_file, read_file,
 }
 import sim
+import system
 import tasks
+import unix
 import ./geometry { Extent }
 import ./layout { Layout }
 import ./model { Model, check_cells }
@@ -1265,8 +1267,25 @@ test "a rename while the watcher is down makes a new image" {
   })
 }
 
+// The simulated disk keeps no birth times. One will do for every file, so long as none is removed.
+data OneBirthTime {}
+
+OneBirthTime is FileInfo {
+  fn id_of(self, _file: system.OpenFile) -> FileInfo.id_of {
+    :ok(unix.FileIdentity { mount: 1, created: 1 })
+  }
+
+  forward stat, stat_of, open_parent, read_folder, read_names, read_link_in, disk_space
+  forward get_attribute, read_attributes, check_access, has_writer_in, real_path_of
+  forward take_cause, forget_causes, are_new_files_private
+}
+
+fn main_with_birth_times() -> u8 {
+  with FileInfo = OneBirthTime {} { main() }
+}
+
 test "images keep their places in a folder that's too new for the watch to see into" {
-  in_empty_studio(() => {
+  scenarios.run(main_with_birth_times, autostart: false, () => {
     save_props()
     _ = start_watcher("--size 8 --margin 1")
     first = latest_map()

@@ -1,4 +1,4 @@
-// Works out which images' files have moved, from what the watch reports or else from their Stats.
+// Works out which images' files have moved, from what the watch reports or else by looking at them.
 import io
 import unix
 import ./renames { Move }
@@ -6,12 +6,27 @@ import ./renames { Move }
 // The first half of a rename: the file or folder that left, and the images that went with it.
 data Departure { path: Text, names: List<Text> }
 
-data Sighting { name: Text, stat: io.Stat }
+// A file as it was seen. Its birth time is none on a disk that doesn't keep one.
+data File { stat: io.Stat, birth_time: Int? = none }
+
+fn File.may_be(self, other: File) -> Bool {
+  @stat.is_same_file(other.stat)
+    and (@birth_time is none or other.birth_time is none or @birth_time == other.birth_time)
+}
+
+// A removed file's inode is given to another, so it takes a birth time too, or else the size and
+// the time of the last write.
+fn File.is_same_as(self, other: File) -> Bool {
+  @may_be(other)
+    and ((@birth_time is not none and @birth_time == other.birth_time) or @stat == other.stat)
+}
+
+data Sighting { name: Text, file: File }
 
 pub type Moves {
   present: Set<Text>,                       // The images that have files, as of the reports so far.
   departures: Map<Int, Departure> = Map(),  // By the number that's in both halves.
-  stats: Map<Text, io.Stat> = Map(),        // Each image's file, as it was last seen.
+  files: Map<Text, File> = Map(),           // Each image's file, as it was last seen.
 }
 
 pub fn Moves.new(names: [Text]) -> Moves { Moves { present: Set.of(names) } }
@@ -46,11 +61,11 @@ pub fn Moves.note(edit self, path: Str, change: unix.Change, is_shown: fn(Str) -
   for (name, to) in move {
     @present.add(to)
 
-    // Each Stat has to stay with its image. One that's shown under this name keeps it for now, and
+    // Each File has to stay with its image. One that's shown under this name keeps it for now, and
     // `look_at` finds out whether its file was replaced or has left unreported.
     if is_shown(to) { continue }
-    _ = @stats.swap_remove(to)
-    if @stats.swap_remove(name) is some(stat) { @stats[to] = stat }
+    _ = @files.swap_remove(to)
+    if @files.swap_remove(name) is some(file) { @files[to] = file }
   }
 
   move
@@ -59,18 +74,18 @@ pub fn Moves.note(edit self, path: Str, change: unix.Change, is_shown: fn(Str) -
 // Returns the moves to these names that weren't reported, as happens inside a folder that has only
 // just been made or renamed.
 pub fn Moves.look_at(edit self, folder: io.Folder, names: [Text]) -> Move {
-  found = names.filter_map(name => Sighting { name, stat: try stat_of(folder, name) })
+  found = names.filter_map(name => Sighting { name, file: try @file_at(folder, name) })
   var arrivals = Map<Int, List<Sighting>>()  // By inode.
   for each in found {
-    if @stats.get(each.name) is some(was) and was.is_same_file(each.stat) { continue }
-    arrivals.get_or_insert(each.stat.inode, []).push(each)
+    if @files.get(each.name) is some(was) and was.may_be(each.file) { continue }
+    arrivals.get_or_insert(each.file.stat.inode, []).push(each)
   }
 
   move: Move = if arrivals.is_empty() { [] } else { @moves_to(arrivals, folder) }
   for (from, _) in move { @forget(from) }
-  for Sighting { name, stat } in found {
+  for Sighting { name, file } in found {
     @present.add(name)
-    @stats[name] = stat
+    @files[name] = file
   }
 
   move
@@ -78,18 +93,16 @@ pub fn Moves.look_at(edit self, folder: io.Folder, names: [Text]) -> Move {
 
 fn Moves.moves_to(self, take arrivals: Map<Int, List<Sighting>>, folder: io.Folder) -> Move {
   var move = Move()
-  for from, was in @stats {
-    edit candidates = arrivals.get(was.inode) else continue
-    left_behind = stat_of(folder, from)
-    if left_behind is some(stat) and stat.is_same_file(was) { continue }  // It's a new hard link.
+  for from, was in @files {
+    edit candidates = arrivals.get(was.stat.inode) else continue
+    if @file_at(folder, from) is some(left) and left.may_be(was) { continue }  // A new hard link.
 
-    // A removed file's inode is reused, so the file name has to match too, or else the size and the
-    // time. The file name comes first, to tell apart hard links that moved together.
+    // The file name comes first, to tell apart hard links that moved together.
     namesake = candidates.find_where(to => {
-      left_behind is none and to.stat.is_same_file(was) and file_name(to.name) == file_name(from)
+      to.file.is_same_as(was) and file_name(to.name) == file_name(from)
     })
 
-    at = namesake else candidates.find_where(to => to.stat == was) else continue
+    at = namesake else candidates.find_where(to => to.file.is_same_as(was)) else continue
     move.push((copy from, candidates.remove(at).name))
   }
 
@@ -99,13 +112,17 @@ fn Moves.moves_to(self, take arrivals: Map<Int, List<Sighting>>, folder: io.Fold
 fn file_name(name: Str) -> Str { name.cut_last('/').1 else name }
 
 // A failure is left for the read of the image to report.
-fn stat_of(folder: io.Folder, name: Str) -> io.Stat? {
-  folder.stat(name) catch _ { none }
+fn Moves.file_at(self, folder: io.Folder, name: Str) -> File? {
+  stat = try (folder.stat(name) catch _ { none })
+  if @files.get(name) is some(was) and was.stat == stat { return was }
+  opened = folder.open(name) catch _ { return File { stat } }
+  :ok(identity) = FileInfo.id_of(opened.handle) else return File { stat }
+  File { stat, birth_time: identity.created }
 }
 
 pub fn Moves.forget(edit self, name: Str) {
   _ = @present.swap_remove(name)
-  _ = @stats.swap_remove(name)
+  _ = @files.swap_remove(name)
 }
 
 // What's moved out of sight has no second half.
