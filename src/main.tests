@@ -1525,6 +1525,44 @@ test "a new image that gets a deleted one's inode doesn't get its pixels" {
   })
 }
 
+fn grays() -> Text {
+  latest_map().pictures().map((name, picture) => "{name} {picture.samples[0]}").sorted().join(", ")
+}
+
+fn start_with_props(options: Str) {
+  save("props/a", flat(10, 4, 1).file())
+  save("props/b", flat(20, 4, 2).file())
+  _ = start_watcher(options)
+  acknowledge(1)
+}
+
+test "a folder that's exported again beside its backup keeps all its names in every map" {
+  in_empty_studio(() => {
+    start_with_props("--size 4")
+    rename("props>props.old")
+    copy_in("props/a.pgm", flat(11, 4, 1).file())
+    var maps = next_maps(300ms)
+    copy_in("props/b.pgm", flat(21, 4, 2).file())
+    maps.append(next_maps(2700ms))
+    expect maps.all(map => map.images.keys().sorted() == ["props/a.pgm", "props/b.pgm"])
+    expect grays() == "props/a.pgm 11, props/b.pgm 21"
+  })
+}
+
+test "an old name that gets no new file has its 2 seconds, and then passes on its rectangle" {
+  in_empty_studio(() => {
+    start_with_props("--size 8")
+    first = latest_map()
+    rename("props>props.old")
+    copy_in("props/a.pgm", flat(11, 4, 1).file())
+    _ = next_maps(each(100ms, 1s, 1980ms))
+    expect grays() == "props.old/a.pgm 10, props/a.pgm 11, props/b.pgm 20"
+    _ = next_maps(2s)
+    expect grays() == "props.old/a.pgm 10, props.old/b.pgm 20, props/a.pgm 11"
+    expect latest_map().images["props.old/b.pgm"] == first.images["props/b.pgm"]
+  })
+}
+
 type Fate = stays | moves | is_thrown_away | goes_with_folder | is_removed
 
 test "however files come and go, a name shows only its own file's pixels" (
