@@ -1563,6 +1563,40 @@ test "an old name that gets no new file has its 2 seconds, and then passes on it
   })
 }
 
+test "a save that keeps a backup, soon after a rename, leaves the image under its own name" {
+  in_empty_studio(() => {
+    save("a", flat(10, 4, 4).file())
+    watcher = start_watcher()
+    acknowledge(1)
+    rename("a.pgm>b.pgm")
+    var maps = next_maps(each(500ms, 0s, 1900ms))
+    rename("b.pgm>b.old.pgm")
+    maps.append(next_maps(each(0s, 1900ms)))
+    write_file("art/b.pgm", flat(20, 4, 4).file())
+    maps.append(next_maps(200ms))
+    expect maps.all(map => map.images.has("a.pgm") or map.images.has("b.pgm"))
+    expect grays() == "b.pgm 20" and next_maps(3s).is_empty()
+    expect watcher.stderr().contains("b.old.pgm: there's no room")
+  })
+}
+
+test "a backup of a save that had no room doesn't take the image" {
+  in_empty_studio(() => {
+    save("a", flat(10, 4, 2).file())
+    save("b", flat(20, 4, 2).file())
+    watcher = start_watcher()
+    acknowledge(1)
+    save("a", flat(30, 4, 3).file())
+    expect watcher.stderr().contains("a.pgm: there's no room")
+    rename("a.pgm>a.old.pgm")
+    var maps = next_maps(300ms)
+    write_file("art/a.pgm", flat(40, 4, 2).file())
+    maps.append(next_maps(3s))
+    expect maps.all(map => map.images.keys().sorted() == ["a.pgm", "b.pgm"])
+    expect grays() == "a.pgm 40, b.pgm 20"
+  })
+}
+
 type Fate = stays | moves | is_thrown_away | goes_with_folder | is_removed
 
 test "however files come and go, a name shows only its own file's pixels" (
