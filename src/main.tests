@@ -1597,6 +1597,70 @@ test "a backup of a save that had no room doesn't take the image" {
   })
 }
 
+// What an artist does shortly before she keeps a backup and saves.
+type Prelude = nothing | rename_folder | rename_image | save | save_too_much | save_half | back_up
+data Export { prelude: Prelude, is_whole_folder: Bool, pauses: [Shade; 4] }
+
+// An artist's three images. Each has its files' names so far, apart from backups.
+data Desk { folder: Text = "props", names: List<List<Text>> }
+
+fn Desk.path(self, image: Int) -> Text { @names[image].last() else panic("it has a name") }
+
+fn Desk.expect_in_game_for(self, time: Duration) {
+  for map in next_maps(time) {
+    expect @names.filter(own => not own.any(name => map.images.has(name))) == []
+  }
+}
+
+fn Desk.prepare(edit self, prelude: Prelude, round: Int) {
+  match prelude {
+    :nothing => {}
+    :rename_folder => {
+      was = replace(edit @folder, "props{round}")
+      rename("{was}>{@folder}")
+      for image in 0..3 { @names[image].push(@path(image).replace(was, @folder)) }
+    }
+    :rename_image => {
+      rename("{@path(0)}>{@folder}/a{round}.pgm")
+      @names[0].push("{@folder}/a{round}.pgm")
+    }
+    :save => copy_in(@path(0), flat(200, 2, 2).file())
+    :save_too_much => copy_in(@path(0), flat(200, latest_map().size, latest_map().size).file())
+    :save_half => copy_in(@path(0), "P5 2 2")
+    :back_up => {
+      rename("{@path(0)}>old{round}-0.pgm")
+      copy_in(@path(0), "P5 2 2")
+    }
+  }
+}
+
+test "whatever came before it, a backup takes no name out of the game, and slows no save" (
+  has_room: Bool,
+  exports: [Export; 4],
+) {
+  in_empty_studio(() => {
+    var desk = Desk { names: [["props/a.pgm"], ["props/b.pgm"], ["props/c.pgm"]] }
+    for image in 0..3 { copy_in(desk.path(image), flat(100, 2, 2).file()) }
+    _ = start_watcher(if has_room { "--size 6" } else { "--size 4" })
+    acknowledge(1)
+    for round, Export { prelude, is_whole_folder, pauses } in exports {
+      desk.prepare(prelude, round)
+      desk.expect_in_game_for([20ms, 40ms, 500ms, 1900ms][pauses[3]])
+      if is_whole_folder { rename("{desk.folder}>old{round}") }
+      for image in 0..3 {
+        if not is_whole_folder { rename("{desk.path(image)}>old{round}-{image}.pgm") }
+        desk.expect_in_game_for([0s, 20ms, 100ms, 500ms][pauses[image]])
+        picture = flat(u8(round), 2, 2)
+        copy_in(desk.path(image), picture.file())
+        desk.expect_in_game_for(140ms)
+        expect latest_map().pictures().get(desk.path(image)) == picture
+      }
+    }
+
+    desk.expect_in_game_for(3s)
+  })
+}
+
 type Fate = stays | moves | is_thrown_away | goes_with_folder | is_removed
 
 test "however files come and go, a name shows only its own file's pixels" (
