@@ -1,10 +1,9 @@
 # Notes
 
 ## Open questions
-- Is it right that the old name wins, when an image is renamed and a new file takes that name within
-  2 seconds? Some editors save that way, keeping a backup such as a.old.pgm, so rule 4 applies. If the
-  new file is unfinished or has no free space, the old name keeps the rectangle for now, and the new
-  name is a new image. The other choice would take the old name out of the game meanwhile.
+- Is it right that a rename can take more than 3 seconds when another image takes its old name? That
+  name stays in the game, so the two change in one map, after the second one's 2 seconds. If files are
+  renumbered one by one, less than 2 seconds apart, the map shows it only after the last.
 
 ## Rules that always hold
 1. No two cells in a map overlap, and none sticks out of the sheet. A cell is an image with its margin.
@@ -27,6 +26,8 @@
     that it can't tell from its own.
 12. A name in the game never shows an unrelated file's pixels. README.md gives the limit for a disk that
     keeps no birth times.
+13. Keeping a backup while I save, of one image or a whole folder, never takes a name out of the game if
+    its new file comes within 2 seconds. Only a save under a new name may cut those short.
 
 ## Other rules
 - A "simple pixel grid" is a Netpbm file: PGM, PPM or PAM.
@@ -47,8 +48,10 @@
   file before they save it. If the same file comes back sooner under another name, it was renamed.
 - An image that's renamed within ART keeps its rectangle, with the exceptions in README.md. Its name
   changes in the map after those 2 seconds, or as soon as there's a save to show under either name.
-- Images that were renamed with one folder, or that took each other's names, change in the same map,
-  which is the first that any of them calls for.
+- Each name that an image leaves has its own 2 seconds, even one that no map has had yet. Renames that
+  are made within 100 ms of the first share the last one's deadline.
+- Images that took each other's names change in the same map. So do a renamed folder's, unless that
+  would cut an old name's 2 seconds short. A save under one of its new names still brings them all.
 - A renamed image that's half saved, unusable or waiting for room keeps its previous version under its
   new name.
 - Names that begin with a dot are ignored, files and folders alike. Links inside ART aren't followed,

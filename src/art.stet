@@ -6,11 +6,11 @@ import tasks
 import unix
 import ./cells { Margin }
 import ./geometry { Extent, Length }
-import ./layout { Changes, NewNames }
+import ./layout { Changes }
 import ./links { FileId, Links }
 import ./moves { Moves }
 import ./netpbm { Image }
-import ./renames { Move, Renames }
+import ./renames { Batch, Move, Renames }
 
 // How long a file has to be quiet after a write. This is longer than a tick of the kernel's file
 // times, so a further write during the read changes the time.
@@ -69,6 +69,7 @@ pub type Art {
   links: Links = Links(),
   pub readonly moves: Moves,
   pub readonly renames: Renames,
+  postponed: Set<Text> = Set(),       // The images to look at once their renames are in the map.
   absent: Set<Text> = Set(),          // The images that were missing at the last look.
   doubt_ends: MonotonicTime? = none,  // When the watch can be trusted again after an overflow.
   pub readonly has_warned: Bool,      // Whether this run has said that a half-saved image may show.
@@ -102,7 +103,8 @@ pub fn Art.open(
 // Returns when something has happened in the folder, an image or a rename is due, or the task is
 // canceled.
 pub fn Art.wait(edit self) {
-  times = @due.values() + @renames.deadlines()
+  var times = @due.values()
+  if @renames.next_deadline() is some(time) { times.push(time) }
   timeout = if times.min() is some(soonest) { soonest - Clock.monotonic() } else { forever }
   if timeout <= 0s { return }
   @reported.append(tasks.limit_waits(timeout, () => @watch.next()) else [])
@@ -130,11 +132,30 @@ pub fn Art.look_again(
   @look_at_each(names.filter(name => not @is_due(name)), shown)
 }
 
-pub fn Art.look_soon(edit self, name: Str) { @look_by(name, Clock.monotonic() + settle_time) }
+// The caller has to finish this batch, or call some of it off, before it looks at any more images.
+pub fn Art.next_renames(edit self, changes: Changes) -> Batch {
+  @renames.next_batch(changes, Clock.monotonic())
+}
 
-// The caller has to put each of these in a map, or else `look_soon` at both of its names.
-pub fn Art.take_renames(edit self, changes: Changes) -> NewNames {
-  @renames.take_ready(changes, Clock.monotonic())
+pub fn Art.finish_renames(edit self, batch: Batch) {
+  @renames.finish(batch)
+  for name in replace(edit @postponed, Set()) { @look_after_renames(name) }
+}
+
+// Returns the names that this affects, which will be looked at again soon.
+pub fn Art.call_off_renames(edit self, given_up: [Text]) -> Set<Text> {
+  names = @renames.call_off(given_up)
+  for name in names { @look_by(name, Clock.monotonic() + settle_time) }
+  names
+}
+
+// Looks at the image soon after the map has caught up with the renames that involve its name.
+pub fn Art.look_after_renames(edit self, name: Str) {
+  if @renames.involves(name) {
+    @postponed.add(name)
+  } else {
+    @look_by(name, Clock.monotonic() + settle_time)
+  }
 }
 
 // This keeps one sheet's worth of pixels. Beyond that, it only keeps those of an image that has the
@@ -176,7 +197,7 @@ fn Art.look_at_each(edit self, names: [Text], shown: Map<Text, cells.Slot>) -> M
 
   // A rename is called off if its old name has a file, unless that's known to be another image's.
   soon = Clock.monotonic() + settle_time
-  if @renames.deadlines().any(time => time <= soon) { @follow_unreported_moves(shown) }
+  if @renames.next_deadline() is some(time) and time <= soon { @follow_unreported_moves(shown) }
 
   // If an image has left or taken a name meanwhile, there's no telling which file was read.
   findings.retain((name, _) => slots[name] == @renames.slot_of(name, shown))

@@ -1544,8 +1544,8 @@ test "a folder that's exported again beside its backup keeps all its names in ev
     var maps = next_maps(300ms)
     copy_in("props/b.pgm", flat(21, 4, 2).file())
     maps.append(next_maps(2700ms))
-    expect maps.all(map => map.images.keys().sorted() == ["props/a.pgm", "props/b.pgm"])
-    expect grays() == "props/a.pgm 11, props/b.pgm 21"
+    expect maps.all(map => map.images.has("props/a.pgm") and map.images.has("props/b.pgm"))
+    expect grays() == "props.old/a.pgm 10, props/a.pgm 11, props/b.pgm 21"
   })
 }
 

@@ -2,52 +2,78 @@
 import ./cells { Fill, Margin, Slot }
 import ./layout { Changes, NewNames }
 
+// A deadline waits this long for others, so that a quick run of renames makes one map.
+const gather_time = 100ms
+
 // The old and the new name of each of the files that have moved at once, as a folder's do.
 pub type Move = List<(Text, Text)>
 
-data Rename {
-  new_name: Text,
-  deadline: MonotonicTime,
-  moves: List<Int> = [],  // The numbers of the moves that it was part of.
+// One step of one image, which the map calls `image`. Until the deadline, `from` may get a new
+// file, and then `to` was a backup.
+data Rename { image: Text, from: Text, to: Text, move_number: Int, deadline: MonotonicTime }
+
+// The renames that the next map can show.
+pub type Batch {
+  positions: Set<Int> = Set(),
+  pub readonly new_names: NewNames = Map(),
+  // The names that these images have left, and that no other has taken.
+  pub readonly given_up: List<Text> = [],
+  // The changed names that the map has to leave alone, since a later rename involves them.
+  pub readonly unsettled: Set<Text> = Set(),
 }
 
 pub type Renames {
   margin: Margin,
-  pending: Map<Text, Rename> = Map(),  // By the name in the map.
-  old_names: Map<Text, Text> = Map(),  // By the new name.
+  pending: List<Rename> = [],  // In the order that they were made. The next three index these.
+  new_names: NewNames = Map(),
+  old_names: Map<Text, Text> = Map(),  // Each image's name in the map, by its latest name.
+  last_from: Map<Text, Int> = Map(),   // The position of the latest rename away from each name.
   move_count: Int = 0,
+  expired: MonotonicTime? = none,  // The latest deadline that has been reached.
 }
 
 pub fn Renames.new(margin: Margin) -> Renames { Renames { margin } }
 
 // Whether an image is about to give up this name, or to take it.
-pub fn Renames.involves(self, name: Str) -> Bool { @pending.has(name) or @old_names.has(name) }
+pub fn Renames.involves(self, name: Str) -> Bool { @last_from.has(name) or @old_names.has(name) }
+
+// Whether an image has left this name, and no other has taken it.
+pub fn Renames.is_given_up(self, name: Str) -> Bool {
+  @last_from.has(name) and not @old_names.has(name)
+}
 
 // Where the map shows the image whose file now has this name.
 pub fn Renames.slot_of(self, name: Str, shown: Map<Text, Slot>) -> Slot? {
   if @old_names.get(name) is some(old_name) { return shown.get(old_name) }
-  if @pending.has(name) { none } else { shown.get(name) }
+  if @new_names.has(name) { none } else { shown.get(name) }
 }
 
-pub fn Renames.deadlines(self) -> List<MonotonicTime> {
-  @pending.map((_, rename) => rename.deadline)
+pub fn Renames.next_deadline(self) -> MonotonicTime? {
+  times = @pending.map(rename => rename.deadline).filter(time => not @has_reached(time))
+  first = try times.min()
+  times.filter(time => time <= first + gather_time).max()
 }
 
-// Records the images that can keep their places. An image that's moved again keeps its first
-// deadline.
+fn Renames.has_reached(self, deadline: MonotonicTime) -> Bool {
+  @expired is some(time) and deadline <= time
+}
+
+// Records the images that can keep their places.
 pub fn Renames.follow(edit self, move: Move, shown: Map<Text, Slot>, deadline: MonotonicTime) {
   @move_count += 1
-  var moved = Map<Text, Rename>()
-  for to, from in @sources_that_keep_place(move, shown) {
-    old_name = @old_names.swap_remove(from) else from
-    was = @pending.swap_remove(old_name) else Rename { new_name: from, deadline }
-    moved[old_name] = Rename { ..was, new_name: to, moves: was.moves + [@move_count] }
-  }
+  @add(@sources_that_keep_place(move, shown).map((to, from) => {
+    Rename { image: @old_names.get(from) else from, from, to, move_number: @move_count, deadline }
+  }))
+}
 
-  for old_name, rename in moved {
-    if rename.new_name == old_name { continue }
-    @pending[old_name] = rename
-    @old_names[rename.new_name] = old_name
+fn Renames.add(edit self, take renames: List<Rename>) {
+  for rename in take renames {
+    // Another image of the same move may already have taken the name.
+    if @old_names.get(rename.from) == rename.image { _ = @old_names.swap_remove(rename.from) }
+    @old_names[rename.to] = rename.image
+    @new_names[rename.image] = rename.to
+    @last_from[rename.from] = @pending.size
+    @pending.push(rename)
   }
 }
 
@@ -70,27 +96,147 @@ fn Renames.sources_that_keep_place(self, move: Move, shown: Map<Text, Slot>) -> 
   sources
 }
 
-// Takes out the renames for the next map. One is ready at its deadline, or once there's a change
-// under either of its names. It brings along those that it shares a name or a move with.
-pub fn Renames.take_ready(edit self, changes: Changes, now: MonotonicTime) -> NewNames {
-  var queue = List<Text>(), moved_together = Map<Int, List<Text>>()
-  for old_name, rename in @pending {
-    if rename.deadline <= now or changes.has(old_name) or changes.has(rename.new_name) {
-      queue.push(old_name)
+// A rename is ready at its deadline, or once there's a save under its old name, unless it would
+// take another name out of the map too soon. Only a save under a new name can do that.
+pub fn Renames.next_batch(edit self, changes: Changes, now: MonotonicTime) -> Batch {
+  while @next_deadline() is some(time) and time <= now { @expired = time }
+  all = List.filled_by(@pending.size, at => at)
+  due = all.filter(at => @is_due(at, changes))
+  hurried = @hurried(changes)
+  if due.is_empty() and hurried.is_empty() { return @batch_of(Set(), changes) }
+
+  Ties { needs, needed_by, succeeded } = @ties()
+  forced = reachable(hurried, needs)
+  early = all.filter(at => not (@is_due(at, changes) or forced.has(at) or succeeded.has(at)))
+  held_up = reachable(early, needed_by)
+  @batch_of(reachable(hurried + due.filter(at => not held_up.has(at)), needs), changes)
+}
+
+fn Renames.is_due(self, at: Int, changes: Changes) -> Bool {
+  rename = @pending[at]
+  @has_reached(rename.deadline) or (changes.saved.has(rename.from) and @is_given_up(rename.from))
+}
+
+// The renames that led to a name that has been saved, and the others of the same moves.
+fn Renames.hurried(self, changes: Changes) -> List<Int> {
+  var positions = List<Int>(), images = Set<Text>(), moves = Set<Int>()
+  for at, rename in reverse @pending {
+    if changes.saved.has(rename.to) {
+      positions.push(at)
+
+      // An image that's back under its own name has no new one.
+      if rename.to != rename.image { images.add(rename.image) }
     }
 
-    for number in rename.moves { moved_together.get_or_insert(number, []).push(old_name) }
+    if images.has(rename.image) { moves.add(rename.move_number) }
   }
 
-  var ready = NewNames()
-  while queue.pop() is some(old_name) {
-    Rename { new_name, moves, .. } = @pending.swap_remove(old_name) else continue
-    _ = @old_names.swap_remove(new_name)
-    ready[old_name] = new_name
-    queue.push(new_name)
-    if @old_names.get(old_name) is some(successor) { queue.push(successor) }
-    for number in moves { queue.append(moved_together.swap_remove(number) else []) }
+  for at, rename in @pending {
+    if moves.has(rename.move_number) { positions.push(at) }
   }
 
-  ready
+  positions
+}
+
+// Which renames each one can't be shown without, and the other way around, by their positions.
+data Ties {
+  needs: List<List<Int>>,
+  needed_by: List<List<Int>>,
+  succeeded: Set<Int> = Set(),  // Those whose old name another rename then took.
+}
+
+fn Ties.add(edit self, rename: Int, needed: Int) {
+  @needs[rename].push(needed)
+  @needed_by[needed].push(rename)
+}
+
+fn Renames.ties(self) -> Ties {
+  untied = List.filled(@pending.size, List<Int>())
+  var ties = Ties { needs: untied, needed_by: untied }
+  var latest = Map<Text, Int>(), vacant = Map<Text, Int>(), start = 0
+  for move in @pending.chunks_by(rename => rename.move_number) {
+    for offset, rename in move { vacant[rename.from] = start + offset }
+    for offset, rename in move {
+      at = start + offset
+      if latest.get(rename.image) is some(previous) { ties.add(at, previous) }
+      latest[rename.image] = at
+
+      // A name has to be free before it's taken, and mustn't leave the map in between.
+      freed_by = vacant.swap_remove(rename.to) else continue
+      ties.add(at, freed_by)
+      if @new_names.has(rename.to) { ties.add(freed_by, at) }
+      ties.succeeded.add(freed_by)
+    }
+
+    start += move.size
+  }
+
+  ties
+}
+
+fn reachable(starts: [Int], edges: [List<Int>]) -> Set<Int> {
+  var reached = Set<Int>(), queue = copy starts
+  while queue.pop() is some(at) {
+    if reached.add(at) { queue.extend(edges[at]) }
+  }
+
+  reached
+}
+
+fn Renames.batch_of(self, take positions: Set<Int>, changes: Changes) -> Batch {
+  var batch = Batch { positions }
+  for at, Rename { image, from, to, .. } in @pending {
+    if batch.positions.has(at) {
+      batch.new_names[image] = to
+      if @last_from[from] == at and @is_given_up(from) { batch.given_up.push(from) }
+    } else {
+      if changes.has(from) { batch.unsettled.add(from) }
+      if changes.has(to) { batch.unsettled.add(to) }
+    }
+  }
+
+  batch.new_names.retain((old_name, new_name) => old_name != new_name)
+  batch
+}
+
+// Call this once the map shows the latest batch.
+pub fn Renames.finish(edit self, batch: Batch) {
+  if not batch.positions.is_empty() { @remove(batch.positions, batch.new_names) }
+}
+
+// The images that gave up these names keep them, so their files count as saves under the names that
+// they have now. If another image was to give up one of those, the same then goes for it. Returns
+// all the names.
+pub fn Renames.call_off(edit self, given_up: [Text]) -> Set<Text> {
+  var names = Set<Text>(), queue = copy given_up
+  var first_dropped = Map<Text, Int>()  // By image.
+  while queue.pop() is some(name) {
+    if not names.add(name) { continue }
+    at = @last_from.get(name) else continue
+    image = @pending[at].image
+    first_dropped[image] = min(at, first_dropped.get(image) else at)
+    queue.push(@new_names[image])
+  }
+
+  var dropped = Set<Int>()
+  for at, rename in @pending {
+    if first_dropped.get(rename.image) is some(first) and first <= at { dropped.add(at) }
+  }
+
+  @remove(dropped, Map())
+  names
+}
+
+// The images of the other renames take any names that the map has given them.
+fn Renames.remove(edit self, positions: Set<Int>, new_names: NewNames) {
+  var rest = List<Rename>()
+  for at, rename in replace(edit @pending, []) {
+    if positions.has(at) { continue }
+    rest.push(Rename { ..rename, image: new_names.get(rename.image) else rename.image })
+  }
+
+  @new_names.clear()
+  @old_names.clear()
+  @last_from.clear()
+  @add(rest)
 }

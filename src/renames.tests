@@ -20,7 +20,9 @@ fn Renames.hear(edit self, move: Str, delay: Duration = 2s) {
 }
 
 fn Renames.ready_in(edit self, time: Duration, changes: Changes = Changes {}) -> Text {
-  @take_ready(changes, Clock.monotonic() + time).map((from, to) => "{from}>{to}").sorted().join(" ")
+  batch = @next_batch(changes, Clock.monotonic() + time)
+  @finish(batch)
+  batch.new_names.map((from, to) => "{from}>{to}").sorted().join(" ")
 }
 
 fn outcome(moves: Str, margin: Margin = 0) -> Text {
@@ -60,21 +62,44 @@ test "an image's slot goes by its new name at once" {
   expect renames.slot_of("b", shown()) == shown()["b"]
 }
 
-test "a rename waits for its own deadline, or for a change under either of its names" {
+test "a rename waits for its own deadline, or for a save under either of its names" {
   var renames = Renames(0)
   renames.hear("a>x")
   renames.hear("b>y", 3s)
   expect renames.ready_in(1s, saving("c")) == ""
   expect renames.ready_in(2s) == "a>x"
-  changes = each(saving("b"), saving("y"), Changes { removed: Set.of(["y"]) })
-  expect renames.ready_in(2s, changes) == "b>y"
-  expect renames.deadlines().is_empty() and not renames.involves("y")
+  removal = Changes { removed: Set.of(["y"]) }
+  expect renames.next_batch(removal, Clock.monotonic()).unsettled == removal.removed
+  expect renames.ready_in(2s, saving(each("b", "y"))) == "b>y"
+  expect renames.next_deadline() is none and not renames.involves("y")
 }
 
-test "renames that share a move or a name are ready together" {
+test "a save under a new name brings along its moves, and one under an old name just what it needs" {
   var renames = Renames(0)
   renames.hear("a>x b>y")
   renames.hear("y>z")
   renames.hear("c>b")
-  expect renames.ready_in(0s, saving(each("x", "z", "c"))) == "a>x b>z c>b"
+  (saved, first, rest) = each(
+    ("z", "a>x b>z c>b", ""),
+    ("x", "a>x b>y c>b", "y>z"),
+    ("c", "b>y c>b", "a>x y>z"),
+    ("a", "a>x", "b>z c>b"),
+  )
+  expect renames.ready_in(0s, saving(saved)) == first and renames.ready_in(2s) == rest
+}
+
+test "no other rename's deadline cuts an old name's time short" {
+  var renames = Renames(0)
+  renames.hear("a>x b>y")
+  (later, first, rest) = each(("x>z", "a>x b>y", "x>z"), ("c>a", "b>y", "a>x c>a"))
+  renames.hear(later, 3s)
+  expect renames.ready_in(2s) == first and renames.next_deadline() == Clock.monotonic() + 3s
+  expect renames.ready_in(3s) == rest
+}
+
+test "a quick run of renames is ready at the last one's deadline" {
+  var renames = Renames(0)
+  renames.hear("a>x")
+  renames.hear("x>y", 2050ms)
+  expect renames.ready_in(2s) == "" and renames.ready_in(2050ms) == "a>y"
 }

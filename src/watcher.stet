@@ -164,38 +164,46 @@ fn Watcher.catch_up(edit self) {
 
 // This comes before any other step, since `changes` goes by the names that the files have now.
 fn Watcher.publish_renames(edit self, images: Map<Text, Image>) {
-  var new_names = @art.take_renames(@changes)
-  while not new_names.is_empty() {
-    var at_hand = copy @changes
-    at_hand.saved.retain((name, _) => images.has(name))
-    step = @layout.next_renamed(new_names, at_hand, @output.acknowledged)
-      else panic("no image is renamed over another")
+  loop {
+    batch = @art.next_renames(@changes)
+    for name in batch.unsettled { @art.look_after_renames(name) }
+    @set_aside(batch.unsettled)
+    step = @renaming_step(batch.new_names, images)
 
-    // An old name that has a file again stays in the game, since an editor may be saving it.
-    ousted = new_names.keys().filter(
-      name => @art.moves.has_file(name)
-        and not step.layout.images.has(name)
-        and not @changes.removed.has(name)
-    )
-    if ousted.is_empty() {
-      @publish(step, images, new_names.size)
+    // An old name that has a file again stays in the game, since an editor may be saving it. Nor
+    // does its save wait for a rename that's held up.
+    ousted = batch.given_up.filter(name => {
+      @art.moves.has_file(name) and step is some(next) and not next.layout.images.has(name)
+    })
+
+    kept = ousted + batch.unsettled.keys().filter(name => @art.renames.is_given_up(name))
+    if kept.is_empty() {
+      if take step is some(next) { @publish(next, images, batch.new_names.size) }
+      @art.finish_renames(batch)
       return
     }
 
-    for name in ousted { @call_off_rename(name, edit new_names) }
+    @set_aside(@art.call_off_renames(kept))
   }
 }
 
-// The image keeps its old name, so its file counts as a save under the new one. If another image
-// was to give up that name, the same then goes for it.
-fn Watcher.call_off_rename(edit self, old_name: Str, edit new_names: NewNames) {
-  var name = Text(old_name)
-  loop {
-    @forget_save(name)
-    _ = @changes.removed.swap_remove(name)
-    @art.look_soon(name)
-    name = new_names.swap_remove(name) else return
-  }
+fn Watcher.renaming_step(self, new_names: NewNames, images: Map<Text, Image>) -> Step? {
+  claim if result is some(step) { @layout.allows(step, @output.acknowledged) }
+
+  if new_names.is_empty() { return none }
+  var at_hand = copy @changes
+  at_hand.saved.retain((name, _) => images.has(name))
+  step: Step = @layout.next_renamed(new_names, at_hand, @output.acknowledged)
+    else panic("no image is renamed over another")
+  step
+}
+
+// What's been found under these names will be found again.
+fn Watcher.set_aside(edit self, names: Set<Text>) {
+  if names.is_empty() { return }
+  @changes.saved.retain((name, _) => not names.has(name))
+  @changes.removed.retain(name => not names.has(name))
+  @has_news = true
 }
 
 // Gets the pixels that the step needs. The files may have changed, so it has to be planned again.
