@@ -54,6 +54,7 @@
   would cut an old name's 2 seconds short. A save under one of its new names still brings them all.
 - A renamed image that's half saved, unusable or waiting for room keeps its previous version under its
   new name.
+- A save that hasn't shown by the time its file is renamed waits for the map that has the new name.
 - Names that begin with a dot are ignored, files and folders alike. Links inside ART aren't followed,
   so the images of a folder that's replaced by a link are missing.
 - A hard link that's made, saved through and removed before the watcher has seen it counts as a name

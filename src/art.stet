@@ -10,7 +10,7 @@ import ./layout { Changes }
 import ./links { FileId, Links }
 import ./moves { Moves }
 import ./netpbm { Image }
-import ./renames { Batch, Move, Renames }
+import ./renames { Batch, News, Renames }
 
 // How long a file has to be quiet after a write. This is longer than a tick of the kernel's file
 // times, so a further write during the read changes the time.
@@ -260,6 +260,7 @@ fn Art.note(edit self, change: unix.Change, shown: Map<Text, cells.Slot>) {
     :watch_ended => fail @folder.error("", :missing)
     :events_lost => {
       @links = Links()  // What was lost may have closed any file.
+      @moves.note_lost_reports()
       @doubt_ends = Clock.monotonic() + overflow_doubt
       @look_below("", settled)
     }
@@ -282,22 +283,22 @@ fn Art.follow_reported_move(
   change: unix.Change,
   shown: Map<Text, cells.Slot>,
 ) {
-  move = @moves.note(name, change, to => @renames.slot_of(to, shown) is not none)
-  @follow_move(move, shown)
+  news = @moves.note(name, change, to => @renames.slot_of(to, shown) is not none)
+  @follow(news, shown)
 }
 
 // This takes in images whose time hasn't come, since they may have traded names with the others.
 fn Art.follow_unreported_moves(edit self, shown: Map<Text, cells.Slot>) {
   changed = @due.keys().filter(name => not @absent.has(name))
-  @follow_move(@moves.look_at(@folder, changed), shown)
+  @follow(@moves.look_at(@folder, changed), shown)
 }
 
-fn Art.follow_move(edit self, move: Move, shown: Map<Text, cells.Slot>) {
+fn Art.follow(edit self, news: News, shown: Map<Text, cells.Slot>) {
   now = Clock.monotonic()
-  @renames.follow(move, shown, now + removal_grace)
+  @renames.follow(news, shown, now + removal_grace)
 
   // A listing won't find a file that has already left its new name, so this finds it missing.
-  for (_, to) in move { @look_by(to, now + settle_time) }
+  for (_, to) in news.move { @look_by(to, now + settle_time) }
 }
 
 // Reports lag, so a write is put down to the file that had the name as of the earlier reports, and

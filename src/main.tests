@@ -1597,6 +1597,35 @@ test "a backup of a save that had no room doesn't take the image" {
   })
 }
 
+test "a second backup gives the old name 2 seconds more, and isn't a save under the first one's name" {
+  in_empty_studio(() => {
+    save("a", flat(10, 4, 4).file())
+    _ = start_watcher()
+    acknowledge(1)
+    rename("a.pgm>1.pgm")
+    (file, pause) = each((flat(20, 4, 4).file(), 0s), (flat(20, 5, 5).file(), 1s))
+    copy_in("a.pgm", file)
+    wait(pause)
+    rename(each("a.pgm>1.pgm", "a.pgm>2.pgm", "1.pgm>2.pgm a.pgm>1.pgm", "a.pgm>a.pgm~"))
+    var maps = next_maps(1900ms)
+    copy_in("a.pgm", flat(30, 4, 4).file())
+    maps.append(next_maps(200ms))
+    expect maps.all(map => map.images.has("a.pgm")) and grays() == "a.pgm 30"
+  })
+}
+
+test "a save whose backup has a name that another image just passed through hurries nothing" {
+  in_studio(() => {
+    _ = start_watcher()
+    rename("b.pgm>old.pgm old.pgm>older.pgm a.pgm>old.pgm")
+    write_file("art/a.pgm", flat(1, 2, 2).file())
+    _ = next_maps(each(100ms, 1900ms))
+    expect grays() == "a.pgm 1, b.pgm 98, older.pgm 98"  // The last is old.pgm's backup.
+    _ = next_maps(3s)
+    expect grays() == "a.pgm 1, old.pgm 97, older.pgm 98"
+  })
+}
+
 // What an artist does shortly before she keeps a backup and saves.
 type Prelude = nothing | rename_folder | rename_image | save | save_too_much | save_half | back_up
 data Export { prelude: Prelude, is_whole_folder: Bool, pauses: [Shade; 4] }

@@ -1,7 +1,8 @@
-// Works out which images' files have moved, from what the watch reports or else by looking at them.
+// Works out which images' files have moved or been saved, from what the watch reports or else by
+// looking at them.
 import io
 import unix
-import ./renames { Move }
+import ./renames { Move, News }
 
 // The first half of a rename: the file or folder that left, and the images that went with it.
 data Departure { path: Text, names: List<Text> }
@@ -24,21 +25,23 @@ fn File.is_same_as(self, other: File) -> Bool {
 data Sighting { name: Text, file: File }
 
 pub type Moves {
-  present: Set<Text>,                       // The images that have files, as of the reports so far.
+  present: Set<Text>,  // The images that have files, as of the reports so far.
   departures: Map<Int, Departure> = Map(),  // By the number that's in both halves.
-  files: Map<Text, File> = Map(),           // Each image's file, as it was last seen.
+  files: Map<Text, File> = Map(),  // Each image's file, as it was last seen.
+  outdated: Set<Text> = Set(),  // The images that are reported to have changed since then.
 }
 
 pub fn Moves.new(names: [Text]) -> Moves { Moves { present: Set.of(names) } }
 
 pub fn Moves.has_file(self, name: Str) -> Bool { @present.has(name) }
 
-// Takes a change to an image or a folder, and returns the move that it completes, if any.
-pub fn Moves.note(edit self, path: Str, change: unix.Change, is_shown: fn(Str) -> Bool) -> Move {
+// Takes a change to an image or a folder.
+pub fn Moves.note(edit self, path: Str, change: unix.Change, is_shown: fn(Str) -> Bool) -> News {
   // A removed folder was empty, and may be reported after the one that was renamed over it.
   if change.kind is :removed {
-    if not change.is_folder { @forget(path) }
-    return []
+    if change.is_folder { return News {} }
+    @forget(path)
+    return News { left: [path] }
   }
 
   if change.kind is :moved_away {
@@ -51,29 +54,43 @@ pub fn Moves.note(edit self, path: Str, change: unix.Change, is_shown: fn(Str) -
 
     for name in names { _ = @present.swap_remove(name) }
     @departures[change.move_id] = Departure { path, names }
-    return []
+    return News { left: names }
   }
 
-  if not change.is_folder { @present.add(path) }
-  if change.kind is not :moved_here { return [] }
-  from = @departures.swap_remove(change.move_id) else return []
+  if change.kind is :moved_here and @departures.swap_remove(change.move_id) is some(from) {
+    return News { move: @arrive(from, path, is_shown) }
+  }
+
+  if change.is_folder { return News {} }
+  @present.add(path)
+  if change.was_listed or change.kind is not :created | :written | :moved_here { return News {} }
+  @outdated.add(path)
+  News { saved: [path] }
+}
+
+fn Moves.arrive(edit self, from: Departure, path: Str, is_shown: fn(Str) -> Bool) -> Move {
   move = from.names.map(name => (copy name, path + name[from.path.size..]))
   for (name, to) in move {
     @present.add(to)
+    @outdated.add(to)
 
     // Each File has to stay with its image. One that's shown under this name keeps it for now, and
     // `look_at` finds out whether its file was replaced or has left unreported.
     if is_shown(to) { continue }
     _ = @files.swap_remove(to)
-    if @files.swap_remove(name) is some(file) { @files[to] = file }
+    @files[to] = @files.swap_remove(name) else continue
+    if not @outdated.has(name) { _ = @outdated.swap_remove(to) }
   }
 
   move
 }
 
-// Returns the moves to these names that weren't reported, as happens inside a folder that has only
-// just been made or renamed.
-pub fn Moves.look_at(edit self, folder: io.Folder, names: [Text]) -> Move {
+// After an overflow, there's no telling whether a file changed before it was moved or after.
+pub fn Moves.note_lost_reports(edit self) { @outdated.extend(@files.keys()) }
+
+// Returns the moves to these names and the saves under them that weren't reported, as happens
+// inside a folder that has only just been made or renamed.
+pub fn Moves.look_at(edit self, folder: io.Folder, names: [Text]) -> News {
   found = names.filter_map(name => Sighting { name, file: try @file_at(folder, name) })
   var arrivals = Map<Int, List<Sighting>>()  // By inode.
   for each in found {
@@ -82,13 +99,21 @@ pub fn Moves.look_at(edit self, folder: io.Folder, names: [Text]) -> Move {
   }
 
   move: Move = if arrivals.is_empty() { [] } else { @moves_to(arrivals, folder) }
+  sources = Map.of(move, ((from, to)) => (copy to, copy from))
+  saved = found.filter_map(each => {
+    source = sources.get(each.name) else each.name
+    is_accounted_for = @outdated.has(source) or @files.get(source)?.stat == each.file.stat
+    if is_accounted_for { none } else { copy each.name }
+  })
+
   for (from, _) in move { @forget(from) }
   for Sighting { name, file } in found {
     @present.add(name)
     @files[name] = file
+    _ = @outdated.swap_remove(name)
   }
 
-  move
+  News { move, saved }
 }
 
 fn Moves.moves_to(self, take arrivals: Map<Int, List<Sighting>>, folder: io.Folder) -> Move {
@@ -123,6 +148,7 @@ fn Moves.file_at(self, folder: io.Folder, name: Str) -> File? {
 pub fn Moves.forget(edit self, name: Str) {
   _ = @present.swap_remove(name)
   _ = @files.swap_remove(name)
+  _ = @outdated.swap_remove(name)
 }
 
 // What's moved out of sight has no second half.

@@ -8,6 +8,13 @@ const gather_time = 100ms
 // The old and the new name of each of the files that have moved at once, as a folder's do.
 pub type Move = List<(Text, Text)>
 
+// What has happened to the images' files, in this order.
+pub data News {
+  left: List<Text> = [],  // The names that have lost their files.
+  move: Move = [],
+  saved: List<Text> = [],
+}
+
 // One step of one image, which the map calls `image`. Until the deadline, `from` may get a new
 // file, and then `to` was a backup.
 data Rename { image: Text, from: Text, to: Text, move_number: Int, deadline: MonotonicTime }
@@ -28,6 +35,8 @@ pub type Renames {
   new_names: NewNames = Map(),
   old_names: Map<Text, Text> = Map(),  // Each image's name in the map, by its latest name.
   last_from: Map<Text, Int> = Map(),   // The position of the latest rename away from each name.
+  // Their names that have been saved under. Any other's change came along with its file.
+  saved: Set<Text> = Set(),
   move_count: Int = 0,
   expired: MonotonicTime? = none,  // The latest deadline that has been reached.
 }
@@ -58,10 +67,32 @@ fn Renames.has_reached(self, deadline: MonotonicTime) -> Bool {
   @expired is some(time) and deadline <= time
 }
 
+// `deadline` is for the names that have just lost their files.
+pub fn Renames.follow(edit self, news: News, shown: Map<Text, Slot>, deadline: MonotonicTime) {
+  // An old name's new file may be backed up in its turn, before any map has shown it.
+  for name in news.left {
+    if @is_given_up(name) { @pending[@last_from[name]].deadline = deadline }
+  }
+
+  if not news.move.is_empty() { @follow_move(news.move, shown, deadline) }
+  for name in news.saved {
+    if @involves(name) { @saved.add(name) }
+  }
+}
+
 // Records the images that can keep their places.
-pub fn Renames.follow(edit self, move: Move, shown: Map<Text, Slot>, deadline: MonotonicTime) {
+fn Renames.follow_move(edit self, move: Move, shown: Map<Text, Slot>, deadline: MonotonicTime) {
+  sources = @sources_that_keep_place(move, shown)
+  for (from, to) in move {
+    if sources.has(to) or @is_given_up(from) {
+      _ = @saved.swap_remove(to)
+    } else if @involves(to) {
+      @saved.add(to)
+    }
+  }
+
   @move_count += 1
-  @add(@sources_that_keep_place(move, shown).map((to, from) => {
+  @add(sources.map((to, from) => {
     Rename { image: @old_names.get(from) else from, from, to, move_number: @move_count, deadline }
   }))
 }
@@ -121,7 +152,7 @@ fn Renames.is_due(self, at: Int, changes: Changes) -> Bool {
 fn Renames.hurried(self, changes: Changes) -> List<Int> {
   var positions = List<Int>(), images = Set<Text>(), moves = Set<Int>()
   for at, rename in reverse @pending {
-    if changes.saved.has(rename.to) {
+    if changes.saved.has(rename.to) and @saved.has(rename.to) {
       positions.push(at)
 
       // An image that's back under its own name has no new one.
@@ -239,4 +270,5 @@ fn Renames.remove(edit self, positions: Set<Int>, new_names: NewNames) {
   @old_names.clear()
   @last_from.clear()
   @add(rest)
+  @saved = @saved.filter(name => @involves(name))
 }

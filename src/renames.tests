@@ -16,10 +16,11 @@ fn Renames.hear(edit self, move: Str, delay: Duration = 2s) {
     (Text(from), Text(to))
   })
 
-  @follow(pairs, shown(), Clock.monotonic() + delay)
+  @follow(News { move: pairs }, shown(), Clock.monotonic() + delay)
 }
 
 fn Renames.ready_in(edit self, time: Duration, changes: Changes = Changes {}) -> Text {
+  @follow(News { saved: changes.saved.keys() }, shown(), Clock.monotonic())
   batch = @next_batch(changes, Clock.monotonic() + time)
   @finish(batch)
   batch.new_names.map((from, to) => "{from}>{to}").sorted().join(" ")
