@@ -802,6 +802,42 @@ test "while artists save at the same time, what a lagging game shows never chang
   })
 }
 
+// A game that reads the latest map, takes a while to load it, acknowledges it, and repeats.
+fn play_slowly(load_time: Duration, loads: Int) {
+  for _ in 0..loads {
+    map = latest_map()
+    wait(load_time)
+    write_file("out/ack", "{map.map}")
+  }
+}
+
+fn gray_of(name: Str) -> Int { latest_map().pictures()["{name}.pgm"].samples[0] }
+
+test "with a slow game, one image's frequent saves don't keep another's from showing" {
+  in_empty_studio(() => {
+    save("a", flat(10, 2, 2).file())
+    save("z", flat(10, 6, 2).file())
+    _ = start_watcher("--size 6")
+    acknowledge(1)
+    phase = 100ms * each(0..10)
+    _ = tasks.all(
+      () => play_slowly(1s, 25),
+      () => {
+        wait(phase)
+        for count in 1..=50 {
+          write_file("art/a.pgm", flat(u8(10 + count), 2, 2).file())
+          wait(400ms)
+          if count == 8 { write_file("art/z.pgm", flat(99, 6, 2).file()) }
+          if count == 20 { expect gray_of("z") == 99 }
+          expect gray_of("a") > 10 + count - 12
+        }
+      },
+    )
+
+    expect gray_of("a") == 60 and latest_map().sheet == "sheet-1.pam"
+  })
+}
+
 type Break = restart | resize | start_over | lose_map | lose_map_while_down
 
 // Returns the watcher that's running afterward.
