@@ -838,6 +838,38 @@ test "with a slow game, one image's frequent saves don't keep another's from sho
   })
 }
 
+// An artist who saves every so many ticks, in each of two shapes by turns.
+data Habit { period: Side, shapes: [(Wide, Small); 2] }
+type Wide = Int where 1 <= it <= 6
+
+test "however often and in whatever shapes others save, a save shows within a few acknowledgments" (
+  habits: [Habit; 3],
+  has_hopeless_image: Bool,
+) {
+  in_empty_studio(() => {
+    // Any three of these fit, one above another.
+    for artist in Artist.all { save(artist.name, flat(0, 2, 2).file()) }
+    _ = start_watcher("--size 9")
+    if has_hopeless_image { save("huge", flat(0, 9, 9).file()) }
+    _ = tasks.all(
+      () => play_slowly(610ms, 20),
+      () => for tick in 1..=60 {
+        for artist in Artist.all {
+          Habit { period, shapes } = habits[Int(artist)]
+          if tick % period != 0 { continue }
+          (width, height) = shapes[tick / period % 2]
+          write_file("art/{artist.name}.pgm", flat(u8(tick), width + 3, height).file())
+
+          // That's two loads for each artist, and the time between two saves.
+          expect gray_of(artist.name) >= tick - 19 - period
+        }
+
+        wait(200ms)
+      },
+    )
+  })
+}
+
 type Break = restart | resize | start_over | lose_map | lose_map_while_down
 
 // Returns the watcher that's running afterward.
