@@ -14,8 +14,8 @@
    user's files, that's only certain with CAP_LEASE, and the watcher warns if it lacks it.
 5. A map never points to a cell that isn't complete, even after a crash, and its number only
    goes up.
-6. What I save shows up if there's room for it, whatever else is waiting, and making room never drops
-   another image.
+6. While the game keeps acknowledging, what I save shows up if there's room for it, whatever else is
+   waiting and however often anyone else saves. Making room never drops another image.
 7. Losing only the map, under a running watcher, never takes an image out of the game.
 8. With a margin of M, the game can shrink the sheet by any power of two up to M, and filter it, and
    each image shows only its own pixels.
@@ -71,8 +71,12 @@
 - However full the sheet is, a save whose cell hasn't grown is always taken, even if the image has.
 - An image that has to wait is read again when there's room. If its file is half saved or unusable
   by then, the save that was waiting never shows, and the previous version stays until the next.
-- When the waiting images don't all fit, each is tried on a fresh sheet by itself, the latest first,
-  and is told that there's no room only after that. Other saves get a turn every 100 ms meanwhile.
+- Saves that wait for the game are served in the order that they began to wait. A later one waits behind
+  them only if it would take space that they need, or make a fresh sheet that can't take them too.
+- A waiting image that's saved again keeps its turn. One that's told that there's no room loses it.
+- When the waiting images don't all fit, each is tried on a fresh sheet by itself, and is told that
+  there's no room only after that. The tries go by turns to those that have waited longest and to the
+  latest. Other saves get a turn every 100 ms meanwhile.
 - A fresh sheet waits until the game is on the current one, so there are normally at most two.
 - A restart keeps the sheet, its size, its margin and the positions. Another `--size`, `--margin` or
   both make one fresh sheet at once, from the pixels that the last map shows, and are refused if those

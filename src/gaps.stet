@@ -38,8 +38,53 @@ pub fn Gaps.around(side: Length, step: Length, used: [Rect]) -> Gaps {
   gaps
 }
 
-// Takes the highest place that fits, and the leftmost of those. Returns none if there's no place.
-pub fn Gaps.allocate(edit self, extent: Extent) -> Rect? {
+pub fn Gaps.has_room_for(self, extent: Extent) -> Bool {
+  @free.any(gap => extent.fits_in(gap.extent()))
+}
+
+// The places that fit in the corners of the gaps. If any place avoids a rectangle, one of these
+// does.
+pub fn Gaps.corner_cells(self, extent: Extent) -> List<Rect> {
+  claim every cell in result { cell.extent() == extent and cell.begins_on_grid(@step) }
+
+  @free.filter(gap => extent.fits_in(gap.extent())).flat_map(gap => corners_of(gap, extent, @step))
+}
+
+// The sheet's own edge needn't be on the grid.
+fn corners_of(gap: Rect, extent: Extent, step: Length) -> List<Rect> {
+  proved require extent.fits_in(gap.extent()) and gap.begins_on_grid(step)
+  claim every cell in result {
+    cell.extent() == extent and cell.begins_on_grid(step) and gap.contains(cell)
+  }
+
+  first = gap.resized(extent)
+  x = (gap.right() - extent.width) / step * step
+  y = (gap.bottom() - extent.height) / step * step
+  [first, Rect { ..first, x }, Rect { ..first, y }, Rect { ..first, x, y }]
+}
+
+// The preferred place if that's free, or else the highest that fits, and the leftmost of those.
+// Returns none if there's no place.
+pub fn Gaps.choose(self, extent: Extent, preferred: Rect?) -> Rect? {
+  claim if result is some(rect) {
+    rect.extent() == extent
+      and rect.begins_on_grid(@step)
+      and any gap in @free { gap.contains(rect) }
+  }
+
+  if preferred is some(rect)
+      and rect.extent() == extent
+      and rect.begins_on_grid(@step)
+      and @free.any(gap => gap.contains(rect)) {
+    return rect
+  }
+
+  roomy = @free.filter(gap => extent.fits_in(gap.extent()))
+  (try roomy.min_by(gap => (gap.y, gap.x))).resized(extent)
+}
+
+// Takes the place that `choose` gives.
+pub fn Gaps.allocate(edit self, extent: Extent, preferred: Rect? = none) -> Rect? {
   proved require extent.width % @step == 0 and extent.height % @step == 0
   claim @side == old @side and @step == old @step
   claim if result is some(rect) {
@@ -52,13 +97,13 @@ pub fn Gaps.allocate(edit self, extent: Extent) -> Rect? {
     }
   }
 
-  roomy = @free.filter(gap => extent.fits_in(gap.extent()))
-  rect = (try roomy.min_by(gap => (gap.y, gap.x))).resized(extent)
+  rect = try @choose(extent, preferred)
   @cut_out(rect)
   rect
 }
 
-fn Gaps.cut_out(edit self, rect: Rect) {
+// Takes whatever is free of the rectangle.
+pub fn Gaps.cut_out(edit self, rect: Rect) {
   proved require rect.is_on_grid(@step)
   claim @side == old @side and @step == old @step and @avoids(rect)
   claim every used: Rect {

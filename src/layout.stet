@@ -152,9 +152,27 @@ pub proof fn cells_follow_from_rects(layout: Layout) {
   )
 }
 
+// The space that's free when the game has acknowledged that map.
+pub fn Layout.gaps(self, acknowledged: MapNumber) -> Gaps {
+  claim result.step == grid(@margin)
+
+  Gaps.around(@side, grid(@margin), @cells_in_use(acknowledged))
+}
+
+fn Layout.cells_in_use(self, acknowledged: MapNumber) -> List<Rect> {
+  held = @held.filter(each => each.last_map >= acknowledged)
+  @images.map((_, slot) => slot.cell) + held.map(each => each.rect)
+}
+
 // Returns the next map on the same sheet, with as many of the saved images as there's free space
-// for. One that doesn't fit isn't in `placed`, and its previous version stays.
-pub fn Layout.next(self, changes: Changes, acknowledged: MapNumber) -> Step {
+// for. One that doesn't fit isn't in `placed`, and its previous version stays. Each gets its
+// `preferred` cell if that's free.
+pub fn Layout.next(
+  self,
+  changes: Changes,
+  acknowledged: MapNumber,
+  preferred: Map<Text, Rect> = Map(),
+) -> Step {
   claim result.layout.number == @number + 1
   claim result.layout.first_map == @first_map and result.layout.side == @side
   claim @allows(result, acknowledged)
@@ -170,8 +188,7 @@ pub fn Layout.next(self, changes: Changes, acknowledged: MapNumber) -> Step {
   }
 
   var held = @held.filter(each => each.last_map >= acknowledged)
-  used = @images.map((_, slot) => slot.cell) + held.map(each => each.rect)
-  placed = place(changes.saved, @side, @margin, used)
+  placed = place(changes.saved, @side, @margin, @cells_in_use(acknowledged), preferred)
   var images = copy placed
   for name, slot in @images {
     invariant every shown_name, shown in images {
@@ -205,6 +222,7 @@ pub fn Layout.next_renamed(
   new_names: NewNames,
   changes: Changes,
   acknowledged: MapNumber,
+  preferred: Map<Text, Rect> = Map(),
 ) -> Step? {
   claim if result is some(step) {
     @allows(step, acknowledged) and step.layout.first_map == @first_map
@@ -243,7 +261,7 @@ pub fn Layout.next_renamed(
     }
   }
 
-  (try @renamed(new_names)).next(changes, acknowledged)
+  (try @renamed(new_names)).next(changes, acknowledged, preferred)
 }
 
 spec fn Layout.has_clash(self, new_names: NewNames) -> Bool {
@@ -409,6 +427,7 @@ fn place(
   side: Length,
   margin: Margin,
   used: [Rect],
+  preferred: Map<Text, Rect> = Map(),
 ) -> Map<Text, Slot> {
   proved require every rect in used { rect.is_on_grid(grid(margin)) }
   claim are_apart(result)
@@ -427,7 +446,7 @@ fn place(
     invariant every _, slot in placed { gaps.avoids(slot.cell) }
 
     extent = extents[name]
-    cell = gaps.allocate(cell_extent(extent, margin)) else continue
+    cell = gaps.allocate(cell_extent(extent, margin), preferred.get(name)) else continue
     placed[name] = Slot.within(cell, extent, margin)
   }
 
@@ -439,7 +458,7 @@ spec fn Layout.remaining(self, name: Text, changes: Changes) -> Slot? {
 }
 
 // This order packs tightly, and doesn't depend on the order that the files were read in.
-fn tallest_first(extents: Map<Text, Extent>, margin: Margin) -> List<Text> {
+pub fn tallest_first(extents: Map<Text, Extent>, margin: Margin) -> List<Text> {
   extents
     .map((name, extent) => (name[..], cell_extent(extent, margin)))
     .sorted_by(((name, cell)) => (-cell.height, -cell.width, name))

@@ -220,14 +220,15 @@ pub fn Model.check_settled(edit self, sheets: [Text]) {
   expect not @is_map_lost and pictures.all((name, _) => @wanted.has(name))
   if @acknowledged > 0 and @seen[0].map.sheet == map.sheet { expect sheets == [map.sheet] }
 
-  // Rule 6: a save that isn't showing has no room.
+  // Rule 6: a save that isn't showing has no room, or would delay one that's waiting for the game.
   has_every_map = @seen.size == map.map - max(@acknowledged, 1) + 1
-  in_use =
-    @seen.filter(each => each.map.sheet == map.sheet).flat_map(each => each.map.cells().values())
   for name, picture in @wanted {
     if pictures.get(name) == picture { continue }
     cell = framed(picture, map.margin)
-    if has_every_map { expect not has_gap(map.size, in_use, cell) }
+    if has_every_map {
+      expect free_places(map.size, @in_use(0), cell).all(place => @would_delay_another(name, place))
+    }
+
     if @acknowledged < map.map { continue }
 
     // Nor would it have on a fresh sheet, as far as any packing is sure to find.
@@ -242,7 +243,46 @@ pub fn Model.check_settled(edit self, sheets: [Text]) {
   @backups.clear()
 }
 
+// The cells that the game may be showing, once it has moved on by that many maps.
+fn Model.in_use(self, moves: Int) -> List<Place> {
+  @seen[moves..]
+    .filter(each => each.map.sheet == @latest().map.sheet)
+    .flat_map(each => each.map.cells().values())
+}
+
+// How many maps the game has to move on by for this cell to have a place, beside those `taken`.
+fn Model.moves_until_room(self, cell: Picture, taken: List<Place>) -> Int? {
+  for moves in 0..@seen.size {
+    if has_gap(@latest().map.size, @in_use(moves) + taken, cell) { return moves }
+  }
+
+  none
+}
+
+// Sharing space among several is a heuristic, so then it's enough that one of them could use it.
+fn Model.would_delay_another(self, name: Str, place: Place) -> Bool {
+  Seen { map, pictures, .. } = @latest()
+  others = @wanted
+    .filter((other, picture) => other != name and pictures.get(other) != picture)
+    .map((_, picture) => framed(picture, map.margin))
+    .filter(cell => @moves_until_room(cell, []) is not none)
+  if others.all(cell => @moves_until_room(cell, []) == 0) { return false }
+  if others is [only] {
+    return @moves_until_room(only, [place]) != @moves_until_room(only, [])
+  }
+
+  in_use = map.cells().values()
+  others.any(
+    cell => free_places(map.size, in_use + [place], cell) != free_places(map.size, in_use, cell)
+  )
+}
+
 fn has_gap(size: Int, in_use: [Place], picture: Picture) -> Bool {
+  not free_places(size, in_use, picture).is_empty()
+}
+
+fn free_places(size: Int, in_use: [Place], picture: Picture) -> List<Place> {
+  var places = List<Place>()
   for y in 0..=size - picture.height {
     for x in 0..=size - picture.width {
       is_clear = in_use.all(used => {
@@ -252,9 +292,11 @@ fn has_gap(size: Int, in_use: [Place], picture: Picture) -> Bool {
           or y >= used.y + used.height
       })
 
-      if is_clear { return true }
+      if is_clear {
+        places.push(Place { x, y, width: picture.width, height: picture.height })
+      }
     }
   }
 
-  false
+  places
 }

@@ -3,6 +3,7 @@
 import ./cells { cell_extent }
 import ./geometry { Extent }
 import ./layout { Changes, Layout, MapNumber, Step }
+import ./queue { Queue }
 import ./trials { Trials }
 
 pub table Delay  | message: LogLine {
@@ -19,6 +20,7 @@ pub fn decide(
   layout: Layout,
   changes: Changes,
   acknowledged: MapNumber,
+  edit queue: Queue,
   edit trials: Trials,
 ) -> Plan {
   // Nothing that the game may be showing is painted over, and its space stays held.
@@ -56,23 +58,34 @@ pub fn decide(
     }
   }
 
-  step = layout.next(changes, acknowledged)
-  if layout.is_blank() or not step.placed.is_empty() or not changes.removed.is_empty() {
-    return :publish(step)
+  granted = queue.share_out(layout, changes.saved, acknowledged)
+  if layout.is_blank() or not granted.is_empty() or not changes.removed.is_empty() {
+    var allowed = copy changes
+    allowed.saved.retain((name, _) => granted.has(name))
+    return :publish(layout.next(allowed, acknowledged, granted))
   }
 
   // Images that only need the game to catch up are no reason to move all the others.
-  soon = layout.next(changes, layout.number).placed
-  stuck = changes.saved.keys().filter(name => not soon.has(name))
+  is_behind = acknowledged < layout.number
+  stuck = changes.saved.keys().filter(name => not (is_behind and queue.has_promised(name)))
   may_start_sheet = acknowledged >= layout.first_map
-  if may_start_sheet and fresh_sheet(layout, changes.saved, stuck, edit trials) is some(fresh) {
+  if may_start_sheet
+      and fresh_sheet(layout, changes.saved, stuck, edit queue, edit trials) is some(fresh) {
     return :publish(fresh)
   }
 
-  :wait(Map.of(changes.saved.keys(), name => {
-    if not may_start_sheet or soon.has(name) { return (copy name, Delay.game_is_behind) }
+  // If a fresh sheet was found and not taken, it's waiting behind an earlier save.
+  delays = Map.of(changes.saved.keys(), name => {
+    if not may_start_sheet or queue.has_promised(name) or trials.has_found {
+      return (copy name, Delay.game_is_behind)
+    }
+
     (copy name, if trials.untried.has(name) { Delay.untried } else { Delay.no_room })
-  }))
+  })
+
+  queue.join(delays.keys())
+  queue.retain(name => delays.get(name) != :no_room)
+  :wait(delays)
 }
 
 // Looks for a fresh sheet that takes at least one of the stuck images. An image that can never fit
@@ -81,6 +94,7 @@ fn fresh_sheet(
   layout: Layout,
   saved: Map<Text, Extent>,
   stuck: [Text],
+  edit queue: Queue,
   edit trials: Trials,
 ) -> Step? {
   claim if result is some(step) { layout.is_carried_over(step, Map()) }
@@ -106,17 +120,53 @@ fn fresh_sheet(
     .filter(name => not ungrown.has(name) and growth_of(layout, name, saved[name]) <= spare_for_one)
     .map(name => (copy name, saved[name]))
 
-  found = trials.search(layout, ungrown, hopefuls, (name, extent) => {
+  queued = hopefuls
+    .filter(((name, _)) => queue.has(name))
+    .reversed()
+    .sorted_by(((name, _)) => queue.turn_of(name))
+  found = trials.search(layout, ungrown, hopefuls, queued, (name, extent) => {
     taking_one(layout, ungrown, name, extent) is not none
   })
 
-  if found is some(name) and taking_one(layout, ungrown, name, saved[name]) is some(step) {
-    return step
+  queue.retain(name => not trials.refused.has(name))
+  if found is some(name)
+      and taking_one(layout, ungrown, name, saved[name]) is some(step)
+      and taking_earlier_saves(layout, saved, step, queue, queue.turn_of(name)) is some(fair) {
+    return fair
   }
 
-  if not stuck.any(name => ungrown.has(name)) { return none }
-  layout.repacked(layout.side, layout.margin, ungrown)
-    else layout.copied(layout.side, layout.margin, ungrown)
+  // A copy of the sheet leaves every promised cell free.
+  turn = try stuck.filter(name => ungrown.has(name)).map(name => queue.turn_of(name)).min()
+  if layout.repacked(layout.side, layout.margin, ungrown) is some(step)
+      and taking_earlier_saves(layout, saved, step, queue, turn) is some(fair) {
+    return fair
+  }
+
+  layout.copied(layout.side, layout.margin, ungrown)
+}
+
+// Adds the saves from before that turn which are sure of a place as things are, since the fresh
+// sheet might leave them none. Returns none if they don't fit.
+fn taking_earlier_saves(
+  layout: Layout,
+  saved: Map<Text, Extent>,
+  fresh: Step,
+  queue: Queue,
+  turn: Int,
+) -> Step? {
+  proved require layout.is_carried_over(fresh, Map())
+    and layout.shows_only(fresh, Changes { saved })
+  claim if result is some(step) { layout.is_carried_over(step, Map()) }
+  claim if result is some(step) { layout.shows_only(step, Changes { saved }) }
+
+  var chosen = copy saved
+  chosen.retain((name, extent) => {
+    is_sure = queue.has_promised(name) or layout.has_place_for(name, extent)
+    fresh.placed.has(name) or (is_sure and queue.turn_of(name) < turn)
+  })
+
+  if chosen.size == fresh.placed.size { return fresh }
+  layout.repacked(layout.side, layout.margin, chosen)
 }
 
 // A fresh sheet with this image, and if possible the ungrown ones too. Packing is a heuristic, so

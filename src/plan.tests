@@ -1,5 +1,6 @@
 import ./cells { Margin }
-import ./geometry { Length, Rect }
+import ./geometry { Coordinate, Length, Rect }
+import ./layout { Held }
 
 fn saving(images: [(Str, Length, Length)]) -> Changes {
   Changes {
@@ -13,9 +14,9 @@ fn packed(side: Length, images: [(Str, Length, Length)], margin: Margin = 0) -> 
 
 // Decides with time for just one try at a time, until no image is left to try.
 fn settle(layout: Layout, changes: Changes, acknowledged: MapNumber) -> Plan {
-  var trials = Trials(0s)
+  var queue = Queue(), trials = Trials(0s)
   for _ in 0..=changes.saved.size {
-    plan = decide(layout, changes, acknowledged, edit trials)
+    plan = decide(layout, changes, acknowledged, edit queue, edit trials)
     if plan is not :wait(delays) or not delays.any((_, delay) => delay is :untried) { return plan }
   }
 
@@ -113,6 +114,52 @@ test "an image that a fresh sheet takes alone isn't kept off it by one that has 
   expect step?.placed.keys() == ["new"]
 }
 
+// A sheet of 8 by 8 whose rectangles are held for map 1.
+fn holding(images: [(Text, Rect)], held: [Rect]) -> Layout {
+  Layout.restore(2, 1, 8, 0, Map.of_pairs(images), held.map(rect => Held { rect, last_map: 1 }))
+    else panic("the layout is valid")
+}
+
+fn band(y: Coordinate, height: Length) -> Rect { Rect { x: 0, y, width: 8, height } }
+
+// The plan for all the saves, when the first of them has already had to wait.
+fn plan_behind_first(
+  layout: Layout,
+  images: [(Str, Length, Length)],
+  acknowledged: MapNumber,
+) -> Text {
+  var queue = Queue(), trials = Trials(1s)
+  expect decide(layout, saving(images[..1]), 0, edit queue, edit trials) is :wait(_)
+  describe(decide(layout, saving(images), acknowledged, edit queue, edit trials))
+}
+
+test "a later save waits only if an earlier one can't do as well elsewhere" {
+  (height, expected) =
+    each<(Length, Str)>((4, "sheet 1: a"), (5, "z game_is_behind, a game_is_behind"))
+  layout = holding([], [band(0, 3), band(4, 4)])
+  expect plan_behind_first(layout, [("z", 8, height), ("a", 1, 1)], 1) == expected
+}
+
+test "a promised cell makes way on a sheet whose edge is off the grid" {
+  held = Held { rect: Rect { x: 0, y: 6, width: 14, height: 8 }, last_map: 1 }
+  layout = Layout.restore(2, 1, 15, 2, Map(), [held]) else panic("the layout is valid")
+  expect plan_behind_first(layout, [("z", 10, 4), ("a", 1, 1)], 1) == "sheet 1: a"
+}
+
+test "a fresh sheet for a later save takes an earlier one along, or else waits behind it" {
+  (height, expected) = each<(Length, Str)>(
+    (5, "sheet 3: a z"),
+    (6, "z game_is_behind, a game_is_behind, huge game_is_behind"),
+  )
+  layout = holding([("bar", band(3, 1))], [band(0, 3), band(4, 4)])
+  expect plan_behind_first(layout, [("z", 8, 2), ("a", 8, height), ("huge", 8, 8)], 1) == expected
+}
+
+test "of two saves that each need a fresh sheet to themselves, the one that has waited gets it" {
+  layout = holding([("bar", band(3, 1))], [])
+  expect plan_behind_first(layout, [("z", 8, 5), ("a", 8, 6)], 2) == "sheet 3: z"
+}
+
 type Name = a | b | c | d | e | f
 type Small = Int where 1 <= it <= 6
 
@@ -147,7 +194,7 @@ test "an image is told that there's no room only if there'd be none for it alone
 ) {
   // The bar is away from the edge, so that gaps are narrower than the room that there is.
   var layout = packed(16, [("bar", bar_width, 16)]).next(saving([("bar", bar_width, 16)]), 1).layout
-  var changes = Changes {}, trials = Trials(0s)
+  var changes = Changes {}, queue = Queue(), trials = Trials(0s)
   for turn, (width, height) in wanted {
     changes.saved["wanted {turn}"] = Extent { width, height }
     (crowd, length) = crowds[turn]
@@ -157,7 +204,7 @@ test "an image is told that there's no room only if there'd be none for it alone
   }
 
   loop {
-    match decide(layout, changes, layout.number, edit trials) {
+    match decide(layout, changes, layout.number, edit queue, edit trials) {
       :publish(step) => {
         changes.saved.retain((name, _) => not step.placed.has(name))
         layout = step.layout

@@ -15,23 +15,30 @@ pub type Trials {
   failures: Map<Sizes, Int> = Map(),
   tries: Int = 0,
   first_valid_try: Int = 1,
-  // The images that the last search had no time for.
+  // How the last search went: the images that it had no time for, and those that don't fit.
   pub readonly untried: Set<Text> = Set(),
+  pub readonly refused: Set<Text> = Set(),
+  pub readonly has_found: Bool = false,
 }
 
-// A search makes one try, and then goes on until it has taken that long.
+// A search makes one try in each of its two orders, and then goes on until it has taken that long.
 pub fn Trials.new(time_limit: Duration) -> Trials { Trials { time_limit } }
 
 // Looks for one of the hopefuls that `fits` a fresh sheet, beside the layout's images and the saved
-// versions of the `ungrown` ones.
+// versions of the `ungrown` ones. Those that are `queued` get the first half of the time, in that
+// order, so that later saves can neither keep them from being tried nor be held up by a crowd of
+// them.
 pub fn Trials.search(
   edit self,
   layout: Layout,
   ungrown: Map<Text, Extent>,
   hopefuls: [(Text, Extent)],
+  queued: [(Text, Extent)],
   fits: fn(Str, Extent) -> Bool,
 ) -> Text? {
   @untried.clear()
+  @refused.clear()
+  @has_found = false
   if hopefuls.is_empty() { return none }
   @note_company(layout, ungrown)
   kinds = Set.of(hopefuls.map(((name, extent)) => sizes_of(layout, name, extent)))
@@ -39,19 +46,38 @@ pub fn Trials.search(
 
   // The latest saves go first, and then whatever was tried longest ago. So every image gets its
   // turn, even if the sheet changes after each search.
-  queue = hopefuls.reversed()
+  by_age = hopefuls.reversed()
     .sorted_by(((name, extent)) => @failures.get(sizes_of(layout, name, extent)) else 0)
-  deadline = Clock.monotonic() + @time_limit
+  began = Clock.monotonic()
+  found = @try_in_order(layout, queued, began + @time_limit / 2, fits)
+    else @try_in_order(layout, by_age, began + @time_limit, fits)
+  @has_found = found is not none
+  found
+}
+
+fn Trials.try_in_order(
+  edit self,
+  layout: Layout,
+  hopefuls: [(Text, Extent)],
+  deadline: MonotonicTime,
+  fits: fn(Str, Extent) -> Bool,
+) -> Text? {
+  @untried.clear()
   var has_time = true
-  for (name, extent) in queue {
+  for (name, extent) in hopefuls {
     kind = sizes_of(layout, name, extent)
-    if @failures.get(kind) is some(number) and number >= @first_valid_try { continue }
+    if @failures.get(kind) is some(number) and number >= @first_valid_try {
+      @refused.add(name)
+      continue
+    }
+
     if not has_time {
       @untried.add(name)
       continue
     }
 
     if fits(name, extent) { return name }
+    @refused.add(name)
     @tries += 1
     @failures[kind] = @tries
     has_time = Clock.monotonic() < deadline

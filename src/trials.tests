@@ -12,7 +12,7 @@ const waiting: List<(Text, Extent)> = [("a", line(1)), ("b", line(2)), ("c", lin
 // The images that one search tries, when none of them fits.
 fn Trials.tried(edit self, layout: Layout, hopefuls: [(Text, Extent)] = waiting) -> Text {
   var names = ""
-  _ = @search(layout, Map(), hopefuls, (name, _) => {
+  _ = @search(layout, Map(), hopefuls, [], (name, _) => {
     names.add(name)
     false
   })

@@ -8,6 +8,7 @@ import ./layout { Changes, Layout, NewNames, Step }
 import ./netpbm { Image }
 import ./output { Output, Published, Recovery, Refusal }
 import ./plan
+import ./queue { Queue }
 import ./sheet { Sheet }
 import ./trials { Trials }
 
@@ -38,6 +39,7 @@ type Watcher {
   // Whether planning again could give another answer, as it can while images are still being tried.
   // On a full sheet it's costly.
   has_news: Bool = true,
+  queue: Queue = Queue(),
   trials: Trials = Trials(trial_time),
 }
 
@@ -147,7 +149,7 @@ fn Watcher.catch_up(edit self) {
   @publish_renames(images)
 
   while @has_news {
-    match plan.decide(@layout, @changes, @output.acknowledged, edit @trials) {
+    match plan.decide(@layout, @changes, @output.acknowledged, edit @queue, edit @trials) {
       :publish(step) if step.placed.all((name, _) => images.has(name)) => @publish(step, images)
       :publish(step) => @read_again(step, edit images)
       :wait(delays) => {
@@ -155,6 +157,8 @@ fn Watcher.catch_up(edit self) {
           if delay is not :untried { @notify(name, delay.message) }
         }
 
+        // An image that's being saved again keeps its turn.
+        @queue.retain(name => delays.has(name) or @art.is_due(name))
         @has_news = delays.any((_, delay) => delay is :untried)
         return
       }
@@ -187,13 +191,14 @@ fn Watcher.publish_renames(edit self, images: Map<Text, Image>) {
   }
 }
 
-fn Watcher.renaming_step(self, new_names: NewNames, images: Map<Text, Image>) -> Step? {
+fn Watcher.renaming_step(edit self, new_names: NewNames, images: Map<Text, Image>) -> Step? {
   claim if result is some(step) { @layout.allows(step, @output.acknowledged) }
 
   if new_names.is_empty() { return none }
+  granted = @queue.share_out(@layout, @changes.saved, @output.acknowledged)
   var at_hand = copy @changes
-  at_hand.saved.retain((name, _) => images.has(name))
-  step: Step = @layout.next_renamed(new_names, at_hand, @output.acknowledged)
+  at_hand.saved.retain((name, _) => images.has(name) and granted.has(name))
+  step: Step = @layout.next_renamed(new_names, at_hand, @output.acknowledged, granted)
     else panic("no image is renamed over another")
   step
 }
@@ -324,6 +329,7 @@ fn Watcher.publish(edit self, take step: Step, images: Map<Text, Image>, renamed
 
   @changes.saved.retain((name, _) => not step.placed.has(name))
   @notices.retain((name, _) => not step.placed.has(name))
+  @queue.retain(name => not step.placed.has(name))
   @changes.removed.clear()
   @layout = next
 }
