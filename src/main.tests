@@ -1967,6 +1967,59 @@ test "however a full sheet's art is tidied, every map has each image in its plac
   })
 }
 
+data Spot { room: Room?, artist: Artist }
+
+fn Spot.path(self) -> Text {
+  (@room.map(room => "{room.name}/") else "") + "{@artist.name}.pgm"
+}
+
+type Chore = save(Spot, Small) | remove(Spot) | move(Spot, Spot) | move_room(Room, Room)
+
+fn do_chore(edit files: Map<Text, Picture>, chore: Chore, level: u8) {
+  match chore {
+    :save(spot, side) => {
+      files[spot.path()] = flat(level, side, 1)
+      copy_in(spot.path(), files[spot.path()].file())
+    }
+    :remove(spot) => if files.swap_remove(spot.path()) is not none {
+      remove_file("art/{spot.path()}")
+    }
+    :move(from, to) => {
+      files[to.path()] = files.swap_remove(from.path()) else return
+      rename("{from.path()}>{to.path()}")
+    }
+    :move_room(from, to) => {
+      if files.any((path, _) => path.starts_with(to.name)) { return }
+      if not files.any((path, _) => path.starts_with(from.name)) { return }
+      rename("{from.name}>{to.name}")
+      files =
+        Map.of_pairs(files.map((path, picture) => (path.replace(from.name, to.name), picture)))
+    }
+  }
+}
+
+test "however renames, saves and removals overlap in time, the game ends up with the files' art" (
+  steps: [(Chore, Shade); 24],
+) {
+  in_empty_studio(() => {
+    var files = Map<Text, Picture>()
+    for artist in Artist.all {
+      do_chore(edit files, :save(Spot { room: none, artist }, 3), u8(100 + Int(artist)))
+      do_chore(edit files, :save(Spot { room: :hall, artist }, 3), u8(200 + Int(artist)))
+    }
+
+    // There's just room for an image in every spot.
+    _ = start_watcher("--size 6")
+    for at, (chore, pause) in steps {
+      do_chore(edit files, chore, u8(at))
+      _ = next_maps([0s, 20ms, 300ms, 1700ms][pause], acknowledges: at % 3 == 0)
+    }
+
+    for _ in 0..6 { acknowledge(latest_map().map) }
+    expect latest_map().pictures() == files
+  })
+}
+
 type SheetSize = Int where 8 <= it <= 26
 type MarginChoice = Int where 0 <= it <= 3
 
