@@ -153,8 +153,8 @@ pub fn Art.call_off_renames(edit self, given_up: [Text]) -> Set<Text> {
 pub fn Art.look_after_renames(edit self, name: Str) {
   if @renames.involves(name) {
     @postponed.add(name)
-  } else {
-    @look_by(name, Clock.monotonic() + settle_time)
+  } else if not @is_due(name) {
+    @due[name] = Clock.monotonic() + settle_time  // A missing file gets no more time to come back.
   }
 }
 
@@ -390,6 +390,12 @@ fn retry_time(problem: Problem) -> Duration? {
 fn Art.note_absence(edit self, name: Str) -> Finding? {
   if @absent.add(name) {
     @due[name] = Clock.monotonic() + removal_grace
+    return none
+  }
+
+  // The map has to give the image this name before it can remove it.
+  if @renames.involves(name) and not @renames.is_given_up(name) {
+    @postponed.add(name)
     return none
   }
 

@@ -1694,6 +1694,19 @@ test "a save whose backup has a name that another image just passed through hurr
   })
 }
 
+test "an image that's renamed and removed is gone in time, though its rename waits for another" {
+  in_studio(() => {
+    _ = start_watcher()
+    rename("a.pgm>c.pgm")
+    remove_file("art/c.pgm")
+    wait(80ms)
+    to = each("a.pgm", "d.pgm")
+    rename("b.pgm>{to}")
+    wait(2200ms)
+    expect grays() == "{to} 98"
+  })
+}
+
 // What an artist does shortly before she keeps a backup and saves.
 type Prelude = nothing | rename_folder | rename_image | save | save_too_much | save_half | back_up
 data Export { prelude: Prelude, is_whole_folder: Bool, pauses: [Shade; 4] }
