@@ -44,34 +44,45 @@ pub fn Queue.share_out(
   saved: Map<Text, Extent>,
   acknowledged: MapNumber,
 ) -> Map<Text, Rect> {
-  earlier = replace(edit @promises, Map())
+  @promises.retain((name, _) => saved.has(name) and acknowledged < layout.number)
   var granted = Map<Text, Rect>()
   if saved.is_empty() { return granted }
 
   var now = layout.gaps(acknowledged)
   var later = if acknowledged == layout.number { copy now } else { layout.gaps(layout.number) }
   names = tallest_first(saved, layout.margin).sorted_by(name => @turn_of(name))
-  able = names
+
+  // The turns and sizes of the later saves that have free space, unless it's promised.
+  var behind = names
+    .filter(name => @turn_of(name) > @turn_of(names[0]))
     .map(name => (@turn_of(name), cell_extent(saved[name], layout.margin)))
-    .filter(((_, extent)) => not @turns.is_empty() and now.has_room_for(extent))
+    .filter(((_, extent)) => now.has_room_for(extent))
+  var promised = 0
   for turn in names.chunks_by(name => @turn_of(name)) {
+    var taken = List<Rect>()
     for name in turn {
       extent = cell_extent(saved[name], layout.margin)
-      cell = now.allocate(extent, earlier.get(name)?.cell) else continue
-      later.cut_out(cell)
+      cell = now.allocate(extent, @promises.get(name)?.cell) else continue
+      taken.push(cell)
       granted[name] = cell
     }
 
+    // Promises that affect nobody can be left for the plan after this one.
+    behind.retain(((number, _)) => number > @turn_of(turn[0]))
+    if behind.is_empty() and not granted.is_empty() { break }
+    if acknowledged == layout.number { continue }
+
+    for cell in taken { later.cut_out(cell) }
     for name in turn.filter(name => not granted.has(name)) {
       extent = cell_extent(saved[name], layout.margin)
-      var promise = renewed(earlier.get(name), extent, later, layout.number) else continue
-      if @promises.size < lookahead {
-        behind = able.filter(((number, _)) => number > @turn_of(name))
+      var promise = renewed(@promises.swap_remove(name), extent, later, layout.number) else continue
+      promised += 1
+      if promised <= lookahead {
         choices = behind.first_items(lookahead).map(((_, other)) => now.corner_cells(other))
         promise.make_way(choices, later, layout)
       }
 
-      now.cut_out(promise.cell)
+      if not behind.is_empty() { now.cut_out(promise.cell) }
       later.cut_out(promise.cell)
       @promises[name] = promise
     }
