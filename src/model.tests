@@ -49,7 +49,7 @@ pub fn Model.rename(edit self, from: Str, to: Str) {
   if @was_wanted.swap_remove(from) is some(picture) { @was_wanted[to] = picture }
 }
 
-// A save under a name that an image has only just left is a save of that image, by rule 4.
+// A save under a name that an image has only just left is a save of that image, by rule 10.
 fn Model.find_backups(edit self, files: Map<Text, Picture?>) {
   for name, old_name in copy @old_names {
     if not files.has(old_name) or @old_names.has(old_name) { continue }
