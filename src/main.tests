@@ -254,6 +254,36 @@ test "a save through one hard link updates the other, until the two are parted" 
   })
 }
 
+test "a PAM's TUPLTYPE is ignored, so CMYK is shown as red, green, blue and alpha" {
+  in_empty_studio(() => {
+    header = "P7\nWIDTH 1\nHEIGHT 1\nDEPTH 4\nMAXVAL 255\nTUPLTYPE CMYK\nENDHDR\n"
+    write_file("art/a.pam", concat([header, [0, 255, 255, 0]]))
+    watcher = start_watcher()
+    expect latest_map().images["a.pam"] == Place { x: 0, y: 0, width: 1, height: 1 }
+    expect output_file("sheet-1.pam")[4096..][..4] == [0, 255, 255, 0]
+    expect watcher.stderr() == "map 1: 1 placed, 0 removed, on a fresh sheet\n"
+  })
+}
+
+test "an image that's replaced by a symbolic link keeps its previous version until the link goes" {
+  in_empty_studio(() => {
+    save("a", flat(10, 4, 2).file())
+    save("b", flat(20, 4, 2).file())
+    watcher = start_watcher("--size 8")
+    acknowledge(1)
+    remove_file("art/a.pgm")
+    main_host().run_function(() => file_details.make_symlink("b.pgm", "art/a.pgm"))
+    expect next_maps(4s).is_empty() and grays() == "a.pgm 10, b.pgm 20"
+    expect watcher.stderr().lines() is [_, line]
+      and line.contains("a.pgm")
+      and line.contains("symbolic link")
+
+    main_host().run_function(() => io.remove("art/a.pgm"))  // `remove_file` leaves links alone.
+    _ = next_maps(3s)
+    expect grays() == "b.pgm 20"
+  })
+}
+
 test "a removed image leaves the map" {
   in_studio(() => {
     _ = start_watcher()
@@ -320,6 +350,24 @@ test "copies of the sheet that are kept in OUT stay there" {
     watcher.signal(:kill)
     _ = start_watcher()
     expect copies.filter(path => read_file_bytes(path) != kept) == []
+  })
+}
+
+test "a save that needs a fresh sheet skips the numbers of other people's files and folders" {
+  in_empty_studio(() => {
+    save("a", flat(10, 4, 4).file())
+    watcher = start_watcher()
+    acknowledge(1)
+    write_file("out/sheet-2.pam", "mine")
+    write_file("out/sheet-3.pam/notes.txt", "mine too")
+    save("a", flat(20, 4, 4).file())
+    expect latest_map().map == 4 and latest_map().sheet == "sheet-4.pam"
+    expect latest_map().pictures()["a.pgm"] == flat(20, 4, 4)
+
+    acknowledge(4)
+    expect watcher.stderr().lines()[1..] == ["map 4: 1 placed, 0 removed, on a fresh sheet"]
+    expect read_file_bytes("out/sheet-1.pam") is none and read_file("out/sheet-2.pam") == "mine"
+    expect read_file("out/sheet-3.pam/notes.txt") == "mine too"
   })
 }
 
@@ -605,6 +653,24 @@ test "whatever happens to the map of a running watcher, the game keeps every ima
     wait(10s)
     expect watcher.exit_code() is none and game.pictures() == shown
     expect latest_map().map > last and latest_map().pictures() == shown
+  })
+}
+
+test "a damaged map with no sheet stops a running watcher, and the next starts from the defaults" {
+  in_empty_studio(() => {
+    save("a", flat(10, 2, 2).file())
+    watcher = start_watcher()
+    acknowledge(1)
+    remove_file("out/sheet-1.pam")
+    write_file("out/map.json", "[]")
+    wait(10s)
+    expect watcher.exit_code() == 1 and watcher.stderr().contains("map.json is damaged")
+    expect read_file("out/map.json") == "[]"
+
+    remove_file("out/map.json")
+    _ = start_watcher("")
+    expect latest_map() is GameMap { map: 2, sheet: "sheet-2.pam", size: 4096, margin: 0, .. }
+    expect grays() == "a.pgm 10"
   })
 }
 
@@ -1597,16 +1663,52 @@ fn grays() -> Text {
   latest_map().pictures().map((name, picture) => "{name} {picture.samples[0]}").sorted().join(", ")
 }
 
-fn start_with_props(options: Str) {
+// Starts with three numbered images, and makes these renames 1.5 seconds apart. Returns map 1.
+fn renumber_slowly(renames: Str) -> GameMap {
+  for number in 1..=3 { save("{number}", flat(u8(10 * number), 2, 2).file()) }
+  _ = start_watcher()
+  acknowledge(1)
+  first = latest_map()
+  for pair in renames.words() {
+    wait(1500ms)
+    rename(pair)
+  }
+
+  first
+}
+
+test "a slow renumbering shows only when it ends" {
+  in_empty_studio(() => {
+    first = renumber_slowly("3.pgm>4.pgm 2.pgm>3.pgm 1.pgm>2.pgm")
+    wait(1500ms)
+    expect latest_map() == first
+    expect next_maps(1500ms)
+      == [renamed(first, [("1.pgm", "2.pgm"), ("2.pgm", "3.pgm"), ("3.pgm", "4.pgm")])]
+  })
+}
+
+test "a save during a slow renumbering shows at once, with the renames so far" {
+  in_empty_studio(() => {
+    first = renumber_slowly("3.pgm>4.pgm 2.pgm>3.pgm")
+    wait(1s)
+    expect latest_map() == first
+    write_file("art/4.pgm", flat(31, 2, 2).file())
+    _ = next_maps(500ms)
+    expect grays() == "1.pgm 10, 3.pgm 20, 4.pgm 31"
+  })
+}
+
+fn start_with_props(options: Str) -> HostProcess {
   save("props/a", flat(10, 4, 1).file())
   save("props/b", flat(20, 4, 2).file())
-  _ = start_watcher(options)
+  watcher = start_watcher(options)
   acknowledge(1)
+  watcher
 }
 
 test "a folder that's exported again beside its backup keeps all its names in every map" {
   in_empty_studio(() => {
-    start_with_props("--size 4")
+    _ = start_with_props("--size 4")
     rename("props>props.old")
     copy_in("props/a.pgm", flat(11, 4, 1).file())
     var maps = next_maps(300ms)
@@ -1619,7 +1721,7 @@ test "a folder that's exported again beside its backup keeps all its names in ev
 
 test "an old name that gets no new file has its 2 seconds, and then passes on its rectangle" {
   in_empty_studio(() => {
-    start_with_props("--size 8")
+    _ = start_with_props("--size 8")
     first = latest_map()
     rename("props>props.old")
     copy_in("props/a.pgm", flat(11, 4, 1).file())
@@ -1628,6 +1730,23 @@ test "an old name that gets no new file has its 2 seconds, and then passes on it
     _ = next_maps(2s)
     expect grays() == "props.old/a.pgm 10, props.old/b.pgm 20, props/a.pgm 11"
     expect latest_map().images["props.old/b.pgm"] == first.images["props/b.pgm"]
+  })
+}
+
+test "an image whose export comes after its 2 seconds has no room until the backup is hidden" {
+  in_empty_studio(() => {
+    watcher = start_with_props("--size 4")
+    rename("props>props.old")
+    copy_in("props/a.pgm", flat(11, 4, 1).file())
+    _ = next_maps(3s)
+    copy_in("props/b.pgm", flat(21, 4, 2).file())
+    _ = next_maps(1s)
+    expect watcher.stderr().contains("props/b.pgm: there's no room")
+    expect grays() == "props.old/a.pgm 10, props.old/b.pgm 20, props/a.pgm 11"
+
+    rename("props.old>.props.old")
+    _ = next_maps(3s)
+    expect grays() == "props/a.pgm 11, props/b.pgm 21"
   })
 }
 
