@@ -11,6 +11,7 @@ import ./links { FileId, Links }
 import ./moves { Moves }
 import ./netpbm { Image }
 import ./renames { Batch, News, Renames }
+import ./schedule { Schedule }
 
 // How long a file has to be quiet after a write. This is longer than a tick of the kernel's file
 // times, so a further write during the read changes the time.
@@ -64,13 +65,11 @@ pub type Art {
   side: Length,
   margin: Margin,
   reported: List<unix.Change> = [],
-  known: Set<Text>,  // The images that exist, or whose removal hasn't been reported yet.
-  due: Map<Text, MonotonicTime> = Map(),  // When to look at each image that may have changed.
+  schedule: Schedule,
   links: Links = Links(),
   pub readonly moves: Moves,
   pub readonly renames: Renames,
   postponed: Set<Text> = Set(),       // The images to look at once their renames are in the map.
-  absent: Set<Text> = Set(),          // The images that were missing at the last look.
   doubt_ends: MonotonicTime? = none,  // When the watch can be trusted again after an overflow.
   pub readonly has_warned: Bool,      // Whether this run has said that a half-saved image may show.
 }
@@ -90,7 +89,7 @@ pub fn Art.open(
     watch,
     side,
     margin,
-    known: Set.of(shown),
+    schedule: Schedule(shown),
     moves: Moves(shown),
     renames: Renames(margin),
     has_warned,
@@ -103,8 +102,7 @@ pub fn Art.open(
 // Returns when something has happened in the folder, an image or a rename is due, or the task is
 // canceled.
 pub fn Art.wait(edit self) {
-  var times = @due.values()
-  if @renames.next_deadline() is some(time) { times.push(time) }
+  times = [@schedule.next_time(), @renames.next_deadline()].filter_map(time => time)
   timeout = if times.min() is some(soonest) { soonest - Clock.monotonic() } else { forever }
   if timeout <= 0s { return }
   @reported.append(tasks.limit_waits(timeout, () => @watch.next()) else [])
@@ -113,15 +111,14 @@ pub fn Art.wait(edit self) {
 // Looks at each image that's due.
 pub fn Art.findings(edit self, shown: Map<Text, cells.Slot> = Map()) -> Map<Text, Finding> {
   _ = @note_reported(shown)
-  if @due.is_empty() { @moves.forget_departures() }
-  now = Clock.monotonic()
-  names = @due.filter_map((name, time) => if time <= now { copy name } else { none })
+  if @schedule.is_empty() { @moves.forget_departures() }
+  names = @schedule.due_by(Clock.monotonic())
   if not names.is_empty() { @follow_unreported_moves(shown) }
   @look_at_each(names, shown)
 }
 
 // Whether the image may have changed, in which case there's a finding about it to come.
-pub fn Art.is_due(self, name: Str) -> Bool { @due.has(name) }
+pub fn Art.is_due(self, name: Str) -> Bool { @schedule.is_due(name) }
 
 // Looks at these images now, except that one that's due is left until its time.
 pub fn Art.look_again(
@@ -145,7 +142,7 @@ pub fn Art.finish_renames(edit self, batch: Batch) {
 // Returns the names that this affects, which will be looked at again soon.
 pub fn Art.call_off_renames(edit self, given_up: [Text]) -> Set<Text> {
   names = @renames.call_off(given_up)
-  for name in names { @look_by(name, Clock.monotonic() + settle_time) }
+  for name in names { @schedule.look_by(name, Clock.monotonic() + settle_time) }
   names
 }
 
@@ -154,7 +151,7 @@ pub fn Art.look_after_renames(edit self, name: Str) {
   if @renames.involves(name) {
     @postponed.add(name)
   } else if not @is_due(name) {
-    @due[name] = Clock.monotonic() + settle_time  // A missing file gets no more time to come back.
+    @schedule.set_time(name, Clock.monotonic() + settle_time)
   }
 }
 
@@ -163,7 +160,7 @@ pub fn Art.look_after_renames(edit self, name: Str) {
 fn Art.look_at_each(edit self, names: [Text], shown: Map<Text, cells.Slot>) -> Map<Text, Finding> {
   var findings = Map<Text, Finding>(), room = @side * @side
   for name in names {
-    _ = @due.swap_remove(name)
+    @schedule.begin_look(name)
     var finding = @look_at(name) else continue
     if finding is :saved(Image { extent, .. }) {
       if extent.area() <= room or @renames.slot_of(name, shown)?.image.extent() == extent {
@@ -236,8 +233,8 @@ fn Art.note_reported(edit self, shown: Map<Text, cells.Slot>) -> Set<FileId> {
   settled = Clock.monotonic() + settle_time
   for id in changed {
     for name in @links.names_of(id) {
-      @look_by(name, settled)
-      if written.has(id) { @due[name] = settled }  // Only a write puts a look off.
+      @schedule.look_by(name, settled)
+      if written.has(id) { @schedule.set_time(name, settled) }  // Only a write puts a look off.
     }
   }
 
@@ -272,7 +269,7 @@ fn Art.note(edit self, change: unix.Change, shown: Map<Text, cells.Slot>) {
     else => {
       @follow_reported_move(name, change, shown)
       @follow_name(name, change)
-      @look_by(name, settled)
+      @schedule.look_by(name, settled)
     }
   }
 }
@@ -289,8 +286,7 @@ fn Art.follow_reported_move(
 
 // This takes in images whose time hasn't come, since they may have traded names with the others.
 fn Art.follow_unreported_moves(edit self, shown: Map<Text, cells.Slot>) {
-  changed = @due.keys().filter(name => not @absent.has(name))
-  @follow(@moves.look_at(@folder, changed), shown)
+  @follow(@moves.look_at(@folder, @schedule.changed()), shown)
 }
 
 fn Art.follow(edit self, news: News, shown: Map<Text, cells.Slot>) {
@@ -298,7 +294,7 @@ fn Art.follow(edit self, news: News, shown: Map<Text, cells.Slot>) {
   @renames.follow(news, shown, now + removal_grace)
 
   // A listing won't find a file that has already left its new name, so this finds it missing.
-  for (_, to) in news.move { @look_by(to, now + settle_time) }
+  for (_, to) in news.move { @schedule.look_by(to, now + settle_time) }
 }
 
 // Reports lag, so a write is put down to the file that had the name as of the earlier reports, and
@@ -319,12 +315,6 @@ fn Art.follow_name(edit self, name: Str, change: unix.Change) {
   }
 }
 
-fn Art.look_by(edit self, name: Str, time: MonotonicTime) {
-  @known.add(name)
-  _ = @absent.swap_remove(name)
-  @due[name] = min(time, @due.get(name) else time)
-}
-
 // Makes each image due that is below a folder, or was. "" is the whole art folder.
 fn Art.look_below(edit self, folder: Str, time: MonotonicTime) {
   prefix: Text = if folder.is_empty() { "" } else { "{folder}/" }
@@ -340,9 +330,9 @@ fn Art.look_below(edit self, folder: Str, time: MonotonicTime) {
 
   var listed = Map.of(entries, entry => (prefix + entry.name, entry.stat))
   listed.retain((name, stat) => stat.kind is not :folder and is_image(name))
-  for name in @known.filter(name => name.starts_with(prefix)).keys() + listed.keys() {
+  for name in @schedule.tracked_below(prefix) + listed.keys() {
     @links.point(name, listed.get(name))
-    @look_by(name, time)
+    @schedule.look_by(name, time)
   }
 }
 
@@ -353,7 +343,7 @@ fn report_unlisted(failure: io.Error) {
 // Returns none if it's too early to say.
 fn Art.look_at(edit self, name: Str) -> Finding? {
   if @doubt_ends is some(time) and Clock.monotonic() < time and @depends_on_watch(name) {
-    @look_by(name, time)
+    @schedule.look_by(name, time)
     return none
   }
 
@@ -371,7 +361,7 @@ fn Art.look_at(edit self, name: Str) -> Finding? {
       }
     }
 
-    if retry_time(problem) is some(delay) { @look_by(name, Clock.monotonic() + delay) }
+    if retry_time(problem) is some(delay) { @schedule.look_by(name, Clock.monotonic() + delay) }
     return :unusable(problem)
   }
 
@@ -388,10 +378,7 @@ fn retry_time(problem: Problem) -> Duration? {
 }
 
 fn Art.note_absence(edit self, name: Str) -> Finding? {
-  if @absent.add(name) {
-    @due[name] = Clock.monotonic() + removal_grace
-    return none
-  }
+  if @schedule.give_grace(name, Clock.monotonic() + removal_grace) { return none }
 
   // The map has to give the image this name before it can remove it.
   if @renames.involves(name) and not @renames.is_given_up(name) {
@@ -399,8 +386,7 @@ fn Art.note_absence(edit self, name: Str) -> Finding? {
     return none
   }
 
-  _ = @absent.swap_remove(name)
-  _ = @known.swap_remove(name)
+  @schedule.forget(name)
   @moves.forget(name)
   :removed
 }
