@@ -268,7 +268,7 @@ fn Art.note(edit self, change: unix.Change, shown: Map<Text, cells.Slot>) {
     _ if not is_image(name) => {}
     else => {
       @follow_reported_move(name, change, shown)
-      @follow_name(name, change)
+      @links.note(@folder, name, change)
       @schedule.look_by(name, settled)
     }
   }
@@ -295,24 +295,6 @@ fn Art.follow(edit self, news: News, shown: Map<Text, cells.Slot>) {
 
   // A listing won't find a file that has already left its new name, so this finds it missing.
   for (_, to) in news.move { @schedule.look_by(to, now + settle_time) }
-}
-
-// Reports lag, so a write is put down to the file that had the name as of the earlier reports, and
-// not to the one that has it now.
-fn Art.follow_name(edit self, name: Str, change: unix.Change) {
-  if change.kind is :moved_here | :moved_away | :removed { @links.point(name, none) }
-  if change.kind is :created or @links.file_of(name) is none {
-    @links.point(name, @folder.stat(name) catch e {
-      if e.reason is not :not_folder | :link | :denied { fail e }
-      none
-    })
-  }
-
-  // The watch makes up a write and a close for each file in a new folder. That close mustn't end a
-  // save through another name.
-  if change.kind is :written | :closed_after_write and not change.was_listed {
-    @links.set_unclosed(name, change.kind is :written)
-  }
 }
 
 // Makes each image due that is below a folder, or was. "" is the whole art folder.

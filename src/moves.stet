@@ -7,33 +7,36 @@ import ./renames { Move, News }
 // The first half of a rename: the file or folder that left, and the images that went with it.
 data Departure { path: Text, names: List<Text> }
 
-// A file as it was seen. Its birth time is none on a disk that doesn't keep one.
-data File { stat: io.Stat, birth_time: Int? = none }
+// What a file can be recognized by under another name. Its birth time is none on a disk that
+// doesn't keep one.
+data Fingerprint { stat: io.Stat, birth_time: Int? = none }
 
-fn File.may_be(self, other: File) -> Bool {
+fn Fingerprint.may_be(self, other: Fingerprint) -> Bool {
   @stat.is_same_file(other.stat)
     and (@birth_time is none or other.birth_time is none or @birth_time == other.birth_time)
 }
 
 // A removed file's inode is given to another, so it takes a birth time too, or else the size and
 // the time of the last write.
-fn File.is_same_as(self, other: File) -> Bool {
+fn Fingerprint.is_same_as(self, other: Fingerprint) -> Bool {
   @may_be(other)
     and ((@birth_time is not none and @birth_time == other.birth_time) or @stat == other.stat)
 }
 
-data Sighting { name: Text, file: File }
+data Sighting { name: Text, file: Fingerprint }
 
 pub type Moves {
-  present: Set<Text>,  // The images that have files, as of the reports so far.
+  occupied: Set<Text>,                      // The names that have files, as of the reports so far.
   departures: Map<Int, Departure> = Map(),  // By the number that's in both halves.
-  files: Map<Text, File> = Map(),  // Each image's file, as it was last seen.
+  // Each image's file at the last look. `Links` can't stand in for this, since it follows every
+  // listing at once, and an unreported move only shows as a difference from what was there before.
+  last_seen: Map<Text, Fingerprint> = Map(),
   outdated: Set<Text> = Set(),  // The images that are reported to have changed since then.
 }
 
-pub fn Moves.new(names: [Text]) -> Moves { Moves { present: Set.of(names) } }
+pub fn Moves.new(names: [Text]) -> Moves { Moves { occupied: Set.of(names) } }
 
-pub fn Moves.has_file(self, name: Str) -> Bool { @present.has(name) }
+pub fn Moves.has_file(self, name: Str) -> Bool { @occupied.has(name) }
 
 // Takes a change to an image or a folder.
 pub fn Moves.note(edit self, path: Str, change: unix.Change, is_shown: fn(Str) -> Bool) -> News {
@@ -47,12 +50,12 @@ pub fn Moves.note(edit self, path: Str, change: unix.Change, is_shown: fn(Str) -
   if change.kind is :moved_away {
     prefix = "{path}/"
     names: List<Text> = if change.is_folder {
-      @present.filter(name => name.starts_with(prefix)).keys()
+      @occupied.filter(name => name.starts_with(prefix)).keys()
     } else {
       [path]
     }
 
-    for name in names { _ = @present.swap_remove(name) }
+    for name in names { _ = @occupied.swap_remove(name) }
     @departures[change.move_id] = Departure { path, names }
     return News { left: names }
   }
@@ -62,7 +65,7 @@ pub fn Moves.note(edit self, path: Str, change: unix.Change, is_shown: fn(Str) -
   }
 
   if change.is_folder { return News {} }
-  @present.add(path)
+  @occupied.add(path)
   if change.was_listed or change.kind is not :created | :written | :moved_here { return News {} }
   @outdated.add(path)
   News { saved: [path] }
@@ -71,14 +74,14 @@ pub fn Moves.note(edit self, path: Str, change: unix.Change, is_shown: fn(Str) -
 fn Moves.arrive(edit self, from: Departure, path: Str, is_shown: fn(Str) -> Bool) -> Move {
   move = from.names.map(name => (copy name, path + name[from.path.size..]))
   for (name, to) in move {
-    @present.add(to)
+    @occupied.add(to)
     @outdated.add(to)
 
-    // Each File has to stay with its image. One that's shown under this name keeps it for now, and
-    // `look_at` finds out whether its file was replaced or has left unreported.
+    // Each Fingerprint has to stay with its image. One that's shown under this name keeps it for
+    // now, and `look_at` finds out whether its file was replaced or has left unreported.
     if is_shown(to) { continue }
-    _ = @files.swap_remove(to)
-    @files[to] = @files.swap_remove(name) else continue
+    _ = @last_seen.swap_remove(to)
+    @last_seen[to] = @last_seen.swap_remove(name) else continue
     if not @outdated.has(name) { _ = @outdated.swap_remove(to) }
   }
 
@@ -86,15 +89,15 @@ fn Moves.arrive(edit self, from: Departure, path: Str, is_shown: fn(Str) -> Bool
 }
 
 // After an overflow, there's no telling whether a file changed before it was moved or after.
-pub fn Moves.note_lost_reports(edit self) { @outdated.extend(@files.keys()) }
+pub fn Moves.note_lost_reports(edit self) { @outdated.extend(@last_seen.keys()) }
 
 // Returns the moves to these names and the saves under them that weren't reported, as happens
 // inside a folder that has only just been made or renamed.
 pub fn Moves.look_at(edit self, folder: io.Folder, names: [Text]) -> News {
-  found = names.filter_map(name => Sighting { name, file: try @file_at(folder, name) })
+  found = names.filter_map(name => Sighting { name, file: try @fingerprint_of(folder, name) })
   var arrivals = Map<Int, List<Sighting>>()  // By inode.
   for each in found {
-    if @files.get(each.name) is some(was) and was.may_be(each.file) { continue }
+    if @last_seen.get(each.name) is some(was) and was.may_be(each.file) { continue }
     arrivals.get_or_insert(each.file.stat.inode, []).push(each)
   }
 
@@ -102,14 +105,14 @@ pub fn Moves.look_at(edit self, folder: io.Folder, names: [Text]) -> News {
   sources = Map.of(move, ((from, to)) => (copy to, copy from))
   saved = found.filter_map(each => {
     source = sources.get(each.name) else each.name
-    is_accounted_for = @outdated.has(source) or @files.get(source)?.stat == each.file.stat
+    is_accounted_for = @outdated.has(source) or @last_seen.get(source)?.stat == each.file.stat
     if is_accounted_for { none } else { copy each.name }
   })
 
   for (from, _) in move { @forget(from) }
   for Sighting { name, file } in found {
-    @present.add(name)
-    @files[name] = file
+    @occupied.add(name)
+    @last_seen[name] = file
     _ = @outdated.swap_remove(name)
   }
 
@@ -118,9 +121,11 @@ pub fn Moves.look_at(edit self, folder: io.Folder, names: [Text]) -> News {
 
 fn Moves.moves_to(self, take arrivals: Map<Int, List<Sighting>>, folder: io.Folder) -> Move {
   var move = Move()
-  for from, was in @files {
+  for from, was in @last_seen {
     edit candidates = arrivals.get(was.stat.inode) else continue
-    if @file_at(folder, from) is some(left) and left.may_be(was) { continue }  // A new hard link.
+
+    // A new hard link.
+    if @fingerprint_of(folder, from) is some(left) and left.may_be(was) { continue }
 
     // The file name comes first, to tell apart hard links that moved together.
     namesake = candidates.find_where(to => {
@@ -137,17 +142,17 @@ fn Moves.moves_to(self, take arrivals: Map<Int, List<Sighting>>, folder: io.Fold
 fn file_name(name: Str) -> Str { name.cut_last('/').1 else name }
 
 // A failure is left for the read of the image to report.
-fn Moves.file_at(self, folder: io.Folder, name: Str) -> File? {
+fn Moves.fingerprint_of(self, folder: io.Folder, name: Str) -> Fingerprint? {
   stat = try (folder.stat(name) catch _ { none })
-  if @files.get(name) is some(was) and was.stat == stat { return was }
-  opened = folder.open(name) catch _ { return File { stat } }
-  :ok(identity) = FileInfo.id_of(opened.handle) else return File { stat }
-  File { stat, birth_time: identity.created }
+  if @last_seen.get(name) is some(was) and was.stat == stat { return was }
+  opened = folder.open(name) catch _ { return Fingerprint { stat } }
+  :ok(identity) = FileInfo.id_of(opened.handle) else return Fingerprint { stat }
+  Fingerprint { stat, birth_time: identity.created }
 }
 
 pub fn Moves.forget(edit self, name: Str) {
-  _ = @present.swap_remove(name)
-  _ = @files.swap_remove(name)
+  _ = @occupied.swap_remove(name)
+  _ = @last_seen.swap_remove(name)
   _ = @outdated.swap_remove(name)
 }
 
