@@ -6,11 +6,10 @@ import tasks
 import unix
 import ./cells { Margin }
 import ./geometry { Extent, Length }
-import ./layout { Changes }
+import ./layout { Changes, Layout }
 import ./links { FileId, Links }
-import ./moves { Moves }
 import ./netpbm { Image }
-import ./renames { Batch, News, Renames }
+import ./renames { Batch, Renames }
 import ./schedule { Schedule }
 
 // How long a file has to be quiet after a write. This is longer than a tick of the kernel's file
@@ -67,7 +66,6 @@ pub type Art {
   reported: List<unix.Change> = [],
   schedule: Schedule,
   links: Links = Links(),
-  pub readonly moves: Moves,
   pub readonly renames: Renames,
   postponed: Set<Text> = Set(),       // The images to look at once their renames are in the map.
   doubt_ends: MonotonicTime? = none,  // When the watch can be trusted again after an overflow.
@@ -75,23 +73,16 @@ pub type Art {
 }
 
 // Every image is due at once, as is each of those that an earlier run left `shown`.
-pub fn Art.open(
-  path: Path,
-  side: Length,
-  margin: Margin,
-  shown: [Text],
-  has_warned: Bool = false,
-) -> Art {
+pub fn Art.open(path: Path, shown: Frozen<Layout>, has_warned: Bool = false) -> Art {
   // The watch begins before the listing, so that no save can fall between the two.
   watch = file_watch.watch_tree(path, [])
   var art = Art {
     folder: io.Folder.open_to_read(path),
     watch,
-    side,
-    margin,
-    schedule: Schedule(shown),
-    moves: Moves(shown),
-    renames: Renames(margin),
+    side: shown.side,
+    margin: shown.margin,
+    schedule: Schedule(shown.images.keys()),
+    renames: Renames(shown),
     has_warned,
   }
 
@@ -109,25 +100,24 @@ pub fn Art.wait(edit self) {
 }
 
 // Looks at each image that's due.
-pub fn Art.findings(edit self, shown: Map<Text, cells.Slot> = Map()) -> Map<Text, Finding> {
-  _ = @note_reported(shown)
-  if @schedule.is_empty() { @moves.forget_departures() }
+pub fn Art.findings(edit self) -> Map<Text, Finding> {
+  _ = @note_reported()
+  if @schedule.is_empty() { @renames.note_quiet() }
   names = @schedule.due_by(Clock.monotonic())
-  if not names.is_empty() { @follow_unreported_moves(shown) }
-  @look_at_each(names, shown)
+  if not names.is_empty() { @follow_unreported_moves() }
+  @look_at_each(names)
 }
 
 // Whether the image may have changed, in which case there's a finding about it to come.
 pub fn Art.is_due(self, name: Str) -> Bool { @schedule.is_due(name) }
 
 // Looks at these images now, except that one that's due is left until its time.
-pub fn Art.look_again(
-  edit self,
-  names: [Text],
-  shown: Map<Text, cells.Slot> = Map(),
-) -> Map<Text, Finding> {
-  @look_at_each(names.filter(name => not @is_due(name)), shown)
+pub fn Art.look_again(edit self, names: [Text]) -> Map<Text, Finding> {
+  @look_at_each(names.filter(name => not @is_due(name)))
 }
+
+// Call this after each map.
+pub fn Art.follow_map(edit self, shown: Frozen<Layout>) { @renames.follow_map(shown) }
 
 // The caller has to finish this batch, or call some of it off, before it looks at any more images.
 pub fn Art.next_renames(edit self, changes: Changes) -> Batch {
@@ -157,13 +147,13 @@ pub fn Art.look_after_renames(edit self, name: Str) {
 
 // This keeps one sheet's worth of pixels. Beyond that, it only keeps those of an image that has the
 // size that it's `shown` in, since they're needed to tell whether it has changed.
-fn Art.look_at_each(edit self, names: [Text], shown: Map<Text, cells.Slot>) -> Map<Text, Finding> {
+fn Art.look_at_each(edit self, names: [Text]) -> Map<Text, Finding> {
   var findings = Map<Text, Finding>(), room = @side * @side
   for name in names {
     @schedule.begin_look(name)
     var finding = @look_at(name) else continue
     if finding is :saved(Image { extent, .. }) {
-      if extent.area() <= room or @renames.slot_of(name, shown)?.image.extent() == extent {
+      if extent.area() <= room or @renames.slot_of(name)?.image.extent() == extent {
         room -= extent.area()
       } else {
         finding = :measured(extent)
@@ -188,16 +178,16 @@ fn Art.look_at_each(edit self, names: [Text], shown: Map<Text, cells.Slot>) -> M
   }
 
   sources = Map.of(findings.keys(), name => (copy name, @links.file_of(name)))
-  slots = Map.of(findings.keys(), name => (copy name, @renames.slot_of(name, shown)))
-  written = @note_reported(shown)
+  slots = Map.of(findings.keys(), name => (copy name, @renames.slot_of(name)))
+  written = @note_reported()
   findings.retain((name, _) => sources[name] is not some(id) or not written.has(id))
 
   // A rename is called off if its old name has a file, unless that's known to be another image's.
   soon = Clock.monotonic() + settle_time
-  if @renames.next_deadline() is some(time) and time <= soon { @follow_unreported_moves(shown) }
+  if @renames.next_deadline() is some(time) and time <= soon { @follow_unreported_moves() }
 
   // If an image has left or taken a name meanwhile, there's no telling which file was read.
-  findings.retain((name, _) => slots[name] == @renames.slot_of(name, shown))
+  findings.retain((name, _) => slots[name] == @renames.slot_of(name))
   findings
 }
 
@@ -220,10 +210,10 @@ fn Art.depends_on_watch(self, name: Str) -> Bool {
 
 // This may list folders, so it's kept out of the waits, which can be canceled at any point. Returns
 // the files that were written to.
-fn Art.note_reported(edit self, shown: Map<Text, cells.Slot>) -> Set<FileId> {
+fn Art.note_reported(edit self) -> Set<FileId> {
   var changed = Set<FileId>(), written = Set<FileId>()
   for change in replace(edit @reported, []) {
-    @note(change, shown)
+    @note(change)
     id = @links.file_of(name_of(change)) else continue
     changed.add(id)
     if change.kind is :written { written.add(id) }
@@ -250,51 +240,44 @@ fn is_image(name: Str) -> Bool {
   extension.lower_ascii() is "pam" | "pgm" | "pnm" | "ppm" and not is_hidden(name)
 }
 
-fn Art.note(edit self, change: unix.Change, shown: Map<Text, cells.Slot>) {
+fn Art.note(edit self, change: unix.Change) {
   name = name_of(change)
   settled = Clock.monotonic() + settle_time
   match change.kind {
     :watch_ended => fail @folder.error("", :missing)
     :events_lost => {
       @links = Links()  // What was lost may have closed any file.
-      @moves.note_lost_reports()
+      @renames.note_lost_reports()
       @doubt_ends = Clock.monotonic() + overflow_doubt
       @look_below("", settled)
     }
     _ if change.is_folder => if not is_hidden(name) {
-      @follow_reported_move(name, change, shown)
+      @follow_reported_move(name, change)
       @look_below(name, settled)
     }
     _ if not is_image(name) => {}
     else => {
-      @follow_reported_move(name, change, shown)
+      @follow_reported_move(name, change)
       @links.note(@folder, name, change)
       @schedule.look_by(name, settled)
     }
   }
 }
 
-fn Art.follow_reported_move(
-  edit self,
-  name: Str,
-  change: unix.Change,
-  shown: Map<Text, cells.Slot>,
-) {
-  news = @moves.note(name, change, to => @renames.slot_of(to, shown) is not none)
-  @follow(news, shown)
+fn Art.follow_reported_move(edit self, name: Str, change: unix.Change) {
+  // A listing won't find a file that has already left its new name, so a look has to find it
+  // missing.
+  @look_soon(@renames.follow_report(name, change, removal_grace))
 }
 
 // This takes in images whose time hasn't come, since they may have traded names with the others.
-fn Art.follow_unreported_moves(edit self, shown: Map<Text, cells.Slot>) {
-  @follow(@moves.look_at(@folder, @schedule.changed()), shown)
+fn Art.follow_unreported_moves(edit self) {
+  @look_soon(@renames.follow_unreported(@folder, @schedule.changed(), removal_grace))
 }
 
-fn Art.follow(edit self, news: News, shown: Map<Text, cells.Slot>) {
-  now = Clock.monotonic()
-  @renames.follow(news, shown, now + removal_grace)
-
-  // A listing won't find a file that has already left its new name, so this finds it missing.
-  for (_, to) in news.move { @schedule.look_by(to, now + settle_time) }
+fn Art.look_soon(edit self, names: [Text]) {
+  settled = Clock.monotonic() + settle_time
+  for name in names { @schedule.look_by(name, settled) }
 }
 
 // Makes each image due that is below a folder, or was. "" is the whole art folder.
@@ -369,7 +352,7 @@ fn Art.note_absence(edit self, name: Str) -> Finding? {
   }
 
   @schedule.forget(name)
-  @moves.forget(name)
+  @renames.note_removal(name)
   :removed
 }
 

@@ -1,7 +1,6 @@
 import file_details
 import system { Disks, FakeDisk, FakeLog }
 import unix { FakeWatch }
-import ./geometry { Rect }
 
 fn disk() -> FakeDisk {
   var fake = FakeDisk.new()
@@ -31,8 +30,15 @@ fn Art.found_in(edit self, time: Duration) -> List<Text> {
   lines.sorted()
 }
 
+fn open_art() -> Art { Art.open("art", Frozen.of(Layout.blank(0, 4, 0))) }
+
+fn showing(name: Text, width: Length, height: Length) -> Frozen<Layout> {
+  changes = Changes { saved: Map.of_pairs([(name, Extent { width, height })]) }
+  Frozen.of(Layout.blank(0, 4, 0).next(changes, 0).layout)
+}
+
 fn watching() -> Art {
-  var art = Art.open("art", 4, 0, [])
+  var art = open_art()
   expect art.found_in(1s) == ["a.pgm aa"]
   art
 }
@@ -46,7 +52,7 @@ test "images are found at any depth, and other files are left alone" {
   }
 
   expect art.found_in(1s) == ["deep/er/B.PGM b"]
-  expect Art.open("art", 4, 0, []).found_in(1s) == ["a.pgm aa", "deep/er/B.PGM b"]
+  expect open_art().found_in(1s) == ["a.pgm aa", "deep/er/B.PGM b"]
 }
 
 // The kernel won't say who has another user's file open.
@@ -69,7 +75,7 @@ test "a save in place is read only once its file is closed" (can_ask_kernel: Boo
 test "a save that began before the watch isn't read either" {
   file = io.open_to_write("art/a.pgm")
   file.write_at(11, "b")
-  var art = Art.open("art", 4, 0, [])
+  var art = open_art()
   expect art.found_in(1s) == ["a.pgm it's still being written"]
   file.close()
 }
@@ -149,7 +155,7 @@ test "a save that begins and ends during the read is noticed by the file's time"
 
 test "however a save falls around the read, only the finished image is found" {
   if each(false, true) { give_to_another_user() }
-  var art = Art.open("art", 4, 0, [])
+  var art = open_art()
   var artist = Overwriter { ends_in_read: each(false, true), changes_time: each(false, true) }
   if each(false, true) { artist.begin() }  // The watcher hasn't heard of this yet.
 
@@ -167,9 +173,9 @@ test "however a save falls around the read, only the finished image is found" {
 
 test "a look keeps a sheet's worth of pixels, and those that may be showing" {
   for name in ["b", "c", "d"] { io.save("art/{name}.pgm", "P5 4 3 255\n" + name.repeat(12)) }
-  var art = Art.open("art", 4, 0, [])
-  shown = cells.Slot.around(Rect { x: 0, y: 0, width: 4, height: 3 }, 0)
-  found = art.findings(Map.of_pairs([("d.pgm", shown)]))
+  var art = open_art()
+  art.follow_map(showing("d.pgm", 4, 3))
+  found = art.findings()
   expect found["c.pgm"] == :measured(Extent { width: 4, height: 3 })
   expect ["a.pgm", "b.pgm", "d.pgm"].all(name => found[name] is :saved(_))
   expect art.look_again(["c.pgm"])["c.pgm"] is :saved(_)
@@ -210,7 +216,7 @@ test "a file that's missing for a moment isn't removed" {
 
 test "moving a folder renames its images" {
   Fs.files["art/old/b.pgm"] = copy "P5 1 1 255\nb".bytes
-  var art = Art.open("art", 4, 0, ["gone.pgm"])
+  var art = Art.open("art", showing("gone.pgm", 1, 1))
   expect art.found_in(3s) == ["a.pgm aa", "gone.pgm removed", "old/b.pgm b"]
   io.rename("art/old", "art/new")
   expect art.found_in(3s) == ["new/b.pgm b", "old/b.pgm removed"]
@@ -219,7 +225,7 @@ test "moving a folder renames its images" {
 test "the images of a folder that gave way to a link are removed" {
   Fs.files["art/walls/b.pgm"] = copy "P5 1 1 255\nb".bytes
   io.make_folders("empty")
-  var art = Art.open("art", 4, 0, [])
+  var art = open_art()
   expect art.found_in(1s) == ["a.pgm aa", "walls/b.pgm b"]
   io.remove_tree("art/walls")
   file_details.make_symlink("../empty", "art/walls")
@@ -262,8 +268,7 @@ fn Art.expect_a_new_look(edit self, edit found: Map<Text, Text>) {
     if outcome == "removed" { _ = found.swap_remove(name) } else { found[name] = outcome }
   }
 
-  expect found.map((name, outcome) => "{name} {outcome}").sorted()
-    == Art.open("art", 4, 0, []).found_in(1s)
+  expect found.map((name, outcome) => "{name} {outcome}").sorted() == open_art().found_in(1s)
 }
 
 test "however the folders are rearranged, what's been found is what a new look finds" (
@@ -310,7 +315,7 @@ test "however images are linked, saved and parted, what's been found is what a n
 ) {
   if not can_ask_kernel { give_to_another_user() }
   do_link_chore(:b, :link_to(:a))
-  var art = Art.open("art", 4, 0, []), found = Map<Text, Text>()
+  var art = open_art(), found = Map<Text, Text>()
   art.expect_a_new_look(edit found)
   for chores in rounds {
     for (slot, chore) in chores { do_link_chore(slot, chore) }
@@ -321,7 +326,7 @@ test "however images are linked, saved and parted, what's been found is what a n
 test "a half save updates none of a file's names, even one that comes or goes meanwhile" {
   if each(false, true) { give_to_another_user() }
   do_link_chore(:b, :link_to(:a))
-  var art = Art.open("art", 4, 0, [])
+  var art = open_art()
   expect art.found_in(1s) == ["a.pgm aa", "b.pgm aa"]
 
   (through, other) = each((Slot.a, Slot.b), (Slot.b, Slot.a))
@@ -345,7 +350,7 @@ test "a half save updates none of a file's names, even one that comes or goes me
 test "no name gets a save that begins during its read, through another" {
   give_to_another_user()
   do_link_chore(:b, :link_to(:a))
-  var art = Art.open("art", 4, 0, [])
+  var art = open_art()
   var artist = Overwriter { ends_in_read: false, changes_time: false }
   with Disk = edit artist {
     expect art.findings().all((_, finding) => finding is not :saved(_))
@@ -391,7 +396,7 @@ fn flood(files: Int) {
 
 test "another user's save in place isn't read while its report waits behind others" {
   give_to_another_user()
-  var art = Art.open("art", 4, 0, [])
+  var art = open_art()
   flood(10)
   file = io.open_to_write("art/a.pgm")
   file.write_at(11, "b")
@@ -418,7 +423,7 @@ test "however floods fall around a save in place, it's found only when it's fini
   steps: [(FloodSize, Pause); 3],
 ) {
   if not can_ask_kernel { give_to_another_user() }
-  var art = Art.open("art", 4, 0, [])
+  var art = open_art()
   still_open = "a.pgm it's still being written"
   file = io.open_to_write("art/a.pgm")
   with Watch = Backlog {} {
@@ -436,14 +441,13 @@ test "however floods fall around a save in place, it's found only when it's fini
 
 test "a rename whose reports are lost is followed, unless its size or time has changed too" {
   var art = watching()
-  shown =
-    Map.of_pairs([(Text("a.pgm"), cells.Slot.around(Rect { x: 0, y: 0, width: 2, height: 1 }, 0))])
+  art.follow_map(showing("a.pgm", 2, 1))
   flood(queue_capacity)
   io.rename("art/a.pgm", "art/b.pgm")
   is_changed = each(false, true)
   if is_changed { io.open_to_write("art/b.pgm").write_at(11, "bb") }
   with Watch = Backlog {} {
-    while not art.findings(shown).has("b.pgm") { art.wait() }
+    while not art.findings().has("b.pgm") { art.wait() }
   }
 
   expect art.renames.involves("b.pgm") == not is_changed

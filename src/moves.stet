@@ -2,7 +2,16 @@
 // looking at them.
 import io
 import unix
-import ./renames { Move, News }
+
+// The old and the new name of each of the files that have moved at once, as a folder's do.
+pub type Move = List<(Text, Text)>
+
+// What has happened to the images' files, in this order.
+pub data News {
+  left: List<Text> = [],  // The names that have lost their files.
+  move: Move = [],
+  saved: List<Text> = [],
+}
 
 // The first half of a rename: the file or folder that left, and the images that went with it.
 data Departure { path: Text, names: List<Text> }
@@ -39,7 +48,7 @@ pub fn Moves.new(names: [Text]) -> Moves { Moves { occupied: Set.of(names) } }
 pub fn Moves.has_file(self, name: Str) -> Bool { @occupied.has(name) }
 
 // Takes a change to an image or a folder.
-pub fn Moves.note(edit self, path: Str, change: unix.Change, is_shown: fn(Str) -> Bool) -> News {
+pub fn Moves.note(edit self, path: Str, change: unix.Change) -> News {
   // A removed folder was empty, and may be reported after the one that was renamed over it.
   if change.kind is :removed {
     if change.is_folder { return News {} }
@@ -61,7 +70,7 @@ pub fn Moves.note(edit self, path: Str, change: unix.Change, is_shown: fn(Str) -
   }
 
   if change.kind is :moved_here and @departures.swap_remove(change.move_id) is some(from) {
-    return News { move: @arrive(from, path, is_shown) }
+    return News { move: @arrive(from, path) }
   }
 
   if change.is_folder { return News {} }
@@ -71,21 +80,24 @@ pub fn Moves.note(edit self, path: Str, change: unix.Change, is_shown: fn(Str) -
   News { saved: [path] }
 }
 
-fn Moves.arrive(edit self, from: Departure, path: Str, is_shown: fn(Str) -> Bool) -> Move {
+fn Moves.arrive(edit self, from: Departure, path: Str) -> Move {
   move = from.names.map(name => (copy name, path + name[from.path.size..]))
-  for (name, to) in move {
+  for (_, to) in move {
     @occupied.add(to)
     @outdated.add(to)
+  }
 
-    // Each Fingerprint has to stay with its image. One that's shown under this name keeps it for
-    // now, and `look_at` finds out whether its file was replaced or has left unreported.
-    if is_shown(to) { continue }
+  move
+}
+
+// Each fingerprint has to stay with its image, so this is for the reported moves that took one
+// along.
+pub fn Moves.move_fingerprints(edit self, move: Move) {
+  for (name, to) in move {
     _ = @last_seen.swap_remove(to)
     @last_seen[to] = @last_seen.swap_remove(name) else continue
     if not @outdated.has(name) { _ = @outdated.swap_remove(to) }
   }
-
-  move
 }
 
 // After an overflow, there's no telling whether a file changed before it was moved or after.

@@ -1,19 +1,13 @@
-// The images that have been renamed in the art folder, but not yet in the map.
-import ./cells { Fill, Margin, Slot }
-import ./layout { Changes, NewNames }
+// Follows each image that's renamed in the art folder, until a map has its new name or the rename
+// is called off. moves.stet works out for this module which files have moved.
+import io
+import unix
+import ./cells { Fill, Slot }
+import ./layout { Changes, Layout, NewNames }
+import ./moves { Move, Moves, News }
 
 // A deadline waits this long for others, so that a quick run of renames makes one map.
 const gather_time = 100ms
-
-// The old and the new name of each of the files that have moved at once, as a folder's do.
-pub type Move = List<(Text, Text)>
-
-// What has happened to the images' files, in this order.
-pub data News {
-  left: List<Text> = [],  // The names that have lost their files.
-  move: Move = [],
-  saved: List<Text> = [],
-}
 
 // One step of one image, which the map calls `image`. Until the deadline, `from` may get a new
 // file, and then `to` was a backup.
@@ -30,7 +24,8 @@ pub type Batch {
 }
 
 pub type Renames {
-  margin: Margin,
+  shown: Frozen<Layout>,  // The latest map.
+  moves: Moves,
   pending: List<Rename> = [],  // In the order that they were made. The next three index these.
   new_names: NewNames = Map(),
   old_names: Map<Text, Text> = Map(),  // Each image's name in the map, by its latest name.
@@ -41,7 +36,11 @@ pub type Renames {
   expired: MonotonicTime? = none,  // The latest deadline that has been reached.
 }
 
-pub fn Renames.new(margin: Margin) -> Renames { Renames { margin } }
+pub fn Renames.new(shown: Frozen<Layout>) -> Renames {
+  Renames { shown, moves: Moves(shown.images.keys()) }
+}
+
+pub fn Renames.follow_map(edit self, shown: Frozen<Layout>) { @shown = shown }
 
 // Whether an image is about to give up this name, or to take it.
 pub fn Renames.involves(self, name: Str) -> Bool { @last_from.has(name) or @old_names.has(name) }
@@ -51,11 +50,16 @@ pub fn Renames.is_given_up(self, name: Str) -> Bool {
   @last_from.has(name) and not @old_names.has(name)
 }
 
-// Where the map shows the image whose file now has this name.
-pub fn Renames.slot_of(self, name: Str, shown: Map<Text, Slot>) -> Slot? {
-  if @old_names.get(name) is some(old_name) { return shown.get(old_name) }
-  if @new_names.has(name) { none } else { shown.get(name) }
+pub fn Renames.has_file(self, name: Str) -> Bool { @moves.has_file(name) }
+
+// The name to look up in the map, for the image whose file now has this one.
+pub fn Renames.name_in_map(self, name: Str) -> Str? {
+  if @old_names.get(name) is some(old_name) { return old_name }
+  if @new_names.has(name) { none } else { name }
 }
+
+// Where the map shows that image.
+pub fn Renames.slot_of(self, name: Str) -> Slot? { @shown.images.get(try @name_in_map(name)) }
 
 pub fn Renames.next_deadline(self) -> MonotonicTime? {
   times = @pending.map(rename => rename.deadline).filter(time => not @has_reached(time))
@@ -67,22 +71,58 @@ fn Renames.has_reached(self, deadline: MonotonicTime) -> Bool {
   @expired is some(time) and deadline <= time
 }
 
-// `deadline` is for the names that have just lost their files.
-pub fn Renames.follow(edit self, news: News, shown: Map<Text, Slot>, deadline: MonotonicTime) {
+// Takes a change to an image or a folder, and returns the names that files have moved to.
+// `grace` is how long a name that has lost its file has to get another.
+pub fn Renames.follow_report(
+  edit self,
+  path: Str,
+  change: unix.Change,
+  grace: Duration,
+) -> List<Text> {
+  news = @moves.note(path, change)
+
+  // An image that's shown under a new name keeps its own fingerprint for now, and the next look
+  // finds out whether its file was replaced or has left unreported.
+  unopposed = news.move.filter(((_, to)) => @slot_of(to) is none)
+  @moves.move_fingerprints(unopposed)
+  @follow(news, Clock.monotonic() + grace)
+}
+
+// The same for any moves to these names that weren't reported.
+pub fn Renames.follow_unreported(
+  edit self,
+  folder: io.Folder,
+  names: [Text],
+  grace: Duration,
+) -> List<Text> {
+  news = @moves.look_at(folder, names)
+  @follow(news, Clock.monotonic() + grace)
+}
+
+pub fn Renames.note_lost_reports(edit self) { @moves.note_lost_reports() }
+
+// Call this when no more reports are expected for now.
+pub fn Renames.note_quiet(edit self) { @moves.forget_departures() }
+
+pub fn Renames.note_removal(edit self, name: Str) { @moves.forget(name) }
+
+fn Renames.follow(edit self, news: News, deadline: MonotonicTime) -> List<Text> {
   // An old name's new file may be backed up in its turn, before any map has shown it.
   for name in news.left {
     if @is_given_up(name) { @pending[@last_from[name]].deadline = deadline }
   }
 
-  if not news.move.is_empty() { @follow_move(news.move, shown, deadline) }
+  if not news.move.is_empty() { @follow_move(news.move, deadline) }
   for name in news.saved {
     if @involves(name) { @saved.add(name) }
   }
+
+  news.move.map(((_, to)) => copy to)
 }
 
 // Records the images that can keep their places.
-fn Renames.follow_move(edit self, move: Move, shown: Map<Text, Slot>, deadline: MonotonicTime) {
-  sources = @sources_that_keep_place(move, shown)
+fn Renames.follow_move(edit self, move: Move, deadline: MonotonicTime) {
+  sources = @sources_that_keep_place(move)
   for (from, to) in move {
     if sources.has(to) or @is_given_up(from) {
       _ = @saved.swap_remove(to)
@@ -109,17 +149,17 @@ fn Renames.add(edit self, take renames: List<Rename>) {
 }
 
 // The names that those images had before the move, by the names that they have after it.
-fn Renames.sources_that_keep_place(self, move: Move, shown: Map<Text, Slot>) -> Map<Text, Text> {
+fn Renames.sources_that_keep_place(self, move: Move) -> Map<Text, Text> {
   // A margin that's filled in another way needs another cell, since the game is showing this one.
   able = move.filter(((from, to)) => {
-    @slot_of(from, shown) is not none and (@margin == 0 or Fill.for_name(from) == Fill.for_name(to))
+    @slot_of(from) is not none and (@shown.margin == 0 or Fill.for_name(from) == Fill.for_name(to))
   })
 
   // A move over an image that stays is a save of that one, so the moved image stays too.
   var sources = Map.of(able, ((from, to)) => (copy to, copy from))
   leaving = Set.of(sources.values())
   for (_, to) in able {
-    if leaving.has(to) or @slot_of(to, shown) is none { continue }
+    if leaving.has(to) or @slot_of(to) is none { continue }
     var taken = copy to
     while sources.swap_remove(taken) is some(from) { taken = from }
   }

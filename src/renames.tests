@@ -1,5 +1,5 @@
+import ./cells { Margin }
 import ./geometry { Extent }
-import ./layout { Layout }
 
 fn saving(names: Str) -> Changes {
   Changes {
@@ -7,7 +7,9 @@ fn saving(names: Str) -> Changes {
   }
 }
 
-fn shown() -> Map<Text, Slot> { Layout.blank(0, 8, 0).next(saving("a b c"), 0).layout.images }
+fn shown(margin: Margin = 0) -> Frozen<Layout> {
+  Frozen.of(Layout.blank(0, 8, margin).next(saving("a b c"), 0).layout)
+}
 
 // Follows a move such as "a>x b>y".
 fn Renames.hear(edit self, move: Str, delay: Duration = 2s) {
@@ -16,18 +18,18 @@ fn Renames.hear(edit self, move: Str, delay: Duration = 2s) {
     (Text(from), Text(to))
   })
 
-  @follow(News { move: pairs }, shown(), Clock.monotonic() + delay)
+  _ = @follow(News { move: pairs }, Clock.monotonic() + delay)
 }
 
 fn Renames.ready_in(edit self, time: Duration, changes: Changes = Changes {}) -> Text {
-  @follow(News { saved: changes.saved.keys() }, shown(), Clock.monotonic())
+  _ = @follow(News { saved: changes.saved.keys() }, Clock.monotonic())
   batch = @next_batch(changes, Clock.monotonic() + time)
   @finish(batch)
   batch.new_names.map((from, to) => "{from}>{to}").sorted().join(" ")
 }
 
 fn outcome(moves: Str, margin: Margin = 0) -> Text {
-  var renames = Renames(margin)
+  var renames = Renames(shown(margin))
   for move in moves.words() { renames.hear(move) }
   renames.ready_in(2s)
 }
@@ -46,7 +48,7 @@ test "a file that isn't in the map has no place to keep, nor has one that's move
 
 test "the images of one move may take each other's names, unless the last is over one that stays" {
   (move, expected) = each(("a>b b>a", "a>b b>a"), ("a>b b>x", "a>b b>x"), ("a>b b>c", ""))
-  var renames = Renames(0)
+  var renames = Renames(shown())
   renames.hear(move)
   expect renames.ready_in(2s) == expected
 }
@@ -57,14 +59,14 @@ test "an image that becomes a tile keeps its place only if there's no margin" {
 }
 
 test "an image's slot goes by its new name at once" {
-  var renames = Renames(0)
+  var renames = Renames(shown())
   renames.hear("a>x")
-  expect renames.slot_of("x", shown()) == shown()["a"] and renames.slot_of("a", shown()) is none
-  expect renames.slot_of("b", shown()) == shown()["b"]
+  expect renames.slot_of("x") == shown().images["a"] and renames.slot_of("a") is none
+  expect renames.slot_of("b") == shown().images["b"]
 }
 
 test "a rename waits for its own deadline, or for a save under either of its names" {
-  var renames = Renames(0)
+  var renames = Renames(shown())
   renames.hear("a>x")
   renames.hear("b>y", 3s)
   expect renames.ready_in(1s, saving("c")) == ""
@@ -76,7 +78,7 @@ test "a rename waits for its own deadline, or for a save under either of its nam
 }
 
 test "a save under a new name brings along its moves, and one under an old name just what it needs" {
-  var renames = Renames(0)
+  var renames = Renames(shown())
   renames.hear("a>x b>y")
   renames.hear("y>z")
   renames.hear("c>b")
@@ -90,7 +92,7 @@ test "a save under a new name brings along its moves, and one under an old name 
 }
 
 test "no other rename's deadline cuts an old name's time short" {
-  var renames = Renames(0)
+  var renames = Renames(shown())
   renames.hear("a>x b>y")
   (later, first, rest) = each(("x>z", "a>x b>y", "x>z"), ("c>a", "b>y", "a>x c>a"))
   renames.hear(later, 3s)
@@ -99,7 +101,7 @@ test "no other rename's deadline cuts an old name's time short" {
 }
 
 test "a quick run of renames is ready at the last one's deadline" {
-  var renames = Renames(0)
+  var renames = Renames(shown())
   renames.hear("a>x")
   renames.hear("x>y", 2050ms)
   expect renames.ready_in(2s) == "" and renames.ready_in(2050ms) == "a>y"

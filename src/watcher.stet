@@ -30,7 +30,7 @@ type Watcher {
   options: Options,
   art: Art,
   output: Output,
-  layout: Layout,
+  layout: Frozen<Layout>,  // The latest map, which `art` shares.
   // What isn't in a map yet, with the most recently saved last. Pixels aren't kept from one turn to
   // the next, since any amount of art may be waiting.
   changes: Changes = Changes {},
@@ -91,8 +91,8 @@ fn Watcher.start(options: Options, edit memory: Memory) -> Watcher {
   }
 
   if is_from_memory { memory.published = output.published(layout) }
-  art = Art.open(options.art, layout.side, layout.margin, layout.images.keys(), memory.has_warned)
-  Watcher { options, art, output, layout }
+  shown = Frozen.of(layout)
+  Watcher { options, art: Art.open(options.art, shown, memory.has_warned), output, layout: shown }
 }
 
 fn move_to_fresh_sheet(
@@ -144,7 +144,7 @@ fn check_path(path: Path, folder: io.Folder) {
 
 fn Watcher.catch_up(edit self) {
   var images = Map<Text, Image>()
-  @accept_all(@art.findings(@layout.images), edit images)
+  @accept_all(@art.findings(), edit images)
   if @output.follow_game(@layout) { @has_news = true }
   @publish_renames(images)
 
@@ -177,7 +177,7 @@ fn Watcher.publish_renames(edit self, images: Map<Text, Image>) {
     // An old name that has a file again stays in the game, since an editor may be saving it. Nor
     // does its save wait for a rename that's held up.
     ousted = batch.given_up.filter(name => {
-      @art.moves.has_file(name) and step is some(next) and not next.layout.images.has(name)
+      @art.renames.has_file(name) and step is some(next) and not next.layout.images.has(name)
     })
 
     kept = ousted + batch.unsettled.keys().filter(name => @art.renames.is_given_up(name))
@@ -221,7 +221,7 @@ fn Watcher.read_again(edit self, step: Step, edit images: Map<Text, Image>) {
     images.has(name) or not (step.placed.has(name) or @art.is_due(name))
   })
 
-  @accept_all(@art.look_again(missing, @layout.images), edit images)
+  @accept_all(@art.look_again(missing), edit images)
 }
 
 fn Watcher.accept_all(edit self, take findings: Map<Text, Finding>, edit images: Map<Text, Image>) {
@@ -233,7 +233,9 @@ fn Watcher.accept_all(edit self, take findings: Map<Text, Finding>, edit images:
   for name, finding in take findings { @accept(name, finding, edit images) }
 }
 
-fn Watcher.slot_of(self, name: Str) -> Slot? { @art.renames.slot_of(name, @layout.images) }
+fn Watcher.slot_of(self, name: Str) -> Slot? {
+  @layout.images.get(try @art.renames.name_in_map(name))
+}
 
 fn Watcher.accept(edit self, name: Str, take finding: Finding, edit images: Map<Text, Image>) {
   // A removed image leaves the map, and no save of it is left waiting to bring it back.
@@ -331,7 +333,8 @@ fn Watcher.publish(edit self, take step: Step, images: Map<Text, Image>, renamed
   @notices.retain((name, _) => not step.placed.has(name))
   @queue.retain(name => not step.placed.has(name))
   @changes.removed.clear()
-  @layout = next
+  @layout = Frozen.of(next)
+  @art.follow_map(@layout)
 }
 
 fn Watcher.notify(edit self, name: Str, reason: LogLine) {
