@@ -6,10 +6,10 @@ import tasks
 import unix
 import ./cells { Margin }
 import ./geometry { Extent, Length }
-import ./layout { Changes, Layout }
+import ./layout { Changes, Layout, Step }
 import ./links { FileId, Links }
 import ./netpbm { Image }
-import ./renames { Batch, Renames }
+import ./renames { Batch, Renames, Verdict }
 import ./schedule { Schedule }
 
 // How long a file has to be quiet after a write. This is longer than a tick of the kernel's file
@@ -66,8 +66,7 @@ pub type Art {
   reported: List<unix.Change> = [],
   schedule: Schedule,
   links: Links = Links(),
-  pub readonly renames: Renames,
-  postponed: Set<Text> = Set(),       // The images to look at once their renames are in the map.
+  renames: Renames,
   doubt_ends: MonotonicTime? = none,  // When the watch can be trusted again after an overflow.
   pub readonly has_warned: Bool,      // Whether this run has said that a half-saved image may show.
 }
@@ -116,32 +115,35 @@ pub fn Art.look_again(edit self, names: [Text]) -> Map<Text, Finding> {
   @look_at_each(names.filter(name => not @is_due(name)))
 }
 
+// Whether an image is about to give up this name, or to take it.
+pub fn Art.is_being_renamed(self, name: Str) -> Bool { @renames.involves(name) }
+
+// The name to look up in the map, for the image whose file now has this one.
+pub fn Art.name_in_map(self, name: Str) -> Str? { @renames.name_in_map(name) }
+
+pub fn Art.propose_renames(edit self, changes: Changes) -> Batch {
+  @renames.propose(changes, Clock.monotonic())
+}
+
+pub fn Art.settle_renames(edit self, take batch: Batch, step: Step?) -> Verdict {
+  verdict = @renames.settle(batch, step)
+  match verdict {
+    :called_off(names) => @look_soon(names.keys())
+    :stands => if step is none { @resume_postponed() }  // Otherwise that waits for the step's map.
+  }
+
+  verdict
+}
+
 // Call this after each map.
-pub fn Art.follow_map(edit self, shown: Frozen<Layout>) { @renames.follow_map(shown) }
-
-// The caller has to finish this batch, or call some of it off, before it looks at any more images.
-pub fn Art.next_renames(edit self, changes: Changes) -> Batch {
-  @renames.next_batch(changes, Clock.monotonic())
+pub fn Art.follow_map(edit self, shown: Frozen<Layout>) {
+  @renames.follow_map(shown)
+  @resume_postponed()
 }
 
-pub fn Art.finish_renames(edit self, batch: Batch) {
-  @renames.finish(batch)
-  for name in replace(edit @postponed, Set()) { @look_after_renames(name) }
-}
-
-// Returns the names that this affects, which will be looked at again soon.
-pub fn Art.call_off_renames(edit self, given_up: [Text]) -> Set<Text> {
-  names = @renames.call_off(given_up)
-  for name in names { @schedule.look_by(name, Clock.monotonic() + settle_time) }
-  names
-}
-
-// Looks at the image soon after the map has caught up with the renames that involve its name.
-pub fn Art.look_after_renames(edit self, name: Str) {
-  if @renames.involves(name) {
-    @postponed.add(name)
-  } else if not @is_due(name) {
-    @schedule.set_time(name, Clock.monotonic() + settle_time)
+fn Art.resume_postponed(edit self) {
+  for name in @renames.release_postponed() {
+    if not @is_due(name) { @schedule.set_time(name, Clock.monotonic() + settle_time) }
   }
 }
 
@@ -344,15 +346,8 @@ fn retry_time(problem: Problem) -> Duration? {
 
 fn Art.note_absence(edit self, name: Str) -> Finding? {
   if @schedule.give_grace(name, Clock.monotonic() + removal_grace) { return none }
-
-  // The map has to give the image this name before it can remove it.
-  if @renames.involves(name) and not @renames.is_given_up(name) {
-    @postponed.add(name)
-    return none
-  }
-
+  if not @renames.accept_removal(name) { return none }
   @schedule.forget(name)
-  @renames.note_removal(name)
   :removed
 }
 

@@ -3,7 +3,7 @@
 import io
 import unix
 import ./cells { Fill, Slot }
-import ./layout { Changes, Layout, NewNames }
+import ./layout { Changes, Layout, NewNames, Step }
 import ./moves { Move, Moves, News }
 
 // A deadline waits this long for others, so that a quick run of renames makes one map.
@@ -13,15 +13,19 @@ const gather_time = 100ms
 // file, and then `to` was a backup.
 data Rename { image: Text, from: Text, to: Text, move_number: Int, deadline: MonotonicTime }
 
-// The renames that the next map can show.
-pub type Batch {
+// The renames that the next map can show. A batch goes back to `Renames.settle`.
+pub unique type Batch {
   positions: Set<Int> = Set(),
   pub readonly new_names: NewNames = Map(),
   // The names that these images have left, and that no other has taken.
-  pub readonly given_up: List<Text> = [],
+  given_up: List<Text> = [],
   // The changed names that the map has to leave alone, since a later rename involves them.
   pub readonly unsettled: Set<Text> = Set(),
-}
+} must finish
+
+pub type Verdict =
+  | stands
+  | called_off(names: Set<Text>)  // These have to be looked at again, and the rest proposed again.
 
 pub type Renames {
   shown: Frozen<Layout>,  // The latest map.
@@ -32,6 +36,7 @@ pub type Renames {
   last_from: Map<Text, Int> = Map(),   // The position of the latest rename away from each name.
   // Their names that have been saved under. Any other's change came along with its file.
   saved: Set<Text> = Set(),
+  postponed: Set<Text> = Set(),  // The names to look at once no rename involves them.
   move_count: Int = 0,
   expired: MonotonicTime? = none,  // The latest deadline that has been reached.
 }
@@ -46,11 +51,9 @@ pub fn Renames.follow_map(edit self, shown: Frozen<Layout>) { @shown = shown }
 pub fn Renames.involves(self, name: Str) -> Bool { @last_from.has(name) or @old_names.has(name) }
 
 // Whether an image has left this name, and no other has taken it.
-pub fn Renames.is_given_up(self, name: Str) -> Bool {
+fn Renames.is_given_up(self, name: Str) -> Bool {
   @last_from.has(name) and not @old_names.has(name)
 }
-
-pub fn Renames.has_file(self, name: Str) -> Bool { @moves.has_file(name) }
 
 // The name to look up in the map, for the image whose file now has this one.
 pub fn Renames.name_in_map(self, name: Str) -> Str? {
@@ -104,7 +107,24 @@ pub fn Renames.note_lost_reports(edit self) { @moves.note_lost_reports() }
 // Call this when no more reports are expected for now.
 pub fn Renames.note_quiet(edit self) { @moves.forget_departures() }
 
-pub fn Renames.note_removal(edit self, name: Str) { @moves.forget(name) }
+// Takes a file that hasn't come back. Returns false if that's postponed, since the map has to give
+// an image its new name before it can remove it.
+pub fn Renames.accept_removal(edit self, name: Str) -> Bool {
+  if @old_names.has(name) {
+    @postponed.add(name)
+    return false
+  }
+
+  @moves.forget(name)
+  true
+}
+
+// Returns the postponed names whose renames are over.
+pub fn Renames.release_postponed(edit self) -> List<Text> {
+  names = @postponed.keys()
+  @postponed = @postponed.filter(name => @involves(name))
+  names.filter(name => not @postponed.has(name))
+}
 
 fn Renames.follow(edit self, news: News, deadline: MonotonicTime) -> List<Text> {
   // An old name's new file may be backed up in its turn, before any map has shown it.
@@ -167,20 +187,43 @@ fn Renames.sources_that_keep_place(self, move: Move) -> Map<Text, Text> {
   sources
 }
 
+pub fn Renames.propose(edit self, changes: Changes, now: MonotonicTime) -> Batch {
+  while @next_deadline() is some(time) and time <= now { @expired = time }
+  batch = @batch_of(@ready(changes), changes)
+  @postponed.add_all(batch.unsettled)
+  batch
+}
+
+// Decides whether the batch stands, given the step that would show it, if it needs one. If it
+// stands, that step has to be the next map.
+pub fn Renames.settle(edit self, take batch: Batch, step: Step?) -> Verdict {
+  Batch { positions, new_names, given_up, unsettled } = take batch
+
+  // An old name that has a file again stays in the game, since an editor may be saving it. Nor
+  // does its save wait for a rename that's held up.
+  ousted = given_up.filter(name => {
+    @moves.has_file(name) and step is some(next) and not next.layout.images.has(name)
+  })
+
+  kept = ousted + unsettled.keys().filter(name => @is_given_up(name))
+  if not kept.is_empty() { return :called_off(@call_off(kept)) }
+  if not positions.is_empty() { @remove(positions, new_names) }
+  :stands
+}
+
 // A rename is ready at its deadline, or once there's a save under its old name, unless it would
 // take another name out of the map too soon. Only a save under a new name can do that.
-pub fn Renames.next_batch(edit self, changes: Changes, now: MonotonicTime) -> Batch {
-  while @next_deadline() is some(time) and time <= now { @expired = time }
+fn Renames.ready(self, changes: Changes) -> Set<Int> {
   all = List.filled_by(@pending.size, at => at)
   due = all.filter(at => @is_due(at, changes))
   hurried = @hurried(changes)
-  if due.is_empty() and hurried.is_empty() { return @batch_of(Set(), changes) }
+  if due.is_empty() and hurried.is_empty() { return Set() }
 
   Ties { needs, needed_by, succeeded } = @ties()
   forced = reachable(hurried, needs)
   early = all.filter(at => not (@is_due(at, changes) or forced.has(at) or succeeded.has(at)))
   held_up = reachable(early, needed_by)
-  @batch_of(reachable(hurried + due.filter(at => not held_up.has(at)), needs), changes)
+  reachable(hurried + due.filter(at => not held_up.has(at)), needs)
 }
 
 fn Renames.is_due(self, at: Int, changes: Changes) -> Bool {
@@ -270,15 +313,10 @@ fn Renames.batch_of(self, take positions: Set<Int>, changes: Changes) -> Batch {
   batch
 }
 
-// Call this once the map shows the latest batch.
-pub fn Renames.finish(edit self, batch: Batch) {
-  if not batch.positions.is_empty() { @remove(batch.positions, batch.new_names) }
-}
-
 // The images that gave up these names keep them, so their files count as saves under the names that
 // they have now. If another image was to give up one of those, the same then goes for it. Returns
 // all the names.
-pub fn Renames.call_off(edit self, given_up: [Text]) -> Set<Text> {
+fn Renames.call_off(edit self, given_up: [Text]) -> Set<Text> {
   var names = Set<Text>(), queue = copy given_up
   var first_dropped = Map<Text, Int>()  // By image.
   while queue.pop() is some(name) {

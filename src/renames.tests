@@ -23,9 +23,10 @@ fn Renames.hear(edit self, move: Str, delay: Duration = 2s) {
 
 fn Renames.ready_in(edit self, time: Duration, changes: Changes = Changes {}) -> Text {
   _ = @follow(News { saved: changes.saved.keys() }, Clock.monotonic())
-  batch = @next_batch(changes, Clock.monotonic() + time)
-  @finish(batch)
-  batch.new_names.map((from, to) => "{from}>{to}").sorted().join(" ")
+  batch = @propose(changes, Clock.monotonic() + time)
+  pairs = batch.new_names.map((from, to) => "{from}>{to}").sorted().join(" ")
+  expect @settle(batch, none) is :stands
+  pairs
 }
 
 fn outcome(moves: Str, margin: Margin = 0) -> Text {
@@ -72,7 +73,9 @@ test "a rename waits for its own deadline, or for a save under either of its nam
   expect renames.ready_in(1s, saving("c")) == ""
   expect renames.ready_in(2s) == "a>x"
   removal = Changes { removed: Set.of(["y"]) }
-  expect renames.next_batch(removal, Clock.monotonic()).unsettled == removal.removed
+  batch = renames.propose(removal, Clock.monotonic())
+  expect batch.unsettled == removal.removed
+  expect renames.settle(batch, none) is :stands
   expect renames.ready_in(2s, saving(each("b", "y"))) == "b>y"
   expect renames.next_deadline() is none and not renames.involves("y")
 }

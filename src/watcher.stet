@@ -169,25 +169,17 @@ fn Watcher.catch_up(edit self) {
 // This comes before any other step, since `changes` goes by the names that the files have now.
 fn Watcher.publish_renames(edit self, images: Map<Text, Image>) {
   loop {
-    batch = @art.next_renames(@changes)
-    for name in batch.unsettled { @art.look_after_renames(name) }
+    batch = @art.propose_renames(@changes)
     @set_aside(batch.unsettled)
+    renamed = batch.new_names.size
     step = @renaming_step(batch.new_names, images)
-
-    // An old name that has a file again stays in the game, since an editor may be saving it. Nor
-    // does its save wait for a rename that's held up.
-    ousted = batch.given_up.filter(name => {
-      @art.renames.has_file(name) and step is some(next) and not next.layout.images.has(name)
-    })
-
-    kept = ousted + batch.unsettled.keys().filter(name => @art.renames.is_given_up(name))
-    if kept.is_empty() {
-      if take step is some(next) { @publish(next, images, batch.new_names.size) }
-      @art.finish_renames(batch)
-      return
+    match @art.settle_renames(batch, step) {
+      :called_off(names) => @set_aside(names)
+      :stands => {
+        if take step is some(next) { @publish(next, images, renamed) }
+        return
+      }
     }
-
-    @set_aside(@art.call_off_renames(kept))
   }
 }
 
@@ -227,15 +219,13 @@ fn Watcher.read_again(edit self, step: Step, edit images: Map<Text, Image>) {
 fn Watcher.accept_all(edit self, take findings: Map<Text, Finding>, edit images: Map<Text, Image>) {
   // A save that was waiting from before a rename is found again under the file's new name.
   waiting = @changes.saved.size
-  @changes.saved.retain((name, _) => not @art.renames.involves(name))
+  @changes.saved.retain((name, _) => not @art.is_being_renamed(name))
   if @changes.saved.size < waiting { @has_news = true }
 
   for name, finding in take findings { @accept(name, finding, edit images) }
 }
 
-fn Watcher.slot_of(self, name: Str) -> Slot? {
-  @layout.images.get(try @art.renames.name_in_map(name))
-}
+fn Watcher.slot_of(self, name: Str) -> Slot? { @layout.images.get(try @art.name_in_map(name)) }
 
 fn Watcher.accept(edit self, name: Str, take finding: Finding, edit images: Map<Text, Image>) {
   // A removed image leaves the map, and no save of it is left waiting to bring it back.
