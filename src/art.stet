@@ -26,10 +26,15 @@ const open_retry = 250ms
 
 const error_retry = 5s
 
-// When only the watch can tell of an unfinished save, its queue is read until it has been quiet for
-// this long. The limit is for a flood that never pauses, and is ample for a full queue.
+// When only the watch can tell of an unfinished save, its reports are collected until it has been
+// quiet for this long. The limit is for a flood that never pauses, and is ample for a full queue.
 const quiet_time = 10ms
-const catch_up_limit = 1s
+const full_collection_limit = 1s
+
+// When the kernel has said that nobody is writing, the reports that are already there will do, and
+// waiting for quiet would delay every save. This can't be 0, which would cancel the read before it
+// took any.
+const quick_collection_limit = 2ms
 
 // After an overflow, how long such a save has to show itself by another write.
 const overflow_doubt = 5s
@@ -147,53 +152,86 @@ fn Art.resume_postponed(edit self) {
   }
 }
 
-// This keeps one sheet's worth of pixels. Beyond that, it only keeps those of an image that has the
-// size that it's `shown` in, since they're needed to tell whether it has changed.
+// Where a finding came from, going by the reports that were noted before the look.
+data Source { file: FileId?, slot: cells.Slot? }
+
+// What's been written since then. The names are the reported ones, and a file may have others.
+data Writes { names: List<Text>, files: Set<FileId> }
+
 fn Art.look_at_each(edit self, names: [Text]) -> Map<Text, Finding> {
-  var findings = Map<Text, Finding>(), room = @side * @side
-  for name in names {
-    @schedule.begin_look(name)
-    var finding = @look_at(name) else continue
-    if finding is :saved(Image { extent, .. }) {
-      if extent.area() <= room or @renames.slot_of(name)?.image.extent() == extent {
-        room -= extent.area()
-      } else {
-        finding = :measured(extent)
-      }
-    }
-
-    findings[name] = finding
-  }
-
-  // A write that began before the reads ended has been reported by now, and voids what was read.
-  // So does an overflow, which may hide one.
-  unsure = findings.filter_map((name, finding) => {
-    if finding is :saved(_) and @depends_on_watch(name) { copy name } else { none }
+  var findings = @read_each(names)
+  sources = Map.of(findings.keys(), name => {
+    (copy name, Source { file: @links.file_of(name), slot: @renames.slot_of(name) })
   })
 
-  @catch_up(if unsure.is_empty() { 2ms } else { catch_up_limit })
-  for change in @reported {
-    if change.kind is :written { _ = findings.swap_remove(name_of(change)) }
-    if change.kind is :events_lost {
-      for name in unsure { _ = findings.swap_remove(name) }
-    }
-  }
-
-  sources = Map.of(findings.keys(), name => (copy name, @links.file_of(name)))
-  slots = Map.of(findings.keys(), name => (copy name, @renames.slot_of(name)))
-  written = @note_reported()
-  findings.retain((name, _) => sources[name] is not some(id) or not written.has(id))
+  writes = @hear_of_writes(findings)
 
   // A rename is called off if its old name has a file, unless that's known to be another image's.
   soon = Clock.monotonic() + settle_time
   if @renames.next_deadline() is some(time) and time <= soon { @follow_unreported_moves() }
 
-  // If an image has left or taken a name meanwhile, there's no telling which file was read.
-  findings.retain((name, _) => slots[name] == @renames.slot_of(name))
+  @drop_void(edit findings, sources, writes)
   findings
 }
 
-fn Art.catch_up(edit self, limit: Duration) {
+// This keeps one sheet's worth of pixels, and beyond that only those that may be showing already.
+fn Art.read_each(edit self, names: [Text]) -> Map<Text, Finding> {
+  var findings = Map<Text, Finding>(), budget = PixelBudget { left: @side * @side }
+  for name in names {
+    @schedule.begin_look(name)
+    finding = @look_at(name) else continue
+    findings[name] = budget.admit(finding, @renames.slot_of(name))
+  }
+
+  findings
+}
+
+type PixelBudget { left: Int }
+
+// An image that has the size that it's `shown` in always keeps its pixels, since they're needed to
+// tell whether it has changed.
+fn PixelBudget.admit(edit self, take finding: Finding, shown: cells.Slot?) -> Finding {
+  if finding is :saved(Image { extent, .. }) {
+    if extent.area() > @left and shown?.image.extent() != extent { return :measured(extent) }
+    @left -= extent.area()
+  }
+
+  finding
+}
+
+// Notes the latest reports. A write that began before the reads ended has been reported by now,
+// unless an overflow hides it.
+fn Art.hear_of_writes(edit self, findings: Map<Text, Finding>) -> Writes {
+  unsure = findings.filter_map((name, finding) => {
+    if finding is :saved(_) and @depends_on_watch(name) { copy name } else { none }
+  })
+
+  @collect_reports(if unsure.is_empty() { quick_collection_limit } else { full_collection_limit })
+  var names = List<Text>()
+  for change in @reported {
+    if change.kind is :written { names.push(name_of(change)) }
+    if change.kind is :events_lost { names.extend(unsure) }
+  }
+
+  Writes { names, files: @note_reported() }
+}
+
+// A finding is void if its file was written to, under any name. So it is if an image has left or
+// taken its name, since there's no telling which file was read.
+fn Art.drop_void(
+  self,
+  edit findings: Map<Text, Finding>,
+  sources: Map<Text, Source>,
+  writes: Writes,
+) {
+  for name in writes.names { _ = findings.swap_remove(name) }
+  findings.retain((name, _) => {
+    Source { file, slot } = sources[name]
+    (file is not some(id) or not writes.files.has(id)) and slot == @renames.slot_of(name)
+  })
+}
+
+fn Art.collect_reports(edit self, limit: Duration) {
   tasks.limit_waits(limit, () => {
     var has_ended = false
     while not has_ended {
