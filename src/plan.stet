@@ -4,7 +4,7 @@ import ./cells { cell_extent }
 import ./geometry { Extent }
 import ./layout { Changes, Layout, MapNumber, Step }
 import ./queue { Queue }
-import ./trials { Trials }
+import ./trials { Search, Trials }
 
 pub table Delay  | message: LogLine {
   game_is_behind | "waiting for the game to acknowledge the latest map"
@@ -69,18 +69,22 @@ pub fn decide(
   is_behind = acknowledged < layout.number
   stuck = changes.saved.keys().filter(name => not (is_behind and queue.has_promised(name)))
   may_start_sheet = acknowledged >= layout.first_map
-  if may_start_sheet
-      and fresh_sheet(layout, changes.saved, stuck, edit queue, edit trials) is some(fresh) {
-    return :publish(fresh)
+  (fresh, search) = if may_start_sheet {
+    fresh_sheet(layout, changes.saved, stuck, queue, edit trials)
+  } else {
+    (none, Search {})
   }
+
+  queue.retain(name => not search.refused.has(name))
+  if take fresh is some(step) { return :publish(step) }
 
   // If a fresh sheet was found and not taken, it's waiting behind an earlier save.
   delays = Map.of(changes.saved.keys(), name => {
-    if not may_start_sheet or queue.has_promised(name) or trials.has_found {
+    if not may_start_sheet or queue.has_promised(name) or search.found is not none {
       return (copy name, Delay.game_is_behind)
     }
 
-    (copy name, if trials.untried.has(name) { Delay.untried } else { Delay.no_room })
+    (copy name, if search.untried.has(name) { Delay.untried } else { Delay.no_room })
   })
 
   queue.join(delays.keys())
@@ -94,47 +98,67 @@ fn fresh_sheet(
   layout: Layout,
   saved: Map<Text, Extent>,
   stuck: [Text],
-  edit queue: Queue,
+  queue: Queue,
   edit trials: Trials,
-) -> Step? {
-  claim if result is some(step) { layout.is_carried_over(step, Map()) }
-  claim if result is some(step) { layout.shows_only(step, Changes { saved }) }
+) -> (Step?, Search) {
+  claim if result.0 is some(step) { layout.is_carried_over(step, Map()) }
+  claim if result.0 is some(step) { layout.shows_only(step, Changes { saved }) }
   claim if any name in stuck {
     saved.get(name) is some(extent) and layout.has_place_for(name, extent)
   } {
-    result is not none
+    result.0 is not none
   }
 
-  if stuck.is_empty() { return none }
-  spare = layout.side * layout.side - layout.images.values().sum(slot => slot.cell.extent().area())
-  if growth(layout, saved) <= spare
+  if stuck.is_empty() { return (none, Search {}) }
+  if growth(layout, saved) <= spare_area(layout)
       and layout.repacked(layout.side, layout.margin, saved) is some(step) {
-    return step
+    return (step, Search {})
   }
 
   // Cells that haven't grown can always be taken, if need be where their previous versions are.
   var ungrown = copy saved
   ungrown.retain((name, extent) => layout.has_place_for(name, extent))
-  spare_for_one = spare - growth(layout, ungrown)
+  search = search_for_one(layout, saved, stuck, ungrown, queue, edit trials)
+  if search.found is some(name)
+      and taking_one(layout, ungrown, name, saved[name]) is some(step)
+      and taking_earlier_saves(layout, saved, step, queue, queue.turn_of(name)) is some(fair) {
+    return (fair, search)
+  }
+
+  (taking_ungrown(layout, saved, stuck, ungrown, queue), search)
+}
+
+// Looks for a stuck image that's new or has grown, and that a fresh sheet would take.
+fn search_for_one(
+  layout: Layout,
+  saved: Map<Text, Extent>,
+  stuck: [Text],
+  ungrown: Map<Text, Extent>,
+  queue: Queue,
+  edit trials: Trials,
+) -> Search {
+  spare = spare_area(layout) - growth(layout, ungrown)
   hopefuls = stuck
-    .filter(name => not ungrown.has(name) and growth_of(layout, name, saved[name]) <= spare_for_one)
+    .filter(name => not ungrown.has(name) and growth_of(layout, name, saved[name]) <= spare)
     .map(name => (copy name, saved[name]))
 
   queued = hopefuls
     .filter(((name, _)) => queue.has(name))
     .reversed()
     .sorted_by(((name, _)) => queue.turn_of(name))
-  found = trials.search(layout, ungrown, hopefuls, queued, (name, extent) => {
+  trials.search(layout, ungrown, hopefuls, queued, (name, extent) => {
     taking_one(layout, ungrown, name, extent) is not none
   })
+}
 
-  queue.retain(name => not trials.refused.has(name))
-  if found is some(name)
-      and taking_one(layout, ungrown, name, saved[name]) is some(step)
-      and taking_earlier_saves(layout, saved, step, queue, queue.turn_of(name)) is some(fair) {
-    return fair
-  }
-
+// A fresh sheet for the `ungrown` saves, unless none of them is stuck.
+fn taking_ungrown(
+  layout: Layout,
+  saved: Map<Text, Extent>,
+  stuck: [Text],
+  ungrown: Map<Text, Extent>,
+  queue: Queue,
+) -> Step? {
   // A copy of the sheet leaves every promised cell free.
   turn = try stuck.filter(name => ungrown.has(name)).map(name => queue.turn_of(name)).min()
   if layout.repacked(layout.side, layout.margin, ungrown) is some(step)
@@ -177,6 +201,10 @@ fn taking_one(layout: Layout, ungrown: Map<Text, Extent>, name: Str, extent: Ext
   if layout.repacked(layout.side, layout.margin, chosen) is some(step) { return step }
   if growth(layout, ungrown) == 0 { return none }
   layout.repacked(layout.side, layout.margin, Map.of_pairs([(Text(name), extent)]))
+}
+
+fn spare_area(layout: Layout) -> Int {
+  layout.side * layout.side - layout.images.values().sum(slot => slot.cell.extent().area())
 }
 
 // How many more pixels the images' cells would cover in these versions.

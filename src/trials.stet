@@ -7,6 +7,13 @@ import ./layout { Layout }
 // Packing goes by the sizes of cells alone, so this is all that matters about an image.
 data Sizes { shown: Extent?, saved: Extent }
 
+// How a search went.
+pub data Search {
+  found: Text? = none,
+  refused: Set<Text> = Set(),  // The images that don't fit.
+  untried: Set<Text> = Set(),  // Those that there was no time for.
+}
+
 pub type Trials {
   time_limit: Duration,
   // How many of the sheet's images there were of each kind. Failures only hold until this changes.
@@ -15,10 +22,6 @@ pub type Trials {
   failures: Map<Sizes, Int> = Map(),
   tries: Int = 0,
   first_valid_try: Int = 1,
-  // How the last search went: the images that it had no time for, and those that don't fit.
-  pub readonly untried: Set<Text> = Set(),
-  pub readonly refused: Set<Text> = Set(),
-  pub readonly has_found: Bool = false,
 }
 
 // A search makes one try in each of its two orders, and then goes on until it has taken that long.
@@ -35,24 +38,22 @@ pub fn Trials.search(
   hopefuls: [(Text, Extent)],
   queued: [(Text, Extent)],
   fits: fn(Str, Extent) -> Bool,
-) -> Text? {
-  @untried.clear()
-  @refused.clear()
-  @has_found = false
-  if hopefuls.is_empty() { return none }
+) -> Search {
+  if hopefuls.is_empty() { return Search {} }
   @note_company(layout, ungrown)
   kinds = Set.of(hopefuls.map(((name, extent)) => sizes_of(layout, name, extent)))
   @failures.retain((kind, _) => kinds.has(kind))
 
-  // The latest saves go first, and then whatever was tried longest ago. So every image gets its
-  // turn, even if the sheet changes after each search.
+  // The latest saves go first, and then whatever was tried longest ago. So every image is
+  // tried, even if the sheet changes after each search.
   by_age = hopefuls.reversed()
     .sorted_by(((name, extent)) => @failures.get(sizes_of(layout, name, extent)) else 0)
   began = Clock.monotonic()
-  found = @try_in_order(layout, queued, began + @time_limit / 2, fits)
-    else @try_in_order(layout, by_age, began + @time_limit, fits)
-  @has_found = found is not none
-  found
+  first = @try_in_order(layout, queued, began + @time_limit / 2, fits)
+  if first.found is not none { return first }
+  var second = @try_in_order(layout, by_age, began + @time_limit, fits)
+  second.refused.add_all(first.refused)
+  second
 }
 
 fn Trials.try_in_order(
@@ -61,29 +62,28 @@ fn Trials.try_in_order(
   hopefuls: [(Text, Extent)],
   deadline: MonotonicTime,
   fits: fn(Str, Extent) -> Bool,
-) -> Text? {
-  @untried.clear()
-  var has_time = true
+) -> Search {
+  var search = Search {}, has_time = true
   for (name, extent) in hopefuls {
     kind = sizes_of(layout, name, extent)
     if @failures.get(kind) is some(number) and number >= @first_valid_try {
-      @refused.add(name)
+      search.refused.add(name)
       continue
     }
 
     if not has_time {
-      @untried.add(name)
+      search.untried.add(name)
       continue
     }
 
-    if fits(name, extent) { return name }
-    @refused.add(name)
+    if fits(name, extent) { return Search { ..search, found: name } }
+    search.refused.add(name)
     @tries += 1
     @failures[kind] = @tries
     has_time = Clock.monotonic() < deadline
   }
 
-  none
+  search
 }
 
 fn Trials.note_company(edit self, layout: Layout, ungrown: Map<Text, Extent>) {

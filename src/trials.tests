@@ -9,22 +9,30 @@ fn showing(width: Length) -> Layout {
 
 const waiting: List<(Text, Extent)> = [("a", line(1)), ("b", line(2)), ("c", line(3))]
 
-// The images that one search tries, when none of them fits.
-fn Trials.tried(edit self, layout: Layout, hopefuls: [(Text, Extent)] = waiting) -> Text {
+// The images that one search tries, when none of them fits, and those that it leaves untried.
+fn Trials.search_in_vain(
+  edit self,
+  layout: Layout,
+  hopefuls: [(Text, Extent)] = waiting,
+) -> (Text, Set<Text>) {
   var names = ""
-  _ = @search(layout, Map(), hopefuls, [], (name, _) => {
+  search = @search(layout, Map(), hopefuls, [], (name, _) => {
     names.add(name)
     false
   })
 
-  names
+  (names, search.untried)
+}
+
+fn Trials.tried(edit self, layout: Layout, hopefuls: [(Text, Extent)] = waiting) -> Text {
+  @search_in_vain(layout, hopefuls).0
 }
 
 test "a search that runs out of time is taken up by the next, until all are tried" {
   var trials = Trials(0s)
-  expect trials.tried(showing(1)) == "c" and trials.untried == Set.of(["a", "b"])
+  expect trials.search_in_vain(showing(1)) == ("c", Set.of(["a", "b"]))
   expect trials.tried(showing(1)) == "b"
-  expect trials.tried(showing(1)) == "a" and trials.untried.is_empty()
+  expect trials.search_in_vain(showing(1)) == ("a", Set())
   expect trials.tried(showing(1)) == ""
 }
 
