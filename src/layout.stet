@@ -17,6 +17,8 @@ pub data Changes { saved: Map<Text, Extent> = Map(), removed: Set<Text> = Set() 
 
 pub fn Changes.has(self, name: Str) -> Bool { @saved.has(name) or @removed.has(name) }
 
+pub fn Changes.is_empty(self) -> Bool { @saved.is_empty() and @removed.is_empty() }
+
 // The new name of each renamed image, by the name that it has in the map.
 pub type NewNames = Map<Text, Text>
 

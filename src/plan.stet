@@ -58,11 +58,9 @@ pub fn decide(
     }
   }
 
-  granted = queue.share_out(layout, changes.saved, acknowledged)
-  if layout.is_blank() or not granted.is_empty() or not changes.removed.is_empty() {
-    var allowed = copy changes
-    allowed.saved.retain((name, _) => granted.has(name))
-    return :publish(layout.next(allowed, acknowledged, granted))
+  grant = queue.share_out(layout, changes, acknowledged)
+  if layout.is_blank() or not grant.changes.is_empty() {
+    return :publish(layout.next(grant.changes, acknowledged, grant.cells))
   }
 
   // Images that only need the game to catch up are no reason to move all the others.

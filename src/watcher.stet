@@ -187,10 +187,9 @@ fn Watcher.renaming_step(edit self, new_names: NewNames, images: Map<Text, Image
   claim if result is some(step) { @layout.allows(step, @output.acknowledged) }
 
   if new_names.is_empty() { return none }
-  granted = @queue.share_out(@layout, @changes.saved, @output.acknowledged)
-  var at_hand = copy @changes
-  at_hand.saved.retain((name, _) => images.has(name) and granted.has(name))
-  step: Step = @layout.next_renamed(new_names, at_hand, @output.acknowledged, granted)
+  var grant = @queue.share_out(@layout, @changes, @output.acknowledged)
+  grant.changes.saved.retain((name, _) => images.has(name))
+  step: Step = @layout.next_renamed(new_names, grant.changes, @output.acknowledged, grant.cells)
     else panic("no image is renamed over another")
   step
 }
