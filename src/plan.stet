@@ -14,42 +14,45 @@ pub table Delay  | message: LogLine {
 
 pub type Plan = publish(Step) | wait(Map<Text, Delay>)
 
+// `refused` has the images that a fresh sheet was tried for in vain.
+pub data Decision { plan: Plan, refused: Set<Text> = Set() }
+
 // Call this again after each step, since a step may leave some of the changes for later, and for as
-// long as an image is :untried.
+// long as an image is :untried. It renews the queue's promises, and changes nobody's turn.
 pub fn decide(
   layout: Layout,
   changes: Changes,
   acknowledged: MapNumber,
   edit queue: Queue,
   edit trials: Trials,
-) -> Plan {
+) -> Decision {
   // Nothing that the game may be showing is painted over, and its space stays held.
-  claim if result is :publish(step) { layout.allows(step, acknowledged) }
+  claim if result.plan is :publish(step) { layout.allows(step, acknowledged) }
 
   // Making room never drops an image.
-  claim if result is :publish(step) {
+  claim if result.plan is :publish(step) {
     every name, _ in layout.images { changes.removed.has(name) or step.layout.images.has(name) }
   }
 
   // A map shows nothing but what was saved, in the size that it was saved with, and the images that
   // were there and haven't been removed.
-  claim if result is :publish(step) { layout.shows_only(step, changes) }
+  claim if result.plan is :publish(step) { layout.shows_only(step, changes) }
 
   // Within a sheet, an unchanged image stays where it is.
-  claim if result is :publish(step) and step.layout.first_map == layout.first_map {
+  claim if result.plan is :publish(step) and step.layout.first_map == layout.first_map {
     every name, slot in layout.images {
       changes.saved.has(name) or changes.removed.has(name) or step.layout.images.get(name) == slot
     }
   }
 
   // A fresh sheet is only started once the game is on the current one, so sheets don't pile up.
-  claim if result is :publish(step) and step.layout.first_map != layout.first_map {
+  claim if result.plan is :publish(step) and step.layout.first_map != layout.first_map {
     acknowledged >= layout.first_map
   }
 
   // A removal never waits. Once the game has caught up, nor does a save whose cell hasn't grown.
-  claim if result is :wait(_) { changes.removed.is_empty() }
-  claim if result is :wait(_) and acknowledged == layout.number {
+  claim if result.plan is :wait(_) { changes.removed.is_empty() }
+  claim if result.plan is :wait(_) and acknowledged == layout.number {
     every name, extent in changes.saved {
       if layout.images.get(name) is some(was) {
         cell = cell_extent(extent, layout.margin)
@@ -60,7 +63,7 @@ pub fn decide(
 
   grant = queue.share_out(layout, changes, acknowledged)
   if layout.is_blank() or not grant.changes.is_empty() {
-    return :publish(layout.next(grant.changes, acknowledged, grant.cells))
+    return Decision { plan: :publish(layout.next(grant.changes, acknowledged, grant.cells)) }
   }
 
   // Images that only need the game to catch up are no reason to move all the others.
@@ -73,8 +76,9 @@ pub fn decide(
     (none, Search {})
   }
 
-  queue.retain(name => not search.refused.has(name))
-  if take fresh is some(step) { return :publish(step) }
+  if take fresh is some(step) {
+    return Decision { plan: :publish(step), refused: search.refused }
+  }
 
   // If a fresh sheet was found and not taken, it's waiting behind an earlier save.
   delays = Map.of(changes.saved.keys(), name => {
@@ -85,9 +89,7 @@ pub fn decide(
     (copy name, if search.untried.has(name) { Delay.untried } else { Delay.no_room })
   })
 
-  queue.join(delays.keys())
-  queue.retain(name => delays.get(name) != :no_room)
-  :wait(delays)
+  Decision { plan: :wait(delays), refused: search.refused }
 }
 
 // Looks for a fresh sheet that takes at least one of the stuck images. An image that can never fit

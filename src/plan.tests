@@ -1,3 +1,4 @@
+import ./backlog { Backlog }
 import ./cells { Margin }
 import ./geometry { Coordinate, Length, Rect }
 import ./layout { Held }
@@ -12,11 +13,18 @@ fn packed(side: Length, images: [(Str, Length, Length)], margin: Margin = 0) -> 
   Layout.blank(0, side, margin).next(saving(images), 0).layout
 }
 
+// Adds these changes to those that are waiting, and plans for them all.
+fn Backlog.plan_for(edit self, layout: Layout, changes: Changes, acknowledged: MapNumber) -> Plan {
+  for name, extent in changes.saved { @add_save(name, extent) }
+  for name in changes.removed { @add_removal(name) }
+  @next_plan(layout, acknowledged, _ => false)
+}
+
 // Decides with time for just one try at a time, until no image is left to try.
 fn settle(layout: Layout, changes: Changes, acknowledged: MapNumber) -> Plan {
-  var queue = Queue(), trials = Trials(0s)
+  var backlog = Backlog(0s)
   for _ in 0..=changes.saved.size {
-    plan = decide(layout, changes, acknowledged, edit queue, edit trials)
+    plan = backlog.plan_for(layout, changes, acknowledged)
     if plan is not :wait(delays) or not delays.any((_, delay) => delay is :untried) { return plan }
   }
 
@@ -128,9 +136,9 @@ fn plan_behind_first(
   images: [(Str, Length, Length)],
   acknowledged: MapNumber,
 ) -> Text {
-  var queue = Queue(), trials = Trials(1s)
-  expect decide(layout, saving(images[..1]), 0, edit queue, edit trials) is :wait(_)
-  describe(decide(layout, saving(images), acknowledged, edit queue, edit trials))
+  var backlog = Backlog(1s)
+  expect backlog.plan_for(layout, saving(images[..1]), 0) is :wait(_)
+  describe(backlog.plan_for(layout, saving(images), acknowledged))
 }
 
 test "a later save waits only if an earlier one can't do as well elsewhere" {
@@ -194,7 +202,7 @@ test "an image is told that there's no room only if there'd be none for it alone
 ) {
   // The bar is away from the edge, so that gaps are narrower than the room that there is.
   var layout = packed(16, [("bar", bar_width, 16)]).next(saving([("bar", bar_width, 16)]), 1).layout
-  var changes = Changes {}, queue = Queue(), trials = Trials(0s)
+  var changes = Changes {}, backlog = Backlog(0s)
   for turn, (width, height) in wanted {
     changes.saved["wanted {turn}"] = Extent { width, height }
     (crowd, length) = crowds[turn]
@@ -204,8 +212,9 @@ test "an image is told that there's no room only if there'd be none for it alone
   }
 
   loop {
-    match decide(layout, changes, layout.number, edit queue, edit trials) {
+    match backlog.plan_for(layout, changes, layout.number) {
       :publish(step) => {
+        backlog.note_published(step)
         changes.saved.retain((name, _) => not step.placed.has(name))
         layout = step.layout
       }

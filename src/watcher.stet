@@ -2,15 +2,13 @@
 import io
 import tasks
 import ./art { Art, Finding }
+import ./backlog { Backlog }
 import ./cells { Margin, Slot }
 import ./geometry { Length }
-import ./layout { Changes, Layout, NewNames, Step }
+import ./layout { Layout, Step }
 import ./netpbm { Image }
 import ./output { Output, Published, Recovery, Refusal }
-import ./plan
-import ./queue { Queue }
 import ./sheet { Sheet }
-import ./trials { Trials }
 
 const retry_time = 5s
 
@@ -31,16 +29,7 @@ type Watcher {
   art: Art,
   output: Output,
   layout: Frozen<Layout>,  // The latest map, which `art` shares.
-  // What isn't in a map yet, with the most recently saved last. Pixels aren't kept from one turn to
-  // the next, since any amount of art may be waiting.
-  changes: Changes = Changes {},
-  // The last thing that was logged about each image that isn't showing, so that it's said once.
-  notices: Map<Text, Text> = Map(),
-  // Whether planning again could give another answer, as it can while images are still being tried.
-  // On a full sheet it's costly.
-  has_news: Bool = true,
-  queue: Queue = Queue(),
-  trials: Trials = Trials(trial_time),
+  backlog: Backlog = Backlog(trial_time),
 }
 
 // Runs until the task is canceled. After a failure, such as a full disk, it can't know what was
@@ -123,7 +112,7 @@ fn move_to_fresh_sheet(
 
 fn Watcher.take_turn(edit self) {
   @catch_up()
-  if not @has_news {
+  if not @backlog.has_news {
     tasks.limit_waits(path_check_time, () => {
       tasks.cancel_when_with(edit @output, () => @art.wait(), (edit output) => output.wait())
     })
@@ -145,23 +134,16 @@ fn check_path(path: Path, folder: io.Folder) {
 fn Watcher.catch_up(edit self) {
   var images = Map<Text, Image>()
   @accept_all(@art.findings(), edit images)
-  if @output.follow_game(@layout) { @has_news = true }
+  if @output.follow_game(@layout) { @backlog.note_acknowledgment() }
   @publish_renames(images)
 
-  while @has_news {
-    match plan.decide(@layout, @changes, @output.acknowledged, edit @queue, edit @trials) {
-      :publish(step) if step.placed.all((name, _) => images.has(name)) => @publish(step, images)
-      :publish(step) => @read_again(step, edit images)
-      :wait(delays) => {
-        for name, delay in delays {
-          if delay is not :untried { @notify(name, delay.message) }
-        }
-
-        // An image that's being saved again keeps its turn.
-        @queue.retain(name => delays.has(name) or @art.is_due(name))
-        @has_news = delays.any((_, delay) => delay is :untried)
-        return
-      }
+  while @backlog.has_news {
+    plan = @backlog.next_plan(@layout, @output.acknowledged, name => @art.is_due(name))
+    :publish(step) = take plan else return
+    if step.placed.all((name, _) => images.has(name)) {
+      @publish(step, images)
+    } else {
+      @read_again(step, edit images)
     }
   }
 }
@@ -169,12 +151,17 @@ fn Watcher.catch_up(edit self) {
 // This comes before any other step, since `changes` goes by the names that the files have now.
 fn Watcher.publish_renames(edit self, images: Map<Text, Image>) {
   loop {
-    batch = @art.propose_renames(@changes)
-    @set_aside(batch.unsettled)
+    batch = @art.propose_renames(@backlog.changes)
+    @backlog.set_aside(batch.unsettled)
     renamed = batch.new_names.size
-    step = @renaming_step(batch.new_names, images)
+    step = @backlog.renaming_step(
+      @layout,
+      batch.new_names,
+      @output.acknowledged,
+      name => images.has(name),
+    )
     match @art.settle_renames(batch, step) {
-      :called_off(names) => @set_aside(names)
+      :called_off(names) => @backlog.set_aside(names)
       :stands => {
         if take step is some(next) { @publish(next, images, renamed) }
         return
@@ -183,33 +170,14 @@ fn Watcher.publish_renames(edit self, images: Map<Text, Image>) {
   }
 }
 
-fn Watcher.renaming_step(edit self, new_names: NewNames, images: Map<Text, Image>) -> Step? {
-  claim if result is some(step) { @layout.allows(step, @output.acknowledged) }
-
-  if new_names.is_empty() { return none }
-  var grant = @queue.share_out(@layout, @changes, @output.acknowledged)
-  grant.changes.saved.retain((name, _) => images.has(name))
-  step: Step = @layout.next_renamed(new_names, grant.changes, @output.acknowledged, grant.cells)
-    else panic("no image is renamed over another")
-  step
-}
-
-// What's been found under these names will be found again.
-fn Watcher.set_aside(edit self, names: Set<Text>) {
-  if names.is_empty() { return }
-  @changes.saved.retain((name, _) => not names.has(name))
-  @changes.removed.retain(name => not names.has(name))
-  @has_news = true
-}
-
 // Gets the pixels that the step needs. The files may have changed, so it has to be planned again.
 fn Watcher.read_again(edit self, step: Step, edit images: Map<Text, Image>) {
   images.retain((name, _) => step.placed.has(name))
   missing = step.placed.keys().filter(name => not images.has(name))
 
   // These come back with their next findings. Until then they mustn't keep the room from others.
-  @changes.saved.retain((name, _) => {
-    images.has(name) or not (step.placed.has(name) or @art.is_due(name))
+  @backlog.set_aside_saves(name => {
+    not images.has(name) and (step.placed.has(name) or @art.is_due(name))
   })
 
   @accept_all(@art.look_again(missing), edit images)
@@ -217,9 +185,7 @@ fn Watcher.read_again(edit self, step: Step, edit images: Map<Text, Image>) {
 
 fn Watcher.accept_all(edit self, take findings: Map<Text, Finding>, edit images: Map<Text, Image>) {
   // A save that was waiting from before a rename is found again under the file's new name.
-  waiting = @changes.saved.size
-  @changes.saved.retain((name, _) => not @art.is_being_renamed(name))
-  if @changes.saved.size < waiting { @has_news = true }
+  @backlog.set_aside_saves(name => @art.is_being_renamed(name))
 
   for name, finding in take findings { @accept(name, finding, edit images) }
 }
@@ -229,63 +195,50 @@ fn Watcher.slot_of(self, name: Str) -> Slot? { @layout.images.get(try @art.name_
 fn Watcher.accept(edit self, name: Str, take finding: Finding, edit images: Map<Text, Image>) {
   // A removed image leaves the map, and no save of it is left waiting to bring it back.
   claim if old finding is :removed {
-    not @changes.saved.has(name) and @changes.removed.has(name) == (@slot_of(name) is not none)
+    not @backlog.changes.saved.has(name)
+      and @backlog.changes.removed.has(name) == (@slot_of(name) is not none)
   }
 
   // No earlier save is left waiting to replace a later one.
   claim if old finding is :saved(image) {
-    not @changes.removed.has(name)
-      and if @changes.saved.get(name) is some(waiting) {
+    not @backlog.changes.removed.has(name)
+      and if @backlog.changes.saved.get(name) is some(waiting) {
         waiting == image.extent and images.get(name) == image
       }
   }
 
   claim if old finding is :measured(extent) {
-    not @changes.removed.has(name) and @changes.saved.get(name) == extent and not images.has(name)
+    not @backlog.changes.removed.has(name)
+      and @backlog.changes.saved.get(name) == extent
+      and not images.has(name)
   }
 
   // A half-saved file isn't waiting to be shown, and it changes nothing else.
   claim if old finding is :unusable(_) {
-    identical(@changes.removed, old @changes.removed) and every other: Text {
-      @changes.saved.get(other)
-        == if other == name { none } else { (old @changes).saved.get(other) }
+    identical(@backlog.changes.removed, old @backlog.changes.removed) and every other: Text {
+      @backlog.changes.saved.get(other)
+        == if other == name { none } else { (old @backlog.changes).saved.get(other) }
     }
   }
 
   _ = images.swap_remove(name)
   match take finding {
     :saved(image) => {
-      @forget_change(name)
+      @backlog.forget(name)
       if @output.shows(@layout, @slot_of(name), image) { return }
-      @changes.saved[name] = image.extent
+      @backlog.add_save(name, image.extent)
       images[name] = image
     }
     :measured(extent) => {
-      @forget_change(name)
-      @changes.saved[name] = extent
+      @backlog.forget(name)
+      @backlog.add_save(name, extent)
     }
     :removed => {
-      @forget_change(name)
-      if @slot_of(name) is not none { @changes.removed.add(name) }
+      @backlog.forget(name)
+      if @slot_of(name) is not none { @backlog.add_removal(name) }
     }
-    :unusable(problem) => {
-      @forget_save(name)
-      @notify(name, problem.message())
-    }
+    :unusable(problem) => @backlog.note_unusable(name, problem.message())
   }
-}
-
-fn Watcher.forget_save(edit self, name: Str) {
-  if not @changes.saved.has(name) { return }
-  @changes.saved.retain((other, _) => other != name)
-  @has_news = true
-}
-
-fn Watcher.forget_change(edit self, name: Str) {
-  @forget_save(name)
-  _ = @changes.removed.swap_remove(name)
-  _ = @notices.swap_remove(name)
-  @has_news = true
 }
 
 fn Watcher.publish(edit self, take step: Step, images: Map<Text, Image>, renamed: Int = 0) {
@@ -316,18 +269,11 @@ fn Watcher.publish(edit self, take step: Step, images: Map<Text, Image>, renamed
     ""
   }
 
-  Log.line("map {next.number}: {step.placed.size} placed, {@changes.removed.size} removed{note}")
+  Log.line(
+    "map {next.number}: {step.placed.size} placed, {@backlog.changes.removed.size} removed{note}"
+  )
 
-  @changes.saved.retain((name, _) => not step.placed.has(name))
-  @notices.retain((name, _) => not step.placed.has(name))
-  @queue.retain(name => not step.placed.has(name))
-  @changes.removed.clear()
+  @backlog.note_published(step)
   @layout = Frozen.of(next)
   @art.follow_map(@layout)
-}
-
-fn Watcher.notify(edit self, name: Str, reason: LogLine) {
-  if @notices.get(name) == "{reason}" { return }
-  @notices[name] = "{reason}"
-  Log.line("not updating {name}: {reason}")
 }
