@@ -159,6 +159,8 @@ fn taking_ungrown(
   ungrown: Map<Text, Extent>,
   queue: Queue,
 ) -> Step? {
+  proved require every name, extent in ungrown { saved.get(name) == extent }
+
   // A copy of the sheet leaves every promised cell free.
   turn = try stuck.filter(name => ungrown.has(name)).map(name => queue.turn_of(name)).min()
   if layout.repacked(layout.side, layout.margin, ungrown) is some(step)

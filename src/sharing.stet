@@ -38,7 +38,7 @@ pub fn share_out(
 
     // For speed, promises that affect nobody are left for the plan after this one.
     if space.rivals.is_empty() and not granted.is_empty() { break }
-    space.promise_the_rest(layout, together, granted, edit promises)
+    space.promise_the_rest(together, granted, edit promises)
   }
 
   granted
@@ -52,7 +52,8 @@ fn grant_each(
   edit granted: Map<Text, Rect>,
 ) {
   proved require free.step == grid(margin)
-  claim free.step == old free.step
+  proved require every _, cell in granted { cell.is_on_grid(free.step) }
+  claim free.step == old free.step and every _, cell in granted { cell.is_on_grid(free.step) }
 
   for Request { name, image, .. } in requests {
     granted[name] =
@@ -65,42 +66,47 @@ data Rival { turn: Int, cell: Extent }
 
 // What's left to share out while the game is behind.
 type Space {
+  layout: read Layout,
   now: Gaps,
   later: Gaps,  // Once the game has caught up.
   rivals: List<Rival>,
   promise_count: Int = 0,
 }
+  claim @now.step == grid(@layout.margin) and @later.step == @now.step
 
 fn Space.new(layout: Layout, take now: Gaps, requests: [Request]) -> Space {
+  proved require now.step == grid(layout.margin)
+
   rivals = requests
     .filter(request => request.turn > requests[0].turn)
     .map(request => Rival { turn: request.turn, cell: cell_extent(request.image, layout.margin) })
     .filter(rival => now.has_room_for(rival.cell))
-  Space { now, later: layout.gaps(layout.number), rivals }
+  Space { layout, now, later: layout.gaps(layout.number), rivals }
 }
 
 // Makes what promises it can to those of the requests that weren't granted.
 fn Space.promise_the_rest(
   edit self,
-  layout: Layout,
   requests: [Request],
   granted: Map<Text, Rect>,
   edit promises: Map<Text, Promise>,
 ) {
+  proved require every _, cell in granted { cell.is_on_grid(@later.step) }
+
   for request in requests { @later.cut_out(granted.get(request.name) else continue) }
   for Request { name, image, .. } in requests {
     if granted.has(name) { continue }
     earlier = promises.swap_remove(name)
-    promises[name] = @promise(layout, image, earlier) else continue
+    promises[name] = @promise(image, earlier) else continue
   }
 }
 
-fn Space.promise(edit self, layout: Layout, image: Extent, earlier: Promise?) -> Promise? {
-  var promise = try renewed(earlier, cell_extent(image, layout.margin), @later, layout.number)
+fn Space.promise(edit self, image: Extent, earlier: Promise?) -> Promise? {
+  var promise = try renewed(earlier, cell_extent(image, @layout.margin), @later, @layout.number)
   @promise_count += 1
   if @promise_count <= lookahead {
     choices = @rivals.first_items(lookahead).map(rival => @now.corner_cells(rival.cell))
-    promise.make_way(choices, @later, layout)
+    promise.make_way(choices, @later, @layout)
   }
 
   // For speed, since only a rival could take any of it now.
