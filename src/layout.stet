@@ -52,6 +52,26 @@ spec fn are_apart(images: Map<Text, Slot>) -> Bool {
 // others come from the previous sheet.
 pub data Step { layout: Layout, placed: Map<Text, Slot> }
 
+// Whether the step's map is the first on its sheet.
+pub fn Step.starts_sheet(self) -> Bool { @layout.number == @layout.first_map }
+
+// Whether it starts a fresh sheet in place of that layout's. A blank layout has no sheet to
+// replace, and its first step starts the one that it names.
+pub fn Step.replaces_sheet_of(self, current: Layout) -> Bool {
+  @starts_sheet() and not current.is_blank()
+}
+
+// Whether the map is the one that this step planned. On a sheet that replaces another, its number
+// may skip.
+pub spec fn Step.comes_out_as(self, map: Layout, current: Layout) -> Bool {
+  keeps_number = current.is_blank() or @layout.first_map == current.first_map
+  if keeps_number {
+    identical(map, @layout)
+  } else {
+    map.number >= @layout.number and identical(map, @layout.starting_at(map.number))
+  }
+}
+
 // What rule 2 asks of a single step, when the game has acknowledged that map. The step either stays
 // on this sheet, or starts one that no map has named yet.
 pub spec fn Layout.allows(self, step: Step, acknowledged: MapNumber) -> Bool {

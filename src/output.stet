@@ -99,12 +99,12 @@ fn Output.choose_layout(edit self, published: Published) -> Recovery {
     (after, side, margin) = (layout.number, layout.side, layout.margin)
   }
 
-  number = @skip_taken_names(@highest_known_map(after))
+  number = @highest_known_map(after)
   if can_use_memory {
     return Recovery { layout: last.renumbered(number), is_from_memory: true }
   }
 
-  Recovery { layout: Layout.blank(number, side, margin) }
+  Recovery { layout: Layout.blank(@skip_taken_names(number), side, margin) }
 }
 
 // Whether map.json is the remembered map, or says that it's a later one. The text has to be
@@ -128,8 +128,10 @@ pub fn Output.published(self, current: Layout) -> Published {
   Published { layout: current, map_text: @map_text, sheet: @sheet_stat }
 }
 
-// Skips any number after which a fresh sheet would need the name of someone else's file.
-pub fn Output.skip_taken_names(self, after: MapNumber) -> MapNumber {
+// Skips any number after which a fresh sheet would need the name of someone else's file. It's done
+// once for each sheet, as that gets its name: when a blank layout is made, or when a step replaces
+// a sheet.
+fn Output.skip_taken_names(self, after: MapNumber) -> MapNumber {
   claim if succeeds { result >= after }
 
   name = sheet.file_name(after + 1)
@@ -274,8 +276,29 @@ pub fn Output.shows(self, layout: Layout, slot: Slot?, image: Image) -> Bool {
   rect.extent() == image.extent and @sheet_of(layout).pixels(rect) == image.pixels
 }
 
+// Gives the step's map to the game, and returns the step with the number that it got.
+pub fn Output.publish(
+  edit self,
+  current: Layout,
+  take step: Step,
+  images: Map<Text, Image>,
+) -> Step {
+  proved require current.allows(step, @acknowledged)
+  claim if succeeds { (old step).comes_out_as(result.layout, current) }
+
+  if step.replaces_sheet_of(current) {
+    last = current.renumbered(@skip_taken_names(current.number))
+    step.layout = step.layout.starting_at(last.number + 1)
+    @write_step(last, step, images)
+  } else {
+    @write_step(current, step, images)
+  }
+
+  step
+}
+
 // Paints the cells that the step has placed, and then replaces the map.
-pub fn Output.publish(edit self, current: Layout, step: Step, images: Map<Text, Image>) {
+pub fn Output.write_step(edit self, current: Layout, step: Step, images: Map<Text, Image>) {
   // Every map goes through here, so this holds each one to rule 2 (see history.stet).
   proved require current.allows(step, @acknowledged)
 
@@ -302,14 +325,14 @@ pub fn Output.publish(edit self, current: Layout, step: Step, images: Map<Text, 
   }
 
   next = step.layout
-  target = if next.number == next.first_map {
+  target = if step.starts_sheet() {
     Sheet.create(@folder, next.first_map, next.side, next.margin)
   } else {
     @sheet_of(next)
   }
 
   for name, slot in step.placed { target.paint(slot, images[name].pixels, Fill.for_name(name)) }
-  if next.first_map != current.first_map { @carry_over(current, step, target) }
+  if step.replaces_sheet_of(current) { @carry_over(current, step, target) }
   target.stamp(next.number)
   target.sync()
   _ = @read_ack(current.number)

@@ -35,9 +35,9 @@ type Watcher {
 // Runs until the task is canceled. After a failure, such as a full disk, it can't know what was
 // written, so it starts over from the files just as it would after a crash.
 pub fn run(options: Options) {
-  // Nothing gets around the rules that `Output.publish` keeps.
-  claim never uses Sheet.paint except [Output.publish]
-  claim never uses io.Folder.save except [Output.publish]
+  // Nothing gets around the rules that `Output.write_step` keeps.
+  claim never uses Sheet.paint except [Output.write_step]
+  claim never uses io.Folder.save except [Output.write_step]
 
   // Nor around the check that a file is a sheet before it's removed.
   claim never uses io.Folder.remove except [Output.remove_sheet]
@@ -99,15 +99,14 @@ fn move_to_fresh_sheet(
   claim if succeeds { result.side == side and result.margin == margin }
 
   if layout.is_blank() { return Layout.blank(layout.number, side, margin) }
-  last = layout.renumbered(output.skip_taken_names(layout.number))
-  step = last.repacked(side, margin, Map()) else last.copied(side, margin, Map()) else {
+  step = layout.repacked(side, margin, Map()) else layout.copied(side, margin, Map()) else {
     fail if margin == layout.margin { Refusal.too_small } else { Refusal.margin_too_wide }
   }
 
-  output.publish(last, step, Map())
+  next = output.publish(layout, step, Map()).layout
   note: LogLine = if margin > 0 { ", with a margin of {margin}" } else { "" }
-  Log.line("map {step.layout.number}: on a fresh sheet of {side} by {side}{note}")
-  step.layout
+  Log.line("map {next.number}: on a fresh sheet of {side} by {side}{note}")
+  next
 }
 
 fn Watcher.take_turn(edit self) {
@@ -241,27 +240,12 @@ fn Watcher.accept(edit self, name: Str, take finding: Finding, edit images: Map<
   }
 }
 
-fn Watcher.publish(edit self, take step: Step, images: Map<Text, Image>, renamed: Int = 0) {
-  proved require @layout.allows(step, @output.acknowledged)
-  claim if succeeds {
-    planned = (old step).layout
-    if (old @layout).is_blank() or planned.first_map == old @layout.first_map {
-      identical(@layout, planned)
-    } else {
-      @layout.number >= planned.number and identical(@layout, planned.starting_at(@layout.number))
-    }
-  }
+fn Watcher.publish(edit self, take planned: Step, images: Map<Text, Image>, renamed: Int = 0) {
+  proved require @layout.allows(planned, @output.acknowledged)
+  claim if succeeds { (old planned).comes_out_as(@layout, old @layout) }
 
-  if @layout.is_blank() or step.layout.first_map == @layout.first_map {
-    @output.publish(@layout, step, images)
-  } else {
-    last = @layout.renumbered(@output.skip_taken_names(@layout.number))
-    step.layout = step.layout.starting_at(last.number + 1)
-    @output.publish(last, step, images)
-  }
-
-  next = step.layout
-  note: LogLine = if next.number == next.first_map {
+  step = @output.publish(@layout, planned, images)
+  note: LogLine = if step.starts_sheet() {
     ", on a fresh sheet"
   } else if renamed > 0 {
     ", {renamed} renamed"
@@ -269,11 +253,10 @@ fn Watcher.publish(edit self, take step: Step, images: Map<Text, Image>, renamed
     ""
   }
 
-  Log.line(
-    "map {next.number}: {step.placed.size} placed, {@backlog.changes.removed.size} removed{note}"
-  )
+  removed = @backlog.changes.removed.size
+  Log.line("map {step.layout.number}: {step.placed.size} placed, {removed} removed{note}")
 
   @backlog.note_published(step)
-  @layout = Frozen.of(next)
+  @layout = Frozen.of(step.layout)
   @art.follow_map(@layout)
 }
