@@ -366,7 +366,7 @@ fn Art.look_at(edit self, name: Str) -> Finding? {
       }
     }
 
-    if retry_time(problem) is some(delay) { @schedule.look_by(name, Clock.monotonic() + delay) }
+    if reread_delay(problem) is some(delay) { @schedule.look_by(name, Clock.monotonic() + delay) }
     return :unusable(problem)
   }
 
@@ -374,7 +374,7 @@ fn Art.look_at(edit self, name: Str) -> Finding? {
 }
 
 // A problem with no retry lasts until the file changes, which the watch reports.
-fn retry_time(problem: Problem) -> Duration? {
+fn reread_delay(problem: Problem) -> Duration? {
   match problem {
     :still_open => open_retry
     :too_large | :cell_too_large | :malformed(_) | :unreadable(:denied | :link | :not_file) => none

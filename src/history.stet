@@ -5,17 +5,17 @@ import ./layout { Layout, MapNumber, Step }
 
 // A step, and the acknowledgment that it was made with. Acknowledgments may come in any order, as
 // they do when the watcher restarts.
-pub data Turn { step: Step, acknowledged: MapNumber }
+pub data Entry { step: Step, acknowledged: MapNumber }
 
-spec fn map_before(turns: [Turn], at: Int, first: Layout) -> Layout {
-  if 0 < at <= turns.size { turns[at - 1].step.layout } else { first }
+spec fn map_before(entries: [Entry], at: Int, first: Layout) -> Layout {
+  if 0 < at <= entries.size { entries[at - 1].step.layout } else { first }
 }
 
-// Whether the turns follow one another from the map `shown`, with the game never past that one.
-spec fn is_run_behind(shown: Layout, turns: [Turn]) -> Bool {
-  not shown.is_blank() and every at, turn in turns {
-    turn.acknowledged <= shown.number
-      and map_before(turns, at, shown).allows(turn.step, turn.acknowledged)
+// Whether the entries follow one another from the map `shown`, with the game never past that one.
+spec fn is_run_behind(shown: Layout, entries: [Entry]) -> Bool {
+  not shown.is_blank() and every at, entry in entries {
+    entry.acknowledged <= shown.number
+      and map_before(entries, at, shown).allows(entry.step, entry.acknowledged)
   }
 }
 
@@ -28,12 +28,12 @@ spec fn spares(step: Step, shown: Layout) -> Bool {
 
 // Until the game acknowledges a later map, nothing is painted over a cell of the map `shown`,
 // however many maps follow. Nor is that map's number ever used again.
-pub proof fn a_shown_map_is_never_painted_over(shown: Layout, turns: [Turn], at: Int) {
-  require is_run_behind(shown, turns) and 0 <= at < turns.size
-  claim turns[at].step.layout.number > shown.number
-  claim spares(turns[at].step, shown)
+pub proof fn a_shown_map_is_never_painted_over(shown: Layout, entries: [Entry], at: Int) {
+  require is_run_behind(shown, entries) and 0 <= at < entries.size
+  claim entries[at].step.layout.number > shown.number
+  claim spares(entries[at].step, shown)
 
-  every_later_map_protects(shown, turns, at)
+  every_later_map_protects(shown, entries, at)
 }
 
 // Whether a later layout still shows or holds all the space of `shown`, or has left its sheet.
@@ -49,10 +49,10 @@ spec fn keeps_from(layout: Layout, rect: Rect, map: MapNumber) -> Bool {
     or any each in layout.held { each.rect == rect and each.last_map >= map }
 }
 
-proof fn every_later_map_protects(shown: Layout, turns: [Turn], at: Int) {
-  require is_run_behind(shown, turns) and 0 <= at <= turns.size
-  claim protects(map_before(turns, at, shown), shown)
+proof fn every_later_map_protects(shown: Layout, entries: [Entry], at: Int) {
+  require is_run_behind(shown, entries) and 0 <= at <= entries.size
+  claim protects(map_before(entries, at, shown), shown)
   decreases at
 
-  if at > 0 { every_later_map_protects(shown, turns, at - 1) }
+  if at > 0 { every_later_map_protects(shown, entries, at - 1) }
 }

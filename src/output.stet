@@ -72,7 +72,7 @@ pub fn Output.recover(edit self, published: Published) -> Recovery {
   recovery = @choose_layout(published)
 
   // These were being prepared, and no map points to them.
-  for first_map in @sheets() {
+  for first_map in @possible_sheets() {
     if first_map > recovery.layout.number { @remove_sheet(sheet.file_name(first_map)) }
   }
 
@@ -154,9 +154,9 @@ fn Output.load(edit self) -> Layout? {
 fn Output.highest_known_map(edit self, published: MapNumber) -> MapNumber {
   claim if succeeds { result >= published }
 
-  sheets = @sheets()
-  var highest = if published > 0 { published } else { sheets.max() else 0 }
-  for first_map in sheets {
+  numbers = @possible_sheets()
+  var highest = if published > 0 { published } else { numbers.max() else 0 }
+  for first_map in numbers {
     stamp = sheet.stamp_of(@folder, first_map) else continue
     if stamp <= map_file.max_number { highest = max(highest, stamp) }
   }
@@ -166,12 +166,12 @@ fn Output.highest_known_map(edit self, published: MapNumber) -> MapNumber {
 
 // A map with a lower number than this is an older one that has been put back.
 fn Output.latest_confirmed(self) -> MapNumber {
-  @sheets().filter_map(first_map => sheet.confirmation_of(@folder, first_map)).max() else 0
+  @possible_sheets().filter_map(first_map => sheet.confirmation_of(@folder, first_map)).max() else 0
 }
 
 // A sheet from before `oldest` may be from before a change of size or margin.
 fn Output.latest_side_and_margin(self, oldest: MapNumber) -> (Length, Margin)? {
-  for first_map in reverse @sheets().sorted() {
+  for first_map in reverse @possible_sheets().sorted() {
     if first_map < oldest { break }
     return @side_and_margin_of(first_map) else continue
   }
@@ -334,6 +334,7 @@ pub fn Output.write_step(edit self, current: Layout, step: Step, images: Map<Tex
   for name, slot in step.placed { target.paint(slot, images[name].pixels, Fill.for_name(name)) }
   if step.replaces_sheet_of(current) { @carry_over(current, step, target) }
   target.stamp(next.number)
+  target.record_name()
   target.sync()
   _ = @read_ack(current.number)
   text = map_file.encode(SavedMap { layout: next, ignored_ack: @ignored_ack })
@@ -364,7 +365,7 @@ fn Output.remove_old_sheets(self, current: Layout) {
   }
 
   if @acknowledged < current.first_map { return }
-  for first_map in @sheets() {
+  for first_map in @possible_sheets() {
     if first_map < current.first_map { @remove_sheet(sheet.file_name(first_map)) }
   }
 }
@@ -380,7 +381,7 @@ pub fn Output.remove_sheet(self, name: Str) {
 
 // The numbers in all the names that look like a sheet's, apart from copies of sheets. Someone
 // else's picture is included, since it can't be told from a damaged sheet.
-fn Output.sheets(self) -> List<MapNumber> {
+fn Output.possible_sheets(self) -> List<MapNumber> {
   @folder.list_names()
     .filter_map(name => sheet.first_map_of(name))
     .filter(first_map => first_map <= map_file.max_number and not @is_copy(first_map))

@@ -203,11 +203,11 @@ test "an image is told that there's no room only if there'd be none for it alone
   // The bar is away from the edge, so that gaps are narrower than the room that there is.
   var layout = packed(16, [("bar", bar_width, 16)]).next(saving([("bar", bar_width, 16)]), 1).layout
   var changes = Changes {}, backlog = Backlog(0s)
-  for turn, (width, height) in wanted {
-    changes.saved["wanted {turn}"] = Extent { width, height }
-    (crowd, length) = crowds[turn]
+  for round, (width, height) in wanted {
+    changes.saved["wanted {round}"] = Extent { width, height }
+    (crowd, length) = crowds[round]
     for index in 0..crowd {
-      changes.saved["{turn} {index}"] = Extent { width: length, height: 1 + index % 8 }
+      changes.saved["{round} {index}"] = Extent { width: length, height: 1 + index % 8 }
     }
   }
 

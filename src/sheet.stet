@@ -9,17 +9,19 @@ import ./netpbm { bytes_per_pixel }
 pub const pixels_offset = 4096
 const header_end = "\nENDHDR\n"
 
-// One of the header's comment lines has the number of the latest map that the sheet was painted
-// for, and the next has the latest that was then saved.
-const stamp_offset = 130
-const confirmation_offset = 194
-const stamp_size = 32
+// The padding is comment lines of this size, since some readers take only short ones.
+const line_size = 64
+const comment_start = "\n#"
 
-// The line after those has the margin, unless that's 0.
-const margin_offset = 258
+// Where a comment's text begins. The PAM's own fields reach into the first two lines.
+fn comment_offset(line: Int) -> Int { line * line_size + comment_start.size }
 
-// The next has the name that the sheet was made under, which tells it from a copy.
-const name_offset = 322
+// The first few comments each record something, in up to this many bytes.
+const comment_size = 32
+const stamp_offset = comment_offset(2)         // The latest map that the sheet was painted for.
+const confirmation_offset = comment_offset(3)  // The latest that was then saved.
+const margin_offset = comment_offset(4)        // The margin, unless that's 0.
+const name_offset = comment_offset(5)          // The name that the sheet was made under.
 
 pub type Sheet { file: io.File, first_map: MapNumber, side: Length }
 
@@ -129,12 +131,11 @@ pub fn Sheet.pixels(self, rect: Rect) -> List<u8> {
   pixels
 }
 
-// Records a map's number, so that the numbering can go on if the map is lost. This also gives its
-// name to a sheet that an earlier version made.
-pub fn Sheet.stamp(self, map: MapNumber) {
-  @write_number(stamp_offset, map)
-  @file.write_at(name_offset, " {file_name(@first_map)}")
-}
+// The name tells the sheet from a copy. One that an earlier version made has none until now.
+pub fn Sheet.record_name(self) { @file.write_at(name_offset, " {file_name(@first_map)}") }
+
+// Records a map's number, so that the numbering can go on if the map is lost.
+pub fn Sheet.stamp(self, map: MapNumber) { @write_number(stamp_offset, map) }
 
 // Returns none if the sheet has no stamp, as when it was never finished.
 pub fn stamp_of(folder: io.Folder, first_map: MapNumber) -> MapNumber? {
@@ -149,18 +150,18 @@ pub fn confirmation_of(folder: io.Folder, first_map: MapNumber) -> MapNumber? {
 }
 
 fn Sheet.write_number(self, offset: Int, map: MapNumber) {
-  @file.write_at(offset, " map {map}".pad_end(stamp_size))
+  @file.write_at(offset, " map {map}".pad_end(comment_size))
 }
 
 fn read_number(folder: io.Folder, first_map: MapNumber, offset: Int) -> MapNumber? {
-  stamp = try read_comment(folder, first_map, offset)
-  MapNumber.of(try (try stamp.trim().strip_prefix("map ")).parse_digits(10))
+  comment = try read_comment(folder, first_map, offset)
+  MapNumber.of(try (try comment.trim().strip_prefix("map ")).parse_digits(10))
 }
 
 fn read_comment(folder: io.Folder, first_map: MapNumber, offset: Int) -> List<u8>? {
   name = file_name(first_map)
   if not is_sheet(folder, name) { return none }
-  folder.open(name).read_exact(offset, stamp_size)
+  folder.open(name).read_exact(offset, comment_size)
 }
 
 pub fn Sheet.sync(self) { @file.sync() }
@@ -171,19 +172,12 @@ fn file_size(side: Length) -> Int { pixels_offset + side * side * bytes_per_pixe
 
 fn header(first_map: MapNumber, side: Length, margin: Margin) -> Text {
   fields = "P7\nWIDTH {side}\nHEIGHT {side}\nDEPTH 4\nMAXVAL 255\nTUPLTYPE RGB_ALPHA\n"
-
-  // Some readers take only short lines, so the padding is many comments.
   var text = fields + "#"
   while text.size + header_end.size < pixels_offset {
     if text.size == margin_offset and margin > 0 { text.add(" margin {margin}") }
     if text.size == name_offset { text.add(" {file_name(first_map)}") }
-    text.add(
-      if text.size % 64 == 0 and text.size + header_end.size + 2 <= pixels_offset {
-        "\n#"
-      } else {
-        " "
-      }
-    )
+    has_room = text.size + comment_start.size + header_end.size <= pixels_offset
+    text.add(if text.size % line_size == 0 and has_room { comment_start } else { " " })
   }
 
   text + header_end

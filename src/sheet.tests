@@ -61,6 +61,7 @@ test "a stamp and the margin read back, and leave the sheet a valid image" {
   expect stamp_of(folder, 7) is none and stamp_of(folder, 8) is none
   for map in [72_057_594_037_927_936, 9] {
     sheet.stamp(map)
+    sheet.record_name()
     sheet.confirm(map - 1)
     expect confirmation_of(folder, 7) == map - 1 and margin_of(folder, 7) == margin
     expect stamp_of(folder, 7) == map and netpbm.decode(io.read("out/sheet-7.pam")) == blank
@@ -70,7 +71,7 @@ test "a stamp and the margin read back, and leave the sheet a valid image" {
 test "a stamp falls inside one comment for a side of any length" {
   text = header(each(1, 1 << 56), each(1, 10, 100, 4096, 65_536), each(0, 64))
   offset = each(stamp_offset, confirmation_offset)
-  expect text[offset - 2..offset + stamp_size] == "\n#" + " ".repeat(stamp_size)
+  expect text[offset - 2..offset + comment_size] == "\n#" + " ".repeat(comment_size)
 }
 
 test "an existing sheet is never made again" {

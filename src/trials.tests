@@ -44,7 +44,7 @@ test "a size is tried once, and again only when the sizes on the sheet change" {
   expect trials.tried(showing(2)) == "acb"
 }
 
-test "every image gets its turn while the sheet keeps changing, and a new save goes first" {
+test "every image is tried while the sheet keeps changing, and a new save goes first" {
   var trials = Trials(0s)
   expect [trials.tried(showing(1)), trials.tried(showing(2)), trials.tried(showing(3))]
     == ["c", "b", "a"]

@@ -10,13 +10,13 @@ import ./netpbm { Image }
 import ./output { Output, Published, Recovery, Refusal }
 import ./sheet { Sheet }
 
-const retry_time = 5s
+const start_over_delay = 5s
 
 // No watch reports that a path has come to name another folder, so it's checked at least this
 // often.
 const path_check_time = 5s
 
-// How long waiting images are tried on a fresh sheet before other saves get their turn.
+// How long waiting images are tried on a fresh sheet before other saves are served.
 const trial_time = 100ms
 
 pub data Options { art: Path, output: Path, side: Length?, margin: Margin? }
@@ -47,17 +47,17 @@ pub fn run(options: Options) {
     run_until_failure(options, edit memory) catch io.Error(failure) {
       // If it never worked, someone is there to see why.
       if memory.published.layout.is_blank() { fail failure }
-      Log.line("trying again in {retry_time}: {failure}")
+      Log.line("trying again in {start_over_delay}: {failure}")
     }
 
-    if tasks.sleep(retry_time) is not :woke { return }
+    if tasks.sleep(start_over_delay) is not :woke { return }
   }
 }
 
 fn run_until_failure(options: Options, edit memory: Memory) {
   var watcher = Watcher.start(options, edit memory)
   while not tasks.is_canceled() {
-    watcher.take_turn() catch io.Error(failure) {
+    watcher.run_one_pass() catch io.Error(failure) {
       if not watcher.layout.is_blank() {
         memory.published = watcher.output.published(watcher.layout)
       }
@@ -109,8 +109,8 @@ fn move_to_fresh_sheet(
   next
 }
 
-fn Watcher.take_turn(edit self) {
-  @catch_up()
+fn Watcher.run_one_pass(edit self) {
+  @publish_changes()
   if not @backlog.has_news {
     tasks.limit_waits(path_check_time, () => {
       tasks.cancel_when_with(edit @output, () => @art.wait(), (edit output) => output.wait())
@@ -130,7 +130,7 @@ fn check_path(path: Path, folder: io.Folder) {
   }
 }
 
-fn Watcher.catch_up(edit self) {
+fn Watcher.publish_changes(edit self) {
   var images = Map<Text, Image>()
   @accept_all(@art.findings(), edit images)
   if @output.follow_game(@layout) { @backlog.note_acknowledgment() }
@@ -147,7 +147,7 @@ fn Watcher.catch_up(edit self) {
   }
 }
 
-// This comes before any other step, since `changes` goes by the names that the files have now.
+// This comes before any other step, since the backlog goes by the names that the files have now.
 fn Watcher.publish_renames(edit self, images: Map<Text, Image>) {
   loop {
     batch = @art.propose_renames(@backlog.changes)
