@@ -11,19 +11,23 @@ import unix
 import ./geometry { Extent }
 import ./layout { Layout }
 import ./model { Model, check_cells }
-import ./studio { GameMap, Picture, Place, acknowledge, flat, gray, latest_map, save, with_margin }
+import ./studio {
+  GameMap, Picture, Place, acknowledge, flat, half_saved, latest_map, save, save_file, with_margin,
+}
 
 with scenarios
 
 fn in_studio(scene: fn()) {
-  a = gray("a", 2, 2)
-  b = gray("b", 2, 2)
+  a = flat('a', 2, 2).file()
+  b = flat('b', 2, 2).file()
   scenarios.run(main, autostart: false, files: [("art/a.pgm", a), ("art/b.pgm", b)], scene)
 }
 
 fn in_empty_studio(scene: fn()) {
   scenarios.run(main, autostart: false, files: [("art/notes.txt", List<u8>())], scene)
 }
+
+fn digit(number: Int) -> u8 { u8('0') + u8(number) }
 
 fn start_watcher(options: Str = "--size 4") -> HostProcess {
   process = start_command("art out {options}")
@@ -37,7 +41,7 @@ test "a change goes into free space, and the old map still shows the old image" 
     first = latest_map()
     expect first.map == 1 and first.view() == "aabb/aabb/..../...."
 
-    save("a", gray("A", 3, 1))
+    save("a", flat('A', 3, 1))
     expect latest_map().map == 2 and latest_map().view() == "..bb/..bb/AAA./...."
     expect first.view() == "aabb/aabb/..../...."
     expect watcher.stderr()
@@ -48,7 +52,7 @@ test "a change goes into free space, and the old map still shows the old image" 
 test "space is reused once the game has acknowledged a later map, and no sooner" {
   in_studio(() => {
     _ = start_watcher()
-    for letter in ["1", "2", "3"] { save("a", gray(letter, 2, 2)) }
+    for letter in "123".bytes { save("a", flat(letter, 2, 2)) }
     expect latest_map().view() == "..bb/..bb/..22/..22"
     acknowledge(1)
     expect latest_map().map == 3
@@ -62,7 +66,7 @@ test "an acknowledgment of a map that doesn't exist is never believed" {
     watcher = start_watcher()
     write_file("out/ack", each("3", "soon", "-1", "99999999999999999999999"))
     wait(1s)
-    for letter in ["1", "2", "3"] { save("a", gray(letter, 2, 2)) }
+    for letter in "123".bytes { save("a", flat(letter, 2, 2)) }
     expect latest_map().map == 3
     expect watcher.stderr().count("isn't the number of a published map") == 1
     acknowledge(3)
@@ -72,15 +76,15 @@ test "an acknowledgment of a map that doesn't exist is never believed" {
 
 test "an acknowledgment that came too early isn't believed after a restart" {
   in_empty_studio(() => {
-    save("a", flat(10, 2, 2).file())
+    save("a", flat(10, 2, 2))
     watcher = start_watcher("--size 8")
     first = latest_map()
     acknowledge(3)
-    save("a", flat(20, 2, 2).file())
-    save("a", flat(30, 2, 2).file())
+    save("a", flat(20, 2, 2))
+    save("a", flat(30, 2, 2))
     watcher.signal(:kill)
     _ = start_watcher("--size 8")
-    save("a", flat(40, 2, 2).file())
+    save("a", flat(40, 2, 2))
     expect latest_map().map == 4 and latest_map().pictures()["a.pgm"] == flat(40, 2, 2)
     expect first.pictures()["a.pgm"] == flat(10, 2, 2)
   })
@@ -88,15 +92,15 @@ test "an acknowledgment that came too early isn't believed after a restart" {
 
 test "a right acknowledgment counts even if it's written while the watcher is down" {
   in_empty_studio(() => {
-    save("a", flat(10, 4, 8).file())
+    save("a", flat(10, 4, 8))
     watcher = start_watcher("--size 8")
     acknowledge(1)
     if each(false, true) { acknowledge(2) }  // The same number, too early.
-    save("a", flat(20, 4, 8).file())
+    save("a", flat(20, 4, 8))
     watcher.signal(:kill)
     acknowledge(2)
     _ = start_watcher("--size 8")
-    save("a", flat(30, 4, 8).file())
+    save("a", flat(30, 4, 8))
     expect latest_map().map == 3 and latest_map().sheet == "sheet-1.pam"
     expect latest_map().pictures()["a.pgm"] == flat(30, 4, 8)
   })
@@ -106,7 +110,7 @@ test "an acknowledgment that's empty, too long or a folder frees nothing, and st
   in_studio(() => {
     watcher = start_watcher()
     use_up_the_room()
-    save("a", gray("3", 2, 2))
+    save("a", flat('3', 2, 2))
     match each<Str?>("", "3" + " ".repeat(64), none) {
       some(text) => write_file("out/ack", text)
       none => main_host().run_function(() => io.make_folders("out/ack"))
@@ -126,7 +130,7 @@ test "an acknowledgment that goes back has no effect" {
     use_up_the_room()
     acknowledge(3)
     acknowledge(1)
-    save("a", gray("3", 2, 2))
+    save("a", flat('3', 2, 2))
     expect latest_map().view() == "33bb/33bb/..../...."
   })
 }
@@ -134,8 +138,8 @@ test "an acknowledgment that goes back has no effect" {
 test "a half-saved image leaves the previous one showing" {
   in_studio(() => {
     watcher = start_watcher()
-    whole = gray("A", 2, 2)
-    for size in 0..whole.size { save("a", whole[..size]) }
+    whole = flat('A', 2, 2)
+    for missing in reverse 1..=whole.file().size { save_file("a", half_saved(whole, missing)) }
     expect latest_map().map == 1 and latest_map().view() == "aabb/aabb/..../...."
     expect watcher.stderr().count("not updating a.pgm: it ends early") == 1
     save("a", whole)
@@ -173,7 +177,7 @@ test "another user's saves show, with one warning unless the kernel will say who
     watcher = start_watcher("--size 8")
     for level in [u8(10), 20, 30] {
       for name in ["a", "b"] {
-        save(name, flat(level, 2, 2).file())
+        save(name, flat(level, 2, 2))
         expect latest_map().pictures()["{name}.pgm"] == flat(level, 2, 2)
         acknowledge(latest_map().map)
       }
@@ -197,7 +201,7 @@ test "the warning comes once in a run, at the first image that the kernel won't 
     main_host().run_function(() => {
       file_details.make_symlink("a.pgm", "art/link.pgm")
       file_details.make_pipe("art/pipe.pgm", 0o600)
-      io.save("art/private.pgm", gray("p", 1, 1))
+      io.save("art/private.pgm", flat('p', 1, 1).file())
       file_details.chmod("art/private.pgm", 0)
     })
 
@@ -205,13 +209,16 @@ test "the warning comes once in a run, at the first image that the kernel won't 
     expect warnings(watcher).is_empty()
 
     give("b", other_user)
-    save("b", each(gray("B", 2, 2), gray("b", 2, 2), gray("B", 9, 9), concat(["P5 2 2"])))
+    save_file(
+      "b",
+      each(flat('B', 2, 2).file(), flat('b', 2, 2).file(), flat('B', 9, 9).file(), half_saved()),
+    )
     expect warnings(watcher) is [line] and line.contains("b.pgm")
 
     how = each(Break.start_over, Break.lose_map)
     for _ in 0..2 { _ = interrupt(watcher, how) }
     give("a", other_user)
-    save("a", gray("A", 1, 1))
+    save("a", flat('A', 1, 1))
     expect latest_map().view().contains("A") and warnings(watcher).size == 1
 
     watcher.signal(:kill)
@@ -222,16 +229,16 @@ test "the warning comes once in a run, at the first image that the kernel won't 
 test "saving the same pixels again makes no map, but another shape does" {
   in_studio(() => {
     _ = start_watcher()
-    save("a", "P2 2 2 255 97 97 97 97\n")
+    save_file("a", "P2 2 2 255 97 97 97 97\n")
     expect latest_map().map == 1
-    save("a", gray("a", 4, 1))
+    save("a", flat('a', 4, 1))
     expect latest_map().view() == "..bb/..bb/aaaa/...."
   })
 }
 
 test "a save through one hard link updates the other, until the two are parted" {
   in_empty_studio(() => {
-    save("a", flat(10, 2, 2).file())
+    save("a", flat(10, 2, 2))
     main_host().run_function(() => file_details.make_hard_link("art/a.pgm", "art/b.pgm"))
     _ = start_watcher("--size 8")
     acknowledge(1)
@@ -267,8 +274,8 @@ test "a PAM's TUPLTYPE is ignored, so CMYK is shown as red, green, blue and alph
 
 test "an image that's replaced by a symbolic link keeps its previous version until the link goes" {
   in_empty_studio(() => {
-    save("a", flat(10, 4, 2).file())
-    save("b", flat(20, 4, 2).file())
+    save("a", flat(10, 4, 2))
+    save("b", flat(20, 4, 2))
     watcher = start_watcher("--size 8")
     acknowledge(1)
     remove_file("art/a.pgm")
@@ -296,11 +303,11 @@ test "a removed image leaves the map" {
 test "scattered gaps bring a fresh sheet, and the old one lasts until the game has left it" {
   in_studio(() => {
     _ = start_watcher()
-    save("a", gray("A", 2, 2))
+    save("a", flat('A', 2, 2))
     acknowledge(2)
     before = latest_map()
-    save("b", "P5 2 2")  // This one is carried over as it was.
-    save("c", gray("c", 4, 2))
+    save_file("b", half_saved())  // This one is carried over as it was.
+    save("c", flat('c', 4, 2))
     expect latest_map().sheet == "sheet-3.pam" and latest_map().view() == "cccc/cccc/AAbb/AAbb"
     expect before.view() == "..bb/..bb/AA../AA.."
 
@@ -336,13 +343,13 @@ test "an artist's image in OUT is left alone, even if it's named like a sheet" {
 
 test "copies of the sheet that are kept in OUT stay there" {
   in_empty_studio(() => {
-    save("a", flat(10, 4, 4).file())
+    save("a", flat(10, 4, 4))
     watcher = start_watcher()
     acknowledge(1)
     kept = output_file("sheet-1.pam")
     copies = ["out/sheet-0.pam", "out/sheet-20270107.pam"]
     for path in copies { write_file(path, kept) }
-    save("a", flat(20, 4, 4).file())
+    save("a", flat(20, 4, 4))
     expect latest_map().map == 2 and latest_map().sheet == "sheet-2.pam"
     acknowledge(2)
     expect read_file_bytes("out/sheet-1.pam") is none
@@ -355,12 +362,12 @@ test "copies of the sheet that are kept in OUT stay there" {
 
 test "a save that needs a fresh sheet skips the numbers of other people's files and folders" {
   in_empty_studio(() => {
-    save("a", flat(10, 4, 4).file())
+    save("a", flat(10, 4, 4))
     watcher = start_watcher()
     acknowledge(1)
     write_file("out/sheet-2.pam", "mine")
     write_file("out/sheet-3.pam/notes.txt", "mine too")
-    save("a", flat(20, 4, 4).file())
+    save("a", flat(20, 4, 4))
     expect latest_map().map == 4 and latest_map().sheet == "sheet-4.pam"
     expect latest_map().pictures()["a.pgm"] == flat(20, 4, 4)
 
@@ -385,7 +392,7 @@ test "an image with no room keeps its previous version until there is some" {
   in_studio(() => {
     watcher = start_watcher()
     acknowledge(1)
-    save("a", gray("A", 3, 3))
+    save("a", flat('A', 3, 3))
     expect latest_map().map == 1
     expect watcher.stderr().contains("not updating a.pgm: there's no room")
 
@@ -397,10 +404,10 @@ test "an image with no room keeps its previous version until there is some" {
 
 test "an image that a fresh sheet would take shows, however many others wait" {
   in_empty_studio(() => {
-    save("bar", flat(1, 2, 8).file())
+    save("bar", flat(1, 2, 8))
     killed = start_watcher("--size 8")
     acknowledge(1)
-    save("bar", flat(2, 2, 8).file())
+    save("bar", flat(2, 2, 8))
     acknowledge(2)
     expect latest_map().images["bar.pgm"].x == 2
     killed.signal(:kill)
@@ -421,7 +428,7 @@ test "an image that a fresh sheet would take shows, however many others wait" {
 
 // Fills the sheet with versions of `a` that the game may be on, so that the next save has to wait.
 fn use_up_the_room() {
-  for letter in ["1", "2"] { save("a", gray(letter, 2, 2)) }
+  for letter in "12".bytes { save("a", flat(letter, 2, 2)) }
   expect latest_map().map == 3 and latest_map().view() == "..bb/..bb/..22/..22"
 }
 
@@ -430,7 +437,7 @@ test "an image that's removed while its save waits for room doesn't come back" {
     _ = start_watcher()
     use_up_the_room()
     (name, outcome) = each(("a", "..bb/..bb/..../...."), ("new", "..bb/..bb/..22/..22"))
-    save(name, gray("3", 2, 2))
+    save(name, flat('3', 2, 2))
     remove_file("art/{name}.pgm")
     wait(3s)
     acknowledge(latest_map().map)
@@ -442,10 +449,10 @@ test "a save that waits for room gives way to a later one" {
   in_studio(() => {
     _ = start_watcher()
     use_up_the_room()
-    save("a", gray("3", 2, 2))
+    save("a", flat('3', 2, 2))
     (later, outcome) = each(
-      (gray("4", 2, 2), "44bb/44bb/..../...."),
-      (gray("2", 2, 2), "..bb/..bb/..22/..22"),  // This is the version that's showing.
+      (flat('4', 2, 2), "44bb/44bb/..../...."),
+      (flat('2', 2, 2), "..bb/..bb/..22/..22"),  // This is the version that's showing.
     )
     save("a", later)
     acknowledge(3)
@@ -457,15 +464,15 @@ test "a waiting image that's half saved when room appears waits for that save, a
   in_studio(() => {
     _ = start_watcher()
     use_up_the_room()
-    save("a", gray("3", 2, 2))
-    save("c", gray("c", 2, 2))
-    write_file("art/a.pgm", "P5 2 2 255\n44")
+    save("a", flat('3', 2, 2))
+    save("c", flat('c', 2, 2))
+    write_file("art/a.pgm", half_saved(flat('4', 2, 2), missing: 2))
     wait(each(0s, 1s))  // The watcher may not have looked at it yet.
     acknowledge(2)
     expect latest_map().view() == "ccbb/ccbb/..22/..22"
     acknowledge(4)
     expect latest_map().map == 4
-    save("a", gray("4", 2, 2))
+    save("a", flat('4', 2, 2))
     expect latest_map().view() == "ccbb/ccbb/44../44.."
   })
 }
@@ -473,10 +480,10 @@ test "a waiting image that's half saved when room appears waits for that save, a
 test "a restart keeps the positions, the numbering and the held space" {
   in_studio(() => {
     watcher = start_watcher()
-    save("a", gray("1", 2, 2))
+    save("a", flat('1', 2, 2))
     watcher.signal(:kill)
-    save("a", gray("2", 2, 2))
-    save("b", "P5 2 2")
+    save("a", flat('2', 2, 2))
+    save_file("b", half_saved())
     _ = start_watcher("")
     expect latest_map().map == 3 and latest_map().view() == "..bb/..bb/..22/..22"
   })
@@ -491,7 +498,7 @@ test "a restart with another size moves to a fresh sheet, unless an image would 
       stderr: "livesheet: out: the images on its sheet don't fit in that --size\n",
     }
 
-    save("c", gray("c", 5, 1))
+    save("c", flat('c', 5, 1))
     _ = start_watcher("--size 5")
     expect latest_map().view() == "aabb./aabb./ccccc/...../....."
     expect first.view() == "aabb/aabb/..../...."
@@ -519,8 +526,8 @@ test "it refuses to start where it can't work" {
 test "a full disk only delays a change" {
   in_studio(() => {
     watcher = start_watcher()
-    save("a", gray("1", 2, 2))
-    write_file("art/b.pgm", gray("B", 2, 2))
+    save("a", flat('1', 2, 2))
+    write_file("art/b.pgm", flat('B', 2, 2).file())
     set_disk_fault(:full)
     wait(12s)
     expect latest_map().view() == "..bb/..bb/11../11.."
@@ -535,7 +542,7 @@ test "a full disk only delays a change" {
 test "a map or a sheet that's removed is made again, and the numbering goes on" {
   in_studio(() => {
     watcher = start_watcher()
-    save("a", gray("A", 2, 2))
+    save("a", flat('A', 2, 2))
     acknowledge(each(2, 1, 0))  // The game may have read map 2 without saying so yet.
     is_running = each(true, false)
     if not is_running { watcher.signal(:kill) }
@@ -548,12 +555,11 @@ test "a map or a sheet that's removed is made again, and the numbering goes on" 
 
 test "a half-saved image stays in the game when the map is removed or emptied" {
   in_empty_studio(() => {
-    save("a", flat(10, 2, 2).file())
-    save("b", flat(50, 2, 2).file())
+    save("a", flat(10, 2, 2))
+    save("b", flat(50, 2, 2))
     watcher = start_watcher("--size 8")
     acknowledge(1)
-    whole = flat(20, 2, 2).file()
-    save("a", whole[..whole.size - 2])
+    save_file("a", half_saved(flat(20, 2, 2), missing: 2))
     if each(true, false) { remove_file("out/map.json") } else { write_file("out/map.json", "") }
     wait(10s)
     expect watcher.exit_code() is none and latest_map().map > 1
@@ -588,7 +594,7 @@ test "an older map that's put back doesn't take the game's pixels or numbers bac
     backup = output_file("map.json")
     for _ in 0..each(1, 2, 3) {
       acknowledge(latest_map().map)
-      save("a", gray("{latest_map().map}", each(2, 4), 2))
+      save("a", flat(digit(latest_map().map), each(2, 4), 2))
     }
 
     game = latest_map()
@@ -596,7 +602,7 @@ test "an older map that's put back doesn't take the game's pixels or numbers bac
     is_running = each(false, true)
     if not is_running { watcher.signal(:kill) }
     replace_file("map.json", backup)
-    write_file("art/b.pgm", gray("B", 2, 2))
+    write_file("art/b.pgm", flat('B', 2, 2).file())
     if not is_running { _ = start_watcher() }
     wait(6s)
     expect game.view() == shown
@@ -626,17 +632,19 @@ test "whatever happens to the map of a running watcher, the game keeps every ima
   in_studio(() => {
     watcher = start_watcher("--size 8")
     backup = output_file("map.json")
-    save("a", gray("A", 2, 2))
+    save("a", flat('A', 2, 2))
     game = latest_map()
     shown = game.pictures()
-    save("a", each(concat(["P5 2 2"]), gray("x", 9, 1), gray("x", 8, 8)))  // None can be shown.
+
+    // None can be shown.
+    save_file("a", each(half_saved(), flat('x', 9, 1).file(), flat('x', 8, 8).file()))
 
     setting = each(Setting.all)
     match setting {
       :calm => {}
       :art_is_away => main_host().run_function(() => io.rename("art", "away"))
       :disk_is_full => {
-        write_file("art/c.pgm", gray("c", 1, 1))
+        write_file("art/c.pgm", flat('c', 1, 1).file())
         set_disk_fault(:full)
         wait(1s)
         set_disk_fault(:ok)
@@ -658,7 +666,7 @@ test "whatever happens to the map of a running watcher, the game keeps every ima
 
 test "a damaged map with no sheet stops a running watcher, and the next starts from the defaults" {
   in_empty_studio(() => {
-    save("a", flat(10, 2, 2).file())
+    save("a", flat(10, 2, 2))
     watcher = start_watcher()
     acknowledge(1)
     remove_file("out/sheet-1.pam")
@@ -701,8 +709,8 @@ test "no map points into an older copy of its sheet" {
   in_studio(() => {
     watcher = start_watcher()
     backup = output_file("sheet-1.pam")
-    save("a", gray("A", 2, 2))
-    save("a", "P5 2 2")
+    save("a", flat('A', 2, 2))
+    save_file("a", half_saved())
     is_running = each(false, true)
     if not is_running { watcher.signal(:kill) }
     write_file("out/sheet-1.pam", backup)
@@ -732,7 +740,7 @@ fn point_link(link: Str, target: Str) {
 
 test "when ART is a link that's pointed elsewhere, the images there are shown" {
   in_studio(() => {
-    write_file("next/a.pgm", gray("A", 2, 2))
+    write_file("next/a.pgm", flat('A', 2, 2).file())
     point_link("current", "art")
     _ = start_command("current out --size 4")
     wait(1s)
@@ -770,7 +778,7 @@ test "however ART or OUT comes to name another folder, a save in ART shows in OU
     })
 
     if switch is :point_elsewhere { point_link(name, "next") }
-    main_host().run_function(() => io.save("art/new.pgm", gray("n", 1, 1)))
+    main_host().run_function(() => io.save("art/new.pgm", flat('n', 1, 1).file()))
     wait(11s)
     map = main_host().run_function(() => io.read_text("out/map.json"))
     expect map.contains("new.pgm") and not map.starts_with(`{"map":1,`)
@@ -794,7 +802,7 @@ test "a map that's made again keeps its size, unless --size gives another" {
 test "whatever fails before the map is lost, its number isn't used again" {
   in_studio(() => {
     start_watcher().signal(:kill)
-    write_file("art/a.pgm", gray("A", 2, 2))
+    write_file("art/a.pgm", flat('A', 2, 2).file())
     main_host().run_function(() => io.sync_tree("."))
     simulate(() => start_watcher().signal(:kill))
     lost = latest_map()
@@ -814,7 +822,7 @@ test "whatever fails while a change is published, no map points to the wrong pix
 
     // The first goes into free space, and the second needs a fresh sheet.
     (width, height, outcome) = each((2, 2, "..bb/..bb/AA../AA.."), (1, 4, "Abb./Abb./A.../A..."))
-    write_file("art/a.pgm", gray("A", width, height))
+    write_file("art/a.pgm", flat('A', width, height).file())
     main_host().run_function(() => io.sync_tree("."))
     simulate(() => start_watcher().signal(:kill))
     expect first.view() == "aabb/aabb/..../...."
@@ -843,10 +851,10 @@ test "while artists save at the same time, what a lagging game shows never chang
       () => tasks.map(Artist.all, artist => {
         for turn, (who, width, height, lag) in saves {
           if who != artist { continue }
-          file = gray("{Char(u8('A') + u8(turn))}", width, height)
-          write_file("art/{artist.name}.pgm", file[..file.size - 1])
+          picture = flat(u8('A') + u8(turn), width, height)
+          write_file("art/{artist.name}.pgm", half_saved(picture, missing: 1))
           wait(Duration.from_ms(lag))
-          write_file("art/{artist.name}.pgm", file)
+          write_file("art/{artist.name}.pgm", picture.file())
           wait(Duration.from_ms(lag))
         }
       }),
@@ -881,8 +889,8 @@ fn gray_of(name: Str) -> Int { latest_map().pictures()["{name}.pgm"].samples[0] 
 
 test "with a slow game, one image's frequent saves don't keep another's from showing" {
   in_empty_studio(() => {
-    save("a", flat(10, 2, 2).file())
-    save("z", flat(10, 6, 2).file())
+    save("a", flat(10, 2, 2))
+    save("z", flat(10, 6, 2))
     _ = start_watcher("--size 6")
     acknowledge(1)
     phase = 100ms * each(0..10)
@@ -914,9 +922,9 @@ test "however often and in whatever shapes others save, a save shows within a fe
 ) {
   in_empty_studio(() => {
     // Any three of these fit, one above another.
-    for artist in Artist.all { save(artist.name, flat(0, 2, 2).file()) }
+    for artist in Artist.all { save(artist.name, flat(0, 2, 2)) }
     _ = start_watcher("--size 9")
-    if has_hopeless_image { save("huge", flat(0, 9, 9).file()) }
+    if has_hopeless_image { save("huge", flat(0, 9, 9)) }
     _ = tasks.all(
       () => play_slowly(610ms, 20),
       () => for tick in 1..=60 {
@@ -969,9 +977,9 @@ test "whatever follows an acknowledgment that came too early, the game's pixels 
       acknowledge(each(2, 3))
     }
 
-    for turn in 0..each(0, 1, 2) { save("a", gray("{turn}", 2, 2)) }
+    for turn in 0..each(0, 1, 2) { save("a", flat(digit(turn), 2, 2)) }
     _ = interrupt(watcher, each(Break.all))
-    for letter in ["x", "y", "z"] { save("a", gray(letter, 2, 2)) }
+    for letter in "xyz".bytes { save("a", flat(letter, 2, 2)) }
     expect game.view() == "aabb/aabb/..../...."
 
     acknowledge(latest_map().map)
@@ -996,7 +1004,10 @@ test "whatever others put in OUT is never changed or removed" (turns: [(Stranger
       }
 
       match upset {
-        :fresh_sheet => save("a", if turn % 2 == 0 { gray("A", 1, 4) } else { gray("A", 4, 1) })
+        :fresh_sheet => save_file(
+          "a",
+          if turn % 2 == 0 { flat('A', 1, 4).file() } else { flat('A', 4, 1).file() },
+        )
         :restart => {
           watcher.signal(:kill)
           watcher = start_watcher()
@@ -1020,7 +1031,7 @@ test "under whatever numbers sheets are copied, just the watcher's own go, and e
   turns: [(SheetNumber, Break?); 6],
 ) {
   in_empty_studio(() => {
-    save("a", flat(99, 4, 4).file())
+    save("a", flat(99, 4, 4))
     var watcher = start_watcher(), copies = Map<Text, List<u8>>()
     for turn, (number, how) in turns {
       name = "sheet-{max(latest_map().map + number - 5, 0)}.pam"
@@ -1031,7 +1042,7 @@ test "under whatever numbers sheets are copied, just the watcher's own go, and e
 
       if how is some(kind) { watcher = interrupt(watcher, kind) }
       acknowledge(latest_map().map)
-      save("a", flat(u8(turn), 4, 4).file())
+      save("a", flat(u8(turn), 4, 4))
       expect latest_map().pictures()["a.pgm"] == flat(u8(turn), 4, 4)
       acknowledge(latest_map().map)
       expect sheet_names() == Set.of(copies.keys() + [latest_map().sheet])
@@ -1045,7 +1056,7 @@ fn unnamed(name: Str) -> List<u8> { output_file(name).replace(name, " ".repeat(n
 
 test "an OUT whose sheets don't record their names keeps its map and its copies, and is cleaned up" {
   in_empty_studio(() => {
-    save("a", flat(10, 2, 2).file())
+    save("a", flat(10, 2, 2))
     for size in [2, 4] { start_watcher("--size {size}").signal(:kill) }
     second = latest_map()
     for name in sheet_names() { write_file("out/{name}", unnamed(name)) }
@@ -1059,7 +1070,7 @@ test "an OUT whose sheets don't record their names keeps its map and its copies,
     expect latest_map() == second and sheet_names() == Set.of(copies + ["sheet-2.pam"])
 
     // From its next map on, a copy is told from the sheet under any number.
-    save("a", flat(20, 2, 2).file())
+    save("a", flat(20, 2, 2))
     write_file("out/sheet-1.pam", output_file("sheet-2.pam"))
     acknowledge(3)
     expect sheet_names().has("sheet-1.pam")
@@ -1089,7 +1100,7 @@ test "a margin copies an image's nearest edge, and a tile's opposite one" {
       ("a", [10, 10, 20, 20, 10, 10, 20, 20, 30, 30, 40, 40, 30, 30, 40, 40]),
       ("a.tile", [40, 30, 40, 30, 20, 10, 20, 10, 40, 30, 40, 30, 20, 10, 20, 10]),
     )
-    save(name, Picture { width: 2, height: 2, samples: [10, 20, 30, 40] }.file())
+    save(name, Picture { width: 2, height: 2, samples: [10, 20, 30, 40] })
     _ = start_watcher("--size 4 --margin 1")
     expect output_file("map.json").contains(`"margin":1`)
     expect latest_map().images.values() == [Place { x: 1, y: 1, width: 2, height: 2 }]
@@ -1099,7 +1110,7 @@ test "a margin copies an image's nearest edge, and a tile's opposite one" {
 
 test "each hard link is a tile or not by its own name" {
   in_empty_studio(() => {
-    save("a", stripes([10, 20, 30], 1).file())
+    save("a", stripes([10, 20, 30], 1))
     main_host().run_function(() => {
       io.make_folders("art/x.tile")
       file_details.make_hard_link("art/a.pgm", "art/b.TILE.pgm")
@@ -1116,8 +1127,8 @@ test "each hard link is a tile or not by its own name" {
 
 test "each block that an image touches, and the eight around it, has only its color and alpha" {
   in_empty_studio(() => {
-    save("a", flat(0, 5, 7).file())
-    save("b", flat(255, 9, 3).file())
+    save("a", flat(0, 5, 7))
+    save("b", flat(255, 9, 3))
     header = "P7\nWIDTH 1\nHEIGHT 1\nDEPTH 4\nMAXVAL 255\nENDHDR\n"
     write_file("art/c.pam", concat([header, [200, 100, 50, 7]]))
     _ = start_watcher("--size 64 --margin 4")
@@ -1142,16 +1153,16 @@ test "each block that an image touches, and the eight around it, has only its co
 
 test "a whole cell is held for the game, across a restart" {
   in_empty_studio(() => {
-    save("a", flat(10, 2, 2).file())
+    save("a", flat(10, 2, 2))
     killed = start_watcher("--size 8 --margin 1")
     first = latest_map()
     acknowledge(1)
-    for level in [u8(20), 30] { save("a", flat(level, 2, 2).file()) }
+    for level in [u8(20), 30] { save("a", flat(level, 2, 2)) }
     expect latest_map().map == 3
     killed.signal(:kill)
 
     watcher = start_watcher("")
-    for level in [u8(40), 50] { save("a", flat(level, 2, 2).file()) }
+    for level in [u8(40), 50] { save("a", flat(level, 2, 2)) }
     expect latest_map().map == 4 and cell_of("a") == flat(40, 4, 4)
     expect watcher.stderr().contains("a.pgm: waiting for the game")
     expect first.cell_pictures()["a.pgm"] == flat(10, 4, 4)
@@ -1164,18 +1175,18 @@ test "a whole cell is held for the game, across a restart" {
 
 test "growing, being too large and waiting for room all go by the cell" {
   in_empty_studio(() => {
-    save("a", flat(10, 3, 3).file())
+    save("a", flat(10, 3, 3))
     watcher = start_watcher("--size 9 --margin 2")
     expect latest_map().images["a.pgm"] == Place { x: 2, y: 2, width: 3, height: 3 }
     acknowledge(1)
-    save("a", flat(20, 4, 4).file())
+    save("a", flat(20, 4, 4))
     expect latest_map().sheet == "sheet-2.pam"
       and latest_map().pictures()["a.pgm"] == flat(20, 4, 4)
     acknowledge(2)
 
-    save("a", flat(30, each(5, 65_536), 4).file())
+    save("a", flat(30, each(5, 65_536), 4))
     expect watcher.stderr().contains("a.pgm: it's larger than the sheet with its margin")
-    save("b", flat(40, 1, 1).file())
+    save("b", flat(40, 1, 1))
     expect watcher.stderr().contains("b.pgm: there's no room")
     expect latest_map().map == 2 and cell_of("a") == flat(20, 8, 8)
 
@@ -1188,14 +1199,13 @@ test "growing, being too large and waiting for room all go by the cell" {
 
 test "another margin makes one fresh sheet from the last map's pixels, if they all fit" {
   in_empty_studio(() => {
-    save("a", flat(10, 4, 4).file())
-    save("b", flat(20, 4, 4).file())
+    save("a", flat(10, 4, 4))
+    save("b", flat(20, 4, 4))
     start_watcher("--size 8").signal(:kill)
     acknowledge(1)
     (map, sheet) = (output_file("map.json"), output_file("sheet-1.pam"))
     expect not map.contains("margin")
-    whole = flat(30, 4, 4).file()
-    save("a", whole[..whole.size - 2])
+    save_file("a", half_saved(flat(30, 4, 4), missing: 2))
 
     expect run_command("art out --margin 2 {each("", "--size 15")}") == CommandResult {
       exit_code: 1,
@@ -1222,7 +1232,7 @@ test "another margin makes one fresh sheet from the last map's pixels, if they a
 
 test "the margin survives a lost map or a lost sheet" {
   in_empty_studio(() => {
-    save("b.tile", stripes([10, 20, 30], 1).file())
+    save("b.tile", stripes([10, 20, 30], 1))
     start_watcher("--size 16 --margin 2").signal(:kill)
     is_running = each(false, true)
     if is_running { _ = start_watcher("") }
@@ -1302,7 +1312,7 @@ fn renamed(map: GameMap, new_names: [(Str, Str)]) -> GameMap {
 
 test "a renamed image keeps its place, on a full sheet with a silent game, and after a restart" {
   in_empty_studio(() => {
-    save("a", flat(10, 4, 4).file())
+    save("a", flat(10, 4, 4))
     watcher = start_watcher()
     second = renamed(latest_map(), [("a.pgm", "b.pgm")])
     rename("a.pgm>b.pgm")
@@ -1327,7 +1337,7 @@ const props_to_hall: [(Str, Str); 3] = [
 
 fn save_props() {
   for index, name in ["props/a", "props/b", "props/old/c", "d"] {
-    save(name, flat(u8(10 * index + 10), 2, 2).file())
+    save(name, flat(u8(10 * index + 10), 2, 2))
   }
 }
 
@@ -1345,7 +1355,7 @@ test "a renamed folder's images all change their names in one map" {
 
 test "an image that's renamed twice at once goes straight to its last name" {
   in_empty_studio(() => {
-    save("a", flat(10, 4, 4).file())
+    save("a", flat(10, 4, 4))
     main_host().run_function(() => io.make_folders("art/sub"))
     _ = start_watcher()
     first = latest_map()
@@ -1356,7 +1366,7 @@ test "an image that's renamed twice at once goes straight to its last name" {
 
 test "a save straight after a rename shows at once" {
   in_empty_studio(() => {
-    save("a", flat(10, 2, 2).file())
+    save("a", flat(10, 2, 2))
     _ = start_watcher(each("--size 8", "--size 2"))
     acknowledge(1)
     rename("a.pgm>b.pgm")
@@ -1380,7 +1390,7 @@ test "a rename over another image is a save of that one" {
 
 test "an image that's moved out of ART, or to a name that's ignored, is removed" {
   in_studio(() => {
-    save("c", gray("c", 2, 2))
+    save("c", flat('c', 2, 2))
     _ = start_watcher("--size 8")
     rename("a.pgm>a.txt b.pgm>.b.pgm")
     main_host().run_function(() => io.rename("art/c.pgm", "c.pgm"))
@@ -1392,7 +1402,7 @@ test "an image that's moved out of ART, or to a name that's ignored, is removed"
 
 test "a rename while the watcher is down makes a new image" {
   in_empty_studio(() => {
-    save("a", flat(10, 2, 2).file())
+    save("a", flat(10, 2, 2))
     start_watcher("--size 8").signal(:kill)
     rename("a.pgm>b.pgm")
     _ = start_watcher("--size 8")
@@ -1443,7 +1453,7 @@ test "images keep their places in a folder that's too new for the watch to see i
 
 test "an image is still followed after its folder is renamed over an empty one" {
   in_empty_studio(() => {
-    save("yard/a", flat(10, 4, 4).file())
+    save("yard/a", flat(10, 4, 4))
     main_host().run_function(() => io.make_folders("art/loft"))
     _ = start_watcher()
     first = latest_map()
@@ -1463,7 +1473,7 @@ test "an image takes the name of one that has just gone into a new folder, and b
 
 test "an image that takes a name unreported, just as the map gives it up, calls off no rename" {
   in_empty_studio(() => {
-    for name in ["a", "hall/a"] { save(name, flat(10, 2, 4).file()) }
+    for name in ["a", "hall/a"] { save(name, flat(10, 2, 4)) }
     _ = start_watcher()
     first = latest_map()
     rename("hall>yard")
@@ -1477,7 +1487,7 @@ test "an image that takes a name unreported, just as the map gives it up, calls 
 
 test "an image isn't taken for a file that had its new name just before" {
   in_studio(() => {
-    for name in ["c", "d"] { save(name, "P5 2 2") }
+    for name in ["c", "d"] { save_file(name, half_saved()) }
     _ = start_watcher()
     first = latest_map()
     rename("c.pgm>d.pgm a.pgm>c.pgm")
@@ -1487,7 +1497,7 @@ test "an image isn't taken for a file that had its new name just before" {
 
 test "hard links each keep their own place, and a new link isn't a rename" {
   in_empty_studio(() => {
-    save("props/a", stripes([10, 20], 2).file())
+    save("props/a", stripes([10, 20], 2))
     _ = start_watcher("--size 8 --margin 1")
     main_host()
       .run_function(() => file_details.make_hard_link("art/props/a.pgm", "art/props/0.tile.pgm"))
@@ -1505,14 +1515,14 @@ test "hard links each keep their own place, and a new link isn't a rename" {
 
 test "an editor that keeps a backup under an image's name never takes the image out of the game" {
   in_empty_studio(() => {
-    save("a", flat(10, 2, 2).file())
+    save("a", flat(10, 2, 2))
     has_room = each(true, false)
     _ = start_watcher(if has_room { "--size 4" } else { "--size 2" })
     acknowledge(1)
     first = latest_map()
     rename("a.pgm>a.old.pgm")
     var maps = next_maps(each(0s, 1s))
-    write_file("art/a.pgm", "P5 2 2")
+    write_file("art/a.pgm", half_saved())
     pause = each(0s, 500ms, 5s)
     maps.append(next_maps(pause))
     expect latest_map().pictures()["a.pgm"] == flat(10, 2, 2)
@@ -1534,7 +1544,7 @@ test "when the first name of a chain is being saved, the others count as saves" 
   in_studio(() => {
     _ = start_watcher()
     rename("b.pgm>c.pgm a.pgm>b.pgm")
-    write_file("art/a.pgm", "P5 2 2")
+    write_file("art/a.pgm", half_saved())
     wait(3s)
     pictures =
       latest_map().pictures().map((name, picture) => "{name} {picture.samples.utf8_lossy()}")
@@ -1546,13 +1556,13 @@ test "a renamed image that's half saved, too large or waiting keeps its previous
   in_studio(() => {
     watcher = start_watcher()
     use_up_the_room()
-    save("a", each(concat(["P5 2 2"]), gray("3", 9, 1), gray("3", 2, 2)))
+    save_file("a", each(half_saved(), flat('3', 9, 1).file(), flat('3', 2, 2).file()))
     before = latest_map()
     logged = watcher.stderr().size
     rename("a.pgm>c.pgm")
     expect next_maps(3s, acknowledges: false) == [renamed(before, [("a.pgm", "c.pgm")])]
 
-    is_waiting = read_file_bytes("art/c.pgm") == gray("3", 2, 2)
+    is_waiting = read_file_bytes("art/c.pgm") == flat('3', 2, 2).file()
     acknowledge(4)
     expect latest_map().pictures()["c.pgm"] == flat(if is_waiting { '3' } else { '2' }, 2, 2)
     expect latest_map().images.size == 2 and not watcher.stderr()[logged..].contains("a.pgm")
@@ -1579,7 +1589,7 @@ test "a rename that isn't in a map yet holds up no other save, and outlasts a fr
     _ = start_watcher()
     acknowledge(1)
     rename("a.pgm>c.pgm")
-    save("b", gray("B", 1, 4))
+    save("b", flat('B', 1, 4))
     fresh = latest_map()
     expect fresh.view() == "Baa./Baa./B.../B..."
     expect next_maps(2s) == [renamed(fresh, [("a.pgm", "c.pgm")])]
@@ -1637,18 +1647,16 @@ fn copy_in(path: Str, contents: [u8]) {
   })
 }
 
-fn cut_short(file: [u8]) -> [u8] { file[..file.size - 3] }
-
 test "a new image that gets a deleted one's inode doesn't get its pixels" {
   in_empty_studio(() => {
     copy_in("brick/albedo.pgm", flat(10, 2, 2).file())
-    save("n", flat(20, 2, 2).file())
+    save("n", flat(20, 2, 2))
     has_room = each(false, true)
     watcher = start_watcher(if has_room { "--size 8" } else { "--size 4" })
     acknowledge(1)
-    wood = flat(99, 4, 4).file()
+    wood = flat(99, 4, 4)
     throw_away("brick")
-    copy_in("wood/albedo.pgm", if has_room { cut_short(wood) } else { wood })
+    copy_in("wood/albedo.pgm", if has_room { half_saved(wood, missing: 3) } else { wood.file() })
     expect next_maps(3s).map(map => map.images.keys()) == [["n.pgm"]]
     expect watcher.stderr().contains("wood/albedo.pgm: there's no room") == not has_room
 
@@ -1665,7 +1673,7 @@ fn grays() -> Text {
 
 // Starts with three numbered images, and makes these renames 1.5 seconds apart. Returns map 1.
 fn renumber_slowly(renames: Str) -> GameMap {
-  for number in 1..=3 { save("{number}", flat(u8(10 * number), 2, 2).file()) }
+  for number in 1..=3 { save("{number}", flat(u8(10 * number), 2, 2)) }
   _ = start_watcher()
   acknowledge(1)
   first = latest_map()
@@ -1699,8 +1707,8 @@ test "a save during a slow renumbering shows at once, with the renames so far" {
 }
 
 fn start_with_props(options: Str) -> HostProcess {
-  save("props/a", flat(10, 4, 1).file())
-  save("props/b", flat(20, 4, 2).file())
+  save("props/a", flat(10, 4, 1))
+  save("props/b", flat(20, 4, 2))
   watcher = start_watcher(options)
   acknowledge(1)
   watcher
@@ -1752,7 +1760,7 @@ test "an image whose export comes after its 2 seconds has no room until the back
 
 test "a save that keeps a backup, soon after a rename, leaves the image under its own name" {
   in_empty_studio(() => {
-    save("a", flat(10, 4, 4).file())
+    save("a", flat(10, 4, 4))
     watcher = start_watcher()
     acknowledge(1)
     rename("a.pgm>b.pgm")
@@ -1769,11 +1777,11 @@ test "a save that keeps a backup, soon after a rename, leaves the image under it
 
 test "a backup of a save that had no room doesn't take the image" {
   in_empty_studio(() => {
-    save("a", flat(10, 4, 2).file())
-    save("b", flat(20, 4, 2).file())
+    save("a", flat(10, 4, 2))
+    save("b", flat(20, 4, 2))
     watcher = start_watcher()
     acknowledge(1)
-    save("a", flat(30, 4, 3).file())
+    save("a", flat(30, 4, 3))
     expect watcher.stderr().contains("a.pgm: there's no room")
     rename("a.pgm>a.old.pgm")
     var maps = next_maps(300ms)
@@ -1786,7 +1794,7 @@ test "a backup of a save that had no room doesn't take the image" {
 
 test "a second backup gives the old name 2 seconds more, and isn't a save under the first one's name" {
   in_empty_studio(() => {
-    save("a", flat(10, 4, 4).file())
+    save("a", flat(10, 4, 4))
     _ = start_watcher()
     acknowledge(1)
     rename("a.pgm>1.pgm")
@@ -1855,10 +1863,10 @@ fn Desk.prepare(edit self, prelude: Prelude, round: Int) {
     }
     :save => copy_in(@path(0), flat(200, 2, 2).file())
     :save_too_much => copy_in(@path(0), flat(200, latest_map().size, latest_map().size).file())
-    :save_half => copy_in(@path(0), "P5 2 2")
+    :save_half => copy_in(@path(0), half_saved())
     :back_up => {
       rename("{@path(0)}>old{round}-0.pgm")
-      copy_in(@path(0), "P5 2 2")
+      copy_in(@path(0), half_saved())
     }
   }
 }
@@ -1897,7 +1905,7 @@ test "however files come and go, a name shows only its own file's pixels" (
 ) {
   in_empty_studio(() => {
     // Each folder's name begins with the gray of the only file that's ever in it.
-    copy_in("0/albedo.pgm", gray("0", 2, 2))
+    copy_in("0/albedo.pgm", flat('0', 2, 2).file())
     _ = start_watcher()
     for last, (fate, side, is_whole, pause) in steps {
       match fate {
@@ -1908,11 +1916,14 @@ test "however files come and go, a name shows only its own file's pixels" (
         :is_removed => remove_file("art/{last}/albedo.pgm")
       }
 
-      file = gray("{last + 1}", side, side)
-      copy_in("{last + 1}/albedo.pgm", if is_whole { file } else { cut_short(file) })
+      picture = flat(digit(last + 1), side, side)
+      copy_in(
+        "{last + 1}/albedo.pgm",
+        if is_whole { picture.file() } else { half_saved(picture, missing: 3) },
+      )
       for _ in 0..[0, 1, 5, 110][pause] {
         for map in next_maps(20ms) {
-          expect map.pictures().all((name, picture) => picture.samples[0] == name[0])
+          expect map.pictures().all((name, shown) => shown.samples[0] == name[0])
         }
       }
     }
@@ -2003,7 +2014,7 @@ fn do_deed(
     :save_half | :remove | :rename(_) => none
   }
 
-  write_file("art/{file}", picture?.file() else concat(["P5 2 2 255\nxxx"]))
+  write_file("art/{file}", picture?.file() else half_saved(flat('x', 2, 2), missing: 1))
   files[file] = picture
 }
 
@@ -2180,7 +2191,7 @@ test "any change of margin and size keeps every image, or is refused and changes
 
     for file, picture in pictures { write_file("art/{file}", picture.file()) }
     start_watcher("--size 14").signal(:kill)
-    for file, _ in pictures { write_file("art/{file}", "P5 2 2") }
+    for file, _ in pictures { write_file("art/{file}", half_saved()) }
 
     for (choice, new_size) in starts {
       before = latest_map()
@@ -2206,7 +2217,7 @@ test "any change of margin and size keeps every image, or is refused and changes
 
 test "whatever fails while the margin changes, every cell that a map points to is complete" {
   in_studio(() => {
-    save("d.tile", drawing(:d, 0, 3, 2).file())
+    save("d.tile", drawing(:d, 0, 3, 2))
     start_watcher("--size 16 --margin 1").signal(:kill)
     first = latest_map()
     main_host().run_function(() => io.sync_tree("."))

@@ -2,12 +2,9 @@
 import json
 import server/scenarios { read_file, read_file_bytes, wait, write_file }
 
-// A gray image whose pixels all have one letter as their value.
-pub fn gray(letter: Str, width: Int, height: Int) -> List<u8> {
-  concat(["P5 {width} {height} 255\n", letter.repeat(width * height)])
-}
+pub fn save(name: Str, picture: Picture) { save_file(name, picture.file()) }
 
-pub fn save(name: Str, contents: [u8]) {
+pub fn save_file(name: Str, contents: [u8]) {
   write_file("art/{name}.pgm", contents)
   wait(1s)
 }
@@ -64,8 +61,16 @@ pub data Picture { width: Int, height: Int, samples: List<u8> }
 
 pub fn Picture.file(self) -> List<u8> { concat(["P5 {@width} {@height} 255\n", @samples]) }
 
+// A picture in one gray. If that's a letter, `GameMap.view` shows it as one.
 pub fn flat(level: u8, width: Int, height: Int) -> Picture {
   Picture { width, height, samples: List.filled(width * height, level) }
+}
+
+// The picture's file without its last bytes. With no arguments, it ends inside its header.
+pub fn half_saved(picture: Picture = flat(0, 2, 2), missing: Int = 9) -> List<u8> {
+  var file = picture.file()
+  file.truncate(file.size - missing)
+  file
 }
 
 // Each image as a game on this map sees it now.
