@@ -838,20 +838,20 @@ test "whatever fails while a change is published, no map points to the wrong pix
 
 type Artist = a | b | c
 type Small = Int where 1 <= it <= 3
-type Lag = Int where 0 <= it <= 400
+type Milliseconds = Int where 0 <= it <= 400
 
 test "while artists save at the same time, what a lagging game shows never changes under it" (
-  saves: [(Artist, Small, Small, Lag); 12],
-  game_lag: Lag,
+  saves: [(Artist, Small, Small, Milliseconds); 12],
+  game_lag: Milliseconds,
 ) {
   in_studio(() => {
     // There's room for any three images, but not for many old versions.
     _ = start_watcher("--size 6")
     _ = tasks.all(
       () => tasks.map(Artist.all, artist => {
-        for turn, (who, width, height, lag) in saves {
+        for round, (who, width, height, lag) in saves {
           if who != artist { continue }
-          picture = flat(u8('A') + u8(turn), width, height)
+          picture = flat(u8('A') + u8(round), width, height)
           write_file("art/{artist.name}.pgm", half_saved(picture, missing: 1))
           wait(Duration.from_ms(lag))
           write_file("art/{artist.name}.pgm", picture.file())
@@ -868,10 +868,10 @@ test "while artists save at the same time, what a lagging game shows never chang
     )
 
     // Each artist's last save is showing.
-    for turn, (who, width, height, _) in saves {
-      is_last = not saves[turn + 1..].any(later => later.0 == who)
+    for round, (who, width, height, _) in saves {
+      is_last = not saves[round + 1..].any(later => later.0 == who)
       expected = if is_last { width * height } else { 0 }
-      expect latest_map().view().bytes.count(pixel => pixel == u8('A') + u8(turn)) == expected
+      expect latest_map().view().bytes.count(pixel => pixel == u8('A') + u8(round)) == expected
     }
   })
 }
@@ -913,7 +913,8 @@ test "with a slow game, one image's frequent saves don't keep another's from sho
 }
 
 // An artist who saves every so many ticks, in each of two shapes by turns.
-data Habit { period: Side, shapes: [(Wide, Small); 2] }
+data Habit { period: Period, shapes: [(Wide, Small); 2] }
+type Period = Int where 1 <= it <= 4
 type Wide = Int where 1 <= it <= 6
 
 test "however often and in whatever shapes others save, a save shows within a few acknowledgments" (
@@ -977,7 +978,7 @@ test "whatever follows an acknowledgment that came too early, the game's pixels 
       acknowledge(each(2, 3))
     }
 
-    for turn in 0..each(0, 1, 2) { save("a", flat(digit(turn), 2, 2)) }
+    for round in 0..each(0, 1, 2) { save("a", flat(digit(round), 2, 2)) }
     _ = interrupt(watcher, each(Break.all))
     for letter in "xyz".bytes { save("a", flat(letter, 2, 2)) }
     expect game.view() == "aabb/aabb/..../...."
@@ -993,10 +994,10 @@ type SheetNumber = Int where 0 <= it <= 9
 data Stranger { number: SheetNumber, filler: u8, size: Small }
 type Upset = fresh_sheet | restart | lose_map
 
-test "whatever others put in OUT is never changed or removed" (turns: [(Stranger, Upset); 6]) {
+test "whatever others put in OUT is never changed or removed" (rounds: [(Stranger, Upset); 6]) {
   in_studio(() => {
     var watcher = start_watcher(), theirs = Map<Text, List<u8>>()
-    for turn, (stranger, upset) in turns {
+    for round, (stranger, upset) in rounds {
       name = "out/sheet-{stranger.number}.pam"
       if read_file_bytes(name) is none {
         theirs[name] = List.filled([0, 20, 4096 + 4 * 4 * 4][stranger.size - 1], stranger.filler)
@@ -1006,7 +1007,7 @@ test "whatever others put in OUT is never changed or removed" (turns: [(Stranger
       match upset {
         :fresh_sheet => save_file(
           "a",
-          if turn % 2 == 0 { flat('A', 1, 4).file() } else { flat('A', 4, 1).file() },
+          if round % 2 == 0 { flat('A', 1, 4).file() } else { flat('A', 4, 1).file() },
         )
         :restart => {
           watcher.signal(:kill)
@@ -1028,12 +1029,12 @@ fn sheet_names() -> Set<Text> {
 }
 
 test "under whatever numbers sheets are copied, just the watcher's own go, and every save shows" (
-  turns: [(SheetNumber, Break?); 6],
+  rounds: [(SheetNumber, Break?); 6],
 ) {
   in_empty_studio(() => {
     save("a", flat(99, 4, 4))
     var watcher = start_watcher(), copies = Map<Text, List<u8>>()
-    for turn, (number, how) in turns {
+    for round, (number, how) in rounds {
       name = "sheet-{max(latest_map().map + number - 5, 0)}.pam"
       if not sheet_names().has(name) {
         copies[name] = output_file(latest_map().sheet)
@@ -1042,8 +1043,8 @@ test "under whatever numbers sheets are copied, just the watcher's own go, and e
 
       if how is some(kind) { watcher = interrupt(watcher, kind) }
       acknowledge(latest_map().map)
-      save("a", flat(u8(turn), 4, 4))
-      expect latest_map().pictures()["a.pgm"] == flat(u8(turn), 4, 4)
+      save("a", flat(u8(round), 4, 4))
+      expect latest_map().pictures()["a.pgm"] == flat(u8(round), 4, 4)
       acknowledge(latest_map().map)
       expect sheet_names() == Set.of(copies.keys() + [latest_map().sheet])
       expect copies.all((kept, contents) => output_file(kept) == contents)
@@ -1836,7 +1837,7 @@ test "an image that's renamed and removed is gone in time, though its rename wai
 
 // What an artist does shortly before she keeps a backup and saves.
 type Prelude = nothing | rename_folder | rename_image | save | save_too_much | save_half | back_up
-data Export { prelude: Prelude, is_whole_folder: Bool, pauses: [Shade; 4] }
+data Export { prelude: Prelude, is_whole_folder: Bool, pauses: [Pause; 4] }
 
 // An artist's three images. Each has its files' names so far, apart from backups.
 data Desk { folder: Text = "props", names: List<List<Text>> }
@@ -1901,7 +1902,7 @@ test "whatever came before it, a backup takes no name out of the game, and slows
 type Fate = stays | moves | is_thrown_away | goes_with_folder | is_removed
 
 test "however files come and go, a name shows only its own file's pixels" (
-  steps: [(Fate, Side, Bool, Shade); 8],
+  steps: [(Fate, Side, Bool, Pause); 8],
 ) {
   in_empty_studio(() => {
     // Each folder's name begins with the gray of the only file that's ever in it.
@@ -1934,6 +1935,9 @@ type Name = a | b | c | d
 type Side = Int where 1 <= it <= 4
 type Shade = Int where 0 <= it <= 3
 
+// Chooses among the four pauses that a test lists.
+type Pause = Int where 0 <= it <= 3
+
 type Deed =
   | save(Shade, Side, Side)
   | repaint(Shade)  // in the size that's showing
@@ -1942,7 +1946,7 @@ type Deed =
   | remove
   | rename(Name)
 
-// Most turns have no trouble, so that saves pile up behind a lagging game.
+// Most rounds have no trouble, so that saves pile up behind a lagging game.
 type Luck = Int where 0 <= it <= 25
 
 // Each of these costs the watcher its map.
@@ -1972,8 +1976,9 @@ fn suffer(loss: Loss, backups: [List<u8>], age: Int) {
   }
 }
 
-// The deeds of a turn are done at the same moment, and while the watcher is down if it's killed.
-data Turn { first: (Name, Deed), second: (Name, Deed)?, luck: Luck, game_lag: Shade? }
+// The deeds of a round are done at the same moment, and while the watcher is down if it's killed.
+data Round { first: (Name, Deed), second: (Name, Deed)?, luck: Luck, game_lag: MapsBehind? }
+type MapsBehind = Int where 0 <= it <= 3
 
 // No two samples are the same, in any versions of any images, unless the name and the shade are.
 fn drawing(name: Name, shade: Shade, width: Int, height: Int) -> Picture {
@@ -2028,20 +2033,20 @@ fn check_for(seconds: Int, edit model: Model) {
   model.check_settled(sheet_names().keys())
 }
 
-test "the maps agree with a plain model of the rules" (turns: [Turn; 20]) {
-  compare_with_model("--size 6", turns)
+test "the maps agree with a plain model of the rules" (rounds: [Round; 20]) {
+  compare_with_model("--size 6", rounds)
 }
 
-test "the maps agree with the model when there's a margin" (turns: [Turn; 20], is_wide: Bool) {
-  compare_with_model(if is_wide { "--size 15 --margin 2" } else { "--size 10 --margin 1" }, turns)
+test "the maps agree with the model when there's a margin" (rounds: [Round; 20], is_wide: Bool) {
+  compare_with_model(if is_wide { "--size 15 --margin 2" } else { "--size 10 --margin 1" }, rounds)
 }
 
-fn compare_with_model(options: Str, turns: [Turn]) {
+fn compare_with_model(options: Str, rounds: [Round]) {
   in_studio(() => {
     var watcher = start_watcher(options), model = Model.new(latest_map())
     var files = Map.of(["a.pgm", "b.pgm"], name => (Text(name), model.shown(name)))
     var backups = List<List<u8>>()
-    for Turn { first, second, luck, game_lag } in turns {
+    for Round { first, second, luck, game_lag } in rounds {
       Trouble { is_killed, loss } = trouble(luck)
       is_map_lost = loss is not none
       _ = backups.push_unique(output_file("map.json"))
@@ -2067,24 +2072,32 @@ fn compare_with_model(options: Str, turns: [Turn]) {
 type Room = hall | yard | loft
 type Tidying = move_image(Name, Room?, Name) | rename_room(Room, Room)
 
+// Renames the folder, unless it has none of these files or the other has some. Returns their new
+// paths.
+fn rename_room(paths: List<Text>, from: Room, to: Room) -> List<Text> {
+  if paths.any(path => path.starts_with(to.name)) { return paths }
+  if not paths.any(path => path.starts_with(from.name)) { return paths }
+  rename("{from.name}>{to.name}")
+  paths.map(path => path.replace(from.name, to.name))
+}
+
+fn path_in(room: Room?, name: Str) -> Text {
+  if room is some(folder) { "{folder.name}/{name}.pgm" } else { "{name}.pgm" }
+}
+
 // `paths` has each image's file. Nothing is renamed over anything else.
 fn tidy(edit paths: List<Text>, tidying: Tidying) {
   match tidying {
     :move_image(image, room, name) => {
-      to = (room.map(each => "{each.name}/") else "") + "{name.name}.pgm"
+      to = path_in(room, name.name)
       if not paths.has(to) { rename("{replace(edit paths[Int(image)], to)}>{to}") }
     }
-    :rename_room(from, to) => {
-      if paths.any(path => path.starts_with(to.name)) { return }
-      if not paths.any(path => path.starts_with(from.name)) { return }
-      rename("{from.name}>{to.name}")
-      for edit path in paths { path = path.replace(from.name, to.name) }
-    }
+    :rename_room(from, to) => paths = rename_room(paths, from, to)
   }
 }
 
 test "however a full sheet's art is tidied, every map has each image in its place, under one name" (
-  steps: [(Tidying, Shade); 12],
+  steps: [(Tidying, Pause); 12],
 ) {
   in_empty_studio(() => {
     var paths: List<Text> = ["a.pgm", "hall/a.pgm", "hall/b.pgm", "yard/a.pgm"]
@@ -2112,9 +2125,7 @@ test "however a full sheet's art is tidied, every map has each image in its plac
 
 data Spot { room: Room?, artist: Artist }
 
-fn Spot.path(self) -> Text {
-  (@room.map(room => "{room.name}/") else "") + "{@artist.name}.pgm"
-}
+fn Spot.path(self) -> Text { path_in(@room, @artist.name) }
 
 type Chore = save(Spot, Small) | remove(Spot) | move(Spot, Spot) | move_room(Room, Room)
 
@@ -2132,17 +2143,16 @@ fn do_chore(edit files: Map<Text, Picture>, chore: Chore, level: u8) {
       rename("{from.path()}>{to.path()}")
     }
     :move_room(from, to) => {
-      if files.any((path, _) => path.starts_with(to.name)) { return }
-      if not files.any((path, _) => path.starts_with(from.name)) { return }
-      rename("{from.name}>{to.name}")
-      files =
-        Map.of_pairs(files.map((path, picture) => (path.replace(from.name, to.name), picture)))
+      paths = rename_room(files.keys(), from, to)
+      pictures = files.values()
+      files.clear()
+      for at, path in paths { files[path] = pictures[at] }
     }
   }
 }
 
 test "however renames, saves and removals overlap in time, the game ends up with the files' art" (
-  steps: [(Chore, Shade); 24],
+  steps: [(Chore, Pause); 24],
 ) {
   in_empty_studio(() => {
     var files = Map<Text, Picture>()
