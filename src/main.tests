@@ -1,38 +1,57 @@
-// These tests run the real main on a simulated machine.
+// These tests run the real main on a simulated machine. So do those in scenes/, which has a file
+// for each subject.
 import file_details
-import server/scenarios {
-  CommandResult, HostProcess, main_host, read_file_bytes, remove_file, run_command, set_disk_fault,
-  start_command, wait, write_file, read_file,
-}
-import sim
 import system
 import tasks
 import unix
+import server/scenarios {
+  CommandResult, HostProcess, main_host, read_file, read_file_bytes, remove_file, run_command,
+  set_disk_fault, start_command, wait, write_file,
+}
 import ./geometry { Extent }
 import ./layout { Layout }
 import ./model { Model, check_cells }
 import ./studio {
   GameMap, Picture, Place, acknowledge, flat, half_saved, latest_map, save, save_file, with_margin,
 }
+import ./scenes/helpers {
+  Artist, Break, Name, Pause, Shade, Side, Small, cell_of, copy_in, digit, drawing, grays,
+  interrupt, next_maps, output_file, rename, replace_file, sheet_names, start_watcher, stripes,
+  use_up_the_room,
+}
 
 with scenarios
 
-fn in_studio(scene: fn()) {
+// ART begins with a.pgm and b.pgm, which are 2 by 2 in their own letters.
+pub fn in_studio(scene: fn()) {
   a = flat('a', 2, 2).file()
   b = flat('b', 2, 2).file()
   scenarios.run(main, autostart: false, files: [("art/a.pgm", a), ("art/b.pgm", b)], scene)
 }
 
-fn in_empty_studio(scene: fn()) {
+pub fn in_empty_studio(scene: fn()) {
   scenarios.run(main, autostart: false, files: [("art/notes.txt", List<u8>())], scene)
 }
 
-fn digit(number: Int) -> u8 { u8('0') + u8(number) }
+// The simulated disk keeps no birth times. One will do for every file, so long as none is removed.
+data OneBirthTime {}
 
-fn start_watcher(options: Str = "--size 4") -> HostProcess {
-  process = start_command("art out {options}")
-  wait(1s)
-  process
+OneBirthTime is FileInfo {
+  fn id_of(self, _file: system.OpenFile) -> FileInfo.id_of {
+    :ok(unix.FileIdentity { mount: 1, created: 1 })
+  }
+
+  forward stat, stat_of, open_parent, read_folder, read_names, read_link_in, disk_space
+  forward get_attribute, read_attributes, check_access, has_writer_in, real_path_of
+  forward take_cause, forget_causes, are_new_files_private
+}
+
+fn main_with_birth_times() -> u8 {
+  with FileInfo = OneBirthTime {} { main() }
+}
+
+pub fn in_studio_with_birth_times(scene: fn()) {
+  scenarios.run(main_with_birth_times, autostart: false, scene)
 }
 
 test "a change goes into free space, and the old map still shows the old image" {
@@ -426,12 +445,6 @@ test "an image that a fresh sheet would take shows, however many others wait" {
   })
 }
 
-// Fills the sheet with versions of `a` that the game may be on, so that the next save has to wait.
-fn use_up_the_room() {
-  for letter in "12".bytes { save("a", flat(letter, 2, 2)) }
-  expect latest_map().map == 3 and latest_map().view() == "..bb/..bb/..22/..22"
-}
-
 test "an image that's removed while its save waits for room doesn't come back" {
   in_studio(() => {
     _ = start_watcher()
@@ -580,13 +593,6 @@ test "a late acknowledgment of a lost map doesn't take the game's sheet away" {
     expect latest_map().map == 4 and game.view() == "..bb/..bb/..22/..22"
   })
 }
-
-// Puts a new file in its place, as version control or a backup program would.
-fn replace_file(name: Str, contents: [u8]) {
-  main_host().run_function(() => io.Folder.open_to_edit("out").save(name, contents))
-}
-
-fn output_file(name: Str) -> List<u8> { read_file_bytes("out/{name}") else panic("{name} is gone") }
 
 test "an older map that's put back doesn't take the game's pixels or numbers back" {
   in_studio(() => {
@@ -836,8 +842,6 @@ test "whatever fails while a change is published, no map points to the wrong pix
   })
 }
 
-type Artist = a | b | c
-type Small = Int where 1 <= it <= 3
 type Milliseconds = Int where 0 <= it <= 400
 
 test "while artists save at the same time, what a lagging game shows never changes under it" (
@@ -945,27 +949,6 @@ test "however often and in whatever shapes others save, a save shows within a fe
   })
 }
 
-type Break = restart | resize | start_over | lose_map | lose_map_while_down
-
-// Returns the watcher that's running afterward.
-fn interrupt(watcher: HostProcess, how: Break) -> HostProcess {
-  if how is :restart | :resize | :lose_map_while_down { watcher.signal(:kill) }
-  if how is :lose_map | :lose_map_while_down { remove_file("out/map.json") }
-  match how {
-    :restart | :lose_map_while_down => return start_watcher()
-    :resize => return start_watcher("--size 5")
-    :start_over => {
-      main_host().run_function(() => io.rename("art", "away"))
-      wait(1s)
-      main_host().run_function(() => io.rename("away", "art"))
-      wait(5s)
-    }
-    :lose_map => wait(6s)
-  }
-
-  watcher
-}
-
 test "whatever follows an acknowledgment that came too early, the game's pixels stay" {
   in_studio(() => {
     var watcher = start_watcher()
@@ -1005,10 +988,7 @@ test "whatever others put in OUT is never changed or removed" (rounds: [(Strange
       }
 
       match upset {
-        :fresh_sheet => save_file(
-          "a",
-          if round % 2 == 0 { flat('A', 1, 4).file() } else { flat('A', 4, 1).file() },
-        )
+        :fresh_sheet => save("a", if round % 2 == 0 { flat('A', 1, 4) } else { flat('A', 4, 1) })
         :restart => {
           watcher.signal(:kill)
           watcher = start_watcher()
@@ -1021,11 +1001,6 @@ test "whatever others put in OUT is never changed or removed" (rounds: [(Strange
       for path, contents in theirs { expect read_file_bytes(path) == contents }
     }
   })
-}
-
-fn sheet_names() -> Set<Text> {
-  names = main_host().run_function(() => io.list_names("out"))
-  Set.of(names.filter(name => name.starts_with("sheet-")))
 }
 
 test "under whatever numbers sheets are copied, just the watcher's own go, and every save shows" (
@@ -1087,12 +1062,6 @@ test "a copy of an earlier sheet has no say in the size or the number of a map t
     _ = start_watcher("")
     expect latest_map() is GameMap { map: 3, size: 9, margin: 1, .. }
   })
-}
-
-fn cell_of(name: Str) -> Picture { latest_map().cell_pictures()["{name}.pgm"] }
-
-fn stripes(row: List<u8>, height: Int) -> Picture {
-  Picture { width: row.size, height, samples: List.filled(height, row).join([]) }
 }
 
 test "a margin copies an image's nearest edge, and a tile's opposite one" {
@@ -1276,33 +1245,6 @@ test "any other margin is a wrong command line" {
   })
 }
 
-// Makes renames such as "a.pgm>b.pgm b.pgm>c.pgm", one straight after another, and any folders
-// that they need.
-fn rename(renames: Str) {
-  main_host().run_function(() => {
-    for pair in renames.words() {
-      (from, some(to)) = pair.cut('>') else panic("a rename has two names")
-      top = io.Folder.open_to_edit("art")
-      if to.cut_last('/') is (folder, some(_)) { top.make_folders(folder) }
-      top.rename(from, to)
-    }
-  })
-}
-
-// The maps that come in that time.
-fn next_maps(time: Duration, acknowledges: Bool = true) -> List<GameMap> {
-  var maps = List<GameMap>(), last = latest_map().map
-  for _ in 0..time.ms() / 20 {
-    wait(20ms)
-    map = latest_map()
-    if replace(edit last, map.map) == map.map { continue }
-    if acknowledges { write_file("out/ack", "{map.map}") }
-    maps.push(map)
-  }
-
-  maps
-}
-
 // The map that would follow this one if just these images were renamed, all at once.
 fn renamed(map: GameMap, new_names: [(Str, Str)]) -> GameMap {
   var images = copy map.images
@@ -1412,25 +1354,8 @@ test "a rename while the watcher is down makes a new image" {
   })
 }
 
-// The simulated disk keeps no birth times. One will do for every file, so long as none is removed.
-data OneBirthTime {}
-
-OneBirthTime is FileInfo {
-  fn id_of(self, _file: system.OpenFile) -> FileInfo.id_of {
-    :ok(unix.FileIdentity { mount: 1, created: 1 })
-  }
-
-  forward stat, stat_of, open_parent, read_folder, read_names, read_link_in, disk_space
-  forward get_attribute, read_attributes, check_access, has_writer_in, real_path_of
-  forward take_cause, forget_causes, are_new_files_private
-}
-
-fn main_with_birth_times() -> u8 {
-  with FileInfo = OneBirthTime {} { main() }
-}
-
 test "images keep their places in a folder that's too new for the watch to see into" {
-  scenarios.run(main_with_birth_times, autostart: false, () => {
+  in_studio_with_birth_times(() => {
     save_props()
     _ = start_watcher("--size 8 --margin 1")
     first = latest_map()
@@ -1637,17 +1562,6 @@ fn throw_away(path: Str) {
   })
 }
 
-// Writes the file in place, as `cp` does, and makes its folder.
-fn copy_in(path: Str, contents: [u8]) {
-  main_host().run_function(() => {
-    top = io.Folder.open_to_edit("art")
-    if path.cut_last('/') is (folder, some(_)) { top.make_folders(folder) }
-    file = top.open_to_write(path)
-    file.resize(0)
-    file.write_at(0, contents)
-  })
-}
-
 test "a new image that gets a deleted one's inode doesn't get its pixels" {
   in_empty_studio(() => {
     copy_in("brick/albedo.pgm", flat(10, 2, 2).file())
@@ -1666,10 +1580,6 @@ test "a new image that gets a deleted one's inode doesn't get its pixels" {
       expect latest_map().pictures()["wood/albedo.pgm"] == flat(99, 4, 4)
     }
   })
-}
-
-fn grays() -> Text {
-  latest_map().pictures().map((name, picture) => "{name} {picture.samples[0]}").sorted().join(", ")
 }
 
 // Starts with three numbered images, and makes these renames 1.5 seconds apart. Returns map 1.
@@ -1931,13 +1841,6 @@ test "however files come and go, a name shows only its own file's pixels" (
   })
 }
 
-type Name = a | b | c | d
-type Side = Int where 1 <= it <= 4
-type Shade = Int where 0 <= it <= 3
-
-// Chooses among the four pauses that a test lists.
-type Pause = Int where 0 <= it <= 3
-
 type Deed =
   | save(Shade, Side, Side)
   | repaint(Shade)  // in the size that's showing
@@ -1979,16 +1882,6 @@ fn suffer(loss: Loss, backups: [List<u8>], age: Int) {
 // The deeds of a round are done at the same moment, and while the watcher is down if it's killed.
 data Round { first: (Name, Deed), second: (Name, Deed)?, luck: Luck, game_lag: MapsBehind? }
 type MapsBehind = Int where 0 <= it <= 3
-
-// No two samples are the same, in any versions of any images, unless the name and the shade are.
-fn drawing(name: Name, shade: Shade, width: Int, height: Int) -> Picture {
-  samples = List.filled_by(width * height, at => u8(Int(name) * 64 + shade * 16 + at))
-  Picture { width, height, samples }
-}
-
-fn Name.file(self) -> Text {
-  if self is :d { "d.tile.pgm" } else { "{@name}.pgm" }
-}
 
 fn do_deed(
   edit files: Map<Text, Picture?>,
