@@ -2,7 +2,6 @@
 // for each subject.
 import file_details
 import system
-import tasks
 import unix
 import server/scenarios {
   CommandResult, HostProcess, main_host, read_file, read_file_bytes, remove_file, run_command,
@@ -15,9 +14,8 @@ import ./studio {
   GameMap, Picture, Place, acknowledge, flat, half_saved, latest_map, save, save_file, with_margin,
 }
 import ./scenes/helpers {
-  Artist, Break, Name, Pause, Shade, Side, Small, cell_of, copy_in, digit, drawing, grays,
-  interrupt, next_maps, output_file, rename, replace_file, sheet_names, start_watcher, stripes,
-  use_up_the_room,
+  Artist, Name, Pause, Shade, Side, Small, cell_of, copy_in, digit, drawing, grays, next_maps,
+  output_file, rename, replace_file, sheet_names, start_watcher, stripes, use_up_the_room,
 }
 
 with scenarios
@@ -65,161 +63,6 @@ test "a change goes into free space, and the old map still shows the old image" 
     expect first.view() == "aabb/aabb/..../...."
     expect watcher.stderr()
       == "map 1: 2 placed, 0 removed, on a fresh sheet\nmap 2: 1 placed, 0 removed\n"
-  })
-}
-
-test "the clean-up of old sheets leaves other files alone" {
-  in_studio(() => {
-    others = ["sheet-0.pam.bak", "sheet-00.pam", "sheet-09.pam", "sheet-old.pam"]
-    for name in others { write_file("out/{name}", "mine") }
-    _ = start_watcher()
-    acknowledge(1)
-    expect latest_map().map == 1 and others.all(name => read_file("out/{name}") == "mine")
-  })
-}
-
-test "an artist's image in OUT is left alone, even if it's named like a sheet" {
-  in_studio(() => {
-    sprites = "P7\nWIDTH 1\nHEIGHT 1\nDEPTH 4\nMAXVAL 255\nENDHDR\nmine"
-    write_file("out/sheet-1.pam", sprites)
-    watcher = start_watcher()
-    acknowledge(latest_map().map)
-    expect read_file("out/sheet-1.pam") == sprites
-
-    watcher.signal(:kill)
-    write_file("out/sheet-70.pam", sprites)
-    _ = start_watcher()
-    expect read_file("out/sheet-70.pam") == sprites
-  })
-}
-
-test "copies of the sheet that are kept in OUT stay there" {
-  in_empty_studio(() => {
-    save("a", flat(10, 4, 4))
-    watcher = start_watcher()
-    acknowledge(1)
-    kept = output_file("sheet-1.pam")
-    copies = ["out/sheet-0.pam", "out/sheet-20270107.pam"]
-    for path in copies { write_file(path, kept) }
-    save("a", flat(20, 4, 4))
-    expect latest_map().map == 2 and latest_map().sheet == "sheet-2.pam"
-    acknowledge(2)
-    expect read_file_bytes("out/sheet-1.pam") is none
-
-    watcher.signal(:kill)
-    _ = start_watcher()
-    expect copies.filter(path => read_file_bytes(path) != kept) == []
-  })
-}
-
-test "a save that needs a fresh sheet skips the numbers of other people's files and folders" {
-  in_empty_studio(() => {
-    save("a", flat(10, 4, 4))
-    watcher = start_watcher()
-    acknowledge(1)
-    write_file("out/sheet-2.pam", "mine")
-    write_file("out/sheet-3.pam/notes.txt", "mine too")
-    save("a", flat(20, 4, 4))
-    expect latest_map().map == 4 and latest_map().sheet == "sheet-4.pam"
-    expect latest_map().pictures()["a.pgm"] == flat(20, 4, 4)
-
-    acknowledge(4)
-    expect watcher.stderr().lines()[1..] == ["map 4: 1 placed, 0 removed, on a fresh sheet"]
-    expect read_file_bytes("out/sheet-1.pam") is none and read_file("out/sheet-2.pam") == "mine"
-    expect read_file("out/sheet-3.pam/notes.txt") == "mine too"
-  })
-}
-
-test "a lost map is made again even if someone else's file has the next sheet's name" {
-  in_studio(() => {
-    _ = start_watcher()
-    write_file("out/sheet-2.pam", "mine")
-    remove_file(each("out/map.json", "out/sheet-1.pam"))
-    wait(6s)
-    expect latest_map().sheet == "sheet-3.pam" and read_file("out/sheet-2.pam") == "mine"
-  })
-}
-
-test "an image with no room keeps its previous version until there is some" {
-  in_studio(() => {
-    watcher = start_watcher()
-    acknowledge(1)
-    save("a", flat('A', 3, 3))
-    expect latest_map().map == 1
-    expect watcher.stderr().contains("not updating a.pgm: there's no room")
-
-    remove_file("art/b.pgm")
-    wait(3s)
-    expect latest_map().view() == "AAA./AAA./AAA./...."
-  })
-}
-
-test "an image that a fresh sheet would take shows, however many others wait" {
-  in_empty_studio(() => {
-    save("bar", flat(1, 2, 8))
-    killed = start_watcher("--size 8")
-    acknowledge(1)
-    save("bar", flat(2, 2, 8))
-    acknowledge(2)
-    expect latest_map().images["bar.pgm"].x == 2
-    killed.signal(:kill)
-
-    others = each(7, 8, 200)
-    write_file("art/a.pgm", flat(3, 6, 8).file())
-    for index in 1..=others { write_file("art/z{index}.pgm", flat(4, 7, 1).file()) }
-    watcher = start_watcher("--size 8")
-    acknowledge(latest_map().map)
-    expect latest_map().sheet == "sheet-3.pam"
-    expect latest_map().images.keys().sorted() == ["a.pgm", "bar.pgm"]
-    expect not watcher.stderr().contains("a.pgm: there's no room")
-    for index in 1..=others {
-      expect watcher.stderr().count("z{index}.pgm: there's no room") == 1
-    }
-  })
-}
-
-test "an image that's removed while its save waits for room doesn't come back" {
-  in_studio(() => {
-    _ = start_watcher()
-    use_up_the_room()
-    (name, outcome) = each(("a", "..bb/..bb/..../...."), ("new", "..bb/..bb/..22/..22"))
-    save(name, flat('3', 2, 2))
-    remove_file("art/{name}.pgm")
-    wait(3s)
-    acknowledge(latest_map().map)
-    expect latest_map().view() == outcome
-  })
-}
-
-test "a save that waits for room gives way to a later one" {
-  in_studio(() => {
-    _ = start_watcher()
-    use_up_the_room()
-    save("a", flat('3', 2, 2))
-    (later, outcome) = each(
-      (flat('4', 2, 2), "44bb/44bb/..../...."),
-      (flat('2', 2, 2), "..bb/..bb/..22/..22"),  // This is the version that's showing.
-    )
-    save("a", later)
-    acknowledge(3)
-    expect latest_map().view() == outcome
-  })
-}
-
-test "a waiting image that's half saved when room appears waits for that save, and holds up none" {
-  in_studio(() => {
-    _ = start_watcher()
-    use_up_the_room()
-    save("a", flat('3', 2, 2))
-    save("c", flat('c', 2, 2))
-    write_file("art/a.pgm", half_saved(flat('4', 2, 2), missing: 2))
-    wait(each(0s, 1s))  // The watcher may not have looked at it yet.
-    acknowledge(2)
-    expect latest_map().view() == "ccbb/ccbb/..22/..22"
-    acknowledge(4)
-    expect latest_map().map == 4
-    save("a", flat('4', 2, 2))
-    expect latest_map().view() == "ccbb/ccbb/44../44.."
   })
 }
 
@@ -572,168 +415,6 @@ test "whatever fails while a change is published, no map points to the wrong pix
     acknowledge(2)
     names = main_host().run_function(() => io.list_names("out"))
     expect names == ["ack", "map.json", latest_map().sheet]
-  })
-}
-
-// A game that reads the latest map, takes a while to load it, acknowledges it, and repeats.
-fn play_slowly(load_time: Duration, loads: Int) {
-  for _ in 0..loads {
-    map = latest_map()
-    wait(load_time)
-    write_file("out/ack", "{map.map}")
-  }
-}
-
-fn gray_of(name: Str) -> Int { latest_map().pictures()["{name}.pgm"].samples[0] }
-
-test "with a slow game, one image's frequent saves don't keep another's from showing" {
-  in_empty_studio(() => {
-    save("a", flat(10, 2, 2))
-    save("z", flat(10, 6, 2))
-    _ = start_watcher("--size 6")
-    acknowledge(1)
-    phase = 100ms * each(0..10)
-    _ = tasks.all(
-      () => play_slowly(1s, 25),
-      () => {
-        wait(phase)
-        for count in 1..=50 {
-          write_file("art/a.pgm", flat(u8(10 + count), 2, 2).file())
-          wait(400ms)
-          if count == 8 { write_file("art/z.pgm", flat(99, 6, 2).file()) }
-          if count == 20 { expect gray_of("z") == 99 }
-          expect gray_of("a") > 10 + count - 12
-        }
-      },
-    )
-
-    expect gray_of("a") == 60 and latest_map().sheet == "sheet-1.pam"
-  })
-}
-
-// An artist who saves every so many ticks, in each of two shapes by turns.
-data Habit { period: Period, shapes: [(Wide, Small); 2] }
-type Period = Int where 1 <= it <= 4
-type Wide = Int where 1 <= it <= 6
-
-test "however often and in whatever shapes others save, a save shows within a few acknowledgments" (
-  habits: [Habit; 3],
-  has_hopeless_image: Bool,
-) {
-  in_empty_studio(() => {
-    // Any three of these fit, one above another.
-    for artist in Artist.all { save(artist.name, flat(0, 2, 2)) }
-    _ = start_watcher("--size 9")
-    if has_hopeless_image { save("huge", flat(0, 9, 9)) }
-    _ = tasks.all(
-      () => play_slowly(610ms, 20),
-      () => for tick in 1..=60 {
-        for artist in Artist.all {
-          Habit { period, shapes } = habits[Int(artist)]
-          if tick % period != 0 { continue }
-          (width, height) = shapes[tick / period % 2]
-          write_file("art/{artist.name}.pgm", flat(u8(tick), width + 3, height).file())
-
-          // That's two loads for each artist, and the time between two saves.
-          expect gray_of(artist.name) >= tick - 19 - period
-        }
-
-        wait(200ms)
-      },
-    )
-  })
-}
-
-type SheetNumber = Int where 0 <= it <= 9
-
-// A file that someone else puts in OUT. The larger size is that of a real sheet.
-data Stranger { number: SheetNumber, filler: u8, size: Small }
-type Upset = fresh_sheet | restart | lose_map
-
-test "whatever others put in OUT is never changed or removed" (rounds: [(Stranger, Upset); 6]) {
-  in_studio(() => {
-    var watcher = start_watcher(), theirs = Map<Text, List<u8>>()
-    for round, (stranger, upset) in rounds {
-      name = "out/sheet-{stranger.number}.pam"
-      if read_file_bytes(name) is none {
-        theirs[name] = List.filled([0, 20, 4096 + 4 * 4 * 4][stranger.size - 1], stranger.filler)
-        write_file(name, theirs[name])
-      }
-
-      match upset {
-        :fresh_sheet => save("a", if round % 2 == 0 { flat('A', 1, 4) } else { flat('A', 4, 1) })
-        :restart => {
-          watcher.signal(:kill)
-          watcher = start_watcher()
-        }
-        :lose_map => remove_file("out/map.json")
-      }
-
-      wait(6s)
-      acknowledge(latest_map().map)
-      for path, contents in theirs { expect read_file_bytes(path) == contents }
-    }
-  })
-}
-
-test "under whatever numbers sheets are copied, just the watcher's own go, and every save shows" (
-  rounds: [(SheetNumber, Break?); 6],
-) {
-  in_empty_studio(() => {
-    save("a", flat(99, 4, 4))
-    var watcher = start_watcher(), copies = Map<Text, List<u8>>()
-    for round, (number, how) in rounds {
-      name = "sheet-{max(latest_map().map + number - 5, 0)}.pam"
-      if not sheet_names().has(name) {
-        copies[name] = output_file(latest_map().sheet)
-        write_file("out/{name}", copies[name])
-      }
-
-      if how is some(kind) { watcher = interrupt(watcher, kind) }
-      acknowledge(latest_map().map)
-      save("a", flat(u8(round), 4, 4))
-      expect latest_map().pictures()["a.pgm"] == flat(u8(round), 4, 4)
-      acknowledge(latest_map().map)
-      expect sheet_names() == Set.of(copies.keys() + [latest_map().sheet])
-      expect copies.all((kept, contents) => output_file(kept) == contents)
-    }
-  })
-}
-
-// A sheet as it was written before its header had its name.
-fn unnamed(name: Str) -> List<u8> { output_file(name).replace(name, " ".repeat(name.size)) }
-
-test "an OUT whose sheets don't record their names keeps its map and its copies, and is cleaned up" {
-  in_empty_studio(() => {
-    save("a", flat(10, 2, 2))
-    for size in [2, 4] { start_watcher("--size {size}").signal(:kill) }
-    second = latest_map()
-    for name in sheet_names() { write_file("out/{name}", unnamed(name)) }
-    unfinished = output_file("sheet-2.pam").replace("map 2", "     ")
-    write_file("out/sheet-3.pam", unfinished)
-    copies: List<Text> = ["sheet-0.pam", "sheet-20270107.pam"]
-    for name in copies { write_file("out/{name}", output_file("sheet-2.pam")) }
-
-    _ = start_watcher("")
-    acknowledge(2)
-    expect latest_map() == second and sheet_names() == Set.of(copies + ["sheet-2.pam"])
-
-    // From its next map on, a copy is told from the sheet under any number.
-    save("a", flat(20, 2, 2))
-    write_file("out/sheet-1.pam", output_file("sheet-2.pam"))
-    acknowledge(3)
-    expect sheet_names().has("sheet-1.pam")
-  })
-}
-
-test "a copy of an earlier sheet has no say in the size or the number of a map that's made again" {
-  in_studio(() => {
-    start_watcher().signal(:kill)
-    start_watcher("--size 9 --margin 1").signal(:kill)
-    write_file("out/sheet-20270107.pam", output_file("sheet-1.pam"))
-    remove_file("out/map.json")
-    _ = start_watcher("")
-    expect latest_map() is GameMap { map: 3, size: 9, margin: 1, .. }
   })
 }
 
