@@ -1,6 +1,6 @@
 import ./studio { with_margin }
 
-fn saving(images: [(Str, Length, Length)]) -> Changes {
+pub fn saving(images: [(Str, Length, Length)]) -> Changes {
   Changes {
     saved: Map.of(images, ((name, width, height)) => (Text(name), Extent { width, height })),
   }

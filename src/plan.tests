@@ -1,13 +1,7 @@
 import ./backlog { Backlog }
 import ./cells { Margin }
 import ./geometry { Coordinate, Length, Rect }
-import ./layout { Held }
-
-fn saving(images: [(Str, Length, Length)]) -> Changes {
-  Changes {
-    saved: Map.of(images, ((name, width, height)) => (Text(name), Extent { width, height })),
-  }
-}
+import ./layout { Held, saving }
 
 fn packed(side: Length, images: [(Str, Length, Length)], margin: Margin = 0) -> Layout {
   Layout.blank(0, side, margin).next(saving(images), 0).layout
