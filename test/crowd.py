@@ -2,17 +2,16 @@
 """Many images wait for room that they'll never get, and hold up no other. Takes [SHOWN WAITING]."""
 import os
 import random
-import subprocess
 import sys
 import time
 
 sys.dont_write_bytecode = True
-from game import Game, pam, wait_for, write
+from harness import CheckingGame, Watcher, pam, wait_for, write
 
 SIZE = 4096
 shown, waiting = map(int, sys.argv[1:] or (5000, 1000))
 rng = random.Random(1)
-game = Game()
+game = CheckingGame()
 
 
 def save(name, width, height):
@@ -21,31 +20,19 @@ def save(name, width, height):
     return {name: image}
 
 
-def start_watcher():
-    return subprocess.Popen([os.environ["PROGRAM"], "art", "out"], stderr=log)
-
-
 def refused():
     game.move_to_latest_map()
     with open("log") as lines:
         return {line.split()[2] for line in lines if "no room" in line}
 
 
-def cpu_ticks():
-    with open(f"/proc/{watcher.pid}/stat") as stat:
-        return sum(map(int, stat.read().split()[13:15]))
-
-
 os.mkdir("art")
-log = open("log", "ab")
-watcher = start_watcher()
-try:
+with Watcher() as watcher:
     # The bar's second version is away from the edge, so a.pam needs a fresh sheet.
     game.wait_to_see(save("bar.pam", 1500, SIZE))
     game.wait_to_see(save("bar.pam", 1500, SIZE))
     assert game.map["images"]["bar.pam"]["x"] == 1500
     watcher.kill()
-    watcher.wait()
     for index in range(shown):
         save(f"{index}.pam", rng.randint(1, 12), rng.randint(1, 12))
     wanted = save("a.pam", 2500, 100)
@@ -53,7 +40,7 @@ try:
         save(f"z{index}.pam", 2600 + index % 1400, 1 + index // 1400)
 
     began = time.monotonic()
-    watcher = start_watcher()
+    watcher.start()
     wait_for("the first map", lambda: game.move_to_latest_map() or game.look("0.pam"))
     delays = []
     while game.look("a.pam") is None:
@@ -70,11 +57,8 @@ try:
     assert "a.pam:" not in refused()
 
     def is_idle():
-        ticks = cpu_ticks()
+        ticks = watcher.cpu_ticks()
         time.sleep(1)
-        return cpu_ticks() - ticks < 5
+        return watcher.cpu_ticks() - ticks < 5
 
     wait_for("the watcher to rest", is_idle, 300)
-finally:
-    watcher.kill()
-    watcher.wait()

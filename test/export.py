@@ -1,18 +1,17 @@
 #!/usr/bin/env python3
 """Keeps a backup of a folder, and exports its images again in half a second. Takes [IMAGES SIDE]."""
 import os
-import subprocess
 import sys
 import time
 from concurrent.futures import ThreadPoolExecutor
 
 sys.dont_write_bytecode = True
-from game import Game, pam, wait_for, write
+from harness import CheckingGame, Watcher, pam, wait_for, write
 
 count, side = map(int, sys.argv[1:] or (45, 256))
 names = [f"props/{index}.pam" for index in range(count)]
 old, new = (side, side, b"old!"), (side, side, b"new!")
-game = Game()
+game = CheckingGame()
 
 
 def export(image, seconds):
@@ -31,9 +30,7 @@ def shows_the_export():
 
 
 export(old, 0)
-log = open("log", "wb")
-watcher = subprocess.Popen([os.environ["PROGRAM"], "art", "out", "--size", "2048"], stderr=log)
-try:
+with Watcher("--size", 2048):
     game.wait_to_see(dict.fromkeys(names, old))
     lost, renamed_at = set(), time.monotonic()
     os.rename("art/props", "art/props.old")
@@ -46,6 +43,3 @@ try:
         write(os.environ["SKIP_FILE"], b"this machine was too slow to export within 2 seconds")
     else:
         assert not lost, f"{len(lost)} names left the game"
-finally:
-    watcher.kill()
-    watcher.wait()

@@ -1,28 +1,11 @@
-"""A game for the scripts to play. It knows only what README.md says about the files."""
+"""A small game's side of the files in OUT. It knows only what README.md says about them."""
 import json
 import mmap
-import os
-import time
-
-
-def pam(width, height, color):
-    header = f"P7\nWIDTH {width}\nHEIGHT {height}\nDEPTH 4\nMAXVAL 255\nENDHDR\n"
-    return header.encode() + color * (width * height)
-
-
-def write(path, contents):
-    with open(path, "wb") as file:
-        file.write(contents)
-
-
-def wait_for(what, condition, seconds=60):
-    deadline = time.monotonic() + seconds
-    while not condition():
-        assert time.monotonic() < deadline, f"still waiting for {what}"
-        time.sleep(0.002)
+from pathlib import Path
 
 
 def cell(place, margin):
+    """Returns the x, y, width and height of the cell around an image's rectangle."""
     def with_margin(length):
         return length + -length % max(margin, 1) + 2 * margin
 
@@ -30,38 +13,26 @@ def cell(place, margin):
 
 
 class Game:
-    def __init__(self):
+    def __init__(self, out="out"):
+        self.out = Path(out)
         self.map = {"map": 0, "sheet": None, "images": {}}
 
     def move_to_latest_map(self):
-        if not os.path.exists("out/map.json"):
+        """Call this between frames, when nothing is reading from the previous map."""
+        if not (self.out / "map.json").exists():
             return
-        with open("out/map.json") as file:
-            latest = json.load(file)
+        latest = json.loads((self.out / "map.json").read_bytes())
         assert latest["map"] >= self.map["map"], "the map's number went down"
         if latest["map"] == self.map["map"]:
             return
         if latest["sheet"] != self.map["sheet"]:
-            with open(f"out/{latest['sheet']}", "rb") as file:
+            with open(self.out / latest["sheet"], "rb") as file:
                 self.pixels = mmap.mmap(file.fileno(), 0, access=mmap.ACCESS_READ)
         self.map = latest
-        write("out/ack", b"%d\n" % latest["map"])
+        (self.out / "ack").write_text(f"{latest['map']}\n")
 
-    def look(self, name):
-        """Returns an image's width, height and color. Every test image has just one color, all over its cell."""
-        place = self.map["images"].get(name)
-        if place is None:
-            return None
-        x, y, width, height = cell(place, self.map.get("margin", 0))
+    def cell_rows(self, name):
+        """Returns the rows of the image's whole cell, with four bytes to a pixel."""
+        x, y, width, height = cell(self.map["images"][name], self.map.get("margin", 0))
         starts = [self.map["offset"] + (row * self.map["size"] + x) * 4 for row in range(y, y + height)]
-        color = self.pixels[starts[0]:starts[0] + 4]
-        for start in starts:
-            assert self.pixels[start:start + width * 4] == color * width, f"{name} is torn"
-        return place["width"], place["height"], color
-
-    def wait_to_see(self, images):
-        def sees_all():
-            self.move_to_latest_map()
-            return all(self.look(name) == image for name, image in images.items())
-
-        wait_for("the saved images", sees_all)
+        return [self.pixels[start:start + width * 4] for start in starts]

@@ -2,17 +2,16 @@
 """Fills most of a sheet with many images, and times each kind of work. Takes [SIZE IMAGES]."""
 import os
 import random
-import subprocess
 import sys
 import time
 
 sys.dont_write_bytecode = True
-from game import Game, pam, wait_for, write
+from harness import CheckingGame, Watcher, pam, wait_for, write
 
 size, count = map(int, sys.argv[1:] or (4096, 5000))
 rng = random.Random(1)
 images = {}
-game = Game()
+game = CheckingGame()
 
 
 def save(name, width, height):
@@ -26,18 +25,12 @@ def time_until_shown(what, name):
     print(f"{what}: {time.monotonic() - began:.2f} s")
 
 
-def start_watcher():
-    return subprocess.Popen([os.environ["PROGRAM"], "art", "out", "--size", str(size)], stderr=log)
-
-
 os.mkdir("art")
 mean_side = int((0.8 * size * size / count) ** 0.5)
 for index in range(count):
     save(f"{index}.pam", rng.randint(1, 2 * mean_side - 1), rng.randint(1, 2 * mean_side - 1))
 
-log = open("log", "ab")
-watcher = start_watcher()
-try:
+with Watcher("--size", size) as watcher:
     time_until_shown("the first map", "0.pam")
     first = game.map
     assert len(first["images"]) == count
@@ -57,14 +50,9 @@ try:
     assert game.map["sheet"] != first["sheet"]
     wait_for("the old sheet to go", lambda: not os.path.exists(f"out/{first['sheet']}"))
 
-    with open(f"/proc/{watcher.pid}/status") as status:
-        print(*[line.strip() for line in status if line.startswith("VmHWM")])
+    print(f"memory: {watcher.peak_megabytes():.0f} MB")
     watcher.kill()
-    watcher.wait()
     save("0.pam", 1, 1)
-    watcher = start_watcher()
+    watcher.start()
     time_until_shown("a restart", "0.pam")
     game.wait_to_see(images)
-finally:
-    watcher.kill()
-    watcher.wait()

@@ -2,13 +2,12 @@
 """Four artists save slowly, in four ways, while a game lags and the watcher is killed at random."""
 import os
 import random
-import subprocess
 import sys
 import time
 from concurrent.futures import ThreadPoolExecutor
 
 sys.dont_write_bytecode = True
-from game import Game, pam, write
+from harness import CheckingGame, Watcher, pam, write
 
 SECONDS = 8
 latest = {}  # Each image's last version, as (width, height, color).
@@ -42,11 +41,6 @@ def artist(number, style):
         time.sleep(rng.random() * 0.1)
 
 
-def start_watcher():
-    # Twelve images always fit in this, but their old versions soon fill it.
-    return subprocess.Popen([os.environ["PROGRAM"], "art", "out", "--size", "128"], stderr=log)
-
-
 styles = ["truncate", "overwrite", "rename", "remove"]
 os.mkdir("art")
 for name in [f"{style}-{index}.pam" for style in styles for index in range(3)]:
@@ -54,10 +48,9 @@ for name in [f"{style}-{index}.pam" for style in styles for index in range(3)]:
     versions.add((name, latest[name]))
     write(f"art/{name}", pam(*latest[name]))
 
-log = open("log", "ab")
-watcher = start_watcher()
-try:
-    game = Game()
+# Twelve images always fit in this size, but their old versions soon fill it.
+with Watcher("--size", 128) as watcher:
+    game = CheckingGame()
     game.wait_to_see(latest)
     rng = random.Random(0)
     with ThreadPoolExecutor(len(styles)) as pool:
@@ -67,9 +60,8 @@ try:
             shown = {name: game.look(name) for name in latest}
             assert set(shown.items()) <= versions, "an image is missing, or was never saved"
             if rng.random() < 0.1:
-                watcher.kill()
-                assert watcher.wait() == -9, "the watcher had ended by itself"
-                watcher = start_watcher()
+                assert watcher.kill() == -9, "the watcher had ended by itself"
+                watcher.start()
             time.sleep(rng.choice([0.01, 0.01, 0.05, 0.3]))
             assert {name: game.look(name) for name in latest} == shown, "space was reused too soon"
             assert os.path.exists(f"out/{game.map['sheet']}"), "the game's sheet was removed"
@@ -78,6 +70,3 @@ try:
 
     game.wait_to_see(latest)
     print(f"{len(versions)} saves, {game.map['map']} maps, ending on {game.map['sheet']}")
-finally:
-    watcher.kill()
-    watcher.wait()

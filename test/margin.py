@@ -2,27 +2,22 @@
 """Thousands of tiny images with the widest margin cost no more than their sheet. Takes [SIZE IMAGES]."""
 import os
 import random
-import subprocess
 import sys
 import time
 
 sys.dont_write_bytecode = True
-from game import Game, pam, wait_for, write
+from harness import CheckingGame, Watcher, pam, wait_for, write
 
 size, count = map(int, sys.argv[1:] or (4096, 5000))
 room = min(count, (size // 192) ** 2)
 rng = random.Random(1)
 images = {}
-game = Game()
+game = CheckingGame()
 
 
 def save(name):
     images[name] = (rng.randint(1, 8), rng.randint(1, 8), rng.randbytes(4))
     write(f"art/{name}", pam(*images[name]))
-
-
-def start_watcher(*options):
-    return subprocess.Popen([os.environ["PROGRAM"], "art", "out", *options], stderr=log)
 
 
 def time_until(what, condition):
@@ -43,25 +38,18 @@ os.mkdir("art")
 for index in range(count):
     save(f"{index}.tile.pam" if index % 2 else f"{index}.pam")
 
-log = open("log", "ab")
-watcher = start_watcher("--size", str(size), "--margin", "64")
-try:
+with Watcher("--size", size, "--margin", 64) as watcher:
     time_until("the first map", lambda: game.map["map"])
     assert len(game.map["images"]) == room
     time_a_save("one change")
     time_a_save("another")
     game.wait_to_see({name: images[name] for name in game.map["images"]})
 
-    with open(f"/proc/{watcher.pid}/status") as status:
-        [peak] = [int(line.split()[1]) * 1024 for line in status if line.startswith("VmHWM")]
-    print(f"memory: {peak / 1e6:.0f} MB")
-    assert peak < size * size * 4
+    peak = watcher.peak_megabytes()
+    print(f"memory: {peak:.0f} MB")
+    assert peak < size * size * 4 / 1e6
 
     watcher.kill()
-    watcher.wait()
-    watcher = start_watcher("--margin", "8")
+    watcher.start("--margin", 8)
     time_until("a margin that leaves room for all", lambda: game.map["margin"] == 8 and len(game.map["images"]) == count)
     game.wait_to_see(images)
-finally:
-    watcher.kill()
-    watcher.wait()

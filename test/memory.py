@@ -3,11 +3,10 @@
 import contextlib
 import os
 import shutil
-import subprocess
 import sys
 
 sys.dont_write_bytecode = True
-from game import Game, wait_for, write
+from harness import CheckingGame, Watcher, wait_for, write
 
 
 def save(path, side, grey):
@@ -20,17 +19,11 @@ def image(side, grey):
 
 @contextlib.contextmanager
 def watching(what, megabytes, *options):
-    with open("log", "wb") as log:
-        watcher = subprocess.Popen([os.environ["PROGRAM"], "art", "out", *options], stderr=log)
-    try:
-        yield Game()
-        with open(f"/proc/{watcher.pid}/status") as status:
-            [peak] = [int(line.split()[1]) * 1024 / 1e6 for line in status if line.startswith("VmHWM")]
+    with Watcher(*options) as watcher:
+        yield CheckingGame()
+        peak = watcher.peak_megabytes()
         print(f"{what}: {peak:.0f} MB")
         assert peak < megabytes
-    finally:
-        watcher.kill()
-        watcher.wait()
 
 
 def wait_for_image_but(game, *gone):

@@ -1,20 +1,19 @@
 #!/usr/bin/env python3
 """Renames thousands of images on a full sheet, in several ways, and times each. Takes [IMAGES_PER_ROW]."""
 import os
-import subprocess
 import sys
 import time
 from concurrent.futures import ThreadPoolExecutor
 
 sys.dont_write_bytecode = True
-from game import Game, pam, wait_for, write
+from harness import CheckingGame, Watcher, pam, wait_for, write
 
 SIDE = 16
 ARTISTS = 4
 per_row = int(sys.argv[1]) if sys.argv[1:] else 64
 paths = [f"props/{index % ARTISTS}/{index}.pam" for index in range(per_row * per_row)]
 images = [(SIDE, SIDE, index.to_bytes(4, "big")) for index in range(len(paths))]
-game = Game()
+game = CheckingGame()
 
 
 def move_folder(old, new):
@@ -47,9 +46,7 @@ for path, image in zip(paths, images):
     os.makedirs(os.path.dirname(f"art/{path}"), exist_ok=True)
     write(f"art/{path}", pam(*image))
 
-log = open("log", "wb")
-watcher = subprocess.Popen([os.environ["PROGRAM"], "art", "out", "--size", str(per_row * SIDE)], stderr=log)
-try:
+with Watcher("--size", per_row * SIDE) as watcher:
     game.wait_to_see({paths[0]: images[0]})
     places = [game.map["images"][path] for path in paths]
 
@@ -63,8 +60,4 @@ try:
 
     game.wait_to_see(dict(zip(paths, images)))
     assert game.map["sheet"] == "sheet-1.pam" and "not updating" not in open("log").read()
-    with open(f"/proc/{watcher.pid}/status") as status:
-        print(*[line.strip() for line in status if line.startswith("VmHWM")])
-finally:
-    watcher.kill()
-    watcher.wait()
+    print(f"memory: {watcher.peak_megabytes():.0f} MB")

@@ -6,9 +6,9 @@ import subprocess
 import sys
 
 sys.dont_write_bytecode = True
-from game import Game, pam, wait_for, write
+from harness import CheckingGame, Watcher, pam, wait_for, write
 
-game = Game()
+game = CheckingGame()
 
 
 def image(number):
@@ -33,9 +33,7 @@ if subprocess.check_output(["stat", "--format=%W", "art"]).strip() == b"0":
     sys.exit()
 
 unpack(0)
-log = open("log", "wb")
-watcher = subprocess.Popen([os.environ["PROGRAM"], "art", "out", "--size", "4"], stderr=log)
-try:
+with Watcher("--size", 4):
     assert first_sight_of("0/albedo.pam") == image(0)
 
     # Another program may get the freed inode first, so this has several tries.
@@ -49,6 +47,3 @@ try:
     os.renames("art/3", "art/attic/box")
     write("art/attic/box/albedo.pam", b"P7\n")
     assert first_sight_of("attic/box/albedo.pam") == image(3)
-finally:
-    watcher.kill()
-    watcher.wait()
