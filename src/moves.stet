@@ -90,10 +90,12 @@ fn Moves.arrive(edit self, from: Departure, path: Str) -> Move {
   move
 }
 
-// Each fingerprint has to stay with its image, so this is for the reported moves that took one
-// along.
-pub fn Moves.move_fingerprints(edit self, move: Move) {
+// Each fingerprint has to stay with its image through a reported move. An image that's already
+// `shown` under a new name keeps its own for now, and `look_at` finds out whether its file was
+// replaced or has left unreported.
+pub fn Moves.move_fingerprints(edit self, move: Move, shown: Set<Text>) {
   for (name, to) in move {
+    if shown.has(to) { continue }
     _ = @last_seen.swap_remove(to)
     @last_seen[to] = @last_seen.swap_remove(name) else continue
     if not @outdated.has(name) { _ = @outdated.swap_remove(to) }

@@ -83,11 +83,8 @@ pub fn Renames.follow_report(
   grace: Duration,
 ) -> List<Text> {
   news = @moves.note(path, change)
-
-  // An image that's shown under a new name keeps its own fingerprint for now, and the next look
-  // finds out whether its file was replaced or has left unreported.
-  unopposed = news.move.filter(((_, to)) => @slot_of(to) is none)
-  @moves.move_fingerprints(unopposed)
+  shown = news.move.filter_map(((_, to)) => if @slot_of(to) is none { none } else { copy to })
+  @moves.move_fingerprints(news.move, Set.of(shown))
   @follow(news, Clock.monotonic() + grace)
 }
 
@@ -126,8 +123,8 @@ pub fn Renames.release_postponed(edit self) -> List<Text> {
   names.filter(name => not @postponed.has(name))
 }
 
-fn Renames.follow(edit self, news: News, deadline: MonotonicTime) -> List<Text> {
-  // An old name's new file may be backed up in its turn, before any map has shown it.
+fn Renames.follow(edit self, take news: News, deadline: MonotonicTime) -> List<Text> {
+  // An old name's new file may be backed up too, before any map has shown it.
   for name in news.left {
     if @is_given_up(name) { @pending[@last_from[name]].deadline = deadline }
   }
@@ -137,7 +134,9 @@ fn Renames.follow(edit self, news: News, deadline: MonotonicTime) -> List<Text> 
     if @involves(name) { @saved.add(name) }
   }
 
-  news.move.map(((_, to)) => copy to)
+  var arrivals = List<Text>()
+  for (_, to) in take news.move { arrivals.push(to) }
+  arrivals
 }
 
 // Records the images that can keep their places.
